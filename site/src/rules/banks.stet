@@ -1,0 +1,49 @@
+// The part of a river that anyone can see. It stays the same all season.
+import random
+import ./curves { Wave, ease }
+import ./grid { Cell, Column, berth, columns }
+import ./lane { Lane }
+
+pub const river_count = 9999
+pub type RiverNumber = Int where 1 <= it <= river_count
+
+// There's always water for this many rows on each side of the middle.
+pub const least_half_width = 25
+const widest_bend = 30
+
+pub type Banks {
+  pub readonly middle: Lane,
+  pub readonly north: List<F64>,
+  pub readonly south: List<F64>,
+}
+
+pub fn Banks.new(number: RiverNumber) -> Banks {
+  var rng = random.stream(number, 0)
+  (bend, kink) = (Wave(edit rng, 24.0, 220.0), Wave(edit rng, 4.0, 105.0))
+  center = List.filled_by(columns, x => {
+    F64(berth.y) + (bend.at(x) + kink.at(x)) * ease(F64(x), F64(berth.x), 90.0)
+  })
+
+  Banks {
+    middle: Lane.straight().bent_toward(center, widest_bend),
+    north: shore(edit rng, center, -1.0),
+    south: shore(edit rng, center, 1.0),
+  }
+}
+
+fn shore(edit rng: random.Rng, center: [F64], side: F64) -> List<F64> {
+  (bay, cove) = (Wave(edit rng, 4.5, 120.0), Wave(edit rng, 1.0, 37.0))
+  List.filled_by(columns, x => center[x] + side * (33.0 + bay.at(x) + cove.at(x)))
+}
+
+pub fn Banks.center(self, x: Column) -> F64 { (@north[x] + @south[x]) / 2.0 }
+
+// How many rows there are between a cell and the nearer shore. It's negative on land.
+pub fn Banks.offshore(self, cell: Cell) -> F64 {
+  min(F64(cell.y) - @north[cell.x], @south[cell.x] - F64(cell.y))
+}
+
+// The first test is in whole numbers, so that a proof can rely on it.
+pub fn Banks.is_water(self, cell: Cell) -> Bool {
+  (cell.y - @middle.row_at(cell.x)).abs() <= least_half_width or @offshore(cell) > 0.0
+}

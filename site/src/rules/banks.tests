@@ -1,0 +1,18 @@
+import ./grid { rows }
+
+test "the water is just what lies between the two shores" (number: RiverNumber, x: Column) {
+  banks = Banks(number)
+  for y in 0..rows {
+    expect banks.is_water(Cell { x, y }) == (banks.north[x] < F64(y) < banks.south[x])
+  }
+}
+
+test "both shores stay on the map" (number: RiverNumber) {
+  banks = Banks(number)
+  expect banks.north.all(y => y > 5.0) and banks.south.all(y => y < F64(rows) - 5.0)
+}
+
+test "a river's number decides its shape" {
+  expect Banks(7).north == Banks(7).north
+  expect Banks(7).north != Banks(8).north
+}
