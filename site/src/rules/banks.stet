@@ -16,12 +16,13 @@ pub type Banks {
   pub readonly north: List<F64>,
   pub readonly south: List<F64>,
 }
+  claim @north.size == columns and @south.size == columns
 
 pub fn Banks.new(number: RiverNumber) -> Banks {
   var rng = random.stream(number, 0)
   (bend, kink) = (Wave(edit rng, 24.0, 220.0), Wave(edit rng, 4.0, 105.0))
   center = List.filled_by(columns, x => {
-    F64(berth.y) + (bend.at(x) + kink.at(x)) * ease(F64(x), F64(berth.x), 90.0)
+    F64(berth.y) + (bend.at(F64(x)) + kink.at(F64(x))) * ease(F64(x), F64(berth.x), 90.0)
   })
 
   Banks {
@@ -33,7 +34,7 @@ pub fn Banks.new(number: RiverNumber) -> Banks {
 
 fn shore(edit rng: random.Rng, center: [F64], side: F64) -> List<F64> {
   (bay, cove) = (Wave(edit rng, 4.5, 120.0), Wave(edit rng, 1.0, 37.0))
-  List.filled_by(columns, x => center[x] + side * (33.0 + bay.at(x) + cove.at(x)))
+  List.filled_by(columns, x => center[x] + side * (33.0 + bay.at(F64(x)) + cove.at(F64(x))))
 }
 
 pub fn Banks.center(self, x: Column) -> F64 { (@north[x] + @south[x]) / 2.0 }

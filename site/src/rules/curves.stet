@@ -25,4 +25,4 @@ pub fn Wave.new(edit rng: Rng, height: F64, length: F64) -> Wave {
   }
 }
 
-pub fn Wave.at(self, x: Int) -> F64 { @height * (tau * F64(x) / @length + @phase).sin() }
+pub fn Wave.at(self, x: F64) -> F64 { @height * (tau * x / @length + @phase).sin() }

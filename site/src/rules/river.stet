@@ -18,6 +18,7 @@ pub type River {
   sand: Sand,
   current: List<F64>,
 }
+  claim @current.size == columns
   // The channel never runs into the shore.
   claim every x: Column {
     (@channel.row_at(x) - @banks.middle.row_at(x)).abs() <= channel_room
@@ -57,6 +58,8 @@ pub fn River.depth_at(self, cell: Cell) -> Depth {
 
 // The sand is dredged at both landings, shelves toward the shores, and is scoured by the current.
 fn River.natural_depth(self, cell: Cell) -> Depth {
+  claim never panics
+
   from_landing = F64(min(cell.x - berth.x, port_column - cell.x))
   from_current = (F64(cell.y) - @current[cell.x]).abs()
 

@@ -1,7 +1,6 @@
 // The shape of the sand on the river's bed. It's one long pattern that slides downstream between
 // trips. Nothing here is proved: it only proposes depths, and river.stet keeps the channel open.
 import random
-import extra/perlin
 import ./banks { RiverNumber }
 import ./curves { Wave, blend, ease, uniform }
 import ./grid { Column, columns }
@@ -12,13 +11,13 @@ pub type TripNumber = Int where 1 <= it <= trips_a_season
 // How many columns the sand moves between one trip and the next.
 pub const creep = 6
 
-const bar_spacing = 13
+const bar_spacing = 15
 
 // A crescent of sand with its horns downstream. Its place is `along` the pattern, and `across` from
 // the river's center. `crest` is the feet of water over its top.
 type Bar { along: F64, across: F64, length: F64, width: F64, slant: F64, crest: F64 }
 
-pub type Sand { bars: List<Bar>, ripples: perlin.Noise, swing: Wave, wobble: Wave }
+pub type Sand { bars: List<Bar>, ripple: Wave, cross_ripple: Wave, swing: Wave, wobble: Wave }
 
 pub fn Sand.new(number: RiverNumber) -> Sand {
   var rng = random.stream(number, 1)
@@ -27,7 +26,8 @@ pub fn Sand.new(number: RiverNumber) -> Sand {
 
   Sand {
     bars,
-    ripples: perlin.Noise { grid_spacing: 48.0, seed: rng.next(), octaves: 2, gain: 0.3 },
+    ripple: Wave(edit rng, 1.2, 95.0),
+    cross_ripple: Wave(edit rng, 0.9, 62.0),
     swing: Wave(edit rng, 18.0, 150.0),
     wobble: Wave(edit rng, 4.0, 68.0),
   }
@@ -40,20 +40,20 @@ fn Bar.new(edit rng: random.Rng, along: Int) -> Bar {
     length: uniform(edit rng, 17.0, 30.0),
     width: uniform(edit rng, 12.0, 20.0),
     slant: uniform(edit rng, -0.3, 0.3),
-    crest: uniform(edit rng, 0.8, 4.0),
+    crest: uniform(edit rng, 1.2, 5.0),
   }
 }
 
 // From 1 at the bar's crest, to 0 at its foot and beyond.
-fn Bar.height_at(self, along: Int, across: F64) -> F64 {
-  downstream = F64(along) - @along
+fn Bar.height_at(self, along: F64, across: F64) -> F64 {
+  downstream = along - @along
   sideways = (across - @across - @slant * downstream) / @width
   lengthways = downstream / @length - 0.6 * sideways * sideways
   ease((lengthways * lengthways + sideways * sideways).sqrt(), 1.0, 0.1)
 }
 
 // Which part of the pattern lies under a column on this trip.
-fn place_under(x: Column, trip: TripNumber) -> Int { x - creep * (trip - 1) }
+fn place_under(x: Column, trip: TripNumber) -> F64 { F64(x - creep * (trip - 1)) }
 
 // How many rows from the river's center the current runs strongest.
 pub fn Sand.current_offset(self, x: Column, trip: TripNumber) -> F64 {
@@ -63,7 +63,7 @@ pub fn Sand.current_offset(self, x: Column, trip: TripNumber) -> F64 {
 
 pub fn Sand.feet_of_water(self, x: Column, across: F64, trip: TripNumber) -> F64 {
   along = place_under(x, trip)
-  var feet = 8.6 + 2.4 * @ripples.sample(F64(along), 1.5 * across)
+  var feet = 8.6 + @ripple.at(along + 1.6 * across) + @cross_ripple.at(along - across)
   for bar in @bars { feet = blend(feet, bar.crest, bar.height_at(along, across)) }
   feet
 }

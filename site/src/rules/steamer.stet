@@ -1,0 +1,95 @@
+// What the steamer carries, and when she runs aground.
+import ./grid { Cell, Depth, berth, columns, port_column, rows }
+import ./river { River }
+import ./track { Track }
+
+// The draft is how deep she sits in the water.
+pub table Load | label: Str | draft: Depth | bales: Int {
+  light        | "Light"    | 30           | 40
+  fair         | "Fair"     | 50           | 80
+  heavy        | "Heavy"    | 70           | 130
+  full         | "Full"     | 90           | 200
+}
+
+// The hull is five cells wide. Its round forward part meets the bottom first, and the rest follows
+// in the same track.
+pub const hull_radius = 2
+
+pub fn is_under_hull(cell: Cell, bow: Cell) -> Bool {
+  (dx, dy) = ((cell.x - bow.x).abs(), (cell.y - bow.y).abs())
+  dx <= hull_radius and dy <= hull_radius and dx + dy < 2 * hull_radius
+}
+
+pub spec fn floats(river: River, bow: Cell, load: Load) -> Bool {
+  every cell: Cell {
+    if is_under_hull(cell, bow) { river.depth_at(cell) >= load.draft }
+  }
+}
+
+fn strikes(river: River, bow: Cell, load: Load, cell: Cell) -> Bool {
+  is_under_hull(cell, bow) and river.depth_at(cell) < load.draft
+}
+
+// A cell under the hull that's too shallow for this load, if there is one.
+fn find_shoal(river: River, bow: Cell, load: Load) -> Cell? {
+  claim match result {
+    some(cell) => is_under_hull(cell, bow) and river.depth_at(cell) < load.draft
+    none => floats(river, bow, load)
+  }
+
+  for x in max(bow.x - hull_radius, 0)..min(bow.x + hull_radius + 1, columns) {
+    invariant every seen: Cell {
+      if seen.x < x { not strikes(river, bow, load, seen) }
+    }
+
+    for y in max(bow.y - hull_radius, 0)..min(bow.y + hull_radius + 1, rows) {
+      invariant every seen: Cell {
+        if seen.x == x and seen.y < y { not strikes(river, bow, load, seen) }
+      }
+
+      cell = Cell { x, y }
+      if strikes(river, bow, load, cell) { return cell }
+    }
+  }
+
+  none
+}
+
+// `step` is how far along her course she got, and `shoal` is where she struck.
+pub type Outcome = arrived | aground(step: Int, shoal: Cell)
+
+pub fn is_whole_course(course: Track) -> Bool {
+  course.start() == berth and course.end().x == port_column
+}
+
+pub fn run(river: River, course: Track, load: Load) -> Outcome {
+  claim match result {
+    :arrived => every bow in course.cells { floats(river, bow, load) }
+    :aground(step, shoal) => 0 <= step < course.cells.size
+      and is_under_hull(shoal, course.cells[step])
+      and river.depth_at(shoal) < load.draft
+      and every earlier in 0..step { floats(river, course.cells[earlier], load) }
+  }
+
+  for step, bow in course.cells {
+    if find_shoal(river, bow, load) is some(shoal) { return :aground(step, shoal) }
+  }
+
+  :arrived
+}
+
+// The course down the middle of the channel. Its claims say that every river can be passed.
+pub fn channel_course(river: River) -> Track {
+  claim is_whole_course(result)
+  claim every load: Load { run(river, result, load) == :arrived }
+
+  var course = Track(berth)
+  for x in berth.x + 1..=port_column {
+    invariant course.start() == berth and course.end().x == x - 1
+    invariant every bow in course.cells { bow.y == river.channel.row_at(bow.x) }
+
+    course.step_to(Cell { x, y: river.channel.row_at(x) })
+  }
+
+  course
+}

@@ -1,0 +1,65 @@
+import ./banks { Banks }
+import ./grid { Cell, port_column }
+
+// The path of a boat. Each cell touches the one before, so no boat can jump over a bar.
+pub type Track { pub readonly cells: List<Cell>, pub readonly yards: Int }
+  claim @cells.size >= 1
+  claim every i in 1..@cells.size { are_neighbors(@cells[i - 1], @cells[i]) }
+  claim 5 * (@cells.size - 1) <= @yards <= 7 * (@cells.size - 1)
+
+fn are_neighbors(a: Cell, b: Cell) -> Bool { max((a.x - b.x).abs(), (a.y - b.y).abs()) == 1 }
+
+pub const straight_yards = 5
+pub const diagonal_yards = 7
+
+fn step_yards(from: Cell, to: Cell) -> Int {
+  if from.x == to.x or from.y == to.y { straight_yards } else { diagonal_yards }
+}
+
+pub fn Track.new(start: Cell) -> Track { Track { cells: [start], yards: 0 } }
+
+// This is none if there are no cells, or if there's a gap between two of them.
+pub fn Track.through(cells: [Cell]) -> Track? {
+  var track = Track(try cells.first())
+  for cell in cells[1..] {
+    if not are_neighbors(track.end(), cell) { return none }
+    track.step_to(cell)
+  }
+
+  track
+}
+
+pub fn Track.start(self) -> Cell { @cells[0] }
+pub fn Track.end(self) -> Cell { @cells[@last_step()] }
+pub fn Track.last_step(self) -> Int { @cells.size - 1 }
+
+pub fn Track.step_to(edit self, cell: Cell) {
+  require are_neighbors(@end(), cell)
+
+  @yards += step_yards(@end(), cell)
+  @cells.push(cell)
+}
+
+// Continues in a straight line to `goal`. It stops short at the shore, at the port, or where one
+// more step would make the track longer than `most_yards`.
+pub fn Track.extend_toward(edit self, goal: Cell, banks: Banks, most_yards: Int) {
+  for cell in line_between(@end(), goal) {
+    is_too_far = cell.x > port_column or @yards + step_yards(@end(), cell) > most_yards
+    if is_too_far or not banks.is_water(cell) { return }
+    @step_to(cell)
+  }
+}
+
+// The cells after `from`, up to and including `to`.
+fn line_between(from: Cell, to: Cell) -> List<Cell> {
+  (dx, dy) = (to.x - from.x, to.y - from.y)
+  steps = max(dx.abs(), dy.abs())
+  List.filled_by(steps, i => Cell {
+    x: from.x + divide_rounded(dx * (i + 1), steps),
+    y: from.y + divide_rounded(dy * (i + 1), steps),
+  })
+}
+
+fn divide_rounded(number: Int, divisor: Int) -> Int {
+  (2 * number + divisor).floor_div(2 * divisor)
+}
