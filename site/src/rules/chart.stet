@@ -1,0 +1,107 @@
+// The chart guesses at depths from the soundings alone. This module never sees a river.
+import ./grid { Cell, Depth }
+import ./sand { TripNumber }
+
+pub data Sounding { cell: Cell, depth: Depth, trip: TripNumber }
+
+// How far a guess can be relied on, where 100 is a depth that was measured there on this trip.
+pub type Trust = Int where 0 <= it <= 100
+pub data Guess { depth: Depth, trust: Trust }
+
+// A sounding says nothing about a cell that's this many cells away, or more.
+pub const reach = 18
+
+const utter_doubt = reach * reach
+type Doubt = Int where 0 <= it <= utter_doubt
+
+// A sounding from the last trip is as doubtful as a fresh one about seven cells away.
+const doubt_per_trip = 52
+
+fn Sounding.doubt(self, cell: Cell, trip: TripNumber) -> Doubt {
+  min(@cell.squared_distance(cell) + doubt_per_trip * max(trip - @trip, 0), utter_doubt)
+}
+
+pub fn Sounding.bears_on(self, cell: Cell, trip: TripNumber) -> Bool {
+  claim if result { @cell.squared_distance(cell) < reach * reach }
+  claim if @trip == trip and @cell.squared_distance(cell) < reach * reach { result }
+
+  @doubt(cell, trip) < utter_doubt
+}
+
+fn trust_of(doubt: Doubt) -> Trust { 100 * (utter_doubt - doubt) / utter_doubt }
+
+pub spec fn Sounding.trust(self, cell: Cell, trip: TripNumber) -> Int {
+  trust_of(@doubt(cell, trip))
+}
+
+pub proof fn trust_fades(
+  sounding: Sounding,
+  near: Cell,
+  far: Cell,
+  trip: TripNumber,
+  later: TripNumber,
+) {
+  claim if sounding.cell.squared_distance(near) <= sounding.cell.squared_distance(far) {
+    sounding.trust(far, trip) <= sounding.trust(near, trip)
+  }
+
+  claim if sounding.trip <= trip < later {
+    sounding.trust(near, later) < sounding.trust(near, trip) or sounding.trust(near, later) == 0
+  }
+}
+
+// This falls steeply, so that a near or a fresh sounding outweighs many far or old ones.
+fn weight_of(doubt: Doubt) -> Int {
+  claim result >= 1
+
+  certainty = utter_doubt - doubt
+  1 + 10_000 * certainty * certainty / ((doubt + 2) * (doubt + 16))
+}
+
+// A weighted mean of the soundings that bear on this cell, trusted as far as the best of them.
+pub fn guess_at(soundings: [Sounding], cell: Cell, trip: TripNumber) -> Guess? {
+  claim (result is none) == every sounding in soundings { not sounding.bears_on(cell, trip) }
+  claim if result is some(guess) {
+    (any deeper in soundings { deeper.bears_on(cell, trip) and guess.depth <= deeper.depth })
+      and (any shoaler in soundings {
+        shoaler.bears_on(cell, trip) and shoaler.depth <= guess.depth
+      })
+  }
+
+  claim if result is some(guess) {
+    (any best in soundings { guess.trust == best.trust(cell, trip) })
+      and every sounding in soundings { sounding.trust(cell, trip) <= guess.trust }
+  }
+
+  var weights = 0, weighted_depths = 0
+  var least_doubt: Doubt = utter_doubt
+  for at, sounding in soundings {
+    invariant weights >= 0 and (weights > 0 or weighted_depths == 0)
+    invariant (weights == 0) == every seen in soundings[..at] { not seen.bears_on(cell, trip) }
+    invariant weights == 0 or any seen in soundings[..at] {
+      seen.bears_on(cell, trip) and weighted_depths <= seen.depth * weights
+    }
+
+    invariant weights == 0 or any seen in soundings[..at] {
+      seen.bears_on(cell, trip) and seen.depth * weights <= weighted_depths
+    }
+
+    invariant if weights == 0 {
+      least_doubt == utter_doubt
+    } else {
+      any seen in soundings[..at] { seen.doubt(cell, trip) == least_doubt }
+    }
+
+    invariant every seen in soundings[..at] { least_doubt <= seen.doubt(cell, trip) }
+
+    doubt = sounding.doubt(cell, trip)
+    if doubt == utter_doubt { continue }
+    weight = weight_of(doubt)
+    weights += weight
+    weighted_depths += weight * sounding.depth
+    least_doubt = min(least_doubt, doubt)
+  }
+
+  if weights == 0 { return none }
+  Guess { depth: weighted_depths / weights, trust: trust_of(least_doubt) }
+}
