@@ -1,0 +1,114 @@
+// What every picture on the map is drawn with. A pen counts in cells, with each cell's center at
+// whole numbers. On a screen that's taller than it's wide, the map is turned to flow downward.
+import browser
+import math { tau }
+import ../rules/grid { Cell, columns }
+
+pub type Pen = CanvasRenderingContext2D
+
+pub data Point { x: F64, y: F64 }
+pub Point is vector
+
+pub fn center_of(cell: Cell) -> Point { Point { x: F64(cell.x), y: F64(cell.y) } }
+
+pub const ink = "#2a2118"
+pub const paper = "#fbf4e0"
+pub const red = "#b3301c"
+
+const serif = "'Iowan Old Style', 'Palatino Linotype', Palatino, 'Liberation Serif', serif"
+
+// Wipes a canvas, gives it one pixel for each of the screen's, and returns its pen.
+pub fn clean_pen(canvas: HTMLCanvasElement) -> Pen? {
+  width = screen_pixels(canvas.client_width)
+  height = screen_pixels(canvas.client_height)
+  if canvas.width != width { canvas.width = width }
+  if canvas.height != height { canvas.height = height }
+
+  pen = try canvas.get_context("2d")
+  pen.reset_transform()
+  pen.clear_rect(0, 0, width, height)
+  if height > width {
+    pen.translate(width, 0)
+    pen.rotate(tau / 4.0)
+  }
+
+  scale = F64(max(width, height)) / F64(columns)
+  pen.scale(scale, scale)
+  pen.translate(0.5, 0.5)
+  pen.line_cap = :round
+  pen.line_join = :round
+  pen
+}
+
+fn screen_pixels(css_pixels: Int) -> Int {
+  (F64(css_pixels) * window.device_pixel_ratio).round().to_int_clamped(1)
+}
+
+// Draws with the origin moved and turned, and then puts the pen back as it was.
+pub fn placed(pen: Pen, at: Point, angle: F64, draw: fn()) {
+  pen.save()
+  pen.translate(at.x, at.y)
+  pen.rotate(angle)
+  draw()
+  pen.restore()
+}
+
+// Draws the right way up, however the map is turned.
+pub fn upright(pen: Pen, at: Point, draw: fn()) {
+  is_turned = pen.canvas.height > pen.canvas.width
+  placed(pen, at, if is_turned { -tau / 4.0 } else { 0.0 }, draw)
+}
+
+pub fn outline(pen: Pen, points: [Point]) {
+  pen.begin_path()
+  for point in points { pen.line_to(point.x, point.y) }
+}
+
+pub fn stroke(pen: Pen, color: Str, width: F64, dashes: [F64] = []) {
+  pen.stroke_style = color
+  pen.line_width = width
+  pen.set_line_dash(dashes)
+  pen.stroke()
+}
+
+pub fn fill(pen: Pen, color: Str) {
+  pen.fill_style = color
+  pen.fill()
+}
+
+pub fn disc(pen: Pen, x: F64, y: F64, radius: F64, color: Str) {
+  pen.begin_path()
+  pen.arc(x, y, radius, 0, tau)
+  fill(pen, color)
+}
+
+pub fn box(pen: Pen, x: F64, y: F64, width: F64, height: F64, color: Str) {
+  pen.fill_style = color
+  pen.fill_rect(x, y, width, height)
+}
+
+// Writes text that's centered on a point. It's set large and scaled down, because browsers space
+// tiny letters badly.
+pub fn write(pen: Pen, text: Str, x: F64, y: F64, size: F64, color: Str, style: Str = "bold") {
+  pen.save()
+  pen.translate(x, y)
+  pen.scale(size / 40.0, size / 40.0)
+  pen.font = "{style} 40px {serif}"
+  pen.text_align = :center
+  pen.text_baseline = :middle
+  pen.fill_style = color
+  pen.fill_text(text, 0, 0)
+  pen.restore()
+}
+
+// A slip of paper with a few words on it.
+pub fn sign(pen: Pen, text: Str, at: Point) {
+  width = 1.6 * F64(text.char_count()) + 4.0
+  upright(pen, at, () => {
+    pen.begin_path()
+    pen.round_rect(-width / 2.0, -2.7, width, 5.4, 1.0)
+    fill(pen, paper)
+    stroke(pen, ink, 0.25)
+    write(pen, text, 0.0, 0.2, 3.4, ink, style: "italic bold")
+  })
+}
