@@ -36,7 +36,28 @@ figure { margin: 0 }
 .map {
   position: relative;
   aspect-ratio: 240 / 150;
+  cursor: crosshair;
+  touch-action: none;
+  user-select: none;
   box-shadow: 0 0 0 1px var(--ink), 0 0 0 4px var(--paper), 0 0 0 6px var(--ink), 0 8px 20px #0005;
 }
 
 .map canvas { position: absolute; inset: 0; width: 100%; height: 100% }
+
+aside { display: flex; flex-direction: column; gap: 0.9rem; margin-top: -6px }
+aside p { margin: 0; line-height: 1.35 }
+
+.orders {
+  display: flex;
+  flex-direction: column;
+  gap: 0.7rem;
+  padding: 0.9rem;
+  border: 1px solid var(--rule);
+  border-radius: var(--radius);
+  background: var(--paper);
+}
+
+.orders h2 { font-size: 1.35rem }
+.gauge { display: grid; gap: 0.3rem }
+.gauge p { display: flex; justify-content: space-between; font-weight: bold }
+.gauge progress { width: 100% }

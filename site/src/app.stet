@@ -1,18 +1,19 @@
+import widgets/toasts
+import ./game
 import ./map { RiverMap }
 import ./names
-import ./rules/banks { river_count }
-import ./rules/season { Season }
-
-var season = Season(1 + Random.below(river_count))
+import ./orders { Orders }
 
 view Page() {
   <main class="light">
     <header>
       <hgroup>
         <h1>"Sound the River First"</h1>
-        <p>"{names.river(@season.number)}, river no. {@season.number}"</p>
+        <p>"{names.river(game.season.number)}, river no. {game.season.number}"</p>
       </hgroup>
     </header>
-    <figure><RiverMap season={@season}/></figure>
+    <figure><RiverMap/></figure>
+    <aside><Orders/></aside>
+    <toasts.ToastList/>
   </main>
 }

@@ -1,21 +1,49 @@
 // The map is a stack of canvases, so that each is painted only when its own picture changes.
 import browser
+import ./game
+import ./paint/figures
 import ./paint/pen { clean_pen }
 import ./paint/scenery
-import ./rules/season { Season }
+import ./pencil
+import ./traffic
 
-pub view RiverMap(season: Season) {
+pub view RiverMap() {
   var width = 0
 
   task paint_scenery {
-    restart on season.number, @width
+    restart on game.season.number, @width
 
     await next_draw()
     pen = clean_pen(document.element("canvas#scenery")) else return
-    scenery.paint(pen, season.number, season.banks)
+    scenery.paint(pen, game.season.number, game.season.banks)
   }
 
-  <div class="map" on.mount={ResizeObserver(_ => @width = element.client_width).observe(element)}>
+  task paint_figures {
+    restart on game.soundings, game.trip, @width
+
+    await next_draw()
+    pen = clean_pen(document.element("canvas#figures")) else return
+    figures.paint(pen, game.soundings, game.trip)
+  }
+
+  <div
+    class="map"
+    on.mount={ResizeObserver(_ => @width = element.client_width).observe(element)}
+    on.pointerdown={pencil.press(event)}
+    on.pointermove={pencil.move(event)}
+    on.pointerup={pencil.lift(event)}
+    on.pointercancel={pencil.cancel(event)}
+    on.pointerleave={pencil.leave()}
+  >
     <canvas id="scenery"></canvas>
+    <canvas id="figures"></canvas>
+    <canvas id="traffic" on.mount={await animate(element)}></canvas>
   </div>
+}
+
+fn animate(canvas: HTMLCanvasElement) {
+  loop {
+    _ = await Window.next_frame()
+    traffic.paint(clean_pen(canvas) else return)
+  }
 }

@@ -1,7 +1,7 @@
 // The part of a river that anyone can see. It stays the same all season.
 import random
 import ./curves { Wave, ease }
-import ./grid { Cell, Column, berth, columns }
+import ./grid { Cell, Column, berth, columns, rows }
 import ./lane { Lane }
 
 pub const river_count = 9999
@@ -47,4 +47,10 @@ pub fn Banks.offshore(self, cell: Cell) -> F64 {
 // The first test is in whole numbers, so that a proof can rely on it.
 pub fn Banks.is_water(self, cell: Cell) -> Bool {
   (cell.y - @middle.row_at(cell.x)).abs() <= least_half_width or @offshore(cell) > 0.0
+}
+
+// The nearest cell in the same column that's a little way out from the shore.
+pub fn Banks.nearest_water(self, cell: Cell) -> Cell {
+  y = F64(cell.y).clamp(@north[cell.x] + 3.0, @south[cell.x] - 3.0)
+  Cell { x: cell.x, y: y.round().to_int_clamped(0, rows - 1) }
 }

@@ -12,7 +12,7 @@ import ./track { Track, diagonal_yards }
 pub const line_yards = 900
 pub const launches_a_trip = 4
 
-const steps_between_soundings = 5
+pub const steps_between_soundings = 5
 
 pub data Voyage { load: Load, course: Track, outcome: Outcome }
 

@@ -1,0 +1,34 @@
+// The soundings, as they're written on the chart: whole feet, with the trip's number beside them.
+import browser
+import ../rules/chart { Sounding }
+import ../rules/grid { foot }
+import ../rules/sand { TripNumber }
+import ./pen { Pen, center_of, ink, upright, write }
+
+// Two figures whose squared distance is less than this would overlap.
+const crowded = 20
+
+// Where figures would overlap, the newest is the one that's written.
+fn legible(soundings: [Sounding]) -> List<Sounding> {
+  var kept = List<Sounding>()
+  for sounding in reverse soundings {
+    if kept.all(other => other.cell.squared_distance(sounding.cell) >= crowded) {
+      kept.push(sounding)
+    }
+  }
+
+  kept
+}
+
+pub fn paint(pen: Pen, soundings: [Sounding], trip: TripNumber) {
+  for sounding in legible(soundings) {
+    upright(pen, center_of(sounding.cell), () => paint_figure(pen, sounding, sounding.trip == trip))
+  }
+}
+
+fn paint_figure(pen: Pen, sounding: Sounding, is_fresh: Bool) {
+  feet = "{sounding.depth / foot}"
+  pen.global_alpha = if is_fresh { 1.0 } else { 0.65 }
+  write(pen, feet, -0.4, 0.0, 3.1, ink, style: if is_fresh { "bold" } else { "italic" })
+  write(pen, "{sounding.trip}", 0.3 + 0.8 * F64(feet.size), 1.0, 2.0, "#6b1d10", style: "italic")
+}

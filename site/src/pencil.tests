@@ -1,0 +1,50 @@
+import test_tabs { css, wait }
+import ./playing { drag, draw, gauge, is_marked, open_river, pixel_of, row }
+
+with test_tabs
+
+test "the line is counted as it's drawn, and the boat sounds as it goes" {
+  tab = open_river(1)
+  drag(tab, [(30, 55), (30, 95)])
+  expect gauge(tab) == ["700 yards of line", "4 launches"]
+  expect not is_marked(tab, "figures", (30, 55))
+
+  tab.pointer_up()
+  wait(750ms)
+  expect is_marked(tab, "figures", (30, 55)) and not is_marked(tab, "figures", (30, 95))
+  wait(2s)
+  expect is_marked(tab, "figures", (30, 95)) and not is_marked(tab, "figures", (36, 95))
+  expect gauge(tab) == ["700 yards of line", "3 launches"]
+}
+
+test "a click, or a drag from the land, costs nothing and says what to do" {
+  tab = open_river(1)
+  draw(tab, [(30, 70), (31, 70)])
+  expect tab.is_visible("Press and drag to draw the rowboat’s path.")
+  draw(tab, [(30, 5), (30, 70)])
+  expect tab.is_visible("That’s dry land. Start on the water.")
+  expect gauge(tab) == ["900 yards of line", "4 launches"]
+}
+
+test "after four launches, made without waiting, the boat can only carry on" {
+  tab = open_river(1)
+  for x in [25, 35, 45, 55] { draw(tab, [(x, 65), (x, 75)]) }
+  draw(tab, [(25, 85), (25, 95)])
+  expect tab.is_visible("No launches are left. Drag from the rowboat to carry on.")
+  expect gauge(tab) == ["700 yards of line", "0 launches"]
+  row(tab, [(57, 77), (65, 75)])
+  expect gauge(tab) == ["650 yards of line", "0 launches"]
+}
+
+test "a second finger is ignored, and an interrupted touch spends nothing" {
+  tab = open_river(1)
+  ((x, top), (_, bottom)) = (pixel_of(tab, (30, 60)), pixel_of(tab, (30, 92)))
+  tab.finger_down(css(".map"), x, top)
+  tab.finger_move(css(".map"), x, bottom)
+  tab.finger_down(css(".map"), x + 50.0, top, finger: 2)
+  tab.finger_move(css(".map"), x + 90.0, top, finger: 2)
+  tab.finger_up(finger: 2)
+  expect gauge(tab) == ["740 yards of line", "4 launches"]
+  tab.cancel_touch()
+  expect gauge(tab) == ["900 yards of line", "4 launches"]
+}
