@@ -61,3 +61,20 @@ aside p { margin: 0; line-height: 1.35 }
 .gauge { display: grid; gap: 0.3rem }
 .gauge p { display: flex; justify-content: space-between; font-weight: bold }
 .gauge progress { width: 100% }
+
+.loads { display: grid; grid-template-columns: repeat(4, 1fr); gap: 0.35rem; margin: 0; padding: 0; border: 0 }
+.loads legend { margin-bottom: 0.3rem; padding: 0; color: var(--faded-ink); font: italic 0.92rem var(--font-sans) }
+.loads button { display: grid; gap: 0; height: auto; padding: 0.35rem 0; line-height: 1.15 }
+.loads b { font-size: 1.2rem }
+.loads small { color: inherit }
+.loads [aria-pressed="true"] { border-color: var(--ink); background: var(--ink); color: var(--paper) }
+
+figcaption { display: flex; flex-wrap: wrap; align-items: center; gap: 0.3rem 1.4rem; margin-top: 1rem; color: inherit }
+figcaption p { margin: 0 }
+.reading { flex: 1 0 15rem; font-size: 1.05rem; font-style: italic }
+.stamp { color: var(--faded-ink); font-size: 0.95rem }
+.stamp b { color: var(--ink) }
+.stamp sub { color: #6b1d10; font-style: italic }
+.scale { display: flex; font-size: 0.85rem }
+.scale span { width: 1.5rem; line-height: 1.4rem; text-align: center }
+.too-shallow { background-image: repeating-linear-gradient(45deg, #0000 0 6px, #b3301c88 6px 7px) }

@@ -1,5 +1,6 @@
 import widgets/toasts
 import ./game
+import ./key { MapKey }
 import ./map { RiverMap }
 import ./names
 import ./orders { Orders }
@@ -12,7 +13,7 @@ view Page() {
         <p>"{names.river(game.season.number)}, river no. {game.season.number}"</p>
       </hgroup>
     </header>
-    <figure><RiverMap/></figure>
+    <figure><RiverMap/><MapKey/></figure>
     <aside><Orders/></aside>
     <toasts.ToastList/>
   </main>

@@ -5,6 +5,7 @@ import ./rules/banks { RiverNumber, river_count }
 import ./rules/chart { Sounding }
 import ./rules/grid { Cell, port_column }
 import ./rules/season { Season, steps_between_soundings }
+import ./rules/steamer { Load }
 import ./rules/track { Track }
 
 const rowboat_steps_a_second = 28.0
@@ -19,6 +20,7 @@ pub type Phase = sounding | rowing
 
 pub var season = Season(first_river())
 pub var phase = Phase.sounding
+pub var load = Load.fair
 
 // The line that's being drawn, while the pointer is down.
 pub var stroke: Track? = none
@@ -45,6 +47,8 @@ fn enter(next: Phase) {
   @progress = 0.0
   @unreached = 0
 }
+
+pub fn choose_load(load: Load) { @load = load }
 
 fn on_the_water(cell: Cell) -> Cell {
   @season.banks.nearest_water(Cell { ..cell, x: min(cell.x, port_column) })

@@ -4,7 +4,9 @@ import ./game
 import ./paint/figures
 import ./paint/pen { clean_pen }
 import ./paint/scenery
+import ./paint/wash
 import ./pencil
+import ./rules/survey { Survey }
 import ./traffic
 
 pub view RiverMap() {
@@ -16,6 +18,22 @@ pub view RiverMap() {
     await next_draw()
     pen = clean_pen(document.element("canvas#scenery")) else return
     scenery.paint(pen, game.season.number, game.season.banks)
+  }
+
+  task paint_wash {
+    restart on game.soundings, game.trip, game.load, @width
+
+    await next_draw()
+    pen = clean_pen(document.element("canvas#wash")) else return
+    pen.save()
+    scenery.outline_water(pen, game.season.banks)
+    pen.clip()
+    wash.paint(
+      pen,
+      Survey.from_soundings(game.soundings, game.season.banks, game.trip),
+      game.load.draft,
+    )
+    pen.restore()
   }
 
   task paint_figures {
@@ -36,6 +54,7 @@ pub view RiverMap() {
     on.pointerleave={pencil.leave()}
   >
     <canvas id="scenery"></canvas>
+    <canvas id="wash"></canvas>
     <canvas id="figures"></canvas>
     <canvas id="traffic" on.mount={await animate(element)}></canvas>
   </div>

@@ -1,9 +1,11 @@
 // The panel that says what to do next, and has the buttons for it.
 import ./game
 import ./rules/season { line_yards }
+import ./rules/steamer { Load }
+import ./words
 
 pub view Orders() {
-  <section class="orders"><Sounding/></section>
+  <section class="orders"><Sounding/><Loads/></section>
 }
 
 view Sounding() {
@@ -15,4 +17,20 @@ view Sounding() {
     </p>
     <progress aria-label="Line left" max={line_yards} value={game.line_left}></progress>
   </div>
+}
+
+view Loads() {
+  <fieldset class="loads">
+    <legend>"Bales to carry, and the water they need"</legend>
+    for load in Load.all {
+      <button
+        aria-label="{load.bales} bales, needing {words.feet(load.draft)}"
+        aria-pressed={load == game.load}
+        on.click={game.choose_load(load)}
+      >
+        <b>"{load.bales}"</b>
+        <small>{words.feet(load.draft)}</small>
+      </button>
+    }
+  </fieldset>
 }

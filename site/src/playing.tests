@@ -49,3 +49,8 @@ pub fn is_marked(tab: BrowserTab, canvas: Str, place: Place) -> Bool {
 }
 
 pub fn gauge(tab: BrowserTab) -> List<Text> { tab.texts(css(".gauge span")) }
+
+pub fn reading_at(tab: BrowserTab, place: Place) -> Text {
+  point(tab, place)
+  tab.texts(css(".reading")).join("")
+}

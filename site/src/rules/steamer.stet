@@ -4,11 +4,11 @@ import ./river { River }
 import ./track { Track }
 
 // The draft is how deep she sits in the water.
-pub table Load | label: Str | draft: Depth | bales: Int {
-  light        | "Light"    | 30           | 40
-  fair         | "Fair"     | 50           | 80
-  heavy        | "Heavy"    | 70           | 130
-  full         | "Full"     | 90           | 200
+pub table Load | draft: Depth | bales: Int {
+  light        | 30           | 40
+  fair         | 50           | 80
+  heavy        | 70           | 130
+  full         | 90           | 200
 }
 
 // The hull is five cells wide. Its round forward part meets the bottom first, and the rest follows

@@ -1,0 +1,30 @@
+// The strip below the map, which explains its colors and reads out the place under the pointer.
+import ./game
+import ./paint/wash
+import ./pencil
+import ./rules/grid { foot }
+import ./words
+
+pub view MapKey() {
+  live reading = match pencil.cursor {
+    some(cell) => words.reading(game.soundings, game.season.banks, cell, game.trip)
+    none => "Point at the water to read the chart."
+  }
+
+  <figcaption>
+    <p class="reading" role="status">{@reading}</p>
+    <p class="stamp"><b>"8"</b><sub>"2"</sub>" is 8 ft, on trip 2"</p>
+    <p class="scale" role="img" aria-label="Under {words.feet(game.load.draft)} is hatched in red">
+      for feet in 1..=13 {
+        [red, green, blue] = wash.color_of(feet * foot, game.load.draft)
+        <span
+          class.too-shallow={feet * foot < game.load.draft}
+          style.background-color="rgb({red} {green} {blue})"
+        >
+          "{feet}"
+        </span>
+      }
+      <span>"ft"</span>
+    </p>
+  </figcaption>
+}

@@ -1,0 +1,26 @@
+// How the page puts depths into words.
+import ./rules/banks { Banks }
+import ./rules/chart { Sounding, Trust, guess_at }
+import ./rules/grid { Cell, Depth, foot }
+import ./rules/sand { TripNumber }
+
+pub fn feet(depth: Depth) -> Text {
+  if depth % foot == 0 { "{depth / foot} ft" } else { "{depth / foot}.{depth % foot} ft" }
+}
+
+table kind_of_guess(trust: Trust) -> Str {
+  90..=100 => "A good guess"
+  65..=89  => "A fair guess"
+  else     => "A doubtful guess"
+}
+
+// What the chart has to say about one cell. Pointing at a sounding's figure reads that sounding.
+pub fn reading(soundings: [Sounding], banks: Banks, cell: Cell, trip: TripNumber) -> Text {
+  if not banks.is_water(cell) { return "Dry land." }
+  if soundings.last_where(sounding => sounding.cell.squared_distance(cell) <= 2) is some(found) {
+    return "{feet(found.depth)}, sounded on trip {found.trip}."
+  }
+
+  guess = guess_at(soundings, cell, trip) else return "Unknown water."
+  "{kind_of_guess(guess.trust)}: {feet(guess.depth)}."
+}
