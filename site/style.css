@@ -33,6 +33,10 @@ h1 { font-size: 1.9rem; line-height: 1.1; font-variant: small-caps; letter-spaci
 hgroup p { margin: 0; color: var(--faded-ink); font-style: italic }
 figure { margin: 0 }
 
+.standing { display: flex; gap: 1.6rem; margin: 0; white-space: nowrap }
+.standing dt { color: var(--faded-ink); font-size: 0.9rem; font-style: italic }
+.standing dd { margin: 0; font-size: 1.5rem; font-weight: bold; line-height: 1.1 }
+
 .map {
   position: relative;
   aspect-ratio: 240 / 150;
@@ -47,10 +51,9 @@ figure { margin: 0 }
 aside { display: flex; flex-direction: column; gap: 0.9rem; margin-top: -6px }
 aside p { margin: 0; line-height: 1.35 }
 
+.orders, .orders [role="tabpanel"], .report { display: flex; flex-direction: column; gap: 0.7rem }
+
 .orders {
-  display: flex;
-  flex-direction: column;
-  gap: 0.7rem;
   padding: 0.9rem;
   border: 1px solid var(--rule);
   border-radius: var(--radius);
@@ -58,6 +61,15 @@ aside p { margin: 0; line-height: 1.35 }
 }
 
 .orders h2 { font-size: 1.35rem }
+.orders [role="tab"] { flex: 1; justify-content: center; font-size: 1.1rem; font-weight: bold }
+.orders [role="tabpanel"] { margin: 0; padding: 0 }
+.aside { color: var(--faded-ink); font-style: italic }
+
+/* Both steps take the same room, so that no button moves from under the pointer. */
+[role="tabpanel"] > p { min-height: 3lh }
+.gauge, .tools { height: 2.3rem }
+.tools { display: flex; gap: 0.35rem }
+.tools button { flex: auto; padding-inline: 0.4rem }
 .gauge { display: grid; gap: 0.3rem }
 .gauge p { display: flex; justify-content: space-between; font-weight: bold }
 .gauge progress { width: 100% }

@@ -4,6 +4,7 @@ import ./key { MapKey }
 import ./map { RiverMap }
 import ./names
 import ./orders { Orders }
+import ./rules/sand { trips_a_season }
 
 view Page() {
   <main class="light">
@@ -12,6 +13,10 @@ view Page() {
         <h1>"Sound the River First"</h1>
         <p>"{names.river(game.season.number)}, river no. {game.season.number}"</p>
       </hgroup>
+      <dl class="standing">
+        <div><dt>"Trip"</dt><dd>"{game.trip} of {trips_a_season}"</dd></div>
+        <div><dt>"Bales landed"</dt><dd>{game.tally.with_commas()}</dd></div>
+      </dl>
     </header>
     <figure><RiverMap/><MapKey/></figure>
     <aside><Orders/></aside>

@@ -1,26 +1,36 @@
 // The state of play: the season, and what the player is doing in it.
 import router
+import extra/undo
 import widgets/toasts
 import ./rules/banks { RiverNumber, river_count }
 import ./rules/chart { Sounding }
-import ./rules/grid { Cell, port_column }
-import ./rules/season { Season, steps_between_soundings }
-import ./rules/steamer { Load }
-import ./rules/track { Track }
+import ./rules/grid { Cell, berth, port_column }
+import ./rules/sand { TripNumber }
+import ./rules/season { Season, Voyage, steps_between_soundings }
+import ./rules/steamer { Load, is_whole_course }
+import ./rules/track { Track, diagonal_yards }
 
 const rowboat_steps_a_second = 28.0
+const steamer_steps_a_second = 26.0
 
-// A stroke that starts within this many cells of the rowboat carries on from it.
+// The steamer has wood for about three times the river's length.
+const longest_course_yards = 3000
+
+// A stroke that starts within this many cells of the rowboat, or the course, carries on from it.
 const rowboat_reach = 6
+const course_reach = 3
 
 // A stroke waits until the pointer is this many cells ahead, so that a shaky hand wastes no line.
 const stroke_slack = 3
 
-pub type Phase = sounding | rowing
+// The player draws while sounding and plotting, and watches while rowing and steaming.
+pub type Phase = sounding | rowing | plotting | steaming | stopped
 
 pub var season = Season(first_river())
 pub var phase = Phase.sounding
 pub var load = Load.fair
+pub var course = Track(berth)
+pub var course_history = undo.History<Track>.new()
 
 // The line that's being drawn, while the pointer is down.
 pub var stroke: Track? = none
@@ -32,7 +42,20 @@ pub var progress = 0.0
 // reach.
 var unreached: Size = 0
 
-pub live trip = @season.trip()
+// The rules settle a voyage as she casts off, but the page stays on that trip until it's been seen.
+pub live has_cast_off = @phase is :steaming | :stopped
+pub live trip: TripNumber = if @has_cast_off { @season.voyages.size } else { @season.trip() }
+
+pub live logged: List<Voyage> = if @phase == :steaming {
+  @season.voyages[..@trip - 1]
+} else {
+  @season.voyages[..]
+}
+
+pub live tally = @logged.sum(voyage => voyage.bales_landed())
+
+pub live can_cast_off = @phase == :plotting and is_whole_course(@course)
+pub live is_out_of_wood = @course.yards + diagonal_yards > longest_course_yards
 pub live soundings: List<Sounding> = @season.soundings[..@season.soundings.size - @unreached]
 pub live line_left = @season.line_left() - (@stroke?.yards else 0)
 
@@ -55,8 +78,23 @@ fn on_the_water(cell: Cell) -> Cell {
 }
 
 pub fn begin_stroke(cell: Cell) {
-  if @phase == :rowing { finish_rowing() }
-  begin_rowing_line(cell)
+  // Nobody has to wait for the rowboat before drawing its next path.
+  if @phase == :rowing and @season.can_row() { finish_rowing() }
+  if @phase == :sounding { begin_rowing_line(cell) }
+  if @phase == :plotting { begin_course_leg(cell) }
+}
+
+// A leg starts at the end of the course, unless the press is on the course, to redraw it from
+// there.
+fn begin_course_leg(cell: Cell) {
+  if @course.cut_near(cell, course_reach) is some(kept) {
+    @stroke = kept
+  } else if @can_cast_off {
+    toasts.show("The course is complete. To change it, drag from any point on it.")
+  } else {
+    @stroke = @course
+    pull_stroke(cell)
+  }
 }
 
 fn begin_rowing_line(cell: Cell) {
@@ -73,14 +111,18 @@ fn begin_rowing_line(cell: Cell) {
 
 pub fn pull_stroke(cell: Cell) {
   goal = on_the_water(cell)
-  if edit @stroke is some(track) and track.end().squared_distance(goal) >= stroke_slack.pow(2) {
-    track.extend_toward(goal, @season.banks, @season.line_left())
+  is_course = @phase == :plotting
+  most_yards = if is_course { longest_course_yards } else { @season.line_left() }
+  if edit @stroke is some(track) {
+    if is_course and is_whole_course(track) { return }
+    if track.end().squared_distance(goal) < stroke_slack.pow(2) and goal.x < port_column { return }
+    track.extend_toward(goal, @season.banks, most_yards)
   }
 }
 
 pub fn finish_stroke() {
   track = @stroke.take() else return
-  row(track)
+  if @phase == :plotting { set_course(track) } else { row(track) }
 }
 
 pub fn cancel_stroke() { @stroke = none }
@@ -95,17 +137,55 @@ fn row(track: Track) {
   @unreached = @season.soundings.size - known
 }
 
-fn finish_rowing() { enter(:sounding) }
+fn finish_rowing() {
+  enter(if @season.can_row() { :sounding } else { :plotting })
+}
+
+pub fn start_sounding() {
+  if @phase == :plotting and @season.can_row() { enter(:sounding) }
+}
+
+pub fn start_plotting() {
+  if @phase is :sounding | :rowing { enter(:plotting) }
+}
+
+fn set_course(track: Track) {
+  @stroke = none
+  if track != @course { @course_history.record(replace(edit @course, track)) }
+}
+
+pub fn clear_course() { set_course(Track(berth)) }
+
+pub fn reuse_last_course() {
+  if @season.voyages.last() is some(voyage) { set_course(voyage.course) }
+}
+
+pub fn undo_course() {
+  @stroke = none
+  @course_history.undo(edit @course)
+}
+
+pub fn cast_off() {
+  if @can_cast_off and @season.sail(@course, @load) { enter(:steaming) }
+}
+
+pub fn next_trip() {
+  @course = Track(berth)
+  @course_history.clear()
+  enter(:sounding)
+}
 
 task move_boats {
-  run while @phase == :rowing
+  run while @phase is :rowing | :steaming
 
   var last_frame = await Window.next_frame()
   loop {
     now = await Window.next_frame()
 
     // A hidden tab gets no frames, so a long gap counts as a short one.
-    move_rowboat(min(now - last_frame, 250.0) / 1000.0)
+    seconds = min(now - last_frame, 250.0) / 1000.0
+    if @phase == :rowing { move_rowboat(seconds) }
+    if @phase == :steaming { move_steamer(seconds) }
     last_frame = now
   }
 }
@@ -116,4 +196,11 @@ fn move_rowboat(seconds: F64) {
   steps_left = (F64(track.last_step()) - @progress).ceil().to_int_clamped(0)
   @unreached = steps_left.ceil_div(steps_between_soundings)
   if steps_left == 0 { finish_rowing() }
+}
+
+fn move_steamer(seconds: F64) {
+  voyage = @season.voyages.last() else return
+  gathering_way = min(0.3 + @progress / 12.0, 1.0)
+  @progress += steamer_steps_a_second * gathering_way * seconds
+  if @progress >= F64(voyage.steps_made()) { enter(:stopped) }
 }

@@ -1,11 +1,48 @@
 // The panel that says what to do next, and has the buttons for it.
+import icons { Icon }
+import widgets/tabs
 import ./game
-import ./rules/season { line_yards }
+import ./names
+import ./rules/season { Voyage, line_yards }
 import ./rules/steamer { Load }
 import ./words
 
+table Job | label: Str {
+  sound   | "1. Sound"
+  steer   | "2. Steer"
+}
+
 pub view Orders() {
-  <section class="orders"><Sounding/><Loads/></section>
+  <section class="orders" aria-label="Orders" tabindex="-1">
+    if game.has_cast_off and game.season.voyages.last() is some(voyage) {
+      <Report voyage={voyage}/>
+    } else {
+      <Planning/>
+    }
+  </section>
+}
+
+view Planning() {
+  live job = if game.phase == :plotting { Job.steer } else { Job.sound }
+  live finished_jobs: List<Int> = if game.season.can_row() or @job == :sound {
+    []
+  } else {
+    [Int(Job.sound)]
+  }
+
+  <tabs.Tabs
+    id="job"
+    aria-label="Steps of a trip"
+    items={Job.all}
+    selected={@job}
+    disabled={@finished_jobs}
+    on.select={if value == :steer { game.start_plotting() } else { game.start_sounding() }}
+  >
+    view label(item) { {item.label} }
+  </tabs.Tabs>
+  <tabs.Panel id="job">
+    if @job == :steer { <Steering/> } else { <Sounding/> }
+  </tabs.Panel>
 }
 
 view Sounding() {
@@ -17,6 +54,57 @@ view Sounding() {
     </p>
     <progress aria-label="Line left" max={line_yards} value={game.line_left}></progress>
   </div>
+  <Loads/>
+  <button class.primary={not game.season.rowed.is_empty()} on.click={game.start_plotting()}>
+    "Plot the course"<Icon name={icons.arrow_right}/>
+  </button>
+}
+
+view Steering() {
+  <p>
+    if game.can_cast_off {
+      "Once she casts off, there’s no turning her. To change the course, drag from any point on it."
+    } else if game.is_out_of_wood {
+      "She hasn’t the wood for so long a course. Undo it, or clear it."
+    } else {
+      "Drag from the steamer’s bow to the buoys at {names.port(game.season.number)}. Keep her clear of the red."
+    }
+  </p>
+  <div class="tools">
+    <button disabled={not game.course_history.can_undo()} on.click={game.undo_course()}>
+      "Undo"
+    </button>
+    <button disabled={game.course.yards == 0} on.click={game.clear_course()}>"Clear"</button>
+    <button disabled={game.trip == 1} on.click={game.reuse_last_course()}>"Last course"</button>
+  </div>
+  <Loads/>
+  <button class="primary" disabled={not game.can_cast_off} on.click={game.cast_off()}>
+    <Icon name={icons.ship_wheel}/>"Cast off"
+  </button>
+}
+
+view Report(voyage: Voyage) {
+  live bales = voyage.load.bales
+  live draft = words.feet(voyage.load.draft)
+
+  <div class="report" role="status">
+    if game.phase == :steaming {
+      <h2>"Under way"</h2>
+      <p>"She carries {@bales} bales, and needs {@draft} of water all the way."</p>
+    } else if voyage.outcome == :arrived {
+      <h2 class="success">"Safe in port"</h2>
+      <p>"{@bales} bales are landed at {names.port(game.season.number)}."</p>
+    } else {
+      <h2 class="danger">"Hard aground!"</h2>
+      <p>"She found less than {@draft} of water. All {@bales} bales go overboard to float her."</p>
+    }
+  </div>
+  if game.phase == :stopped and not game.season.is_over() {
+    <p class="aside">"The bars will creep downstream before she’s back."</p>
+    <button class="primary" autofocus on.click={game.next_trip()}>
+      "Begin trip {game.trip + 1}"
+    </button>
+  }
 }
 
 view Loads() {

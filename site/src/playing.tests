@@ -1,5 +1,8 @@
 // Steps that the page tests share. Places on the map are given in cells.
-import test_tabs { BrowserTab, TestColor, css, open_tab, wait }
+import test_tabs { BrowserTab, TestColor, becomes_true, css, open_tab, wait }
+import ./rules/river { River }
+
+const one_frame = 250ms
 
 pub type Place = (Int, Int)
 
@@ -44,6 +47,7 @@ pub fn color(tab: BrowserTab, canvas: Str, place: Place) -> TestColor {
 
 // Whether a canvas has anything drawn within a cell of this place, to the left or right.
 pub fn is_marked(tab: BrowserTab, canvas: Str, place: Place) -> Bool {
+  wait(one_frame)
   (x, y) = pixel_of(tab, place)
   9.any_below(i => tab.color_at(css("#{canvas}"), x + F64(i - 4), y).a > 100)
 }
@@ -53,4 +57,20 @@ pub fn gauge(tab: BrowserTab) -> List<Text> { tab.texts(css(".gauge span")) }
 pub fn reading_at(tab: BrowserTab, place: Place) -> Text {
   point(tab, place)
   tab.texts(css(".reading")).join("")
+}
+
+// The trip and the tally.
+pub fn standing(tab: BrowserTab) -> List<Text> { tab.texts(css(".standing dd")) }
+
+// Places along the true channel, which only a test can know.
+pub fn channel(number: Int, trip: Int) -> List<Place> {
+  lane = River(number, trip).channel
+  List.filled_by(22, i => (20 + 10 * i, lane.row_at(20 + 10 * i)))
+}
+
+pub fn sail(tab: BrowserTab, course: [Place]) {
+  tab.click("2. Steer")
+  draw(tab, course)
+  tab.click("Cast off")
+  expect becomes_true(15s, () => not tab.is_visible("Under way"))
 }

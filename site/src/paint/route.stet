@@ -18,10 +18,18 @@ fn point_at(track: Track, progress: F64) -> Point {
   from + (to - from) * (progress - F64(step)).clamp(0.0, 1.0)
 }
 
-// A boat points from where it was `length` steps ago, to just ahead of where it is.
-pub fn pose_at(track: Track, progress: F64, length: F64) -> Pose {
-  direction = point_at(track, progress + 1.0) - point_at(track, progress - length)
-  Pose { at: point_at(track, progress), heading: direction.y.atan2(direction.x) }
+fn bearing(from: Point, to: Point) -> F64 { (to.y - from.y).atan2(to.x - from.x) }
+
+pub fn rowboat_pose(track: Track, progress: F64) -> Pose {
+  heading = bearing(point_at(track, progress - 3.0), point_at(track, progress + 1.0))
+  Pose { at: point_at(track, progress), heading }
+}
+
+// Her stern follows her bow along the course. At first it's still upstream of the berth.
+pub fn steamer_pose(course: Track, progress: F64) -> Pose {
+  stern_progress = progress - 11.0
+  stern = point_at(course, stern_progress) + Point { x: min(stern_progress, 0.0), y: 0.0 }
+  Pose { at: point_at(course, progress), heading: bearing(stern, point_at(course, progress)) }
 }
 
 pub fn points(track: Track) -> List<Point> {

@@ -5,7 +5,7 @@ import ./route
 
 // The oars swing as `progress` grows.
 pub fn paint(pen: Pen, track: Track, progress: F64) {
-  pose = route.pose_at(track, progress, 3.0)
+  pose = route.rowboat_pose(track, progress)
   placed(pen, pose.at, pose.heading, () => {
     // The lead is cast over the bow, so the boat lies just behind the place that it sounds.
     pen.translate(-4.4, 0.0)

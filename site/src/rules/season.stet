@@ -20,6 +20,14 @@ pub fn Voyage.bales_landed(self) -> Int {
   if @outcome == :arrived { @load.bales } else { 0 }
 }
 
+// How many steps of her course she made.
+pub fn Voyage.steps_made(self) -> Int {
+  match @outcome {
+    :arrived => @course.last_step()
+    :aground(step, _) => step
+  }
+}
+
 pub type Season {
   pub readonly number: RiverNumber,
   pub readonly banks: Banks,

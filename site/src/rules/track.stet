@@ -50,6 +50,13 @@ pub fn Track.extend_toward(edit self, goal: Cell, banks: Banks, most_yards: Int)
   }
 }
 
+// The track as far as the point that's nearest to `cell`, if it passes within `reach` of it.
+pub fn Track.cut_near(self, cell: Cell, reach: Int) -> Track? {
+  nearest = try @cells.min_by(other => other.squared_distance(cell))
+  if nearest.squared_distance(cell) > reach * reach { return none }
+  Track.through(@cells[..=try @cells.find_last_where(other => other == nearest)])
+}
+
 // The cells after `from`, up to and including `to`.
 fn line_between(from: Cell, to: Cell) -> List<Cell> {
   (dx, dy) = (to.x - from.x, to.y - from.y)

@@ -32,3 +32,10 @@ test "cells with a gap or a repeat aren't a track" {
   expect Track.through([berth, berth]) is none
   expect Track.through([berth, Cell { x: 22, y: 75 }]) is none
 }
+
+test "a track is cut where it passes nearest" {
+  var track = Track(berth)
+  track.extend_toward(Cell { x: 40, y: 75 }, Banks(1), 1000)
+  expect track.cut_near(Cell { x: 30, y: 78 }, 3)?.yards == 50
+  expect track.cut_near(Cell { x: 30, y: 79 }, 3) is none
+}

@@ -1,0 +1,72 @@
+import test_tabs { wait }
+import ./playing { channel, color, draw, gauge, is_marked, open_river, reading_at, sail, standing }
+
+with test_tabs
+
+test "a trip down the channel lands its cargo, but not before she's seen to arrive" {
+  tab = open_river(1)
+  tab.click("200 bales, needing 9 ft")
+  tab.click("Plot the course")
+  expect tab.is_disabled("Cast off")
+  draw(tab, channel(1, 1))
+  tab.double_click("Cast off")
+  wait(4s)
+  expect tab.is_visible("Under way") and standing(tab) == ["1 of 6", "0"]
+  wait(6s)
+  expect tab.is_visible("200 bales are landed at Port Clemens.")
+    and standing(tab) == ["1 of 6", "200"]
+  tab.click("Begin trip 2")
+  expect standing(tab) == ["2 of 6", "200"]
+}
+
+test "a sounding of 6.2 feet stops a steamer that needs 7, and is fainter on the next trip" {
+  tab = open_river(1)
+  playing.row(tab, [(41, 80), (45, 80)])
+  tab.click("130 bales, needing 7 ft")
+  sail(tab, [(20, 75), (45, 80)] + channel(1, 1)[4..])
+  expect tab.is_visible(
+    "She found less than 7 ft of water. All 130 bales go overboard to float her."
+  )
+
+  tab.click("Begin trip 2")
+  expect standing(tab) == ["2 of 6", "0"] and gauge(tab) == ["900 yards of line", "4 launches"]
+  expect reading_at(tab, (45, 80)) == "6.2 ft, sounded on trip 1."
+  expect 165 < color(tab, "wash", (45, 80)).a < 185
+}
+
+test "a course can be clicked out, redrawn from its middle, undone and cleared" {
+  tab = open_river(1)
+  tab.click("Plot the course")
+  expect tab.is_disabled("Undo") and tab.is_disabled("Clear") and tab.is_disabled("Last course")
+  draw(tab, [(60, 75)])
+  expect is_marked(tab, "traffic", (55, 75))
+  draw(tab, [(40, 75), (40, 90)])
+  expect is_marked(tab, "traffic", (40, 85)) and not is_marked(tab, "traffic", (55, 75))
+  tab.click("Undo")
+  expect is_marked(tab, "traffic", (55, 75)) and not is_marked(tab, "traffic", (40, 85))
+  tab.click("Clear")
+  expect not is_marked(tab, "traffic", (55, 75))
+}
+
+test "a new trip starts with no course, and can take the last one" {
+  tab = open_river(1)
+  sail(tab, channel(1, 1))
+  tab.click("Begin trip 2")
+  tab.click("Plot the course")
+  expect tab.is_disabled("Cast off") and tab.is_disabled("Undo")
+  tab.click("Last course")
+  draw(tab, [(30, 95)])
+  expect tab.is_visible("The course is complete. To change it, drag from any point on it.")
+  expect tab.is_enabled("Cast off")
+}
+
+test "the player can go back to sounding until the line runs out" {
+  tab = open_river(1)
+  tab.click("Plot the course")
+  draw(tab, [(60, 75)])
+  tab.click("1. Sound")
+  draw(tab, List.filled_by(8, i => (30, 55 + 40 * (i % 2))))
+  expect gauge(tab) == ["0 yards of line", "3 launches"]
+  wait(8s)
+  expect tab.is_disabled("1. Sound") and tab.is_enabled("Clear")
+}
