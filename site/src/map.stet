@@ -7,7 +7,7 @@ import ./paint/scenery
 import ./paint/wash
 import ./pencil
 import ./rules/survey { Survey }
-import ./traffic
+import ./traffic { Times }
 
 pub view RiverMap() {
   var width = 0
@@ -61,8 +61,15 @@ pub view RiverMap() {
 }
 
 fn animate(canvas: HTMLCanvasElement) {
+  var stopped_at = 0.0
   loop {
-    _ = await Window.next_frame()
-    traffic.paint(clean_pen(canvas) else return)
+    now = (await Window.next_frame()) / 1000.0
+    if game.phase != :stopped { stopped_at = now }
+
+    // For someone who asks for less motion the boats still move, but the water and smoke keep
+    // still.
+    is_calm = Window.matches_media("(prefers-reduced-motion: reduce)")
+    times = if is_calm { Times {} } else { Times { seconds: now, stopped: now - stopped_at } }
+    traffic.paint(clean_pen(canvas) else return, times)
   }
 }

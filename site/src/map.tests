@@ -1,7 +1,9 @@
-import test_tabs { css }
-import ./playing { color, open_river, reading_at, row }
-import ./rules/grid { Cell }
+import test_tabs { TestColor, css, wait }
+import ./playing { channel, color, draw, open_river, reading_at, row }
+import ./rules/grid { Cell, berth }
 import ./rules/river { River }
+import ./rules/steamer
+import ./rules/track { Track }
 
 with test_tabs
 
@@ -33,4 +35,22 @@ test "water turns red when it's too shallow for the chosen load" {
   tab.click("130 bales, needing 7 ft")
   risky = color(tab, "wash", (45, 80))
   expect risky.r > risky.b + 60 and tab.count(css(".too-shallow")) == 6
+}
+
+test "a cross marks where she struck, but not before she does" {
+  river = River(1, 1)
+  var course = Track(berth)
+  course.extend_toward(Cell { x: 45, y: 80 }, river.banks, 1000)
+  :aground(_, shoal) = steamer.run(river, course, :heavy) else panic("she needs 7 feet")
+
+  tab = open_river(1)
+  tab.click("130 bales, needing 7 ft")
+  tab.click("Plot the course")
+  draw(tab, [(20, 75), (45, 80)] + channel(1, 1)[4..])
+  tab.click("Cast off")
+  red = TestColor { r: 179, g: 48, b: 28, a: 255 }
+  wait(500ms)
+  expect color(tab, "traffic", (shoal.x, shoal.y)) != red
+  wait(3s)
+  expect color(tab, "traffic", (shoal.x, shoal.y)) == red
 }

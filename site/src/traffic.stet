@@ -1,40 +1,89 @@
 // Paints whatever moves on the map, from the state of play. It runs for every frame.
 import ./game
-import ./paint/pen { Pen, center_of }
-import ./paint/route { Pose }
+import ./paint/effects
+import ./paint/pen { Pen, Point, center_of, sign }
+import ./paint/route
 import ./paint/rowboat
 import ./paint/steamboat
 import ./rules/grid { berth }
+import ./rules/season { Voyage }
+import ./rules/track { Track }
+import ./words
 
-pub fn paint(pen: Pen) {
-  match game.phase {
-    :sounding | :rowing => paint_rowing(pen)
-    :plotting => steamboat.paint_course(pen, game.stroke else game.course)
-    :steaming | :stopped => return paint_voyage(pen)
-  }
+// `seconds` is how long the page has been open, and `stopped` is how long the steamer has lain at
+// the end of her run.
+pub data Times { seconds: F64 = 0.0, stopped: F64 = 0.0 }
 
-  steamboat.paint(pen, Pose { at: center_of(berth), heading: 0.0 }, game.load.bales, 0.0)
-}
-
-fn paint_rowing(pen: Pen) {
-  if game.stroke is some(line) { rowboat.paint_line(pen, line) }
-  track = game.season.rowed.last() else return
-  if game.phase == :rowing {
-    rowboat.paint_line(pen, track, from: game.progress)
-    rowboat.paint(pen, track, game.progress)
+pub fn paint(pen: Pen, times: Times) {
+  effects.paint_current(pen, game.season.banks, times.seconds)
+  if game.has_cast_off and game.season.voyages.last() is some(voyage) {
+    paint_voyage(pen, voyage, times)
   } else {
-    rowboat.paint(pen, track, F64(track.last_step()))
+    if game.phase == :plotting { paint_plotting(pen, times.seconds) }
+    paint_steamer(pen, Track(berth), 0.0, game.load.bales, times.seconds)
+    if game.phase != :plotting { paint_rowing(pen, times.seconds) }
+  }
+
+  for voyage in game.logged {
+    if voyage.outcome is :aground(_, shoal) { effects.paint_cross(pen, shoal) }
   }
 }
 
-fn paint_voyage(pen: Pen) {
-  voyage = game.season.voyages.last() else return
+fn paint_rowing(pen: Pen, seconds: F64) {
+  if game.stroke is some(line) {
+    rowboat.paint_line(pen, line)
+  } else if game.season.soundings.is_empty() {
+    paint_invitation(pen, seconds)
+  }
+
+  track = game.season.rowed.last() else return
+  if game.phase != :rowing { return rowboat.paint(pen, track, F64(track.last_step())) }
+  rowboat.paint_line(pen, track, from: game.progress)
+  rowboat.paint(pen, track, game.progress)
+  if game.soundings.last() is some(cast) and track.cells.has(cast.cell) {
+    above = route.rowboat_pose(track, game.progress).at + Point { x: -8.0, y: -9.0 }
+    sign(pen, words.leadsmans_call(cast.depth), above)
+  }
+}
+
+// Shows a new player what to do, by drawing a line across the river again and again.
+fn paint_invitation(pen: Pen, seconds: F64) {
+  middle = game.season.banks.center(70)
+  from = Point { x: 62.0, y: middle - 20.0 }
+  to = from + Point { x: 14.0, y: 40.0 } * min((seconds / 2.0 + 1.0).floor_mod(1.6), 1.0)
+  rowboat.paint_dashes(pen, [from, to])
+  effects.paint_ring(pen, to, 0.1)
+  sign(pen, "Drag across the river to sound it", Point {
+    x: 104.0,
+    y: game.season.banks.center(104),
+  })
+}
+
+fn paint_plotting(pen: Pen, seconds: F64) {
+  steamboat.paint_course(pen, game.stroke else game.course)
+  if game.stroke is not none or game.can_cast_off { return }
+  end = center_of(game.course.end())
+  effects.paint_ring(pen, end, (seconds / 1.4 + 0.5).floor_mod(1.0))
+  if game.course.yards == 0 { sign(pen, "Drag from here", end + Point { x: 10.0, y: 9.0 }) }
+}
+
+fn paint_voyage(pen: Pen, voyage: Voyage, times: Times) {
   steamboat.paint_course(pen, voyage.course)
-  progress = if game.phase == :stopped { F64(voyage.steps_made()) } else { game.progress }
-  steamboat.paint(
-    pen,
-    route.steamer_pose(voyage.course, progress),
-    voyage.load.bales,
-    progress / 3.0,
-  )
+  if game.phase == :steaming {
+    effects.paint_wake(pen, voyage.course, game.progress)
+    return paint_steamer(pen, voyage.course, game.progress, voyage.load.bales, times.seconds)
+  }
+
+  if voyage.outcome is :aground(_, shoal) {
+    effects.paint_flotsam(pen, game.season.banks, shoal, voyage.load.bales, times.stopped)
+    effects.paint_ring(pen, center_of(shoal), times.stopped.floor_mod(1.0))
+  }
+
+  paint_steamer(pen, voyage.course, F64(voyage.steps_made()), voyage.bales_landed(), times.seconds)
+}
+
+fn paint_steamer(pen: Pen, course: Track, progress: F64, bales: Int, seconds: F64) {
+  steamboat.paint(pen, route.steamer_pose(course, progress), bales, progress / 3.0)
+  trail = if game.phase == :steaming { 26.0 } else { 0.0 }
+  effects.paint_smoke(pen, course, progress, trail, seconds)
 }

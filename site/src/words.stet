@@ -24,3 +24,12 @@ pub fn reading(soundings: [Sounding], banks: Banks, cell: Cell, trip: TripNumber
   guess = guess_at(soundings, cell, trip) else return "Unknown water."
   "{kind_of_guess(guess.trust)}: {feet(guess.depth)}."
 }
+
+// A leadsman counts deep water in fathoms of six feet, and shoal water in feet.
+pub table leadsmans_call(depth: Depth) -> Text {
+  0..=19    => "No water!"
+  20..=104  => "{depth / foot} feet!"
+  105..=119 => "Quarter less twain!"
+  120..=134 => "Mark twain!"
+  else      => "Quarter twain!"
+}

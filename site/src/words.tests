@@ -8,3 +8,5 @@ test "a reading tells a measurement from a guess" {
   expect reading(soundings, banks, Cell { x: 28, y: 75 }, 2) == "Unknown water."
   expect reading(soundings, banks, Cell { x: 10, y: 5 }, 2) == "Dry land."
 }
+
+expect [leadsmans_call(69), leadsmans_call(120)] == ["6 feet!", "Mark twain!"]

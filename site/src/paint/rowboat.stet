@@ -31,7 +31,11 @@ pub fn paint(pen: Pen, track: Track, progress: F64) {
 
 // The part of a track that's still to be rowed.
 pub fn paint_line(pen: Pen, track: Track, from: F64 = 0.0) {
-  outline(pen, route.points(track)[from.to_int_clamped(0, track.last_step())..])
+  paint_dashes(pen, route.points(track)[from.to_int_clamped(0, track.last_step())..])
+}
+
+pub fn paint_dashes(pen: Pen, points: [Point]) {
+  outline(pen, points)
   stroke(pen, ink, 1.0)
   stroke(pen, paper, 0.55, dashes: [0.8, 0.9])
 }
