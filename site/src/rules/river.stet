@@ -66,6 +66,6 @@ fn River.natural_depth(self, cell: Cell) -> Depth {
   open_water = @sand.feet_of_water(cell.x, F64(cell.y) - @banks.center(cell.x), @trip)
   dredged = blend(12.0, open_water, ease(from_landing, -4.0, 20.0))
   shelved = dredged * ease(@banks.offshore(cell), -2.0, 9.0)
-  scoured = blend(shelved, 11.5 + 0.25 * dredged, ease(from_current, 13.0, 2.5))
+  scoured = blend(shelved, 11.5 + 0.25 * dredged, ease(from_current, 14.5, 3.0))
   (scoured * F64(foot)).round().to_int_clamped(0, greatest_depth)
 }

@@ -28,8 +28,8 @@ pub fn Sand.new(number: RiverNumber) -> Sand {
     bars,
     ripple: Wave(edit rng, 1.2, 95.0),
     cross_ripple: Wave(edit rng, 0.9, 62.0),
-    swing: Wave(edit rng, 18.0, 150.0),
-    wobble: Wave(edit rng, 4.0, 68.0),
+    swing: Wave(edit rng, 19.0, 175.0),
+    wobble: Wave(edit rng, 3.0, 80.0),
   }
 }
 

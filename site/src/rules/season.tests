@@ -65,3 +65,26 @@ test "the season ends after six trips, and only then shows the river" {
   expect season.revealed_river(3)?.channel == River(1, 3).channel
   expect not season.sail_the_channel(:full) and not season.row(across(20, 60, 65))
 }
+
+// A plain pilot, who sounds across the river four times, and steers for the deepest water found.
+fn arrives_by_sounding(number: RiverNumber, load: Load) -> Bool {
+  var season = Season(number), course = Track(berth)
+  for x in [58, 102, 146, 190] {
+    middle = season.banks.middle.row_at(x)
+    var line = Track(Cell { x, y: middle - 20 })
+    line.extend_toward(Cell { x, y: middle + 20 }, season.banks, season.line_left())
+    expect season.row(line)
+    deepest = season.soundings.filter(it => it.cell.x == x).max_by(it => it.depth)
+    course.extend_toward(deepest?.cell else panic("it was just sounded"), season.banks, 9999)
+  }
+
+  course.extend_toward(Cell { x: 226, y: season.banks.middle.row_at(226) }, season.banks, 9999)
+  expect season.sail(course, load)
+  season.voyages[0].outcome == :arrived
+}
+
+test "one trip's soundings usually get a light load through, and seldom a full one" {
+  numbers = List.filled_by(100, i => i + 1)
+  expect numbers.count(number => arrives_by_sounding(number, :light)) >= 90
+  expect 10 <= numbers.count(number => arrives_by_sounding(number, :full)) <= 45
+}
