@@ -1,4 +1,5 @@
 import widgets/toasts
+import ./career
 import ./game
 import ./key { MapKey }
 import ./map { RiverMap }
@@ -11,7 +12,7 @@ view Page() {
     <header>
       <hgroup>
         <h1>"Sound the River First"</h1>
-        <p>"{names.river(game.season.number)}, river no. {game.season.number}"</p>
+        <p>"{names.river(career.season.number)}, river no. {career.season.number}"</p>
       </hgroup>
       <dl class="standing">
         <div><dt>"Trip"</dt><dd>"{game.trip} of {trips_a_season}"</dd></div>

@@ -1,12 +1,11 @@
-// The state of play: the season, and what the player is doing in it.
-import router
+// What the player is doing on this trip.
 import extra/undo
 import widgets/toasts
-import ./rules/banks { RiverNumber, river_count }
+import ./career
 import ./rules/chart { Sounding }
 import ./rules/grid { Cell, berth, port_column }
 import ./rules/sand { TripNumber }
-import ./rules/season { Season, Voyage, steps_between_soundings }
+import ./rules/season { Voyage, steps_between_soundings }
 import ./rules/steamer { Load, is_whole_course }
 import ./rules/track { Track, diagonal_yards }
 
@@ -26,8 +25,7 @@ const stroke_slack = 3
 // The player draws while sounding and plotting, and watches while rowing and steaming.
 pub type Phase = sounding | rowing | plotting | steaming | stopped
 
-pub var season = Season(first_river())
-pub var phase = Phase.sounding
+pub var phase: Phase = opening_phase()
 pub var load = Load.fair
 pub var course = Track(berth)
 pub var course_history = undo.History<Track>.new()
@@ -44,24 +42,32 @@ var unreached: Size = 0
 
 // The rules settle a voyage as she casts off, but the page stays on that trip until it's been seen.
 pub live has_cast_off = @phase is :steaming | :stopped
-pub live trip: TripNumber = if @has_cast_off { @season.voyages.size } else { @season.trip() }
+
+pub live trip: TripNumber = if @has_cast_off {
+  career.season.voyages.size
+} else {
+  career.season.trip()
+}
 
 pub live logged: List<Voyage> = if @phase == :steaming {
-  @season.voyages[..@trip - 1]
+  career.season.voyages[..@trip - 1]
 } else {
-  @season.voyages[..]
+  career.season.voyages[..]
 }
 
 pub live tally = @logged.sum(voyage => voyage.bales_landed())
 
 pub live can_cast_off = @phase == :plotting and is_whole_course(@course)
 pub live is_out_of_wood = @course.yards + diagonal_yards > longest_course_yards
-pub live soundings: List<Sounding> = @season.soundings[..@season.soundings.size - @unreached]
-pub live line_left = @season.line_left() - (@stroke?.yards else 0)
 
-fn first_river() -> RiverNumber { linked_river() else (1 + Random.below(river_count)) }
+pub live soundings: List<Sounding> =
+  career.season.soundings[..career.season.soundings.size - @unreached]
 
-fn linked_river() -> RiverNumber? { RiverNumber.of(try router.query("river")?.to_int()) }
+pub live line_left = career.season.line_left() - (@stroke?.yards else 0)
+
+fn opening_phase() -> Phase {
+  if career.season.can_row() { :sounding } else { :plotting }
+}
 
 // A stroke belongs to the phase that it began in, and so does a boat's progress.
 fn enter(next: Phase) {
@@ -74,12 +80,12 @@ fn enter(next: Phase) {
 pub fn choose_load(load: Load) { @load = load }
 
 fn on_the_water(cell: Cell) -> Cell {
-  @season.banks.nearest_water(Cell { ..cell, x: min(cell.x, port_column) })
+  career.season.banks.nearest_water(Cell { ..cell, x: min(cell.x, port_column) })
 }
 
 pub fn begin_stroke(cell: Cell) {
   // Nobody has to wait for the rowboat before drawing its next path.
-  if @phase == :rowing and @season.can_row() { finish_rowing() }
+  if @phase == :rowing and career.season.can_row() { finish_rowing() }
   if @phase == :sounding { begin_rowing_line(cell) }
   if @phase == :plotting { begin_course_leg(cell) }
 }
@@ -98,11 +104,11 @@ fn begin_course_leg(cell: Cell) {
 }
 
 fn begin_rowing_line(cell: Cell) {
-  if @season.rowboat() is some(boat) and boat.squared_distance(cell) <= rowboat_reach.pow(2) {
+  if career.season.rowboat() is some(boat) and boat.squared_distance(cell) <= rowboat_reach.pow(2) {
     @stroke = Track(boat)
-  } else if @season.launches_left == 0 {
+  } else if career.season.launches_left == 0 {
     toasts.show("No launches are left. Drag from the rowboat to carry on.")
-  } else if @season.banks.is_water(cell) {
+  } else if career.season.banks.is_water(cell) {
     @stroke = Track(on_the_water(cell))
   } else {
     toasts.show("That’s dry land. Start on the water.")
@@ -112,11 +118,11 @@ fn begin_rowing_line(cell: Cell) {
 pub fn pull_stroke(cell: Cell) {
   goal = on_the_water(cell)
   is_course = @phase == :plotting
-  most_yards = if is_course { longest_course_yards } else { @season.line_left() }
+  most_yards = if is_course { longest_course_yards } else { career.season.line_left() }
   if edit @stroke is some(track) {
     if is_course and is_whole_course(track) { return }
     if track.end().squared_distance(goal) < stroke_slack.pow(2) and goal.x < port_column { return }
-    track.extend_toward(goal, @season.banks, most_yards)
+    track.extend_toward(goal, career.season.banks, most_yards)
   }
 }
 
@@ -128,21 +134,19 @@ pub fn finish_stroke() {
 pub fn cancel_stroke() { @stroke = none }
 
 fn row(track: Track) {
-  known = @season.soundings.size
-  if not @season.row(track) {
+  known = career.season.soundings.size
+  if not career.make_move(:row(track.cells)) {
     return toasts.show("Press and drag to draw the rowboat’s path.")
   }
 
   enter(:rowing)
-  @unreached = @season.soundings.size - known
+  @unreached = career.season.soundings.size - known
 }
 
-fn finish_rowing() {
-  enter(if @season.can_row() { :sounding } else { :plotting })
-}
+fn finish_rowing() { enter(opening_phase()) }
 
 pub fn start_sounding() {
-  if @phase == :plotting and @season.can_row() { enter(:sounding) }
+  if @phase == :plotting and career.season.can_row() { enter(:sounding) }
 }
 
 pub fn start_plotting() {
@@ -157,7 +161,7 @@ fn set_course(track: Track) {
 pub fn clear_course() { set_course(Track(berth)) }
 
 pub fn reuse_last_course() {
-  if @season.voyages.last() is some(voyage) { set_course(voyage.course) }
+  if career.season.voyages.last() is some(voyage) { set_course(voyage.course) }
 }
 
 pub fn undo_course() {
@@ -166,13 +170,19 @@ pub fn undo_course() {
 }
 
 pub fn cast_off() {
-  if @can_cast_off and @season.sail(@course, @load) { enter(:steaming) }
+  if @can_cast_off and career.make_move(:sail(@course.cells, @load)) { enter(:steaming) }
 }
 
 pub fn next_trip() {
   @course = Track(berth)
   @course_history.clear()
-  enter(:sounding)
+  enter(opening_phase())
+}
+
+task follow_the_season {
+  restart on career.times_replaced
+
+  next_trip()
 }
 
 task move_boats {
@@ -191,7 +201,7 @@ task move_boats {
 }
 
 fn move_rowboat(seconds: F64) {
-  track = @season.rowed.last() else return
+  track = career.season.rowed.last() else return
   @progress += rowboat_steps_a_second * seconds
   steps_left = (F64(track.last_step()) - @progress).ceil().to_int_clamped(0)
   @unreached = steps_left.ceil_div(steps_between_soundings)
@@ -199,7 +209,7 @@ fn move_rowboat(seconds: F64) {
 }
 
 fn move_steamer(seconds: F64) {
-  voyage = @season.voyages.last() else return
+  voyage = career.season.voyages.last() else return
   gathering_way = min(0.3 + @progress / 12.0, 1.0)
   @progress += steamer_steps_a_second * gathering_way * seconds
   if @progress >= F64(voyage.steps_made()) { enter(:stopped) }

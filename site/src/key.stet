@@ -1,4 +1,5 @@
 // The strip below the map, which explains its colors and reads out the place under the pointer.
+import ./career
 import ./game
 import ./paint/wash
 import ./pencil
@@ -7,7 +8,7 @@ import ./words
 
 pub view MapKey() {
   live reading = match pencil.cursor {
-    some(cell) => words.reading(game.soundings, game.season.banks, cell, game.trip)
+    some(cell) => words.reading(game.soundings, career.season.banks, cell, game.trip)
     none => "Point at the water to read the chart."
   }
 

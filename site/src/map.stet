@@ -1,5 +1,6 @@
 // The map is a stack of canvases, so that each is painted only when its own picture changes.
 import browser
+import ./career
 import ./game
 import ./paint/figures
 import ./paint/pen { clean_pen }
@@ -13,11 +14,11 @@ pub view RiverMap() {
   var width = 0
 
   task paint_scenery {
-    restart on game.season.number, @width
+    restart on career.season.number, @width
 
     await next_draw()
     pen = clean_pen(document.element("canvas#scenery")) else return
-    scenery.paint(pen, game.season.number, game.season.banks)
+    scenery.paint(pen, career.season.number, career.season.banks)
   }
 
   task paint_wash {
@@ -26,11 +27,11 @@ pub view RiverMap() {
     await next_draw()
     pen = clean_pen(document.element("canvas#wash")) else return
     pen.save()
-    scenery.outline_water(pen, game.season.banks)
+    scenery.outline_water(pen, career.season.banks)
     pen.clip()
     wash.paint(
       pen,
-      Survey.from_soundings(game.soundings, game.season.banks, game.trip),
+      Survey.from_soundings(game.soundings, career.season.banks, game.trip),
       game.load.draft,
     )
     pen.restore()

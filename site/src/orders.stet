@@ -1,6 +1,7 @@
 // The panel that says what to do next, and has the buttons for it.
 import icons { Icon }
 import widgets/tabs
+import ./career
 import ./game
 import ./names
 import ./rules/season { Voyage, line_yards }
@@ -14,7 +15,7 @@ table Job | label: Str {
 
 pub view Orders() {
   <section class="orders" aria-label="Orders" tabindex="-1">
-    if game.has_cast_off and game.season.voyages.last() is some(voyage) {
+    if game.has_cast_off and career.season.voyages.last() is some(voyage) {
       <Report voyage={voyage}/>
     } else {
       <Planning/>
@@ -24,7 +25,7 @@ pub view Orders() {
 
 view Planning() {
   live job = if game.phase == :plotting { Job.steer } else { Job.sound }
-  live finished_jobs: List<Int> = if game.season.can_row() or @job == :sound {
+  live finished_jobs: List<Int> = if career.season.can_row() or @job == :sound {
     []
   } else {
     [Int(Job.sound)]
@@ -50,12 +51,12 @@ view Sounding() {
   <div class="gauge">
     <p>
       <span>"{game.line_left} yards of line"</span>
-      <span>{game.season.launches_left.with_noun("launch", "launches")}</span>
+      <span>{career.season.launches_left.with_noun("launch", "launches")}</span>
     </p>
     <progress aria-label="Line left" max={line_yards} value={game.line_left}></progress>
   </div>
   <Loads/>
-  <button class.primary={not game.season.rowed.is_empty()} on.click={game.start_plotting()}>
+  <button class.primary={not career.season.rowed.is_empty()} on.click={game.start_plotting()}>
     "Plot the course"<Icon name={icons.arrow_right}/>
   </button>
 }
@@ -67,7 +68,7 @@ view Steering() {
     } else if game.is_out_of_wood {
       "She hasn’t the wood for so long a course. Undo it, or clear it."
     } else {
-      "Drag from the steamer’s bow to the buoys at {names.port(game.season.number)}. Keep her clear of the red."
+      "Drag from the steamer’s bow to the buoys at {names.port(career.season.number)}. Keep her clear of the red."
     }
   </p>
   <div class="tools">
@@ -93,13 +94,13 @@ view Report(voyage: Voyage) {
       <p>"She carries {@bales} bales, and needs {@draft} of water all the way."</p>
     } else if voyage.outcome == :arrived {
       <h2 class="success">"Safe in port"</h2>
-      <p>"{@bales} bales are landed at {names.port(game.season.number)}."</p>
+      <p>"{@bales} bales are landed at {names.port(career.season.number)}."</p>
     } else {
       <h2 class="danger">"Hard aground!"</h2>
       <p>"She found less than {@draft} of water. All {@bales} bales go overboard to float her."</p>
     }
   </div>
-  if game.phase == :stopped and not game.season.is_over() {
+  if game.phase == :stopped and not career.season.is_over() {
     <p class="aside">"The bars will creep downstream before she’s back."</p>
     <button class="primary" autofocus on.click={game.next_trip()}>
       "Begin trip {game.trip + 1}"

@@ -1,4 +1,5 @@
 // Paints whatever moves on the map, from the state of play. It runs for every frame.
+import ./career
 import ./game
 import ./paint/effects
 import ./paint/pen { Pen, Point, center_of, sign }
@@ -15,8 +16,8 @@ import ./words
 pub data Times { seconds: F64 = 0.0, stopped: F64 = 0.0 }
 
 pub fn paint(pen: Pen, times: Times) {
-  effects.paint_current(pen, game.season.banks, times.seconds)
-  if game.has_cast_off and game.season.voyages.last() is some(voyage) {
+  effects.paint_current(pen, career.season.banks, times.seconds)
+  if game.has_cast_off and career.season.voyages.last() is some(voyage) {
     paint_voyage(pen, voyage, times)
   } else {
     if game.phase == :plotting { paint_plotting(pen, times.seconds) }
@@ -32,11 +33,11 @@ pub fn paint(pen: Pen, times: Times) {
 fn paint_rowing(pen: Pen, seconds: F64) {
   if game.stroke is some(line) {
     rowboat.paint_line(pen, line)
-  } else if game.season.soundings.is_empty() {
+  } else if career.season.soundings.is_empty() {
     paint_invitation(pen, seconds)
   }
 
-  track = game.season.rowed.last() else return
+  track = career.season.rowed.last() else return
   if game.phase != :rowing { return rowboat.paint(pen, track, F64(track.last_step())) }
   rowboat.paint_line(pen, track, from: game.progress)
   rowboat.paint(pen, track, game.progress)
@@ -48,14 +49,14 @@ fn paint_rowing(pen: Pen, seconds: F64) {
 
 // Shows a new player what to do, by drawing a line across the river again and again.
 fn paint_invitation(pen: Pen, seconds: F64) {
-  middle = game.season.banks.center(70)
+  middle = career.season.banks.center(70)
   from = Point { x: 62.0, y: middle - 20.0 }
   to = from + Point { x: 14.0, y: 40.0 } * min((seconds / 2.0 + 1.0).floor_mod(1.6), 1.0)
   rowboat.paint_dashes(pen, [from, to])
   effects.paint_ring(pen, to, 0.1)
   sign(pen, "Drag across the river to sound it", Point {
     x: 104.0,
-    y: game.season.banks.center(104),
+    y: career.season.banks.center(104),
   })
 }
 
@@ -75,7 +76,7 @@ fn paint_voyage(pen: Pen, voyage: Voyage, times: Times) {
   }
 
   if voyage.outcome is :aground(_, shoal) {
-    effects.paint_flotsam(pen, game.season.banks, shoal, voyage.load.bales, times.stopped)
+    effects.paint_flotsam(pen, career.season.banks, shoal, voyage.load.bales, times.stopped)
     effects.paint_ring(pen, center_of(shoal), times.stopped.floor_mod(1.0))
   }
 

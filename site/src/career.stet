@@ -1,0 +1,46 @@
+// The season that's being played. Each move is saved as it's made, so a reload takes nothing back.
+import router
+import storage
+import ./rules/banks { RiverNumber, river_count }
+import ./rules/logbook { Logbook, Move, replay }
+import ./rules/season { Season }
+
+live saved = storage.slot("logbook", Logbook(), on.outside_change: catch_up())
+
+pub var season: Season = saved_season(first_river())
+var moves: List<Move> = @saved.value.moves_on(@season.number)
+
+// This goes up whenever the season changes in any way but by this tab's own move.
+pub var times_replaced = 0
+
+fn saved_season(number: RiverNumber) -> Season { replay(number, @saved.value.moves_on(number)) }
+
+fn first_river() -> RiverNumber {
+  linked_river() else @saved.value.latest_river() else (1 + Random.below(river_count))
+}
+
+fn linked_river() -> RiverNumber? { RiverNumber.of(try router.query("river")?.to_int()) }
+
+// Returns false if the rules refuse the move.
+pub fn make_move(move: Move) -> Bool {
+  if not logbook.play(edit @season, move) { return false }
+  @moves.push(move)
+  save()
+  true
+}
+
+fn save() {
+  (number, moves_made) = (@season.number, @moves)
+  @saved.change(it => it.write(number, moves_made))
+}
+
+fn open(number: RiverNumber) {
+  @season = saved_season(number)
+  @moves = @saved.value.moves_on(number)
+  @times_replaced += 1
+}
+
+// Another tab has saved something, which matters if it's playing the same river.
+fn catch_up() {
+  if @saved.value.moves_on(@season.number).size > @moves.size { open(@season.number) }
+}

@@ -1,0 +1,39 @@
+import test_tabs { css, open_blank_tab }
+import ./playing { channel, draw, gauge, open_river, reading_at, row, standing }
+
+with test_tabs
+
+test "coming back finds the same river, chart and line" {
+  tab = open_river(1)
+  row(tab, [(41, 80), (45, 80)])
+  tab.visit("/")
+  expect tab.is_visible("The Big Catfish, river no. 1")
+  expect gauge(tab) == ["880 yards of line", "3 launches"]
+  expect reading_at(tab, (45, 80)) == "6.2 ft, sounded on trip 1."
+}
+
+test "reloading while she's under way doesn't take the trip back" {
+  tab = open_river(1)
+  tab.click("Plot the course")
+  draw(tab, channel(1, 1))
+  tab.click("Cast off")
+  tab.reload()
+  expect standing(tab) == ["2 of 6", "80"]
+}
+
+test "two tabs on one river share its line, and a tab on another keeps its own" {
+  (first, second, other) = (open_river(1), open_river(1), open_river(2))
+  draw(first, [(30, 60), (30, 70)])
+  draw(other, [(30, 60), (30, 90)])
+  draw(second, [(40, 60), (40, 80)])
+  expect gauge(first) == ["750 yards of line", "2 launches"] and gauge(second) == gauge(first)
+  other.reload()
+  expect gauge(other) == ["750 yards of line", "3 launches"]
+}
+
+test "a bad link and a damaged logbook still give a river to play" {
+  tab = open_blank_tab()
+  tab.store(:local, "logbook", `{"entries":[{"number":0}]}`)
+  tab.visit("/?river=10000")
+  expect standing(tab) == ["1 of 6", "0"] and tab.has_text(css("hgroup"), "river no.")
+}

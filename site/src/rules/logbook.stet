@@ -1,0 +1,51 @@
+// What's kept between visits. It holds the player's moves, and never a depth or an outcome, so a
+// season that's read back has been through the same rules as one that was just played.
+import json { Json }
+import ./banks { RiverNumber }
+import ./grid { Cell }
+import ./season { Season }
+import ./steamer { Load }
+import ./track { Track }
+
+const rivers_kept = 8
+
+pub type Move = row(cells: List<Cell>) | sail(cells: List<Cell>, load: Load)
+
+data Entry { number: RiverNumber, moves: List<Move> }
+
+// The latest river is last.
+pub type Logbook { entries: List<Entry> = [], pub readonly best_tally: Int = 0 }
+pub Logbook is Json
+
+pub fn Logbook.new() -> Logbook { Logbook {} }
+
+pub fn Logbook.latest_river(self) -> RiverNumber? { @entries.last()?.number }
+
+pub fn Logbook.moves_on(self, number: RiverNumber) -> List<Move> {
+  @entries.last_where(entry => entry.number == number)?.moves else []
+}
+
+pub fn Logbook.write(edit self, number: RiverNumber, moves: [Move]) {
+  claim @moves_on(number) == moves and @latest_river() == number
+
+  @entries.retain(entry => entry.number != number)
+  if @entries.size >= rivers_kept { _ = @entries.remove(0) }
+  @entries.push(Entry { number, moves })
+}
+
+pub fn Logbook.note_tally(edit self, tally: Int) { @best_tally = max(@best_tally, tally) }
+
+// Returns false if the rules refuse the move.
+pub fn play(edit season: Season, move: Move) -> Bool {
+  match move {
+    :row(cells) => season.row(Track.through(cells) else return false)
+    :sail(cells, load) => season.sail(Track.through(cells) else return false, load)
+  }
+}
+
+// A move that the rules refuse, which only a hand can have written, is left out.
+pub fn replay(number: RiverNumber, moves: [Move]) -> Season {
+  var season = Season(number)
+  for move in moves { _ = play(edit season, move) }
+  season
+}
