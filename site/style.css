@@ -60,7 +60,7 @@ aside p { margin: 0; line-height: 1.35 }
   background: var(--paper);
 }
 
-.orders h2 { font-size: 1.35rem }
+.orders h2 { margin: 0; font-size: 1.35rem }
 .orders [role="tab"] { flex: 1; justify-content: center; font-size: 1.1rem; font-weight: bold }
 .orders [role="tabpanel"] { margin: 0; padding: 0 }
 .aside { color: var(--faded-ink); font-style: italic }
@@ -90,3 +90,6 @@ figcaption p { margin: 0 }
 .scale { display: flex; font-size: 0.85rem }
 .scale span { width: 1.5rem; line-height: 1.4rem; text-align: center }
 .too-shallow { background-image: repeating-linear-gradient(45deg, #0000 0 6px, #b3301c88 6px 7px) }
+
+.log { --row-background: var(--paper); margin: 0; padding: 0 0.4rem; border: 1px solid var(--rule); border-radius: var(--radius); background: var(--paper) }
+.log :is(th, td) { height: auto; padding: 0.3rem 0.55rem; font-size: 0.95rem }

@@ -2,6 +2,7 @@ import widgets/toasts
 import ./career
 import ./game
 import ./key { MapKey }
+import ./log { TripLog }
 import ./map { RiverMap }
 import ./names
 import ./orders { Orders }
@@ -20,7 +21,7 @@ view Page() {
       </dl>
     </header>
     <figure><RiverMap/><MapKey/></figure>
-    <aside><Orders/></aside>
+    <aside><Orders/><TripLog/></aside>
     <toasts.ToastList/>
   </main>
 }

@@ -7,6 +7,8 @@ import ./rules/season { Season }
 
 live saved = storage.slot("logbook", Logbook(), on.outside_change: catch_up())
 
+pub live best_tally = @saved.value.best_tally
+
 pub var season: Season = saved_season(first_river())
 var moves: List<Move> = @saved.value.moves_on(@season.number)
 
@@ -16,7 +18,14 @@ pub var times_replaced = 0
 fn saved_season(number: RiverNumber) -> Season { replay(number, @saved.value.moves_on(number)) }
 
 fn first_river() -> RiverNumber {
-  linked_river() else @saved.value.latest_river() else (1 + Random.below(river_count))
+  linked_river() else @saved.value.latest_river() else unplayed_river()
+}
+
+fn unplayed_river() -> RiverNumber {
+  loop {
+    number = 1 + Random.below(river_count)
+    if @saved.value.moves_on(number).is_empty() { return number }
+  }
 }
 
 fn linked_river() -> RiverNumber? { RiverNumber.of(try router.query("river")?.to_int()) }
@@ -31,7 +40,16 @@ pub fn make_move(move: Move) -> Bool {
 
 fn save() {
   (number, moves_made) = (@season.number, @moves)
-  @saved.change(it => it.write(number, moves_made))
+  final_tally = if @season.is_over() { @season.voyages.sum(it => it.bales_landed()) } else { 0 }
+  @saved.change(it => {
+    it.write(number, moves_made)
+    it.note_tally(final_tally)
+  })
+}
+
+pub fn open_new_river() {
+  open(unplayed_river())
+  router.replace("?river={@season.number}")
 }
 
 fn open(number: RiverNumber) {

@@ -23,10 +23,10 @@ const course_reach = 3
 const stroke_slack = 3
 
 // The player draws while sounding and plotting, and watches while rowing and steaming.
-pub type Phase = sounding | rowing | plotting | steaming | stopped
+pub type Phase = sounding | rowing | plotting | steaming | stopped | reviewing
 
 pub var phase: Phase = opening_phase()
-pub var load = Load.fair
+var chosen_load = Load.fair
 pub var course = Track(berth)
 pub var course_history = undo.History<Track>.new()
 
@@ -40,14 +40,20 @@ pub var progress = 0.0
 // reach.
 var unreached: Size = 0
 
-// The rules settle a voyage as she casts off, but the page stays on that trip until it's been seen.
-pub live has_cast_off = @phase is :steaming | :stopped
+var reviewed_trip: TripNumber = 1
+pub var shows_true_bed = true
 
-pub live trip: TripNumber = if @has_cast_off {
-  career.season.voyages.size
-} else {
-  career.season.trip()
+// The rules settle a voyage as she casts off, but the page stays on that trip until it's been seen.
+
+pub live trip: TripNumber = match @phase {
+  :steaming | :stopped => max(career.season.voyages.size, 1)
+  :reviewing => @reviewed_trip
+  else => career.season.trip()
 }
+
+// This is none until she has cast off.
+pub live voyage: Voyage? = career.season.voyages.get(@trip - 1)
+pub live load: Load = @voyage?.load else @chosen_load
 
 pub live logged: List<Voyage> = if @phase == :steaming {
   career.season.voyages[..@trip - 1]
@@ -60,12 +66,17 @@ pub live tally = @logged.sum(voyage => voyage.bales_landed())
 pub live can_cast_off = @phase == :plotting and is_whole_course(@course)
 pub live is_out_of_wood = @course.yards + diagonal_yards > longest_course_yards
 
-pub live soundings: List<Sounding> =
-  career.season.soundings[..career.season.soundings.size - @unreached]
-
+pub live soundings: List<Sounding> = soundings_so_far()
+pub live is_bed_revealed = @phase == :reviewing and @shows_true_bed
 pub live line_left = career.season.line_left() - (@stroke?.yards else 0)
 
+fn soundings_so_far() -> List<Sounding> {
+  all = career.season.soundings
+  all[..max(all.size - @unreached, 0)].filter(sounding => sounding.trip <= @trip)
+}
+
 fn opening_phase() -> Phase {
+  if career.season.is_over() { return :reviewing }
   if career.season.can_row() { :sounding } else { :plotting }
 }
 
@@ -77,7 +88,7 @@ fn enter(next: Phase) {
   @unreached = 0
 }
 
-pub fn choose_load(load: Load) { @load = load }
+pub fn choose_load(load: Load) { @chosen_load = load }
 
 fn on_the_water(cell: Cell) -> Cell {
   career.season.banks.nearest_water(Cell { ..cell, x: min(cell.x, port_column) })
@@ -176,8 +187,13 @@ pub fn cast_off() {
 pub fn next_trip() {
   @course = Track(berth)
   @course_history.clear()
+  @reviewed_trip = 1
+  @shows_true_bed = true
   enter(opening_phase())
 }
+
+pub fn review_trip(trip: TripNumber) { @reviewed_trip = trip }
+pub fn show_true_bed(is_shown: Bool) { @shows_true_bed = is_shown }
 
 task follow_the_season {
   restart on career.times_replaced
@@ -209,8 +225,8 @@ fn move_rowboat(seconds: F64) {
 }
 
 fn move_steamer(seconds: F64) {
-  voyage = career.season.voyages.last() else return
+  last_step = @voyage?.steps_made() else return
   gathering_way = min(0.3 + @progress / 12.0, 1.0)
   @progress += steamer_steps_a_second * gathering_way * seconds
-  if @progress >= F64(voyage.steps_made()) { enter(:stopped) }
+  if @progress >= F64(last_step) { enter(:stopped) }
 }

@@ -6,14 +6,19 @@ import ./pencil
 import ./rules/grid { foot }
 import ./words
 
-pub view MapKey() {
-  live reading = match pencil.cursor {
-    some(cell) => words.reading(game.soundings, career.season.banks, cell, game.trip)
-    none => "Point at the water to read the chart."
+fn reading() -> Text {
+  cell = pencil.cursor else return "Point at the water to read the chart."
+  if not career.season.banks.is_water(cell) { return "Dry land." }
+  if game.is_bed_revealed and career.season.revealed_river(game.trip) is some(river) {
+    return "The true depth was {words.feet(river.depth_at(cell))}."
   }
 
+  words.reading(game.soundings, cell, game.trip)
+}
+
+pub view MapKey() {
   <figcaption>
-    <p class="reading" role="status">{@reading}</p>
+    <p class="reading" role="status">{reading()}</p>
     <p class="stamp"><b>"8"</b><sub>"2"</sub>" is 8 ft, on trip 2"</p>
     <p class="scale" role="img" aria-label="Under {words.feet(game.load.draft)} is hatched in red">
       for feet in 1..=13 {

@@ -5,6 +5,7 @@ import ./game
 import ./paint/figures
 import ./paint/pen { clean_pen }
 import ./paint/scenery
+import ./paint/towns
 import ./paint/wash
 import ./pencil
 import ./rules/survey { Survey }
@@ -22,27 +23,27 @@ pub view RiverMap() {
   }
 
   task paint_wash {
-    restart on game.soundings, game.trip, game.load, @width
+    restart on game.soundings, game.trip, game.load, game.is_bed_revealed, @width
 
     await next_draw()
     pen = clean_pen(document.element("canvas#wash")) else return
     pen.save()
     scenery.outline_water(pen, career.season.banks)
     pen.clip()
-    wash.paint(
-      pen,
-      Survey.from_soundings(game.soundings, career.season.banks, game.trip),
-      game.load.draft,
-    )
+    wash.paint(pen, shown_survey(), game.load.draft)
     pen.restore()
   }
 
   task paint_figures {
-    restart on game.soundings, game.trip, @width
+    restart on career.season.number, game.soundings, game.trip, game.is_bed_revealed, @width
 
     await next_draw()
     pen = clean_pen(document.element("canvas#figures")) else return
-    figures.paint(pen, game.soundings, game.trip)
+    towns.paint_moorings(pen, career.season.banks)
+
+    // Older soundings would only contradict the true bed.
+    shown = game.soundings.filter(it => it.trip == game.trip or not game.is_bed_revealed)
+    figures.paint(pen, shown, game.trip)
   }
 
   <div
@@ -59,6 +60,14 @@ pub view RiverMap() {
     <canvas id="figures"></canvas>
     <canvas id="traffic" on.mount={await animate(element)}></canvas>
   </div>
+}
+
+fn shown_survey() -> Survey {
+  if game.is_bed_revealed and career.season.revealed_river(game.trip) is some(river) {
+    return Survey.of_true_bed(river)
+  }
+
+  Survey.from_soundings(game.soundings, career.season.banks, game.trip)
 }
 
 fn animate(canvas: HTMLCanvasElement) {

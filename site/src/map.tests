@@ -14,6 +14,7 @@ test "the chart is blank until it's sounded, and then fades with distance" {
   tab = open_river(1)
   expect color(tab, "wash", (45, 80)).a == 0
   expect reading_at(tab, (45, 80)) == "Unknown water."
+  expect reading_at(tab, (45, 5)) == "Dry land."
 
   row(tab, [(41, 80), (45, 80)])
   expect reading_at(tab, (45, 80)) == "6.2 ft, sounded on trip 1."

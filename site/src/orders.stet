@@ -4,6 +4,7 @@ import widgets/tabs
 import ./career
 import ./game
 import ./names
+import ./review { Review }
 import ./rules/season { Voyage, line_yards }
 import ./rules/steamer { Load }
 import ./words
@@ -15,7 +16,9 @@ table Job | label: Str {
 
 pub view Orders() {
   <section class="orders" aria-label="Orders" tabindex="-1">
-    if game.has_cast_off and career.season.voyages.last() is some(voyage) {
+    if game.phase == :reviewing {
+      <Review/>
+    } else if game.voyage is some(voyage) {
       <Report voyage={voyage}/>
     } else {
       <Planning/>
@@ -100,7 +103,10 @@ view Report(voyage: Voyage) {
       <p>"She found less than {@draft} of water. All {@bales} bales go overboard to float her."</p>
     }
   </div>
-  if game.phase == :stopped and not career.season.is_over() {
+  if game.phase == :stopped and career.season.is_over() {
+    <p class="aside">"That was the season’s last trip."</p>
+    <button class="primary" autofocus on.click={game.next_trip()}>"See what the river hid"</button>
+  } else if game.phase == :stopped {
     <p class="aside">"The bars will creep downstream before she’s back."</p>
     <button class="primary" autofocus on.click={game.next_trip()}>
       "Begin trip {game.trip + 1}"

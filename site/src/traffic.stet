@@ -16,8 +16,11 @@ import ./words
 pub data Times { seconds: F64 = 0.0, stopped: F64 = 0.0 }
 
 pub fn paint(pen: Pen, times: Times) {
-  effects.paint_current(pen, career.season.banks, times.seconds)
-  if game.has_cast_off and career.season.voyages.last() is some(voyage) {
+  if not game.is_bed_revealed {
+    effects.paint_current(pen, career.season.banks, times.seconds)
+  }
+
+  if game.voyage is some(voyage) {
     paint_voyage(pen, voyage, times)
   } else {
     if game.phase == :plotting { paint_plotting(pen, times.seconds) }
@@ -25,7 +28,8 @@ pub fn paint(pen: Pen, times: Times) {
     if game.phase != :plotting { paint_rowing(pen, times.seconds) }
   }
 
-  for voyage in game.logged {
+  for i, voyage in game.logged {
+    if game.phase == :reviewing and i + 1 != game.trip { continue }
     if voyage.outcome is :aground(_, shoal) { effects.paint_cross(pen, shoal) }
   }
 }

@@ -1,5 +1,4 @@
 // How the page puts depths into words.
-import ./rules/banks { Banks }
 import ./rules/chart { Sounding, Trust, guess_at }
 import ./rules/grid { Cell, Depth, foot }
 import ./rules/sand { TripNumber }
@@ -15,8 +14,7 @@ table kind_of_guess(trust: Trust) -> Str {
 }
 
 // What the chart has to say about one cell. Pointing at a sounding's figure reads that sounding.
-pub fn reading(soundings: [Sounding], banks: Banks, cell: Cell, trip: TripNumber) -> Text {
-  if not banks.is_water(cell) { return "Dry land." }
+pub fn reading(soundings: [Sounding], cell: Cell, trip: TripNumber) -> Text {
   if soundings.last_where(sounding => sounding.cell.squared_distance(cell) <= 2) is some(found) {
     return "{feet(found.depth)}, sounded on trip {found.trip}."
   }

@@ -1,12 +1,10 @@
 test "a reading tells a measurement from a guess" {
   soundings = [Sounding { cell: Cell { x: 10, y: 75 }, depth: 64, trip: 2 }]
-  banks = Banks(1)
-  expect reading(soundings, banks, Cell { x: 11, y: 75 }, 3) == "6.4 ft, sounded on trip 2."
-  expect reading(soundings, banks, Cell { x: 14, y: 75 }, 2) == "A good guess: 6.4 ft."
-  expect reading(soundings, banks, Cell { x: 14, y: 75 }, 3) == "A fair guess: 6.4 ft."
-  expect reading(soundings, banks, Cell { x: 14, y: 75 }, 4) == "A doubtful guess: 6.4 ft."
-  expect reading(soundings, banks, Cell { x: 28, y: 75 }, 2) == "Unknown water."
-  expect reading(soundings, banks, Cell { x: 10, y: 5 }, 2) == "Dry land."
+  expect reading(soundings, Cell { x: 11, y: 75 }, 3) == "6.4 ft, sounded on trip 2."
+  expect reading(soundings, Cell { x: 14, y: 75 }, 2) == "A good guess: 6.4 ft."
+  expect reading(soundings, Cell { x: 14, y: 75 }, 3) == "A fair guess: 6.4 ft."
+  expect reading(soundings, Cell { x: 14, y: 75 }, 4) == "A doubtful guess: 6.4 ft."
+  expect reading(soundings, Cell { x: 28, y: 75 }, 2) == "Unknown water."
 }
 
 expect [leadsmans_call(69), leadsmans_call(120)] == ["6 feet!", "Mark twain!"]

@@ -28,7 +28,7 @@ pub fn paint(pen: Pen, soundings: [Sounding], trip: TripNumber) {
 
 fn paint_figure(pen: Pen, sounding: Sounding, is_fresh: Bool) {
   feet = "{sounding.depth / foot}"
-  pen.global_alpha = if is_fresh { 1.0 } else { 0.65 }
+  pen.global_alpha = if is_fresh { 1.0 } else { 0.8 }
   write(pen, feet, -0.4, 0.0, 3.1, ink, style: if is_fresh { "bold" } else { "italic" })
   write(pen, "{sounding.trip}", 0.3 + 0.8 * F64(feet.size), 1.0, 2.0, "#6b1d10", style: "italic")
 }

@@ -15,9 +15,13 @@ pub fn covers(banks: Banks, cell: Cell) -> Bool {
   banks.offshore(cell) > -22.0 and (if is_north { cell.x < 36 } else { cell.x > 198 })
 }
 
-pub fn paint(pen: Pen, number: RiverNumber, banks: Banks, edit rng: Rng) {
+// These stand in the water, so they're painted over the chart's colors.
+pub fn paint_moorings(pen: Pen, banks: Banks) {
   paint_jetty(pen, banks)
   paint_buoys(pen, banks)
+}
+
+pub fn paint(pen: Pen, number: RiverNumber, banks: Banks, edit rng: Rng) {
   for inland in [6.0, 12.5] {
     for x in 4..32 by 7 { paint_house(pen, x, banks.north[x] - inland, edit rng) }
     for x in 204..240 by 7 { paint_house(pen, x, banks.south[x] + inland, edit rng) }

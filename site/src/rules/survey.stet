@@ -1,6 +1,7 @@
 import ./banks { Banks }
 import ./chart { Guess, Sounding, guess_at, reach }
 import ./grid { Cell, columns, rows }
+import ./river { River }
 import ./sand { TripNumber }
 
 // What's shown of the depth in every cell of the map.
@@ -19,6 +20,14 @@ pub fn Survey.from_soundings(soundings: [Sounding], banks: Banks, trip: TripNumb
       if banks.is_water(cell) { guesses[x * rows + y] = guess_at(nearby, cell, trip) }
     }
   }
+
+  Survey { guesses }
+}
+
+pub fn Survey.of_true_bed(river: River) -> Survey {
+  guesses = List.filled_by(columns * rows, i => {
+    some(Guess { depth: river.depth_at(Cell { x: i / rows, y: i % rows }), trust: 100 })
+  })
 
   Survey { guesses }
 }

@@ -1,0 +1,84 @@
+import json
+import test_tabs { BrowserTab, css }
+import ./playing { channel, color, is_marked, open_river, reading_at, sail, standing }
+import ./rules/grid { Cell, berth, port_column }
+import ./rules/logbook { Logbook, Move }
+import ./rules/river { River }
+import ./rules/steamer { Load, channel_course }
+import ./rules/track { Track }
+
+with test_tabs
+
+// On river 1, this place is 6.2 feet deep on the first trip, and 4.6 on the fifth.
+const spot = Cell { x: 45, y: 80 }
+
+fn down_the_channel(trip: Int, load: Load) -> Move {
+  :sail(channel_course(River(1, trip)).cells, load)
+}
+
+fn over_the_spot(load: Load) -> Move {
+  banks = River(1, 1).banks
+  var course = Track(berth)
+  course.extend_toward(spot, banks, 9999)
+  for x in 50..=port_column {
+    course.extend_toward(Cell { x, y: banks.middle.row_at(x) }, banks, 9999)
+  }
+
+  :sail(course.cells, load)
+}
+
+fn open_after_five_trips(then: [Move]) -> BrowserTab {
+  moves = [
+    down_the_channel(1, :light),
+    Move.row([Cell { x: 44, y: 80 }, spot]),
+    down_the_channel(2, :heavy),
+    over_the_spot(:full),
+    down_the_channel(4, :full),
+    down_the_channel(5, :fair),
+  ]
+  var logbook = Logbook()
+  logbook.write(1, moves + then)
+  tab = open_river(1)
+  tab.store(:local, "logbook", json.encode(logbook))
+  tab
+}
+
+test "the sixth trip ends the season, with its log and a rank" {
+  set_time_limit(120s)
+  tab = open_after_five_trips([])
+  expect standing(tab) == ["6 of 6", "450"]
+  sail(tab, channel(1, 6))
+  expect color(tab, "wash", (20, 75)).a == 0
+  tab.click("See what the river hid")
+  expect color(tab, "wash", (20, 75)).a == 255
+  expect tab.is_visible("Licensed pilot") and tab.is_visible("530 bales. Your best is 530.")
+  expect tab.texts(css(".log tbody tr")) == [
+    "1 In port 40 40", "2 In port 130 130", "3 Aground 200 0", "4 In port 200 200",
+    "5 In port 80 80", "6 In port 80 80",
+  ]
+}
+
+test "the review shows each trip's true bed, or the chart as it was then" {
+  set_time_limit(120s)
+  tab = open_after_five_trips([down_the_channel(6, :fair)])
+  expect reading_at(tab, (45, 80)) == "The true depth was 6.2 ft."
+  expect color(tab, "wash", (45, 80)).b > 200
+  tab.type("Slide to watch the bars creep", "5")
+  expect reading_at(tab, (45, 80)) == "The true depth was 4.6 ft."
+  expect color(tab, "wash", (45, 80)).b < 180
+
+  tab.click("Show the true bed")
+  expect reading_at(tab, (45, 80)) == "7.3 ft, sounded on trip 2."
+  expect is_marked(tab, "figures", (45, 80))
+  tab.type("Slide to watch the bars creep", "1")
+  expect reading_at(tab, (45, 80)) == "Unknown water." and not is_marked(tab, "figures", (45, 80))
+}
+
+test "a new river is hidden again, and is still there after a reload" {
+  tab = open_after_five_trips([down_the_channel(6, :fair)])
+  tab.click("Try a new river")
+  expect standing(tab) == ["1 of 6", "0"] and color(tab, "wash", (20, 75)).a == 0
+  heading = tab.texts(css("hgroup"))
+  tab.reload()
+  expect tab.texts(css("hgroup")) == heading and tab.address() != "/?river=1"
+}
