@@ -13,6 +13,13 @@
   --rule: #c8b68e;
 }
 
+button:not(.primary, .ghost, .danger, [role="tab"], [aria-pressed="true"]) {
+  border: 1px solid var(--rule);
+  background: #f3e8cb;
+
+  &:enabled:hover { background: #e9dab3 }
+}
+
 html, body { background: #efe4c8; color: var(--ink) }
 
 /* The map is as large as it can be with its header and its key in the window. */
@@ -93,3 +100,9 @@ figcaption p { margin: 0 }
 
 .log { --row-background: var(--paper); margin: 0; padding: 0 0.4rem; border: 1px solid var(--rule); border-radius: var(--radius); background: var(--paper) }
 .log :is(th, td) { height: auto; padding: 0.3rem 0.55rem; font-size: 0.95rem }
+
+.toolbar { display: flex }
+
+.help { width: min(38rem, 100% - 2rem); max-width: none; background: var(--paper) }
+.help :is(ol, ul) { display: grid; gap: 0.35rem; margin-block: 0.5rem; padding-left: 1.3rem }
+.help h3 { margin-block: 1rem 0.3rem }

@@ -1,5 +1,8 @@
+import widgets/dialog
 import widgets/toasts
+import widgets/tooltips
 import ./career
+import ./commands
 import ./game
 import ./key { MapKey }
 import ./log { TripLog }
@@ -9,7 +12,7 @@ import ./orders { Orders }
 import ./rules/sand { trips_a_season }
 
 view Page() {
-  <main class="light">
+  <main class="light" on.keydown={commands.hear(event)}>
     <header>
       <hgroup>
         <h1>"Sound the River First"</h1>
@@ -19,9 +22,12 @@ view Page() {
         <div><dt>"Trip"</dt><dd>"{game.trip} of {trips_a_season}"</dd></div>
         <div><dt>"Bales landed"</dt><dd>{game.tally.with_commas()}</dd></div>
       </dl>
+      <commands.Toolbar/>
     </header>
     <figure><RiverMap/><MapKey/></figure>
     <aside><Orders/><TripLog/></aside>
     <toasts.ToastList/>
+    <tooltips.Tooltips/>
+    <dialog.ConfirmDialog/>
   </main>
 }

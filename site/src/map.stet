@@ -48,6 +48,11 @@ pub view RiverMap() {
 
   <div
     class="map"
+    role="application"
+    aria-label="The river. The arrow keys move the pencil, and Space marks a point."
+    tabindex="0"
+    on.keydown={pencil.press_key(event)}
+    on.blur={pencil.put_keys_away()}
     on.mount={ResizeObserver(_ => @width = element.client_width).observe(element)}
     on.pointerdown={pencil.press(event)}
     on.pointermove={pencil.move(event)}

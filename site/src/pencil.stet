@@ -1,12 +1,20 @@
-// Turns what the pointer does on the map into strokes.
+// Turns what the pointer and the keys do on the map into strokes.
 import ./game
-import ./rules/grid { Cell, columns, rows }
+import ./rules/grid { Cell, berth, columns, rows }
+
+const cells_a_key = 2
+const cells_with_shift = 10
 
 // The cell that the player is pointing at.
 pub var cursor: Cell? = none
 
 // Only the pointer that began a stroke can go on with it, so a second finger does no harm.
 var held_by: Int? = none
+
+pub var is_using_keys = false
+
+// Where the rowboat's path starts, while it's being drawn with the keys.
+var anchor = berth
 
 // A map that's taller than it's wide has been turned a quarter turn clockwise.
 fn cell_under(event: PointerEvent) -> Cell {
@@ -23,6 +31,7 @@ fn is_from_another_pointer(event: PointerEvent) -> Bool {
 }
 
 pub fn press(event: PointerEvent) {
+  put_keys_away()
   if event.button != 0 or is_from_another_pointer(event) { return }
   @held_by = event.id
   @cursor = cell_under(event)
@@ -31,6 +40,7 @@ pub fn press(event: PointerEvent) {
 
 pub fn move(event: PointerEvent) {
   if is_from_another_pointer(event) { return }
+  @is_using_keys = false
   @cursor = cell_under(event)
   game.pull_stroke(cell_under(event))
 }
@@ -48,5 +58,47 @@ pub fn cancel(event: PointerEvent) {
 }
 
 pub fn leave() {
-  if game.stroke is none { @cursor = none }
+  if game.stroke is none and not @is_using_keys { @cursor = none }
+}
+
+pub fn press_key(event: KeyEvent) {
+  if @held_by is not none or event.alt or event.ctrl or event.meta { return }
+  step = if event.shift { cells_with_shift } else { cells_a_key }
+  match event.key {
+    "ArrowLeft" => nudge(-step, 0)
+    "ArrowRight" => nudge(step, 0)
+    "ArrowUp" => nudge(0, -step)
+    "ArrowDown" => nudge(0, step)
+    " " | "Enter" => if not event.repeat { mark() }
+    else => return
+  }
+
+  @is_using_keys = true
+  event.prevent_default()
+}
+
+fn nudge(along: Int, across: Int) {
+  from = @cursor else game.course.end()
+  to = Cell { x: (from.x + along).clamp(0, columns - 1), y: (from.y + across).clamp(0, rows - 1) }
+  @cursor = to
+
+  // The path is drawn afresh, so that it's one straight line and not a staircase.
+  if game.stroke is not none {
+    game.begin_stroke(@anchor)
+    game.pull_stroke(to)
+  }
+}
+
+// A rowboat's path takes a mark at each end, and a leg of the course takes just one.
+fn mark() {
+  if game.stroke is not none { return game.finish_stroke() }
+  @anchor = @cursor else game.course.end()
+  @cursor = @anchor
+  game.begin_stroke(@anchor)
+  if game.phase == :plotting { game.finish_stroke() }
+}
+
+pub fn put_keys_away() {
+  if @is_using_keys { game.cancel_stroke() }
+  @is_using_keys = false
 }

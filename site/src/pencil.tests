@@ -48,3 +48,32 @@ test "a second finger is ignored, and an interrupted touch spends nothing" {
   tab.cancel_touch()
   expect gauge(tab) == ["900 yards of line", "4 launches"]
 }
+
+test "the keys alone can sound the river and plot a course" {
+  tab = open_river(1)
+  tab.focus(css(".map"))
+  for key in ["shift+right", "space", "shift+right", "shift+down", "down"] { tab.press(key) }
+  expect gauge(tab) == ["820 yards of line", "4 launches"]
+  tab.press("space")
+  expect gauge(tab) == ["820 yards of line", "3 launches"]
+
+  tab.press_in("Plot the course", "enter")
+  tab.focus(css(".map"))
+  for _ in 0..20 { tab.press("shift+right") }
+  expect tab.is_disabled("Clear")
+  tab.press("enter")
+  expect tab.is_enabled("Clear")
+}
+
+test "Escape drops a path that's half drawn, and so does leaving the map" {
+  tab = open_river(1)
+  drag(tab, [(30, 55), (30, 95)])
+  tab.press("escape")
+  tab.pointer_up()
+  expect gauge(tab) == ["900 yards of line", "4 launches"]
+
+  for key in ["space", "shift+up"] { tab.press(key) }
+  expect gauge(tab) == ["850 yards of line", "4 launches"]
+  tab.press("tab")
+  expect gauge(tab) == ["900 yards of line", "4 launches"]
+}

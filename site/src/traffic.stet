@@ -6,6 +6,7 @@ import ./paint/pen { Pen, Point, center_of, sign }
 import ./paint/route
 import ./paint/rowboat
 import ./paint/steamboat
+import ./pencil
 import ./rules/grid { berth }
 import ./rules/season { Voyage }
 import ./rules/track { Track }
@@ -32,6 +33,8 @@ pub fn paint(pen: Pen, times: Times) {
     if game.phase == :reviewing and i + 1 != game.trip { continue }
     if voyage.outcome is :aground(_, shoal) { effects.paint_cross(pen, shoal) }
   }
+
+  if pencil.is_using_keys and pencil.cursor is some(cell) { effects.paint_cursor(pen, cell) }
 }
 
 fn paint_rowing(pen: Pen, seconds: F64) {

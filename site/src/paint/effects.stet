@@ -4,7 +4,7 @@ import math { pi, tau }
 import ../rules/banks { Banks }
 import ../rules/grid { Cell, columns }
 import ../rules/track { Track }
-import ./pen { Pen, Point, center_of, disc, outline, paper, placed, red, stroke }
+import ./pen { Pen, Point, center_of, disc, ink, outline, paper, placed, red, stroke }
 import ./route
 import ./steamboat
 
@@ -85,4 +85,11 @@ pub fn paint_cross(pen: Pen, cell: Cell) {
 
   stroke(pen, paper, 1.5)
   stroke(pen, red, 0.8)
+}
+
+pub fn paint_cursor(pen: Pen, cell: Cell) {
+  pen.begin_path()
+  pen.arc(cell.x, cell.y, 2.5, 0, tau)
+  stroke(pen, ink, 1.1)
+  stroke(pen, "#ffd75e", 0.55)
 }

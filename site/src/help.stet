@@ -1,0 +1,43 @@
+import widgets/dialog
+import ./rules/river { channel_depth }
+import ./rules/sand { creep, trips_a_season }
+import ./rules/season { launches_a_trip, line_yards }
+import ./rules/track { straight_yards }
+import ./words
+
+// Its children list the shortcuts.
+pub view Help(children: view(), on.close) {
+  <dialog.Dialog class="help" aria-label="A pilot’s guide" on.close={on.close()}>
+    <h2 tabindex="-1" autofocus>"A pilot’s guide"</h2>
+    <p>"You have {trips_a_season} trips to land as much cotton as you can."</p>
+    <ol>
+      <li>
+        <b>"Sound. "</b>
+        "Drag to draw the rowboat’s path. Each trip gives you {line_yards} yards of line, and "
+        "{launches_a_trip} launches anywhere on the water. Carrying on from the boat takes no launch."
+      </li>
+      <li>
+        <b>"Steer. "</b>
+        "Draw the course to the buoys, and choose a load. If any water under the gray ribbon is too "
+        "shallow, she grounds, and the whole cargo is lost."
+      </li>
+    </ol>
+    <h3>"What old pilots know"</h3>
+    <ul>
+      <li>
+        "One winding channel always has {words.feet(channel_depth)} or more. Row across the river to find it."
+      </li>
+      <li>
+        "Only the figures were measured. The colors are guesses, and brown water may hide anything."
+      </li>
+      <li>
+        "The bars and the channel’s bends creep {creep * straight_yards} yards downstream after each trip."
+      </li>
+      <li>"Go light until you know the river."</li>
+    </ul>
+    <h3>"Keys"</h3>
+    <p>"On the map, the arrows move a pencil, and go further with Shift. Space marks a point."</p>
+    children()
+    <footer><button class="primary" on.click={on.close()}>"Back to the river"</button></footer>
+  </dialog.Dialog>
+}
