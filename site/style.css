@@ -58,7 +58,7 @@ figure { margin: 0 }
 aside { display: flex; flex-direction: column; gap: 0.9rem; margin-top: -6px }
 aside p { margin: 0; line-height: 1.35 }
 
-.orders, .orders [role="tabpanel"], .report { display: flex; flex-direction: column; gap: 0.7rem }
+.orders, .orders [role="tabpanel"], .report, .helm { display: flex; flex-direction: column; gap: 0.7rem }
 
 .orders {
   padding: 0.9rem;
@@ -86,7 +86,7 @@ aside p { margin: 0; line-height: 1.35 }
 .loads button { display: grid; gap: 0; height: auto; padding: 0.35rem 0; line-height: 1.15 }
 .loads b { font-size: 1.2rem }
 .loads small { color: inherit }
-.loads [aria-pressed="true"] { border-color: var(--ink); background: var(--ink); color: var(--paper) }
+.loads [aria-pressed="true"] { border: 1px solid var(--ink); background: var(--ink); color: var(--paper) }
 
 figcaption { display: flex; flex-wrap: wrap; align-items: center; gap: 0.3rem 1.4rem; margin-top: 1rem; color: inherit }
 figcaption p { margin: 0 }
@@ -105,4 +105,46 @@ figcaption p { margin: 0 }
 
 .help { width: min(38rem, 100% - 2rem); max-width: none; background: var(--paper) }
 .help :is(ol, ul) { display: grid; gap: 0.35rem; margin-block: 0.5rem; padding-left: 1.3rem }
+.help .shortcuts > div { min-height: 0; padding-block: 0.15rem }
 .help h3 { margin-block: 1rem 0.3rem }
+
+@media (width < 58rem) {
+  main { grid-template-columns: minmax(0, max(26rem, (100dvh - 2rem) * 1.6)) }
+  main > header { flex-wrap: wrap; gap: 0.2rem 1rem }
+  [role="tabpanel"] > p { min-height: 2lh }
+}
+
+/* On a phone the river runs down the screen, and the main buttons stay under the thumb. */
+@media (width < 40rem) and (orientation: portrait) {
+  main { grid-template-columns: minmax(0, 1fr); gap: 0.7rem; padding: 0.6rem 1rem 7.5rem }
+  main > header { justify-content: space-between; gap: 0 }
+  main > header hgroup { flex: 1 0 100% }
+  h1 { font-size: 1.45rem }
+  .standing { gap: 0.9rem }
+  .standing dt { font-size: 0.8rem; line-height: 1.1 }
+  .standing dd { font-size: 1.1rem }
+
+  .map { aspect-ratio: 150 / 240; width: min(94%, max(17rem, (100svh - 15.5rem) / 1.6)); margin-inline: auto }
+  figcaption { justify-content: center; margin-block: 0.7rem 0.4rem; text-align: center }
+  .reading { flex-basis: 100% }
+  .scale span { width: 1.25rem }
+  .toasts { --toasts-inset: auto 1rem 7.5rem auto }
+
+  .helm {
+    position: fixed;
+    inset: auto 0 0;
+    z-index: 5;
+    flex-flow: row wrap;
+    gap: 0.5rem;
+    padding: 0.5rem;
+    border-top: 1px solid var(--rule);
+    background: var(--paper);
+  }
+
+  .helm > button { flex: 1 0 8.5rem; height: 3rem; padding-inline: 0.3rem }
+  .gauge, .tools { flex: 1 0 100%; height: 2.1rem }
+  .tools button { min-height: 0; height: 100% }
+  .loads { flex: 9; gap: 0.2rem }
+  .loads legend { position: absolute; clip-path: inset(50%) }
+  .loads button { padding: 0 }
+}

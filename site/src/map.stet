@@ -13,6 +13,12 @@ import ./traffic { Times }
 
 pub view RiverMap() {
   var width = 0
+  var is_turned = false
+
+  fn measure(element: HTMLElement) {
+    @width = element.client_width
+    @is_turned = element.client_height > @width
+  }
 
   task paint_scenery {
     restart on career.season.number, @width
@@ -51,14 +57,14 @@ pub view RiverMap() {
     role="application"
     aria-label="The river. The arrow keys move the pencil, and Space marks a point."
     tabindex="0"
-    on.keydown={pencil.press_key(event)}
+    on.keydown={pencil.press_key(event, @is_turned)}
     on.blur={pencil.put_keys_away()}
-    on.mount={ResizeObserver(_ => @width = element.client_width).observe(element)}
+    on.mount={ResizeObserver(_ => measure(element)).observe(element)}
     on.pointerdown={pencil.press(event)}
     on.pointermove={pencil.move(event)}
     on.pointerup={pencil.lift(event)}
     on.pointercancel={pencil.cancel(event)}
-    on.pointerleave={pencil.leave()}
+    on.pointerleave={pencil.leave(event)}
   >
     <canvas id="scenery"></canvas>
     <canvas id="wash"></canvas>

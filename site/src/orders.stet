@@ -51,17 +51,19 @@ view Planning() {
 
 view Sounding() {
   <p>"Drag on the water to send out the rowboat. It measures the depth only where it goes."</p>
-  <div class="gauge">
-    <p>
-      <span>"{game.line_left} yards of line"</span>
-      <span>{career.season.launches_left.with_noun("launch", "launches")}</span>
-    </p>
-    <progress aria-label="Line left" max={line_yards} value={game.line_left}></progress>
+  <div class="helm">
+    <div class="gauge">
+      <p>
+        <span>"{game.line_left} yards of line"</span>
+        <span>{career.season.launches_left.with_noun("launch", "launches")}</span>
+      </p>
+      <progress aria-label="Line left" max={line_yards} value={game.line_left}></progress>
+    </div>
+    <Loads/>
+    <button class.primary={not career.season.rowed.is_empty()} on.click={game.start_plotting()}>
+      "Plot the course"<Icon name={icons.arrow_right}/>
+    </button>
   </div>
-  <Loads/>
-  <button class.primary={not career.season.rowed.is_empty()} on.click={game.start_plotting()}>
-    "Plot the course"<Icon name={icons.arrow_right}/>
-  </button>
 }
 
 view Steering() {
@@ -74,17 +76,19 @@ view Steering() {
       "Drag from the steamer’s bow to the buoys at {names.port(career.season.number)}. Keep her clear of the red."
     }
   </p>
-  <div class="tools">
-    <button disabled={not game.course_history.can_undo()} on.click={game.undo_course()}>
-      "Undo"
+  <div class="helm">
+    <div class="tools">
+      <button disabled={not game.course_history.can_undo()} on.click={game.undo_course()}>
+        "Undo"
+      </button>
+      <button disabled={game.course.yards == 0} on.click={game.clear_course()}>"Clear"</button>
+      <button disabled={game.trip == 1} on.click={game.reuse_last_course()}>"Last course"</button>
+    </div>
+    <Loads/>
+    <button class="primary" disabled={not game.can_cast_off} on.click={game.cast_off()}>
+      <Icon name={icons.ship_wheel}/>"Cast off"
     </button>
-    <button disabled={game.course.yards == 0} on.click={game.clear_course()}>"Clear"</button>
-    <button disabled={game.trip == 1} on.click={game.reuse_last_course()}>"Last course"</button>
   </div>
-  <Loads/>
-  <button class="primary" disabled={not game.can_cast_off} on.click={game.cast_off()}>
-    <Icon name={icons.ship_wheel}/>"Cast off"
-  </button>
 }
 
 view Report(voyage: Voyage) {
@@ -103,15 +107,24 @@ view Report(voyage: Voyage) {
       <p>"She found less than {@draft} of water. All {@bales} bales go overboard to float her."</p>
     }
   </div>
-  if game.phase == :stopped and career.season.is_over() {
-    <p class="aside">"That was the season’s last trip."</p>
-    <button class="primary" autofocus on.click={game.next_trip()}>"See what the river hid"</button>
-  } else if game.phase == :stopped {
-    <p class="aside">"The bars will creep downstream before she’s back."</p>
+  if game.phase == :stopped { <Onward/> }
+}
+
+view Onward() {
+  live is_over = career.season.is_over()
+
+  <p class="aside">
+    if @is_over {
+      "That was the season’s last trip."
+    } else {
+      "The bars will creep downstream before she’s back."
+    }
+  </p>
+  <div class="helm">
     <button class="primary" autofocus on.click={game.next_trip()}>
-      "Begin trip {game.trip + 1}"
+      if @is_over { "See what the river hid" } else { "Begin trip {game.trip + 1}" }
     </button>
-  }
+  </div>
 }
 
 view Loads() {

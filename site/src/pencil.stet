@@ -57,18 +57,19 @@ pub fn cancel(event: PointerEvent) {
   game.cancel_stroke()
 }
 
-pub fn leave() {
-  if game.stroke is none and not @is_using_keys { @cursor = none }
+// A finger can't hover, so the place that it last touched goes on being read out.
+pub fn leave(event: PointerEvent) {
+  if game.stroke is none and not event.touch and not @is_using_keys { @cursor = none }
 }
 
-pub fn press_key(event: KeyEvent) {
+pub fn press_key(event: KeyEvent, is_turned: Bool) {
   if @held_by is not none or event.alt or event.ctrl or event.meta { return }
   step = if event.shift { cells_with_shift } else { cells_a_key }
   match event.key {
-    "ArrowLeft" => nudge(-step, 0)
-    "ArrowRight" => nudge(step, 0)
-    "ArrowUp" => nudge(0, -step)
-    "ArrowDown" => nudge(0, step)
+    "ArrowLeft" => nudge(-step, 0, is_turned)
+    "ArrowRight" => nudge(step, 0, is_turned)
+    "ArrowUp" => nudge(0, -step, is_turned)
+    "ArrowDown" => nudge(0, step, is_turned)
     " " | "Enter" => if not event.repeat { mark() }
     else => return
   }
@@ -77,7 +78,8 @@ pub fn press_key(event: KeyEvent) {
   event.prevent_default()
 }
 
-fn nudge(along: Int, across: Int) {
+fn nudge(right: Int, down: Int, is_turned: Bool) {
+  (along, across) = if is_turned { (down, -right) } else { (right, down) }
   from = @cursor else game.course.end()
   to = Cell { x: (from.x + along).clamp(0, columns - 1), y: (from.y + across).clamp(0, rows - 1) }
   @cursor = to

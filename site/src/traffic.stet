@@ -88,6 +88,14 @@ fn paint_voyage(pen: Pen, voyage: Voyage, times: Times) {
   }
 
   paint_steamer(pen, voyage.course, F64(voyage.steps_made()), voyage.bales_landed(), times.seconds)
+  if game.phase == :stopped {
+    news = if voyage.outcome == :arrived { "{voyage.load.bales} bales landed" } else { "Aground!" }
+    sign(
+      pen,
+      news,
+      center_of(voyage.course.cells[voyage.steps_made()]) + Point { x: 9.0, y: -10.0 },
+    )
+  }
 }
 
 fn paint_steamer(pen: Pen, course: Track, progress: F64, bales: Int, seconds: F64) {

@@ -2,7 +2,7 @@
 // whole numbers. On a screen that's taller than it's wide, the map is turned to flow downward.
 import browser
 import math { tau }
-import ../rules/grid { Cell, columns }
+import ../rules/grid { Cell, columns, rows }
 
 pub type Pen = CanvasRenderingContext2D
 
@@ -53,10 +53,19 @@ pub fn placed(pen: Pen, at: Point, angle: F64, draw: fn()) {
   pen.restore()
 }
 
-// Draws the right way up, however the map is turned.
+fn is_turned(pen: Pen) -> Bool { pen.canvas.height > pen.canvas.width }
+
+// A turned map is on a small screen, where lettering has to take more of it.
+pub fn enlargement(pen: Pen) -> F64 {
+  if is_turned(pen) { 1.3 } else { 1.0 }
+}
+
+// Draws lettering the right way up, however the map is turned.
 pub fn upright(pen: Pen, at: Point, draw: fn()) {
-  is_turned = pen.canvas.height > pen.canvas.width
-  placed(pen, at, if is_turned { -tau / 4.0 } else { 0.0 }, draw)
+  placed(pen, at, if is_turned(pen) { -tau / 4.0 } else { 0.0 }, () => {
+    pen.scale(enlargement(pen), enlargement(pen))
+    draw()
+  })
 }
 
 pub fn outline(pen: Pen, points: [Point]) {
@@ -101,9 +110,17 @@ pub fn write(pen: Pen, text: Str, x: F64, y: F64, size: F64, color: Str, style: 
   pen.restore()
 }
 
-// A slip of paper with a few words on it.
-pub fn sign(pen: Pen, text: Str, at: Point) {
-  width = 1.6 * F64(text.char_count()) + 4.0
+// A slip of paper with a few words on it, moved as far as it must be to stay on the map.
+pub fn sign(pen: Pen, text: Str, near: Point) {
+  pen.font = "italic bold 34px {serif}"
+  width = pen.measure_text(text).width / 10.0 + 3.5
+  (long, short) = (enlargement(pen) * width / 2.0 + 1.0, 6.0)
+  (margin_x, margin_y) = if is_turned(pen) { (short, long) } else { (long, short) }
+  at = Point {
+    x: near.x.clamp(margin_x, F64(columns) - margin_x),
+    y: near.y.clamp(margin_y, F64(rows) - margin_y),
+  }
+
   upright(pen, at, () => {
     pen.begin_path()
     pen.round_rect(-width / 2.0, -2.7, width, 5.4, 1.0)
