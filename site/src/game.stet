@@ -3,7 +3,7 @@ import extra/undo
 import widgets/toasts
 import ./career
 import ./rules/chart { Sounding }
-import ./rules/grid { Cell, berth, port_column }
+import ./rules/grid { berth }
 import ./rules/sand { TripNumber }
 import ./rules/season { Voyage, steps_between_soundings }
 import ./rules/steamer { Load, is_whole_course }
@@ -13,14 +13,7 @@ const rowboat_steps_a_second = 28.0
 const steamer_steps_a_second = 26.0
 
 // The steamer has wood for about three times the river's length.
-const longest_course_yards = 3000
-
-// A stroke that starts within this many cells of the rowboat, or the course, carries on from it.
-const rowboat_reach = 6
-const course_reach = 3
-
-// A stroke waits until the pointer is this many cells ahead, so that a shaky hand wastes no line.
-const stroke_slack = 3
+pub const longest_course_yards = 3000
 
 // The player draws while sounding and plotting, and watches while rowing and steaming.
 pub type Phase = sounding | rowing | plotting | steaming | stopped | reviewing
@@ -44,7 +37,6 @@ var reviewed_trip: TripNumber = 1
 pub var shows_true_bed = true
 
 // The rules settle a voyage as she casts off, but the page stays on that trip until it's been seen.
-
 pub live trip: TripNumber = match @phase {
   :steaming | :stopped => max(career.season.voyages.size, 1)
   :reviewing => @reviewed_trip
@@ -90,52 +82,7 @@ fn enter(next: Phase) {
 
 pub fn choose_load(load: Load) { @chosen_load = load }
 
-fn on_the_water(cell: Cell) -> Cell {
-  career.season.banks.nearest_water(Cell { ..cell, x: min(cell.x, port_column) })
-}
-
-pub fn begin_stroke(cell: Cell) {
-  // Nobody has to wait for the rowboat before drawing its next path.
-  if @phase == :rowing and career.season.can_row() { finish_rowing() }
-  if @phase == :sounding { begin_rowing_line(cell) }
-  if @phase == :plotting { begin_course_leg(cell) }
-}
-
-// A leg starts at the end of the course, unless the press is on the course, to redraw it from
-// there.
-fn begin_course_leg(cell: Cell) {
-  if @course.cut_near(cell, course_reach) is some(kept) {
-    @stroke = kept
-  } else if @can_cast_off {
-    toasts.show("The course is complete. To change it, drag from any point on it.")
-  } else {
-    @stroke = @course
-    pull_stroke(cell)
-  }
-}
-
-fn begin_rowing_line(cell: Cell) {
-  if career.season.rowboat() is some(boat) and boat.squared_distance(cell) <= rowboat_reach.pow(2) {
-    @stroke = Track(boat)
-  } else if career.season.launches_left == 0 {
-    toasts.show("No launches are left. Drag from the rowboat to carry on.")
-  } else if career.season.banks.is_water(cell) {
-    @stroke = Track(on_the_water(cell))
-  } else {
-    toasts.show("That’s dry land. Start on the water.")
-  }
-}
-
-pub fn pull_stroke(cell: Cell) {
-  goal = on_the_water(cell)
-  is_course = @phase == :plotting
-  most_yards = if is_course { longest_course_yards } else { career.season.line_left() }
-  if edit @stroke is some(track) {
-    if is_course and is_whole_course(track) { return }
-    if track.end().squared_distance(goal) < stroke_slack.pow(2) and goal.x < port_column { return }
-    track.extend_toward(goal, career.season.banks, most_yards)
-  }
-}
+pub fn set_stroke(track: Track) { @stroke = track }
 
 pub fn finish_stroke() {
   track = @stroke.take() else return
@@ -154,10 +101,8 @@ fn row(track: Track) {
   @unreached = career.season.soundings.size - known
 }
 
-fn finish_rowing() { enter(opening_phase()) }
-
 pub fn start_sounding() {
-  if @phase == :plotting and career.season.can_row() { enter(:sounding) }
+  if @phase is :rowing | :plotting and career.season.can_row() { enter(:sounding) }
 }
 
 pub fn start_plotting() {
@@ -221,7 +166,7 @@ fn move_rowboat(seconds: F64) {
   @progress += rowboat_steps_a_second * seconds
   steps_left = (F64(track.last_step()) - @progress).ceil().to_int_clamped(0)
   @unreached = steps_left.ceil_div(steps_between_soundings)
-  if steps_left == 0 { finish_rowing() }
+  if steps_left == 0 { enter(opening_phase()) }
 }
 
 fn move_steamer(seconds: F64) {

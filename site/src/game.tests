@@ -70,3 +70,26 @@ test "the player can go back to sounding until the line runs out" {
   wait(8s)
   expect tab.is_disabled("1. Sound") and tab.is_enabled("Clear")
 }
+
+test "a drag from the steamer's stern doesn't send her astern" {
+  tab = open_river(1)
+  tab.click("Plot the course")
+  draw(tab, [(8, 75), (16, 76)])
+  expect tab.is_disabled("Clear")
+}
+
+test "a double click on one button doesn't press the one that replaces it" {
+  tab = open_river(1)
+  tab.click("Plot the course")
+  draw(tab, channel(1, 1))
+  tab.click("1. Sound")
+  tab.double_click("Plot the course")
+  expect tab.is_enabled("Cast off")
+}
+
+test "a course that wanders runs out of wood, and says so" {
+  tab = open_river(1)
+  tab.click("Plot the course")
+  draw(tab, List.filled_by(17, i => (30, 55 + 40 * (i % 2))))
+  expect tab.is_visible("She hasn’t the wood for so long a course. Undo it, or clear it.")
+}

@@ -1,6 +1,7 @@
 // Turns what the pointer and the keys do on the map into strokes.
 import ./game
 import ./rules/grid { Cell, berth, columns, rows }
+import ./strokes
 
 const cells_a_key = 2
 const cells_with_shift = 10
@@ -35,14 +36,14 @@ pub fn press(event: PointerEvent) {
   if event.button != 0 or is_from_another_pointer(event) { return }
   @held_by = event.id
   @cursor = cell_under(event)
-  game.begin_stroke(cell_under(event))
+  strokes.begin(cell_under(event))
 }
 
 pub fn move(event: PointerEvent) {
   if is_from_another_pointer(event) { return }
   @is_using_keys = false
   @cursor = cell_under(event)
-  game.pull_stroke(cell_under(event))
+  strokes.pull(cell_under(event))
 }
 
 pub fn lift(event: PointerEvent) {
@@ -86,8 +87,8 @@ fn nudge(right: Int, down: Int, is_turned: Bool) {
 
   // The path is drawn afresh, so that it's one straight line and not a staircase.
   if game.stroke is not none {
-    game.begin_stroke(@anchor)
-    game.pull_stroke(to)
+    strokes.begin(@anchor)
+    strokes.pull(to)
   }
 }
 
@@ -96,7 +97,7 @@ fn mark() {
   if game.stroke is not none { return game.finish_stroke() }
   @anchor = @cursor else game.course.end()
   @cursor = @anchor
-  game.begin_stroke(@anchor)
+  strokes.begin(@anchor)
   if game.phase == :plotting { game.finish_stroke() }
 }
 

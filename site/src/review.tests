@@ -49,7 +49,7 @@ test "the sixth trip ends the season, with its log and a rank" {
   expect standing(tab) == ["6 of 6", "450"]
   sail(tab, channel(1, 6))
   expect color(tab, "wash", (20, 75)).a == 0
-  tab.click("See what the river hid")
+  tab.double_click("See what the river hid")
   expect color(tab, "wash", (20, 75)).a == 255
   expect tab.is_visible("Licensed pilot") and tab.is_visible("530 bales. Your best is 530.")
   expect tab.texts(css(".log tbody tr")) == [
