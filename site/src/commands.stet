@@ -4,6 +4,7 @@ import icons { Icon }
 import widgets/dialog
 import widgets/shortcuts { Command }
 import widgets/toasts
+import ./audio
 import ./career
 import ./game
 import ./help { Help }
@@ -66,6 +67,11 @@ action copy_link() {
 pub view Toolbar() {
   <div class="toolbar">
     <Tool label="How to play" icon={icons.circle_question_mark} on.press={@shows_help = true}/>
+    <Tool
+      label={if audio.is_muted { "Unmute" } else { "Mute" }}
+      icon={if audio.is_muted { icons.volume_x } else { icons.volume_2 }}
+      on.press={audio.toggle_mute()}
+    />
     <Tool label="Copy a link to this river" icon={icons.link} on.press={copy_link()}/>
     <Tool label="New river" icon={icons.dices} on.press={ask_for_new_river()}/>
   </div>

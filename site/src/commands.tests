@@ -35,3 +35,11 @@ test "the keys change the load and the course, but not once she has cast off" {
   expect tab.is_visible("She carries 130 bales, and needs 7 ft of water all the way.")
   expect tab.count(css(".too-shallow")) == 6
 }
+
+test "muting is remembered" {
+  tab = open_river(1)
+  tab.click("Mute")
+  tab.reload()
+  tab.click("Unmute")
+  expect tab.is_visible("Mute")
+}

@@ -1,6 +1,7 @@
 // What the player is doing on this trip.
 import extra/undo
 import widgets/toasts
+import ./audio
 import ./career
 import ./rules/chart { Sounding }
 import ./rules/grid { berth }
@@ -99,6 +100,7 @@ fn row(track: Track) {
 
   enter(:rowing)
   @unreached = career.season.soundings.size - known
+  audio.launch()
 }
 
 pub fn start_sounding() {
@@ -126,7 +128,9 @@ pub fn undo_course() {
 }
 
 pub fn cast_off() {
-  if @can_cast_off and career.make_move(:sail(@course.cells, @load)) { enter(:steaming) }
+  if not @can_cast_off or not career.make_move(:sail(@course.cells, @load)) { return }
+  enter(:steaming)
+  audio.whistle()
 }
 
 pub fn next_trip() {
@@ -165,7 +169,8 @@ fn move_rowboat(seconds: F64) {
   track = career.season.rowed.last() else return
   @progress += rowboat_steps_a_second * seconds
   steps_left = (F64(track.last_step()) - @progress).ceil().to_int_clamped(0)
-  @unreached = steps_left.ceil_div(steps_between_soundings)
+  was_unreached = replace(edit @unreached, steps_left.ceil_div(steps_between_soundings))
+  if @unreached < was_unreached and @soundings.last() is some(cast) { audio.splash(cast.depth) }
   if steps_left == 0 { enter(opening_phase()) }
 }
 
@@ -173,5 +178,7 @@ fn move_steamer(seconds: F64) {
   last_step = @voyage?.steps_made() else return
   gathering_way = min(0.3 + @progress / 12.0, 1.0)
   @progress += steamer_steps_a_second * gathering_way * seconds
-  if @progress >= F64(last_step) { enter(:stopped) }
+  if @progress < F64(last_step) { return }
+  enter(:stopped)
+  if @voyage?.outcome == :arrived { audio.bell() } else { audio.crunch() }
 }
