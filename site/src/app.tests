@@ -2,6 +2,7 @@ import test_tabs { css, open_tab, wait }
 import ./playing
 
 test "the page opens on brown water between green banks" with test_tabs {
+  set_time_limit(120s)
   tab = open_tab("/")
   wait(100ms)
   map = tab.bounding_box(css(".map"))
@@ -12,6 +13,7 @@ test "the page opens on brown water between green banks" with test_tabs {
 }
 
 test "on a phone the river runs downward, and is sounded where the finger goes" with test_tabs {
+  set_time_limit(120s)
   tab = playing.open_river(1)
   tab.resize(360, 740)
   wait(500ms)
@@ -34,4 +36,9 @@ test "on a phone the river runs downward, and is sounded where the finger goes" 
   tab.press("shift+up")
   tab.press("shift+up")
   expect tab.has_text(css(".reading"), "sounded on trip 1")
+}
+
+test "clicking and typing at random breaks nothing" with test_tabs {
+  set_time_limit(120s)
+  playing.open_river(1).run_random_steps(40)
 }

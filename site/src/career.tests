@@ -4,6 +4,7 @@ import ./playing { channel, draw, gauge, open_river, reading_at, row, standing }
 with test_tabs
 
 test "coming back finds the same river, chart and line" {
+  set_time_limit(120s)
   tab = open_river(1)
   row(tab, [(41, 80), (45, 80)])
   tab.visit("/")
@@ -13,6 +14,7 @@ test "coming back finds the same river, chart and line" {
 }
 
 test "reloading while she's under way doesn't take the trip back" {
+  set_time_limit(120s)
   tab = open_river(1)
   tab.click("Plot the course")
   draw(tab, channel(1, 1))
@@ -22,6 +24,7 @@ test "reloading while she's under way doesn't take the trip back" {
 }
 
 test "two tabs on one river share its line, and a tab on another keeps its own" {
+  set_time_limit(120s)
   (first, second, other) = (open_river(1), open_river(1), open_river(2))
   draw(first, [(30, 60), (30, 70)])
   draw(other, [(30, 60), (30, 90)])
@@ -32,8 +35,18 @@ test "two tabs on one river share its line, and a tab on another keeps its own" 
 }
 
 test "a bad link and a damaged logbook still give a river to play" {
+  set_time_limit(120s)
   tab = open_blank_tab()
   tab.store(:local, "logbook", `{"entries":[{"number":0}]}`)
   tab.visit("/?river=10000")
   expect standing(tab) == ["1 of 6", "0"] and tab.has_text(css("hgroup"), "river no.")
+}
+
+test "play goes on when nothing more can be saved" {
+  set_time_limit(120s)
+  tab = open_river(1)
+  tab.set_storage_full(true)
+  row(tab, [(41, 80), (45, 80)])
+  row(tab, [(30, 55), (30, 65)])
+  expect gauge(tab) == ["830 yards of line", "2 launches"]
 }

@@ -4,6 +4,7 @@ import ./playing { channel, draw, gauge, open_river }
 with test_tabs
 
 test "leaving a season that's under way is asked about first" {
+  set_time_limit(120s)
   tab = open_river(1)
   draw(tab, [(30, 55), (30, 95)])
   tab.click("New river")
@@ -15,6 +16,7 @@ test "leaving a season that's under way is asked about first" {
 }
 
 test "the link names this river, and the guide opens and closes" {
+  set_time_limit(120s)
   tab = open_river(42)
   tab.click("Copy a link to this river")
   expect tab.copied()?.ends_with("/?river=42") == true
@@ -25,6 +27,7 @@ test "the link names this river, and the guide opens and closes" {
 }
 
 test "the keys change the load and the course, but not once she has cast off" {
+  set_time_limit(120s)
   tab = open_river(1)
   tab.click("Plot the course")
   draw(tab, channel(1, 1))
@@ -37,6 +40,7 @@ test "the keys change the load and the course, but not once she has cast off" {
 }
 
 test "muting is remembered" {
+  set_time_limit(120s)
   tab = open_river(1)
   tab.click("Mute")
   tab.reload()

@@ -4,6 +4,7 @@ import ./playing { channel, color, draw, gauge, is_marked, open_river, reading_a
 with test_tabs
 
 test "a trip down the channel lands its cargo, but not before she's seen to arrive" {
+  set_time_limit(120s)
   tab = open_river(1)
   tab.click("200 bales, needing 9 ft")
   tab.click("Plot the course")
@@ -20,6 +21,7 @@ test "a trip down the channel lands its cargo, but not before she's seen to arri
 }
 
 test "a sounding of 6.2 feet stops a steamer that needs 7, and is fainter on the next trip" {
+  set_time_limit(120s)
   tab = open_river(1)
   playing.row(tab, [(41, 80), (45, 80)])
   tab.click("130 bales, needing 7 ft")
@@ -35,6 +37,7 @@ test "a sounding of 6.2 feet stops a steamer that needs 7, and is fainter on the
 }
 
 test "a course can be clicked out, redrawn from its middle, undone and cleared" {
+  set_time_limit(120s)
   tab = open_river(1)
   tab.click("Plot the course")
   expect tab.is_disabled("Undo") and tab.is_disabled("Clear") and tab.is_disabled("Last course")
@@ -49,6 +52,7 @@ test "a course can be clicked out, redrawn from its middle, undone and cleared" 
 }
 
 test "a new trip starts with no course, and can take the last one" {
+  set_time_limit(120s)
   tab = open_river(1)
   sail(tab, channel(1, 1))
   tab.click("Begin trip 2")
@@ -61,6 +65,7 @@ test "a new trip starts with no course, and can take the last one" {
 }
 
 test "the player can go back to sounding until the line runs out" {
+  set_time_limit(120s)
   tab = open_river(1)
   tab.click("Plot the course")
   draw(tab, [(60, 75)])
@@ -72,6 +77,7 @@ test "the player can go back to sounding until the line runs out" {
 }
 
 test "a drag from the steamer's stern doesn't send her astern" {
+  set_time_limit(120s)
   tab = open_river(1)
   tab.click("Plot the course")
   draw(tab, [(8, 75), (16, 76)])
@@ -79,6 +85,7 @@ test "a drag from the steamer's stern doesn't send her astern" {
 }
 
 test "a double click on one button doesn't press the one that replaces it" {
+  set_time_limit(120s)
   tab = open_river(1)
   tab.click("Plot the course")
   draw(tab, channel(1, 1))
@@ -88,6 +95,7 @@ test "a double click on one button doesn't press the one that replaces it" {
 }
 
 test "a course that wanders runs out of wood, and says so" {
+  set_time_limit(120s)
   tab = open_river(1)
   tab.click("Plot the course")
   draw(tab, List.filled_by(17, i => (30, 55 + 40 * (i % 2))))

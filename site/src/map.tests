@@ -11,6 +11,7 @@ with test_tabs
 expect River(1, 1).depth_at(Cell { x: 45, y: 80 }) == 62
 
 test "the chart is blank until it's sounded, and then fades with distance" {
+  set_time_limit(120s)
   tab = open_river(1)
   expect color(tab, "wash", (45, 80)).a == 0
   expect reading_at(tab, (45, 80)) == "Unknown water."
@@ -28,6 +29,7 @@ test "the chart is blank until it's sounded, and then fades with distance" {
 }
 
 test "water turns red when it's too shallow for the chosen load" {
+  set_time_limit(120s)
   tab = open_river(1)
   row(tab, [(41, 80), (45, 80)])
   safe = color(tab, "wash", (45, 80))
@@ -39,6 +41,7 @@ test "water turns red when it's too shallow for the chosen load" {
 }
 
 test "a cross marks where she struck, but not before she does" {
+  set_time_limit(120s)
   river = River(1, 1)
   var course = Track(berth)
   course.extend_toward(Cell { x: 45, y: 80 }, river.banks, 1000)

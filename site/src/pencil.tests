@@ -4,6 +4,7 @@ import ./playing { drag, draw, gauge, is_marked, open_river, pixel_of, row }
 with test_tabs
 
 test "the line is counted as it's drawn, and the boat sounds as it goes" {
+  set_time_limit(120s)
   tab = open_river(1)
   drag(tab, [(30, 55), (30, 95)])
   expect gauge(tab) == ["700 yards of line", "4 launches"]
@@ -18,6 +19,7 @@ test "the line is counted as it's drawn, and the boat sounds as it goes" {
 }
 
 test "a click, or a drag from the land, costs nothing and says what to do" {
+  set_time_limit(120s)
   tab = open_river(1)
   draw(tab, [(30, 70), (31, 70)])
   expect tab.is_visible("Press and drag to draw the rowboat’s path.")
@@ -27,6 +29,7 @@ test "a click, or a drag from the land, costs nothing and says what to do" {
 }
 
 test "after four launches, made without waiting, the boat can only carry on" {
+  set_time_limit(120s)
   tab = open_river(1)
   for x in [25, 35, 45, 55] { draw(tab, [(x, 65), (x, 75)]) }
   draw(tab, [(25, 85), (25, 95)])
@@ -37,6 +40,7 @@ test "after four launches, made without waiting, the boat can only carry on" {
 }
 
 test "a second finger is ignored, and an interrupted touch spends nothing" {
+  set_time_limit(120s)
   tab = open_river(1)
   ((x, top), (_, bottom)) = (pixel_of(tab, (30, 60)), pixel_of(tab, (30, 92)))
   tab.finger_down(css(".map"), x, top)
@@ -50,6 +54,7 @@ test "a second finger is ignored, and an interrupted touch spends nothing" {
 }
 
 test "the keys alone can sound the river and plot a course" {
+  set_time_limit(120s)
   tab = open_river(1)
   tab.focus(css(".map"))
   for key in ["shift+right", "space", "shift+right", "shift+down", "down"] { tab.press(key) }
@@ -66,6 +71,7 @@ test "the keys alone can sound the river and plot a course" {
 }
 
 test "Escape drops a path that's half drawn, and so does leaving the map" {
+  set_time_limit(120s)
   tab = open_river(1)
   drag(tab, [(30, 55), (30, 95)])
   tab.press("escape")

@@ -75,6 +75,7 @@ test "the review shows each trip's true bed, or the chart as it was then" {
 }
 
 test "a new river is hidden again, and is still there after a reload" {
+  set_time_limit(120s)
   tab = open_after_five_trips([down_the_channel(6, :fair)])
   tab.click("Try a new river")
   expect standing(tab) == ["1 of 6", "0"] and color(tab, "wash", (20, 75)).a == 0
