@@ -45,7 +45,7 @@ test "a cross marks where she struck, but not before she does" {
   river = River(1, 1)
   var course = Track(berth)
   course.extend_toward(Cell { x: 45, y: 80 }, river.banks, 1000)
-  :aground(_, shoal) = steamer.run(river, course, :heavy) else panic("she needs 7 feet")
+  :aground(step, shoal) = steamer.run(river, course, :heavy) else panic("she needs 7 feet")
 
   tab = open_river(1)
   tab.click("130 bales, needing 7 ft")
@@ -57,4 +57,9 @@ test "a cross marks where she struck, but not before she does" {
   expect color(tab, "traffic", (shoal.x, shoal.y)) != red
   wait(3s)
   expect color(tab, "traffic", (shoal.x, shoal.y)) == red
+
+  // Her hull is opaque where the ribbon isn't, and she has left the berth.
+  amidships = course.cells[step - 6]
+  expect color(tab, "traffic", (amidships.x, amidships.y + 2)).a == 255
+  expect color(tab, "traffic", (10, 75)).a < 100
 }

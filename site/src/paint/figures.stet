@@ -26,9 +26,14 @@ pub fn paint(pen: Pen, soundings: [Sounding], trip: TripNumber) {
   }
 }
 
+// The feet are rounded down, so that a figure never promises more water than was found.
+fn feet_and_stamp(sounding: Sounding) -> (Text, Text) {
+  ("{sounding.depth / foot}", "{sounding.trip}")
+}
+
 fn paint_figure(pen: Pen, sounding: Sounding, is_fresh: Bool) {
-  feet = "{sounding.depth / foot}"
+  (feet, stamp) = feet_and_stamp(sounding)
   pen.global_alpha = if is_fresh { 1.0 } else { 0.8 }
   write(pen, feet, -0.4, 0.0, 3.1, ink, style: if is_fresh { "bold" } else { "italic" })
-  write(pen, "{sounding.trip}", 0.3 + 0.8 * F64(feet.size), 1.0, 2.0, "#6b1d10", style: "italic")
+  write(pen, stamp, 0.3 + 0.8 * F64(feet.size), 1.0, 2.0, "#6b1d10", style: "italic")
 }
