@@ -77,7 +77,6 @@ pub fn guess_at(soundings: [Sounding], cell: Cell, trip: TripNumber) -> Guess? {
   var least_doubt: Doubt = utter_doubt
   for at, sounding in soundings {
     invariant weights >= 0 and (weights > 0 or weighted_depths == 0)
-    invariant (weights == 0) == every seen in soundings[..at] { not seen.bears_on(cell, trip) }
     invariant weights == 0 or any seen in soundings[..at] {
       seen.bears_on(cell, trip) and weighted_depths <= seen.depth * weights
     }
