@@ -19,7 +19,7 @@ It's written in Stet, whose pages are experimental. It has only been tried in Ch
 
 **The chart's guesses use only your soundings, each stamped with its trip.**
 - Proved: each sounding is the true depth at its place on the trip that it's stamped with. Rowing adds soundings only on the rowboat's path, and sailing adds none. Neither changes an old one.
-- Proved: there's no guess without a sounding within 90 yards, and there's always one that near a fresh sounding. A guess lies between the least and the greatest of the soundings that bear on it, and is trusted as far as the best of them. That trust never grows with distance, and falls with each trip until it's gone.
+- Proved: there's no guess without a sounding within 90 yards, and there's always one that near a fresh sounding. A guess lies between the least and the greatest of the soundings that bear on it, and is trusted as far as the best of them. A sounding's trust never grows with distance, and falls with each trip until it's gone.
 - Proved: the season gives out its true bed only once it's over. The compiler checks that no other part of the page makes a river.
 - Only tested: that the boat sounds every fifth cell, and that the map's colors and words come from those guesses. A grounding leaves a cross, but isn't a sounding.
 
@@ -31,7 +31,7 @@ It's written in Stet, whose pages are experimental. It has only been tried in Ch
 - Proved: on every river and every trip, there's a course from the berth to the port on which every load arrives. The channel is at least 10 feet deep, and at least 55 yards from north to south. There may be other ways through.
 - Only tested: that such a course can be drawn with the pointer.
 
-That the bars creep, saving, and the controls are only tested too. No test hears the sounds.
+The bars' creep from one trip's bed to the next, saving, and the controls are only tested too. No test hears the sounds.
 
 ## The code
 

@@ -98,6 +98,10 @@ figcaption p { margin: 0 }
 .scale span { width: 1.5rem; line-height: 1.4rem; text-align: center }
 .too-shallow { background-image: repeating-linear-gradient(45deg, #0000 0 6px, #b3301c88 6px 7px) }
 
+.briefing { margin: 0.3rem 0; padding: 0 0.9rem; border: 0; color: var(--faded-ink) }
+.briefing p { font-size: 1.05rem; font-style: italic }
+.briefing footer { margin-top: 0.3rem; font-variant: small-caps; text-align: right }
+
 .log { --row-background: var(--paper); margin: 0; padding: 0 0.4rem; border: 1px solid var(--rule); border-radius: var(--radius); background: var(--paper) }
 .log :is(th, td) { height: auto; padding: 0.3rem 0.55rem; font-size: 0.95rem }
 
@@ -124,7 +128,7 @@ figcaption p { margin: 0 }
   .standing dt { font-size: 0.8rem; line-height: 1.1 }
   .standing dd { font-size: 1.1rem }
 
-  .map { aspect-ratio: 150 / 240; width: min(94%, max(17rem, (100svh - 15.5rem) / 1.6)); margin-inline: auto }
+  .map { aspect-ratio: 150 / 240; width: min(94%, max(16rem, (100svh - 15.5rem) / 1.6)); margin-inline: auto }
   figcaption { justify-content: center; margin-block: 0.7rem 0.4rem; text-align: center }
   .reading { flex-basis: 100% }
   .scale span { width: 1.25rem }

@@ -5,7 +5,7 @@ import ./career
 import ./commands
 import ./game
 import ./key { MapKey }
-import ./log { TripLog }
+import ./log { Briefing, TripLog }
 import ./map { RiverMap }
 import ./names
 import ./orders { Orders }
@@ -25,7 +25,10 @@ view Page() {
       <commands.Toolbar/>
     </header>
     <figure><RiverMap/><MapKey/></figure>
-    <aside><Orders/><TripLog/></aside>
+    <aside>
+      <Orders/>
+      if game.logged.is_empty() { <Briefing/> } else { <TripLog/> }
+    </aside>
     <toasts.ToastList/>
     <tooltips.Tooltips/>
     <dialog.ConfirmDialog/>

@@ -22,17 +22,22 @@ pub view TripLog() {
   live lines = List.filled_by(game.logged.size, i => line_for(game.logged[i], i + 1))
   live table = data_table.table(@lines, line => "{line.trip}", @columns)
 
-  <data_table.Table
-    table={@table}
-    label="The season’s log"
-    cards={false}
-    class="log"
-    empty="No trips yet. Land all the cotton that you can in six."
-  >
+  <data_table.Table table={@table} label="The season’s log" cards={false} class="log">
     view cell(line, field) {
       <span class.danger={line.landed == 0 and field == "outcome"}>
         {@table.cell_text(line, field)}
       </span>
     }
   </data_table.Table>
+}
+
+// This stands in for the log until there's a trip to put in it.
+pub view Briefing() {
+  <blockquote class="briefing">
+    <p>
+      "“We’ve six trips to land all the cotton we can. There’s sand under that brown water, and one "
+      "deep channel winding through it. Find it, pilot, and go light until you do.”"
+    </p>
+    <footer>"The captain"</footer>
+  </blockquote>
 }
