@@ -4,7 +4,15 @@ stet 56 sha384:658c0ceddce032c2ec93ad0d6c2df790ca35b82e3f3ce2910de0543e517042ed5
 limits site
   may connect to self
 
-  // The page can't make a river of its own to look at. It has to ask the season.
-  only site/src/rules/season may use site/src/rules/river.River.new
+  // The page can't make sand or a river of its own to look at. It has to ask the season.
+  only site/src/rules/river may use site/src/rules/sand.stet
+  only site/src/rules/season may use site/src/rules/river.stet except site/src/rules/river.River.depth_at
+
+  // Nor can it sound or finish a spare season, whether that's a new one or a copy. Every move goes
+  // through the career, which saves it.
+  only site/src/rules/logbook may use site/src/rules/season.Season.new
+  only site/src/rules/logbook may use site/src/rules/season.Season.row
+  only site/src/rules/logbook may use site/src/rules/season.Season.sail
+  only site/src/career may use site/src/rules/logbook.stet
 
 ui site/
