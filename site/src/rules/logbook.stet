@@ -37,6 +37,9 @@ pub fn Logbook.note_tally(edit self, tally: Int) { @best_tally = max(@best_tally
 
 // Returns false if the rules refuse the move.
 pub fn play(edit season: Season, move: Move) -> Bool {
+  claim season.number == old season.number
+  claim if not result { identical(season, old season) }
+
   match move {
     :row(cells) => season.row(Track.through(cells) else return false)
     :sail(cells, load) => season.sail(Track.through(cells) else return false, load)
@@ -45,6 +48,8 @@ pub fn play(edit season: Season, move: Move) -> Bool {
 
 // A move that the rules refuse, which only a hand can have written, is left out.
 pub fn replay(number: RiverNumber, moves: [Move]) -> Season {
+  claim result.number == number
+
   var season = Season(number)
   for move in moves { _ = play(edit season, move) }
   season

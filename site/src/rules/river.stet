@@ -25,6 +25,9 @@ pub type River {
   }
 
 pub fn River.new(number: RiverNumber, trip: TripNumber) -> River {
+  claim identical(result.banks, Banks(number)) and identical(result.sand, Sand(number))
+  claim result.trip == trip
+
   (banks, sand) = (Banks(number), Sand(number))
   current = trace_current(banks, sand, trip)
   River { channel: banks.middle.bent_toward(current, channel_room), banks, trip, sand, current }

@@ -40,6 +40,9 @@ pub type Season {
   pub readonly launches_left: Int = launches_a_trip,
 }
   claim @rivers.size == trips_a_season and @voyages.size <= trips_a_season
+  // The banks and the beds are this river's, with one bed for each trip in order.
+  claim identical(@banks, Banks(@number))
+  claim every trip: TripNumber { identical(@rivers[trip - 1], River(@number, trip)) }
   // Each sounding is the true depth at its place, on the trip that it's stamped with.
   claim every sounding in @soundings {
     sounding.trip <= @voyages.size + 1
@@ -47,11 +50,18 @@ pub type Season {
   }
   // Each voyage was decided by the true depths of its own trip.
   claim every i, voyage in @voyages {
-    voyage.outcome == run(@rivers[i], voyage.course, voyage.load)
+    is_whole_course(voyage.course) and voyage.outcome == run(@rivers[i], voyage.course, voyage.load)
   }
   claim @rowed.sum(track => track.yards) <= line_yards and @launches_left >= 0
+  // No move changes the river, or a sounding or a voyage that has been made.
+  claim every method { @number == old @number and identical(@rivers, old @rivers) }
+  claim every method { @soundings[..old @soundings.size] == old @soundings }
+  claim every method { @voyages[..old @voyages.size] == old @voyages }
 
 pub fn Season.new(number: RiverNumber) -> Season {
+  claim result.number == number and result.soundings.is_empty() and result.voyages.is_empty()
+  claim result.rowed.is_empty() and result.launches_left == launches_a_trip
+
   rivers = List.filled_by(trips_a_season, i => River(number, i + 1))
   Season { number, banks: Banks(number), rivers }
 }
@@ -63,7 +73,8 @@ pub fn Season.rowboat(self) -> Cell? { @rowed.last()?.end() }
 pub fn Season.can_row(self) -> Bool { not @is_over() and @line_left() >= diagonal_yards }
 
 pub fn Season.revealed_river(self, trip: TripNumber) -> read River? {
-  claim (result is none) == not @is_over()
+  claim (result is none) == (@voyages.size < trips_a_season)
+  claim if result is some(river) { identical(river, River(@number, trip)) }
 
   if @is_over() { @rivers[trip - 1] } else { none }
 }
@@ -83,11 +94,11 @@ pub fn Season.row(edit self, track: Track) -> Bool {
   claim result == old @allows_rowing(track)
   claim if not result { identical(self, old self) }
   claim if result { @rowed == old @rowed + [track] }
+  claim @voyages == old @voyages
 
-  // The old soundings stay as they were, and each new one is from this track and this trip.
-  claim @soundings[..old @soundings.size] == old @soundings
+  // Each new sounding is from this track and this trip.
   claim every i in old @soundings.size..@soundings.size {
-    track.cells.has(@soundings[i].cell) and @soundings[i].trip == @trip()
+    track.cells.has(@soundings[i].cell) and @soundings[i].trip == @voyages.size + 1
   }
 
   if not @allows_rowing(track) { return false }
@@ -127,7 +138,6 @@ pub fn Season.sail(edit self, course: Track, load: Load) -> Bool {
     @voyages.last() is some(voyage) and voyage.course == course and voyage.load == load
   }
 
-  claim @voyages[..old @voyages.size] == old @voyages
   claim @soundings == old @soundings
 
   if @is_over() or not is_whole_course(course) { return false }
