@@ -1,5 +1,5 @@
 // The chart guesses at depths from the soundings alone. This module never sees a river.
-import ./grid { Cell, Depth }
+import ./grid { Cell, Column, Depth, greatest_depth }
 import ./sand { TripNumber }
 
 pub data Sounding { cell: Cell, depth: Depth, trip: TripNumber }
@@ -58,8 +58,36 @@ fn weight_of(doubt: Doubt) -> Int {
   1 + 10_000 * certainty * certainty / ((doubt + 2) * (doubt + 16))
 }
 
+pub proof fn doubt_never_adds_weight(less: Doubt, more: Doubt) {
+  claim if less <= more { weight_of(more) <= weight_of(less) }
+}
+
+spec fn Sounding.weight(self, cell: Cell, trip: TripNumber) -> Int {
+  if @bears_on(cell, trip) { weight_of(@doubt(cell, trip)) } else { 0 }
+}
+
 // A weighted mean of the soundings that bear on this cell, trusted as far as the best of them.
+pub spec fn plain_guess(soundings: [Sounding], cell: Cell, trip: TripNumber) -> Guess? {
+  opaque
+
+  weights = soundings.sum(it => it.weight(cell, trip))
+  if weights == 0 { return none }
+  weighted_depths = soundings.sum(it => it.weight(cell, trip) * it.depth)
+  prove 0 <= weighted_depths <= greatest_depth * weights
+  Guess { depth: weighted_depths / weights, trust: best_trust(soundings, cell, trip) }
+}
+
+spec fn best_trust(soundings: [Sounding], cell: Cell, trip: TripNumber) -> Int {
+  claim 0 <= result <= 100
+  claim every it in soundings { it.trust(cell, trip) <= result }
+  claim result == 0 or any it in soundings { it.trust(cell, trip) == result }
+
+  last = soundings.last() else return 0
+  max(best_trust(soundings[..soundings.size - 1], cell, trip), last.trust(cell, trip))
+}
+
 pub fn guess_at(soundings: [Sounding], cell: Cell, trip: TripNumber) -> Guess? {
+  claim result == plain_guess(soundings, cell, trip)
   claim (result is none) == every sounding in soundings { not sounding.bears_on(cell, trip) }
   claim if result is some(guess) {
     (any deeper in soundings { deeper.bears_on(cell, trip) and guess.depth <= deeper.depth })
@@ -76,6 +104,8 @@ pub fn guess_at(soundings: [Sounding], cell: Cell, trip: TripNumber) -> Guess? {
   var weights = 0, weighted_depths = 0
   var least_doubt: Doubt = utter_doubt
   for at, sounding in soundings {
+    invariant weights == soundings[..at].sum(it => it.weight(cell, trip))
+    invariant weighted_depths == soundings[..at].sum(it => it.weight(cell, trip) * it.depth)
     invariant weights >= 0 and (weights > 0 or weighted_depths == 0)
     invariant weights == 0 or any seen in soundings[..at] {
       seen.bears_on(cell, trip) and weighted_depths <= seen.depth * weights
@@ -103,4 +133,32 @@ pub fn guess_at(soundings: [Sounding], cell: Cell, trip: TripNumber) -> Guess? {
 
   if weights == 0 { return none }
   Guess { depth: weighted_depths / weights, trust: trust_of(least_doubt) }
+}
+
+// The soundings that can matter in one column. Leaving out the rest changes no guess there.
+pub fn near_column(soundings: [Sounding], x: Column) -> List<Sounding> {
+  claim every cell: Cell {
+    every trip: TripNumber {
+      if cell.x == x {
+        plain_guess(result, cell, trip) == plain_guess(soundings, cell, trip)
+      }
+    }
+  } by {
+    far_soundings_change_nothing(soundings, cell, trip)
+  }
+
+  soundings.filter(it => it.is_near_column(x))
+}
+
+fn Sounding.is_near_column(self, x: Column) -> Bool { (@cell.x - x).abs() < reach }
+
+proof fn far_soundings_change_nothing(soundings: [Sounding], cell: Cell, trip: TripNumber) {
+  spec near = soundings.filter(it => it.is_near_column(cell.x))
+  claim plain_guess(near, cell, trip) == plain_guess(soundings, cell, trip)
+
+  prove every it in soundings { it.is_near_column(cell.x) or not it.bears_on(cell, trip) }
+  prove near.sum(it => it.weight(cell, trip)) == soundings.sum(it => it.weight(cell, trip))
+  prove near.sum(it => it.weight(cell, trip) * it.depth)
+    == soundings.sum(it => it.weight(cell, trip) * it.depth)
+  prove best_trust(near, cell, trip) == best_trust(soundings, cell, trip)
 }

@@ -1,5 +1,5 @@
 import ./banks { Banks }
-import ./chart { Guess, Sounding, guess_at, reach }
+import ./chart { Guess, Sounding, guess_at, near_column, plain_guess }
 import ./grid { Cell, columns, rows }
 import ./river { River }
 import ./sand { TripNumber }
@@ -10,12 +10,33 @@ pub type Survey { guesses: List<Guess?> }
 
 pub fn Survey.at(self, cell: Cell) -> Guess? { @guesses[cell.x * rows + cell.y] }
 
+// The chart has the soundings' guess for a cell of water, and nothing for land.
+pub spec fn charted(soundings: [Sounding], banks: Banks, cell: Cell, trip: TripNumber) -> Guess? {
+  if banks.is_water(cell) { plain_guess(soundings, cell, trip) } else { none }
+}
+
 pub fn Survey.from_soundings(soundings: [Sounding], banks: Banks, trip: TripNumber) -> Survey {
+  claim every cell: Cell { result.at(cell) == charted(soundings, banks, cell, trip) }
+
   var guesses: List<Guess?> = List.filled(columns * rows, none)
   for x in 0..columns {
+    invariant every cell: Cell {
+      guesses[cell.x * rows + cell.y]
+        == if cell.x < x { charted(soundings, banks, cell, trip) } else { none }
+    }
+
     // The chart is redrawn at each cast of the lead, so far soundings are left out for speed.
-    nearby = soundings.filter(sounding => (sounding.cell.x - x).abs() < reach)
+    nearby = near_column(soundings, x)
     for y in 0..rows {
+      invariant every seen: Cell {
+        guesses[seen.x * rows + seen.y]
+          == if seen.x < x or (seen.x == x and seen.y < y) {
+            charted(soundings, banks, seen, trip)
+          } else {
+            none
+          }
+      }
+
       cell = Cell { x, y }
       if banks.is_water(cell) { guesses[x * rows + y] = guess_at(nearby, cell, trip) }
     }
@@ -25,6 +46,10 @@ pub fn Survey.from_soundings(soundings: [Sounding], banks: Banks, trip: TripNumb
 }
 
 pub fn Survey.of_true_bed(river: River) -> Survey {
+  claim every cell: Cell {
+    result.at(cell) == Guess { depth: river.depth_at(cell), trust: 100 }
+  }
+
   guesses = List.filled_by(columns * rows, i => {
     some(Guess { depth: river.depth_at(Cell { x: i / rows, y: i % rows }), trust: 100 })
   })
