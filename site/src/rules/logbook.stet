@@ -40,6 +40,14 @@ pub fn play(edit season: Season, move: Move) -> Bool {
   claim season.number == old season.number
   claim if not result { identical(season, old season) }
 
+  // She sails the course and carries the load that the move names.
+  claim if result and move is :sail(cells, load) {
+    season.voyages.size == old season.voyages.size + 1
+      and season.voyages.last() is some(voyage)
+      and voyage.course.cells == cells
+      and voyage.load == load
+  }
+
   match move {
     :row(cells) => season.row(Track.through(cells) else return false)
     :sail(cells, load) => season.sail(Track.through(cells) else return false, load)

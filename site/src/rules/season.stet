@@ -83,6 +83,8 @@ pub fn Season.revealed_river(self, trip: TripNumber) -> read River? {
 fn Season.needs_launch(self, track: Track) -> Bool { @rowboat() != track.start() }
 
 fn Season.allows_rowing(self, track: Track) -> Bool {
+  claim never panics
+
   not @is_over()
     and 0 < track.yards <= @line_left()
     and (@launches_left > 0 or not @needs_launch(track))
@@ -91,14 +93,35 @@ fn Season.allows_rowing(self, track: Track) -> Bool {
 
 // Sends the rowboat along a track. Returns false if that isn't allowed.
 pub fn Season.row(edit self, track: Track) -> Bool {
-  claim result == old @allows_rowing(track)
+  spec is_launch = (old @rowed).last()?.end() != track.start()
+  claim result
+    == (@voyages.size < trips_a_season
+      and track.cells.size > 1
+      and (old @rowed).sum(it => it.yards) + track.yards <= line_yards
+      and (old @launches_left > 0 or not is_launch)
+      and every cell in track.cells { @banks.is_water(cell) })
   claim if not result { identical(self, old self) }
   claim if result { @rowed == old @rowed + [track] }
+  claim if result {
+    @launches_left == old @launches_left - if is_launch { 1 } else { 0 }
+  }
+
   claim @voyages == old @voyages
 
   // Each new sounding is from this track and this trip.
   claim every i in old @soundings.size..@soundings.size {
     track.cells.has(@soundings[i].cell) and @soundings[i].trip == @voyages.size + 1
+  }
+
+  // There's one at every fifth cell, and no more.
+  claim if result {
+    @soundings.size == old @soundings.size + track.last_step() / steps_between_soundings + 1
+  }
+
+  claim every step, cell in track.cells {
+    if result and is_sounded(track, step) {
+      any i in old @soundings.size..@soundings.size { @soundings[i].cell == cell }
+    }
   }
 
   if not @allows_rowing(track) { return false }
@@ -111,6 +134,10 @@ pub fn Season.row(edit self, track: Track) -> Bool {
 
 // The steps are counted back from the end, so that the place where the boat stops is always
 // sounded.
+spec fn is_sounded(track: Track, step: Int) -> Bool {
+  (track.cells.size - 1 - step) % steps_between_soundings == 0
+}
+
 fn sound_along(river: River, track: Track, trip: TripNumber) -> List<Sounding> {
   claim every sounding in result {
     track.cells.has(sounding.cell)
@@ -118,8 +145,19 @@ fn sound_along(river: River, track: Track, trip: TripNumber) -> List<Sounding> {
       and sounding.trip == trip
   }
 
+  claim every step, cell in track.cells {
+    if is_sounded(track, step) {
+      any sounding in result { sounding.cell == cell }
+    }
+  }
+
+  claim result.size == track.last_step() / steps_between_soundings + 1
+
   var soundings = List<Sounding>()
   for step, cell in track.cells {
+    invariant soundings.size + (track.cells.size - step).ceil_div(steps_between_soundings)
+      == track.last_step() / steps_between_soundings + 1
+
     if (track.last_step() - step) % steps_between_soundings == 0 {
       soundings.push(Sounding { cell, depth: river.depth_at(cell), trip })
     }
@@ -138,6 +176,7 @@ pub fn Season.sail(edit self, course: Track, load: Load) -> Bool {
     @voyages.last() is some(voyage) and voyage.course == course and voyage.load == load
   }
 
+  claim if result { @rowed.is_empty() and @launches_left == launches_a_trip }
   claim @soundings == old @soundings
 
   if @is_over() or not is_whole_course(course) { return false }

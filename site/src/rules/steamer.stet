@@ -16,6 +16,9 @@ pub table Load | draft: Depth | bales: Int {
 pub const hull_radius = 2
 
 pub fn is_under_hull(cell: Cell, bow: Cell) -> Bool {
+  // Those are the cells whose centers are within two and a half cells of the bow's.
+  claim result == (4 * cell.squared_distance(bow) <= 25)
+
   (dx, dy) = ((cell.x - bow.x).abs(), (cell.y - bow.y).abs())
   dx <= hull_radius and dy <= hull_radius and dx + dy < 2 * hull_radius
 }

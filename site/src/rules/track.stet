@@ -6,8 +6,13 @@ pub type Track { pub readonly cells: List<Cell>, pub readonly yards: Int }
   claim @cells.size >= 1
   claim every i in 1..@cells.size { are_neighbors(@cells[i - 1], @cells[i]) }
   claim 5 * (@cells.size - 1) <= @yards <= 7 * (@cells.size - 1)
+  claim @yards == yards_along(@cells)
 
-fn are_neighbors(a: Cell, b: Cell) -> Bool { max((a.x - b.x).abs(), (a.y - b.y).abs()) == 1 }
+fn are_neighbors(a: Cell, b: Cell) -> Bool {
+  claim result == (1 <= a.squared_distance(b) <= 2)
+
+  max((a.x - b.x).abs(), (a.y - b.y).abs()) == 1
+}
 
 pub const straight_yards = 5
 pub const diagonal_yards = 7
@@ -16,10 +21,20 @@ fn step_yards(from: Cell, to: Cell) -> Int {
   if from.x == to.x or from.y == to.y { straight_yards } else { diagonal_yards }
 }
 
+spec fn yards_along(cells: [Cell]) -> Int {
+  if cells.size < 2 { return 0 }
+  last = cells.size - 1
+  yards_along(cells[..last]) + step_yards(cells[last - 1], cells[last])
+}
+
 pub fn Track.new(start: Cell) -> Track { Track { cells: [start], yards: 0 } }
 
 // This is none if there are no cells, or if there's a gap between two of them.
 pub fn Track.through(cells: [Cell]) -> Track? {
+  claim (result is not none)
+    == (cells.size >= 1 and every i in 1..cells.size { are_neighbors(cells[i - 1], cells[i]) })
+  claim if result is some(track) { track.cells == cells }
+
   var track = Track(try cells.first())
   for cell in cells[1..] {
     if not are_neighbors(track.end(), cell) { return none }
@@ -28,6 +43,9 @@ pub fn Track.through(cells: [Cell]) -> Track? {
 
   track
 }
+
+// A move is made and saved as its cells alone, which loses nothing.
+pub proof fn cells_make_the_same_track(track: Track) { claim Track.through(track.cells) == track }
 
 pub fn Track.start(self) -> Cell { @cells[0] }
 pub fn Track.end(self) -> Cell { @cells[@last_step()] }
