@@ -31,7 +31,8 @@ pub view Help(children: view(), on.close) {
         "Only the figures were measured. The colors are guesses, and brown water may hide anything."
       </li>
       <li>
-        "The bars and the channel’s bends creep {creep * straight_yards} yards downstream after each trip."
+        "The bars creep {creep * straight_yards} yards downstream after each trip. The channel’s bends "
+        "follow, though the river’s curves hold some back and hurry others."
       </li>
       <li>"Go light until you know the river."</li>
     </ul>

@@ -1,5 +1,14 @@
 import ./grid { rows }
 
+// No river has banks as straight as these.
+pub fn straight_banks() -> Banks {
+  Banks {
+    middle: Lane.straight(),
+    north: List.filled(columns, 42.0),
+    south: List.filled(columns, 108.0),
+  }
+}
+
 test "the water is just what lies between the two shores" (number: RiverNumber, x: Column) {
   banks = Banks(number)
   for y in 0..rows {

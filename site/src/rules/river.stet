@@ -28,7 +28,10 @@ pub fn River.new(number: RiverNumber, trip: TripNumber) -> River {
   claim identical(result.banks, Banks(number)) and identical(result.sand, Sand(number))
   claim result.trip == trip
 
-  (banks, sand) = (Banks(number), Sand(number))
+  lay_bed(Banks(number), Sand(number), trip)
+}
+
+fn lay_bed(take banks: Banks, take sand: Sand, trip: TripNumber) -> River {
   current = trace_current(banks, sand, trip)
   River { channel: banks.middle.bent_toward(current, channel_room), banks, trip, sand, current }
 }

@@ -1,5 +1,5 @@
 // The shape of the sand on the river's bed. It's one long pattern that slides downstream between
-// trips. Nothing here is proved: it only proposes depths, and river.stet keeps the channel open.
+// trips. It only proposes depths, and river.stet keeps the channel open.
 import random
 import ./banks { RiverNumber }
 import ./curves { Wave, blend, ease, uniform }
@@ -66,6 +66,15 @@ pub fn Sand.feet_of_water(self, x: Column, across: F64, trip: TripNumber) -> F64
   var feet = 8.6 + @ripple.at(along + 1.6 * across) + @cross_ripple.at(along - across)
   for bar in @bars { feet = blend(feet, bar.crest, bar.height_at(along, across)) }
   feet
+}
+
+pub proof fn sand_creeps(sand: Sand, x: Column, across: F64, trip: TripNumber) {
+  require x + creep < columns, trip < trips_a_season
+  claim identical(
+    sand.feet_of_water(x + creep, across, trip + 1),
+    sand.feet_of_water(x, across, trip),
+  )
+  claim identical(sand.current_offset(x + creep, trip + 1), sand.current_offset(x, trip))
 }
 
 test "the sand creeps downstream" (number: RiverNumber, x: Column, across: i8, trip: TripNumber) {
