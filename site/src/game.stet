@@ -4,6 +4,7 @@ import widgets/toasts
 import ./audio
 import ./career
 import ./rules/chart { Sounding }
+import ./rules/drawing { longest_course_yards }
 import ./rules/grid { berth }
 import ./rules/sand { TripNumber }
 import ./rules/season { Voyage, steps_between_soundings }
@@ -12,9 +13,6 @@ import ./rules/track { Track, diagonal_yards }
 
 const rowboat_steps_a_second = 28.0
 const steamer_steps_a_second = 26.0
-
-// The steamer has wood for about three times the river's length.
-pub const longest_course_yards = 3000
 
 // The player draws while sounding and plotting, and watches while rowing and steaming.
 pub type Phase = sounding | rowing | plotting | steaming | stopped | reviewing

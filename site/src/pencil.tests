@@ -1,5 +1,7 @@
 import test_tabs { css, wait }
-import ./playing { drag, draw, gauge, is_marked, open_river, pixel_of, row }
+import ./playing {
+  channel, drag, draw, gauge, is_marked, open_river, pixel_of, row, sail, standing,
+}
 
 with test_tabs
 
@@ -82,4 +84,36 @@ test "Escape drops a path that's half drawn, and so does leaving the map" {
   expect gauge(tab) == ["850 yards of line", "4 launches"]
   tab.press("tab")
   expect gauge(tab) == ["900 yards of line", "4 launches"]
+}
+
+// Of all the rivers on their first trip, number 6841 has the channel that comes nearest to a shore.
+test "a full load can be steered down other rivers by the pointer" {
+  set_time_limit(120s)
+  number = each(6841, 9999)
+  tab = open_river(number)
+  tab.click("200 bales, needing 9 ft")
+  sail(tab, channel(number, 1))
+  expect standing(tab) == ["1 of 6", "200"]
+}
+
+test "a full load can be steered to port by the keys" {
+  set_time_limit(120s)
+  tab = open_river(2870)
+  tab.click("Plot the course")
+  tab.press_in(css(".map"), "4")
+  var y = 75
+  for (_, wanted) in channel(2870, 1)[1..] {
+    tab.press("shift+right")
+    presses = (wanted - y) / 2
+    for _ in 0..presses.abs() {
+      tab.press(if presses > 0 { "down" } else { "up" })
+    }
+
+    y += 2 * presses
+    tab.press("space")
+  }
+
+  tab.press_in("Cast off", "enter")
+  wait(10s)
+  expect standing(tab) == ["1 of 6", "200"]
 }

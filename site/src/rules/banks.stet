@@ -11,6 +11,9 @@ pub type RiverNumber = Int where 1 <= it <= river_count
 pub const least_half_width = 25
 const widest_bend = 30
 
+// The pencil is kept this many rows out from the shore.
+const shore_margin = 3
+
 pub type Banks {
   pub readonly middle: Lane,
   pub readonly north: List<F64>,
@@ -49,8 +52,10 @@ pub fn Banks.is_water(self, cell: Cell) -> Bool {
   (cell.y - @middle.row_at(cell.x)).abs() <= least_half_width or @offshore(cell) > 0.0
 }
 
-// The nearest cell in the same column that's a little way out from the shore.
+// The nearest cell in the same column that's a little way out from the shore. Here too, the first
+// test is for a proof to rely on.
 pub fn Banks.nearest_water(self, cell: Cell) -> Cell {
-  y = F64(cell.y).clamp(@north[cell.x] + 3.0, @south[cell.x] - 3.0)
+  if (cell.y - @middle.row_at(cell.x)).abs() <= least_half_width - shore_margin { return cell }
+  y = F64(cell.y).clamp(@north[cell.x] + F64(shore_margin), @south[cell.x] - F64(shore_margin))
   Cell { x: cell.x, y: y.round().to_int_clamped(0, rows - 1) }
 }

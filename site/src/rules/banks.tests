@@ -25,3 +25,16 @@ test "a river's number decides its shape" {
   expect Banks(7).north == Banks(7).north
   expect Banks(7).north != Banks(8).north
 }
+
+test "the pencil is only moved if it's within three rows of a shore" (
+  number: RiverNumber,
+  x: Column,
+) {
+  banks = Banks(number)
+  for y in 0..rows {
+    cell = Cell { x, y }
+    moved = banks.nearest_water(cell)
+    expect moved.x == x and banks.offshore(moved) >= 2.5
+    expect moved == cell or (banks.offshore(cell) < 3.0 and banks.offshore(moved) <= 3.5)
+  }
+}

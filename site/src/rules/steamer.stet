@@ -81,6 +81,16 @@ pub fn run(river: River, course: Track, load: Load) -> Outcome {
   :arrived
 }
 
+pub spec fn is_mid_channel(river: River, bow: Cell) -> Bool {
+  (bow.y - river.channel.row_at(bow.x)).abs() <= 2
+}
+
+// The channel leaves room for error: any course within ten yards of its middle is safe.
+pub proof fn mid_channel_is_safe(river: River, course: Track) {
+  require every bow in course.cells { is_mid_channel(river, bow) }
+  claim every load: Load { run(river, course, load) == :arrived }
+}
+
 // The course down the middle of the channel. Its claims say that every river can be passed.
 pub fn channel_course(river: River) -> Track {
   claim is_whole_course(result)

@@ -58,10 +58,44 @@ pub fn Track.step_to(edit self, cell: Cell) {
   @cells.push(cell)
 }
 
+// Whether a cell lies further down the river from another than it does across it, or as far.
+pub spec fn is_downstream(cell: Cell, from: Cell) -> Bool {
+  (cell.y - from.y).abs() <= cell.x - from.x
+}
+
+pub spec fn is_on_the_way(cell: Cell, from: Cell, to: Cell) -> Bool {
+  is_downstream(cell, from) and is_downstream(to, cell)
+}
+
 // Continues in a straight line to `goal`. It stops short at the shore, at the port, or where one
 // more step would make the track longer than `most_yards`.
 pub fn Track.extend_toward(edit self, goal: Cell, banks: Banks, most_yards: Int) {
-  for cell in line_between(@end(), goal) {
+  spec from = old @end()
+  spec is_clear = is_downstream(goal, from)
+    and goal.x <= port_column
+    and diagonal_yards * (old @last_step() + goal.x - from.x) <= most_yards
+    and every cell: Cell {
+      if is_on_the_way(cell, from, goal) { banks.is_water(cell) }
+    }
+
+  // Nothing else stops it on its way downstream.
+  claim if is_clear {
+    @end() == goal and @last_step() == old @last_step() + goal.x - from.x
+  }
+
+  claim if is_clear {
+    every i in old @cells.size..@cells.size { is_on_the_way(@cells[i], from, goal) }
+  }
+
+  claim @cells[..old @cells.size] == old @cells and @yards <= max(old @yards, most_yards)
+  claim every i in old @cells.size..@cells.size {
+    banks.is_water(@cells[i]) and @cells[i].x <= port_column
+  }
+
+  ahead = line_between(@end(), goal)
+  for done, cell in ahead {
+    invariant @cells == old @cells + ahead[..done]
+
     is_too_far = cell.x > port_column or @yards + step_yards(@end(), cell) > most_yards
     if is_too_far or not banks.is_water(cell) { return }
     @step_to(cell)
@@ -77,14 +111,24 @@ pub fn Track.cut_near(self, cell: Cell, reach: Int) -> Track? {
 
 // The cells after `from`, up to and including `to`.
 fn line_between(from: Cell, to: Cell) -> List<Cell> {
+  claim never panics
+  claim if from != to { result.last() == to }
+  claim if is_downstream(to, from) {
+    result.size == to.x - from.x and every cell in result { is_on_the_way(cell, from, to) }
+  }
+
   (dx, dy) = (to.x - from.x, to.y - from.y)
   steps = max(dx.abs(), dy.abs())
   List.filled_by(steps, i => Cell {
-    x: from.x + divide_rounded(dx * (i + 1), steps),
-    y: from.y + divide_rounded(dy * (i + 1), steps),
+    x: from.x + covered(dx, i + 1, steps),
+    y: from.y + covered(dy, i + 1, steps),
   })
 }
 
-fn divide_rounded(number: Int, divisor: Int) -> Int {
-  (2 * number + divisor).floor_div(2 * divisor)
+// How much of a distance is behind after some of its equal steps, to the nearest cell.
+fn covered(distance: Int, done: Int, steps: Int) -> Int {
+  proved require 1 <= done <= steps and distance.abs() <= steps
+  claim result.abs() <= done and (distance - result).abs() <= steps - done
+
+  (2 * distance * done + steps).floor_div(2 * steps)
 }

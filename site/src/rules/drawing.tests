@@ -1,0 +1,53 @@
+import ./banks { RiverNumber }
+import ./grid { columns }
+import ./sand { TripNumber }
+
+type Stride = Int where 1 <= it <= 6
+type Shake = Int where -1 <= it <= 1
+
+// How far the pointer goes between its events, and how far it strays. The pattern repeats.
+type Hand = List<(Stride, Shake)> where it.size >= 1
+
+fn carries_a_full_load(course: Track, river: River) -> Bool {
+  is_whole_course(course) and run(river, course, :full) == :arrived
+}
+
+test "a steady drag gets a full load down any river" (number: RiverNumber, trip: TripNumber) {
+  river = River(number, trip)
+  expect carries_a_full_load(drag_down_the_channel(river), river)
+}
+
+test "so does a shaky and uneven one" (number: RiverNumber, trip: TripNumber, hand: Hand) {
+  river = River(number, trip)
+  var course = begin_leg(Track(berth), berth, river.banks) else panic("it isn't finished")
+  var x = berth.x, events = 0
+  while x < port_column {
+    (stride, shake) = hand[events % hand.size]
+    x += stride
+    events += 1
+    course = pull_course(course, Cell { x, y: river.channel.row_at(x) + shake }, river.banks)
+  }
+
+  expect carries_a_full_load(course, river)
+}
+
+test "so do legs marked by the keys, which only reach every second row" (
+  number: RiverNumber,
+  trip: TripNumber,
+) {
+  river = River(number, trip)
+  var course = Track(berth)
+  for x in berth.x + 4..port_column + 4 by 4 {
+    y = berth.y + (river.channel.row_at(x) - berth.y) / 2 * 2
+    course = begin_leg(course, Cell { x, y }, river.banks) else panic("it isn't finished")
+  }
+
+  expect carries_a_full_load(course, river)
+}
+
+test "a course that's drawn along either shore still reaches the port" (number: RiverNumber) {
+  (banks, y) = (Banks(number), each(0, 149))
+  var course = Track(berth)
+  for x in 0..columns by 3 { course = pull_course(course, Cell { x, y }, banks) }
+  expect is_whole_course(course)
+}
