@@ -3,23 +3,19 @@ import extra/undo
 import widgets/toasts
 import ./audio
 import ./career
-import ./rules/chart { Sounding }
 import ./rules/drawing { longest_course_yards }
-import ./rules/grid { berth }
+import ./rules/grid { Cell, Depth, berth }
+import ./rules/pilot { Pilot }
 import ./rules/sand { TripNumber }
-import ./rules/season { Voyage, steps_between_soundings }
-import ./rules/steamer { Load, is_whole_course }
+import ./rules/season { steps_between_soundings }
+import ./rules/steamer { Load }
+import ./rules/survey { Survey }
 import ./rules/track { Track, diagonal_yards }
 
 const rowboat_steps_a_second = 28.0
 const steamer_steps_a_second = 26.0
 
-// The player draws while sounding and plotting, and watches while rowing and steaming.
-pub type Phase = sounding | rowing | plotting | steaming | stopped | reviewing
-
-pub var phase: Phase = opening_phase()
-var chosen_load = Load.fair
-pub var course = Track(berth)
+var pilot = Pilot(career.season)
 pub var course_history = undo.History<Track>.new()
 
 // The line that's being drawn, while the pointer is down.
@@ -28,58 +24,43 @@ pub var stroke: Track? = none
 // How many steps along its track the moving boat is.
 pub var progress = 0.0
 
-// The rules take a track's soundings all at once. These are the ones that the boat has yet to
-// reach.
-var unreached: Size = 0
+pub live phase = @pilot.phase
+pub live course = @pilot.course
+pub live trip = @pilot.trip(career.season)
+pub live voyage = @pilot.voyage(career.season)
+pub live load: Load = @voyage?.load else @pilot.chosen_load
 
-var reviewed_trip: TripNumber = 1
-pub var shows_true_bed = true
-
-// The rules settle a voyage as she casts off, but the page stays on that trip until it's been seen.
-pub live trip: TripNumber = match @phase {
-  :steaming | :stopped => max(career.season.voyages.size, 1)
-  :reviewing => @reviewed_trip
-  else => career.season.trip()
-}
-
-// This is none until she has cast off.
-pub live voyage: Voyage? = career.season.voyages.get(@trip - 1)
-pub live load: Load = @voyage?.load else @chosen_load
-
-pub live logged: List<Voyage> = if @phase == :steaming {
-  career.season.voyages[..@trip - 1]
-} else {
-  career.season.voyages[..]
-}
-
+pub live logged = @pilot.logged(career.season)
 pub live tally = @logged.sum(voyage => voyage.bales_landed())
 
-pub live can_cast_off = @phase == :plotting and is_whole_course(@course)
+pub live can_cast_off = @pilot.can_cast_off()
 pub live is_out_of_wood = @course.yards + diagonal_yards > longest_course_yards
-
-pub live soundings: List<Sounding> = soundings_so_far()
-pub live is_bed_revealed = @phase == :reviewing and @shows_true_bed
 pub live line_left = career.season.line_left() - (@stroke?.yards else 0)
 
-fn soundings_so_far() -> List<Sounding> {
-  all = career.season.soundings
-  all[..max(all.size - @unreached, 0)].filter(sounding => sounding.trip <= @trip)
+pub live soundings = @pilot.soundings(career.season)
+pub live shows_true_bed = @pilot.shows_true_bed
+pub live is_bed_revealed = @pilot.is_bed_revealed()
+
+// The voyage that the season has recorded is the one that the player ordered.
+tested claim if @phase is :steaming | :stopped {
+  @voyage?.course == @course and @voyage?.load == @pilot.chosen_load
 }
 
-fn opening_phase() -> Phase {
-  if career.season.is_over() { return :reviewing }
-  if career.season.can_row() { :sounding } else { :plotting }
-}
+pub fn shown_survey() -> Survey { @pilot.survey(career.season) }
+
+// This is none unless the true bed is on show.
+pub fn true_depth(cell: Cell) -> Depth? { @pilot.true_bed(career.season)?.depth_at(cell) }
 
 // A stroke belongs to the phase that it began in, and so does a boat's progress.
-fn enter(next: Phase) {
-  @phase = next
+fn change_phase(change: fn(edit Pilot)) {
+  before = @phase
+  change(edit @pilot)
+  if @phase == before { return }
   @stroke = none
   @progress = 0.0
-  @unreached = 0
 }
 
-pub fn choose_load(load: Load) { @chosen_load = load }
+pub fn choose_load(load: Load) { @pilot.choose_load(load) }
 
 pub fn set_stroke(track: Track) { @stroke = track }
 
@@ -96,22 +77,18 @@ fn row(track: Track) {
     return toasts.show("Press and drag to draw the rowboat’s path.")
   }
 
-  enter(:rowing)
-  @unreached = career.season.soundings.size - known
+  change_phase(it => it.watch_rowboat(career.season.soundings.size - known))
   audio.launch()
 }
 
-pub fn start_sounding() {
-  if @phase is :rowing | :plotting and career.season.can_row() { enter(:sounding) }
-}
+pub fn start_sounding() { change_phase(it => it.start_sounding(career.season)) }
 
-pub fn start_plotting() {
-  if @phase is :sounding | :rowing { enter(:plotting) }
-}
+pub fn start_plotting() { change_phase(it => it.start_plotting()) }
 
 fn set_course(track: Track) {
   @stroke = none
-  if track != @course { @course_history.record(replace(edit @course, track)) }
+  if track != @course { @course_history.record(@course) }
+  @pilot.set_course(track)
 }
 
 pub fn clear_course() { set_course(Track(berth)) }
@@ -122,25 +99,25 @@ pub fn reuse_last_course() {
 
 pub fn undo_course() {
   @stroke = none
-  @course_history.undo(edit @course)
+  var earlier = @course
+  @course_history.undo(edit earlier)
+  @pilot.set_course(earlier)
 }
 
 pub fn cast_off() {
   if not @can_cast_off or not career.make_move(:sail(@course.cells, @load)) { return }
-  enter(:steaming)
+  change_phase(it => it.cast_off())
   audio.whistle()
 }
 
 pub fn next_trip() {
-  @course = Track(berth)
   @course_history.clear()
-  @reviewed_trip = 1
-  @shows_true_bed = true
-  enter(opening_phase())
+  @stroke = none
+  change_phase(it => it.begin_trip(career.season))
 }
 
-pub fn review_trip(trip: TripNumber) { @reviewed_trip = trip }
-pub fn show_true_bed(is_shown: Bool) { @shows_true_bed = is_shown }
+pub fn review_trip(trip: TripNumber) { @pilot.review_trip(trip) }
+pub fn show_true_bed(is_shown: Bool) { @pilot.show_true_bed(is_shown) }
 
 task follow_the_season {
   restart on career.times_replaced
@@ -167,9 +144,13 @@ fn move_rowboat(seconds: F64) {
   track = career.season.rowed.last() else return
   @progress += rowboat_steps_a_second * seconds
   steps_left = (F64(track.last_step()) - @progress).ceil().to_int_clamped(0)
-  was_unreached = replace(edit @unreached, steps_left.ceil_div(steps_between_soundings))
-  if @unreached < was_unreached and @soundings.last() is some(cast) { audio.splash(cast.depth) }
-  if steps_left == 0 { enter(opening_phase()) }
+  unreached = steps_left.ceil_div(steps_between_soundings)
+  if unreached < @pilot.unreached {
+    @pilot.watch_rowboat(unreached)
+    if @soundings.last() is some(cast) { audio.splash(cast.depth) }
+  }
+
+  if steps_left == 0 { change_phase(it => it.see_boat_stop(career.season)) }
 }
 
 fn move_steamer(seconds: F64) {
@@ -177,6 +158,6 @@ fn move_steamer(seconds: F64) {
   gathering_way = min(0.3 + @progress / 12.0, 1.0)
   @progress += steamer_steps_a_second * gathering_way * seconds
   if @progress < F64(last_step) { return }
-  enter(:stopped)
+  change_phase(it => it.see_boat_stop(career.season))
   if @voyage?.outcome == :arrived { audio.bell() } else { audio.crunch() }
 }

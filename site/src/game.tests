@@ -1,4 +1,4 @@
-import test_tabs { wait }
+import test_tabs { css, wait }
 import ./playing { channel, color, draw, gauge, is_marked, open_river, reading_at, sail, standing }
 
 with test_tabs
@@ -100,4 +100,32 @@ test "a course that wanders runs out of wood, and says so" {
   tab.click("Plot the course")
   draw(tab, List.filled_by(17, i => (30, 55 + 40 * (i % 2))))
   expect tab.is_visible("She hasn’t the wood for so long a course. Undo it, or clear it.")
+}
+
+test "nothing that's drawn or pressed once she has cast off changes this trip or the next" {
+  set_time_limit(120s)
+  tab = open_river(1)
+  tab.click("Plot the course")
+  draw(tab, channel(1, 1))
+  tab.click("Cast off")
+  for heading in ["Under way", "Safe in port"] {
+    draw(tab, [(22, 75), (22, 98)])
+    for key in ["4", "ctrl+z", "shift+down", "space"] { tab.press_in(css(".map"), key) }
+    expect tab.is_visible(heading)
+    expect is_marked(tab, "traffic", channel(1, 1)[15]) and not is_marked(tab, "traffic", (22, 96))
+    wait(10s)
+  }
+
+  tab.click("Begin trip 2")
+  expect standing(tab) == ["2 of 6", "80"]
+  expect tab.attribute("80 bales, needing 5 ft", "aria-pressed") == "true"
+}
+
+test "the chosen load is kept for the next trip" {
+  set_time_limit(120s)
+  tab = open_river(1)
+  tab.click("40 bales, needing 3 ft")
+  sail(tab, channel(1, 1))
+  tab.click("Begin trip 2")
+  expect tab.attribute("40 bales, needing 3 ft", "aria-pressed") == "true"
 }

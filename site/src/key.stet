@@ -9,10 +9,7 @@ import ./words
 fn reading() -> Text {
   cell = pencil.cursor else return "Point at the water to read the chart."
   if not career.season.banks.is_water(cell) { return "Dry land." }
-  if game.is_bed_revealed and career.season.revealed_river(game.trip) is some(river) {
-    return "The true depth was {words.feet(river.depth_at(cell))}."
-  }
-
+  if game.true_depth(cell) is some(depth) { return "The true depth was {words.feet(depth)}." }
   words.reading(game.soundings, cell, game.trip)
 }
 

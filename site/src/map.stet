@@ -8,7 +8,6 @@ import ./paint/scenery
 import ./paint/towns
 import ./paint/wash
 import ./pencil
-import ./rules/survey { Survey }
 import ./traffic { Times }
 
 pub view RiverMap() {
@@ -36,7 +35,7 @@ pub view RiverMap() {
     pen.save()
     scenery.outline_water(pen, career.season.banks)
     pen.clip()
-    wash.paint(pen, shown_survey(), game.load.draft)
+    wash.paint(pen, game.shown_survey(), game.load.draft)
     pen.restore()
   }
 
@@ -71,14 +70,6 @@ pub view RiverMap() {
     <canvas id="figures"></canvas>
     <canvas id="traffic" on.mount={await animate(element)}></canvas>
   </div>
-}
-
-fn shown_survey() -> Survey {
-  if game.is_bed_revealed and career.season.revealed_river(game.trip) is some(river) {
-    return Survey.of_true_bed(river)
-  }
-
-  Survey.from_soundings(game.soundings, career.season.banks, game.trip)
 }
 
 fn animate(canvas: HTMLCanvasElement) {

@@ -1,6 +1,6 @@
 import json
-import test_tabs { BrowserTab, css }
-import ./playing { channel, color, is_marked, open_river, reading_at, sail, standing }
+import test_tabs { BrowserTab, css, wait }
+import ./playing { channel, color, draw, is_marked, open_river, reading_at, sail, standing }
 import ./rules/grid { Cell, berth, port_column }
 import ./rules/logbook { Logbook, Move }
 import ./rules/river { River }
@@ -56,6 +56,23 @@ test "the sixth trip ends the season, with its log and a rank" {
     "1 In port 40 40", "2 In port 130 130", "3 Aground 200 0", "4 In port 200 200",
     "5 In port 80 80", "6 In port 80 80",
   ]
+}
+
+test "the true bed stays hidden until the last voyage has been seen" {
+  set_time_limit(120s)
+  tab = open_after_five_trips([])
+  tab.click("2. Steer")
+  draw(tab, channel(1, 6))
+  tab.click("Cast off")
+  for heading in ["Under way", "Safe in port"] {
+    wait(1s)
+    expect tab.is_visible(heading) and not tab.is_visible("Show the true bed")
+    expect reading_at(tab, (20, 75)) == "Unknown water." and color(tab, "wash", (20, 75)).a == 0
+    wait(9s)
+  }
+
+  tab.click("See what the river hid")
+  expect reading_at(tab, (20, 75)).starts_with("The true depth was")
 }
 
 test "the review shows each trip's true bed, or the chart as it was then" {

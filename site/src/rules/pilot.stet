@@ -1,0 +1,166 @@
+// Where the player is in a trip, and so what the page may show of the season.
+import ./chart { Sounding }
+import ./grid { Cell, berth }
+import ./river { River }
+import ./sand { TripNumber, trips_a_season }
+import ./season { Season, Voyage }
+import ./steamer { Load, is_whole_course }
+import ./survey { Survey, charted }
+import ./track { Track }
+
+// The player draws while sounding and plotting, and watches while rowing and steaming.
+pub type Phase = sounding | rowing | plotting | steaming | stopped | reviewing
+
+pub type Pilot {
+  pub readonly phase: Phase,
+  pub readonly chosen_load: Load = Load.fair,
+  pub readonly course: Track = Track(berth),
+  // The rules take a track's soundings all at once. These are the ones that the boat has yet to
+  // reach.
+  pub readonly unreached: Size = 0,
+  reviewed_trip: TripNumber = 1,
+  pub readonly shows_true_bed: Bool = true,
+}
+  claim @phase == :rowing or @unreached == 0
+  // Once she has cast off, her course and her load are settled until the next trip.
+  claim every pub method except [begin_trip] {
+    if old @phase is :steaming | :stopped {
+      @course == old @course and @chosen_load == old @chosen_load and @phase is :steaming | :stopped
+    }
+  }
+  // Nothing that's done during a trip opens the review.
+  claim every pub method except [begin_trip] {
+    (@phase == :reviewing) == (old @phase == :reviewing)
+  }
+
+pub fn Pilot.new(season: Season) -> Pilot {
+  claim (result.phase == :reviewing) == (season.voyages.size == trips_a_season)
+
+  Pilot { phase: if season.is_over() { :reviewing } else { planning_phase(season) } }
+}
+
+fn planning_phase(season: Season) -> Phase {
+  if season.can_row() { :sounding } else { :plotting }
+}
+
+pub fn Pilot.begin_trip(edit self, season: Season) {
+  claim (@phase == :reviewing) == (season.voyages.size == trips_a_season)
+
+  self = Pilot { ..Pilot(season), chosen_load: @chosen_load }
+}
+
+fn Pilot.is_planning(self) -> Bool { @phase is :sounding | :rowing | :plotting }
+
+fn Pilot.enter(edit self, next: Phase) {
+  @phase = next
+  @unreached = 0
+}
+
+pub fn Pilot.start_sounding(edit self, season: Season) {
+  if @is_planning() and season.can_row() { @enter(:sounding) }
+}
+
+pub fn Pilot.start_plotting(edit self) {
+  if @is_planning() { @enter(:plotting) }
+}
+
+// The rowboat is on its way, and has this many of the season's latest soundings still to take.
+pub fn Pilot.watch_rowboat(edit self, unreached: Size) {
+  if not @is_planning() { return }
+  @phase = :rowing
+  @unreached = unreached
+}
+
+pub fn Pilot.see_boat_stop(edit self, season: Season) {
+  if @phase == :rowing { @enter(planning_phase(season)) }
+  if @phase == :steaming { @enter(:stopped) }
+}
+
+pub fn Pilot.choose_load(edit self, load: Load) {
+  claim if @phase is :sounding | :rowing | :plotting { @chosen_load == load }
+
+  if @is_planning() { @chosen_load = load }
+}
+
+pub fn Pilot.set_course(edit self, take course: Track) {
+  claim if @phase == :plotting { @course == course }
+
+  if @phase == :plotting { @course = course }
+}
+
+pub fn Pilot.can_cast_off(self) -> Bool { @phase == :plotting and is_whole_course(@course) }
+
+pub fn Pilot.cast_off(edit self) {
+  claim if old @phase == :plotting and is_whole_course(@course) { @phase == :steaming }
+  claim @course == old @course and @chosen_load == old @chosen_load
+
+  if @can_cast_off() { @enter(:steaming) }
+}
+
+pub fn Pilot.review_trip(edit self, trip: TripNumber) { @reviewed_trip = trip }
+pub fn Pilot.show_true_bed(edit self, is_shown: Bool) { @shows_true_bed = is_shown }
+
+// The rules settle a voyage as she casts off, but the page stays on that trip until it's been seen.
+pub fn Pilot.trip(self, season: Season) -> TripNumber {
+  match @phase {
+    :steaming | :stopped => max(season.voyages.size, 1)
+    :reviewing => @reviewed_trip
+    else => season.trip()
+  }
+}
+
+// This is none until she has cast off.
+pub fn Pilot.voyage(self, season: Season) -> Voyage? {
+  claim if @phase is :steaming | :stopped { result == season.voyages.last() }
+
+  season.voyages.get(@trip(season) - 1)
+}
+
+// A voyage isn't logged until she's been seen to end it.
+pub fn Pilot.logged(self, season: Season) -> List<Voyage> {
+  claim if @phase == :steaming and season.voyages.last() is some(unseen) {
+    result + [unseen] == season.voyages
+  } else {
+    result == season.voyages
+  }
+
+  if @phase == :steaming { season.voyages[..@trip(season) - 1] } else { season.voyages[..] }
+}
+
+pub fn Pilot.soundings(self, season: Season) -> List<Sounding> {
+  // The chart has no sounding but the season's, and none from a trip after the one that it shows.
+  claim every shown in result { season.soundings.has(shown) and shown.trip <= @trip(season) }
+
+  // It has all the others, once the rowboat has stopped.
+  claim every taken in season.soundings {
+    if @phase != :rowing and taken.trip <= @trip(season) { result.has(taken) }
+  }
+
+  (all, trip) = (season.soundings, @trip(season))
+  all[..max(all.size - @unreached, 0)].filter(sounding => sounding.trip <= trip)
+}
+
+pub fn Pilot.is_bed_revealed(self) -> Bool { @phase == :reviewing and @shows_true_bed }
+
+pub fn Pilot.true_bed(self, season: Season) -> read River? {
+  // The season is over as soon as she casts off for the last time, but the bed waits for the
+  // review.
+  claim (result is not none)
+    == (season.voyages.size == trips_a_season and @phase == :reviewing and @shows_true_bed)
+  claim if result is not none { identical(result, season.revealed_river(@reviewed_trip)) }
+
+  if @is_bed_revealed() { season.revealed_river(@trip(season)) } else { none }
+}
+
+// What the map is painted from.
+pub fn Pilot.survey(self, season: Season) -> Survey {
+  claim every cell: Cell {
+    match @true_bed(season) {
+      some(river) => result.at(cell)?.depth == river.depth_at(cell)
+      none => result.at(cell) == charted(@soundings(season), season.banks, cell, @trip(season))
+    }
+  }
+
+  if @true_bed(season) is some(river) { return Survey.of_true_bed(river) }
+  Survey.from_soundings(@soundings(season), season.banks, @trip(season))
+}
