@@ -15,6 +15,9 @@ limits site
   only site/src/rules/logbook may use site/src/rules/season.Season.sail
   only site/src/career may use site/src/rules/logbook.stet
 
+  // There's no sounding anywhere in the page that the season didn't take.
+  only site/src/rules/season may use site/src/rules/chart.Sounding.new
+
   // The game's one pilot decides when the true bed is shown, and what the map is painted from.
   only site/src/game may use site/src/rules/pilot.stet
   only site/src/rules/pilot may use site/src/rules/season.Season.revealed_river

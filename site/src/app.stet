@@ -9,7 +9,14 @@ import ./log { Briefing, TripLog }
 import ./map { RiverMap }
 import ./names
 import ./orders { Orders }
+import ./rules/logbook
 import ./rules/sand { trips_a_season }
+
+// A move is only played to be saved, or to read back one that was.
+claim never uses logbook.play except [career.make_move, career.saved_season]
+
+// No handler or task makes a move behind the pilot's back.
+claim never uses career.make_move except [game.row, game.cast_off]
 
 view Page() {
   <main class="light" on.keydown={commands.hear(event)}>

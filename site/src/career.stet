@@ -32,6 +32,8 @@ fn linked_river() -> RiverNumber? { RiverNumber.of(try router.query("river")?.to
 
 // Returns false if the rules refuse the move.
 pub fn make_move(move: Move) -> Bool {
+  claim if result { save called }
+
   if not logbook.play(edit @season, move) { return false }
   @moves.push(move)
   save()

@@ -105,7 +105,7 @@ pub fn undo_course() {
 }
 
 pub fn cast_off() {
-  if not @can_cast_off or not career.make_move(:sail(@course.cells, @load)) { return }
+  if not @can_cast_off or not career.make_move(:sail(@course.cells, @pilot.chosen_load)) { return }
   change_phase(it => it.cast_off())
   audio.whistle()
 }

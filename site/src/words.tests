@@ -1,5 +1,5 @@
 test "a reading tells a measurement from a guess" {
-  soundings = [Sounding { cell: Cell { x: 10, y: 75 }, depth: 64, trip: 2 }]
+  soundings = [Sounding(Cell { x: 10, y: 75 }, 64, 2)]
   expect reading(soundings, Cell { x: 11, y: 75 }, 3) == "6.4 ft, sounded on trip 2."
   expect reading(soundings, Cell { x: 14, y: 75 }, 2) == "A good guess: 6.4 ft."
   expect reading(soundings, Cell { x: 14, y: 75 }, 3) == "A fair guess: 6.4 ft."

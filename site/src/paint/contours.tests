@@ -2,8 +2,8 @@ import ../rules/banks { Banks }
 import ../rules/chart { Sounding }
 
 test "the line for the mean of two soundings runs halfway between them" {
-  shoal = Sounding { cell: Cell { x: 10, y: 75 }, depth: 40, trip: 1 }
-  deep = Sounding { cell: Cell { x: 21, y: 75 }, depth: 100, trip: 1 }
+  shoal = Sounding(Cell { x: 10, y: 75 }, 40, 1)
+  deep = Sounding(Cell { x: 21, y: 75 }, 100, 1)
   survey = Survey.from_soundings([shoal, deep], Banks(1), 1)
   line = at_depth(survey, 70)
   expect line.size > 20

@@ -1,8 +1,6 @@
 import ../rules/grid { Cell }
 
-fn sounded(x: Int, trip: TripNumber) -> Sounding {
-  Sounding { cell: Cell { x, y: 75 }, depth: 69, trip }
-}
+fn sounded(x: Int, trip: TripNumber) -> Sounding { Sounding(Cell { x, y: 75 }, 69, trip) }
 
 expect feet_and_stamp(sounded(50, 3)) == ("6", "3")
 

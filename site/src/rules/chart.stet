@@ -2,7 +2,16 @@
 import ./grid { Cell, Column, Depth, greatest_depth }
 import ./sand { TripNumber }
 
-pub data Sounding { cell: Cell, depth: Depth, trip: TripNumber }
+// Only the season may make one, as package.stet says, and nobody can change one.
+pub type Sounding {
+  pub readonly cell: Cell,
+  pub readonly depth: Depth,
+  pub readonly trip: TripNumber,
+}
+
+pub fn Sounding.new(cell: Cell, depth: Depth, trip: TripNumber) -> Sounding {
+  Sounding { cell, depth, trip }
+}
 
 // How far a guess can be relied on, where 100 is a depth that was measured there on this trip.
 pub type Trust = Int where 0 <= it <= 100

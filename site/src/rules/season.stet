@@ -159,7 +159,7 @@ fn sound_along(river: River, track: Track, trip: TripNumber) -> List<Sounding> {
       == track.last_step() / steps_between_soundings + 1
 
     if (track.last_step() - step) % steps_between_soundings == 0 {
-      soundings.push(Sounding { cell, depth: river.depth_at(cell), trip })
+      soundings.push(Sounding(cell, river.depth_at(cell), trip))
     }
   }
 
