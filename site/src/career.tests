@@ -1,5 +1,5 @@
-import test_tabs { css, open_blank_tab }
-import ./playing { channel, draw, gauge, open_river, reading_at, row, standing }
+import test_tabs { css, open_blank_tab, wait }
+import ./playing { channel, drag, draw, gauge, open_river, reading_at, row, standing }
 
 with test_tabs
 
@@ -32,6 +32,34 @@ test "two tabs on one river share its line, and a tab on another keeps its own" 
   expect gauge(first) == ["750 yards of line", "2 launches"] and gauge(second) == gauge(first)
   other.reload()
   expect gauge(other) == ["750 yards of line", "3 launches"]
+}
+
+test "two tabs that are both ready to cast off can't sail one trip twice" {
+  set_time_limit(120s)
+  (first, second) = (open_river(1), open_river(1))
+  for tab in [first, second] {
+    tab.click("Plot the course")
+    draw(tab, channel(1, 1))
+  }
+
+  second.click("200 bales, needing 9 ft")
+  first.click("Cast off")
+  expect first.is_visible("She carries 80 bales, and needs 5 ft of water all the way.")
+  expect standing(second) == ["2 of 6", "80"] and not second.is_visible("Cast off")
+
+  // The second tab goes on while the first is still watching her.
+  draw(second, [(41, 80), (45, 80)])
+  wait(1s)
+  expect standing(first) == ["2 of 6", "80"]
+  expect reading_at(first, (45, 80)) == "7.3 ft, sounded on trip 2."
+}
+
+test "two tabs that draw at once can't spend the same line twice" {
+  set_time_limit(120s)
+  (first, second) = (open_river(1), open_river(1))
+  for tab in [first, second] { drag(tab, [(30, 55), (30, 95), (30, 55), (30, 95)]) }
+  for tab in [first, second] { tab.pointer_up() }
+  expect gauge(first) == ["300 yards of line", "3 launches"] and gauge(second) == gauge(first)
 }
 
 test "a bad link and a damaged logbook still give a river to play" {
