@@ -4,12 +4,18 @@ import ./pen { Point, center_of }
 
 pub data Pose { at: Point, heading: F64 }
 
-// The mean of the cells around one step. It takes in fewer near the ends, so that they stay put.
+// If a corner were cut by more cells than this, she could ground on one that her ribbon misses.
+const longest_pull = 0.75
+
+// One step's cell, pulled toward the mean of those around it. It takes in fewer near the ends, so
+// that they stay put.
 fn smoothed(track: Track, step: Int) -> Point {
   spread = min(2, min(step, track.last_step() - step))
   var total = Point { x: 0.0, y: 0.0 }
   for cell in track.cells[step - spread..=step + spread] { total += center_of(cell) }
-  total / F64(2 * spread + 1)
+  center = center_of(track.cells[step])
+  pull = total / F64(2 * spread + 1) - center
+  center + pull * (longest_pull / max(pull.x.hypot(pull.y), longest_pull))
 }
 
 fn point_at(track: Track, progress: F64) -> Point {

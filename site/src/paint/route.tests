@@ -1,0 +1,49 @@
+import ../rules/banks { Banks }
+import ../rules/grid { Cell, berth }
+import ../rules/steamer { is_under_hull }
+
+type Offset = Int where -9 <= it <= 9
+type Marks = List<(Offset, Offset)> where it.size <= 8
+
+// The marks are counted from the berth.
+fn course_by(marks: [(Offset, Offset)]) -> Track {
+  banks = Banks(1)
+  var course = Track(berth)
+  for (dx, dy) in marks {
+    course.extend_toward(Cell { x: berth.x + dx, y: berth.y + dy }, banks, 9999)
+  }
+
+  course
+}
+
+// The ribbon reaches two and a half cells from each of its points, and a cell half of one from its
+// center.
+fn is_under_ribbon(cell: Cell, ribbon: [Point]) -> Bool {
+  ribbon.any(point => (point.x - F64(cell.x)).hypot(point.y - F64(cell.y)) < 3.0)
+}
+
+// The cells that could ground her, though the ribbon doesn't touch them.
+fn unseen_dangers(course: Track) -> List<Cell> {
+  ribbon = points(course)
+  course.cells.flat_map(bow => {
+    around = List.filled_by(49, i => Cell { x: bow.x - 3 + i % 7, y: bow.y - 3 + i / 7 })
+    around.filter(cell => is_under_hull(cell, bow) and not is_under_ribbon(cell, ribbon))
+  })
+}
+
+test "the ribbon doesn't cut a sharp corner that her hull goes around" {
+  expect unseen_dangers(course_by([(8, 8), (0, 0)])) == []
+  expect unseen_dangers(course_by([(4, 4), (8, 0)])) == []
+}
+
+test "the ribbon touches every cell that can ground her" (marks: Marks) {
+  expect unseen_dangers(course_by(marks)) == []
+}
+
+test "she's drawn within a cell of where the rules have her" (marks: Marks) {
+  course = course_by(marks)
+  for step, bow in course.cells {
+    gap = steamer_pose(course, F64(step)).at - center_of(bow)
+    expect gap.x.hypot(gap.y) < 1.0
+  }
+}
