@@ -1,5 +1,5 @@
 import test_tabs { TestColor, css, wait }
-import ./playing { channel, color, draw, open_river, reading_at, row }
+import ./playing { channel, color, draw, open_river, pixel_of, reading_at, row }
 import ./rules/grid { Cell, berth }
 import ./rules/river { River }
 import ./rules/steamer
@@ -38,6 +38,25 @@ test "water turns red when it's too shallow for the chosen load" {
   tab.click("130 bales, needing 7 ft")
   risky = color(tab, "wash", (45, 80))
   expect risky.r > risky.b + 60 and tab.count(css(".too-shallow")) == 6
+}
+
+test "a figure has its trip's stamp beside it, in red" {
+  set_time_limit(120s)
+  tab = open_river(1)
+  row(tab, [(41, 80), (45, 80)])
+  (x, y) = pixel_of(tab, (46, 81))
+  inks = List.filled_by(7, i => tab.color_at(css("#figures"), x + F64(i - 2), y))
+  expect inks.any(ink => ink.a > 50 and ink.r > 80 and ink.g < 50)
+}
+
+test "the ribbon is as wide as her hull" {
+  set_time_limit(120s)
+  tab = open_river(1)
+  tab.click("Plot the course")
+  draw(tab, [(50, 75)])
+  wait(500ms)
+  across = List.filled_by(7, i => color(tab, "traffic", (35, 72 + i)))
+  expect across.map(shade => shade.a > 50) == [false, true, true, true, true, true, false]
 }
 
 test "a cross marks where she struck, but not before she does" {

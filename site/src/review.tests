@@ -83,6 +83,7 @@ test "the review shows each trip's true bed, or the chart as it was then" {
   tab.type("Slide to watch the bars creep", "5")
   expect reading_at(tab, (45, 80)) == "The true depth was 4.6 ft."
   expect color(tab, "wash", (45, 80)).b < 180
+  expect not is_marked(tab, "figures", (45, 80))
 
   tab.click("Show the true bed")
   expect reading_at(tab, (45, 80)) == "7.3 ft, sounded on trip 2."

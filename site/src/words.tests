@@ -7,4 +7,11 @@ test "a reading tells a measurement from a guess" {
   expect reading(soundings, Cell { x: 28, y: 75 }, 2) == "Unknown water."
 }
 
+test "a reading gives the latest sounding of a place, and only calls the cells beside it sounded" {
+  place = Cell { x: 10, y: 75 }
+  soundings = [Sounding(place, 64, 1), Sounding(place, 90, 2)]
+  expect reading(soundings, Cell { x: 11, y: 76 }, 2) == "9 ft, sounded on trip 2."
+  expect reading(soundings, Cell { x: 12, y: 75 }, 2) == "A good guess: 8.9 ft."
+}
+
 expect [leadsmans_call(69), leadsmans_call(120)] == ["6 feet!", "Mark twain!"]
