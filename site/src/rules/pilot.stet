@@ -102,6 +102,14 @@ pub fn Pilot.show_true_bed(edit self, is_shown: Bool) { @shows_true_bed = is_sho
 
 // The rules settle a voyage as she casts off, but the page stays on that trip until it's been seen.
 pub fn Pilot.trip(self, season: Season) -> TripNumber {
+  spec made = season.voyages.size
+  claim if @phase is :sounding | :rowing | :plotting and made < trips_a_season {
+    result == made + 1
+  }
+
+  claim if @phase is :steaming | :stopped and made > 0 { result == made }
+  claim if @phase == :reviewing { result == @reviewed_trip }
+
   match @phase {
     :steaming | :stopped => max(season.voyages.size, 1)
     :reviewing => @reviewed_trip

@@ -9,6 +9,9 @@ import ./sand { Sand, TripNumber }
 pub const channel_depth = 10 * foot
 pub const channel_half_width = 5
 
+// README.md promises 10 feet, across 55 yards, and a row is five.
+claim channel_depth >= 10 * foot and 5 * (2 * channel_half_width + 1) >= 55
+
 const channel_room = least_half_width - channel_half_width
 
 pub type River {
