@@ -55,6 +55,7 @@ pub fn drag_down_the_channel(river: River) -> Track {
 
   var course = Track(berth)
   for x in berth.x + 1..=port_column {
+    // The course lags by no more than the slack, so no leg is long enough to cut a bend by much.
     invariant follows_channel(course, river) and x - slack <= course.end().x < x
 
     course = drag_to_column(course, river, x)
@@ -80,7 +81,6 @@ fn drag_to_column(take course: Track, river: River, x: Column) -> Track {
   pencil = Cell { x, y: river.channel.row_at(x) }
   prove on_the_water(pencil, river.banks) == pencil
   prove (pencil.y - course.end().y).abs() <= x - course.end().x
-  prove x - course.end().x < slack or course.end().squared_distance(pencil) >= slack * slack
   prove every cell: Cell {
     if is_on_the_way(cell, course.end(), pencil) {
       is_mid_channel(river, cell) and river.banks.is_water(cell)

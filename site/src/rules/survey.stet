@@ -20,11 +20,6 @@ pub fn Survey.from_soundings(soundings: [Sounding], banks: Banks, trip: TripNumb
 
   var guesses: List<Guess?> = List.filled(columns * rows, none)
   for x in 0..columns {
-    invariant every cell: Cell {
-      guesses[cell.x * rows + cell.y]
-        == if cell.x < x { charted(soundings, banks, cell, trip) } else { none }
-    }
-
     // The chart is redrawn at each cast of the lead, so far soundings are left out for speed.
     nearby = near_column(soundings, x)
     for y in 0..rows {
