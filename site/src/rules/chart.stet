@@ -75,7 +75,7 @@ spec fn Sounding.weight(self, cell: Cell, trip: TripNumber) -> Int {
   if @bears_on(cell, trip) { weight_of(@doubt(cell, trip)) } else { 0 }
 }
 
-// A weighted mean of the soundings that bear on this cell, trusted as far as the best of them.
+// What guess_at has to give. Claims use this, since its sums can't overflow.
 pub spec fn plain_guess(soundings: [Sounding], cell: Cell, trip: TripNumber) -> Guess? {
   opaque
 
@@ -95,6 +95,7 @@ spec fn best_trust(soundings: [Sounding], cell: Cell, trip: TripNumber) -> Int {
   max(best_trust(soundings[..soundings.size - 1], cell, trip), last.trust(cell, trip))
 }
 
+// A weighted mean of the soundings that bear on this cell, trusted as far as the best of them.
 pub fn guess_at(soundings: [Sounding], cell: Cell, trip: TripNumber) -> Guess? {
   claim result == plain_guess(soundings, cell, trip)
   claim (result is none) == every sounding in soundings { not sounding.bears_on(cell, trip) }
