@@ -62,6 +62,16 @@ test "two tabs that draw at once can't spend the same line twice" {
   expect gauge(first) == ["300 yards of line", "3 launches"] and gauge(second) == gauge(first)
 }
 
+// A tab that's frozen, or that Back has brought out of the browser's cache, hears of no saves.
+test "a tab that has missed another's trips doesn't erase them" {
+  set_time_limit(120s)
+  tab = open_river(1)
+  tab.store(:local, "logbook", playing.logbook_after(3), is_heard: false)
+  row(tab, [(41, 80), (45, 80)])
+  tab.reload()
+  expect standing(tab) == ["4 of 6", "600"] and gauge(tab) == ["900 yards of line", "4 launches"]
+}
+
 test "a bad link and a damaged logbook still give a river to play" {
   set_time_limit(120s)
   tab = open_blank_tab()

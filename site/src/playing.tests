@@ -1,6 +1,9 @@
 // Steps that the page tests share. Places on the map are given in cells.
+import json
 import test_tabs { BrowserTab, TestColor, becomes_true, css, open_tab, wait }
+import ./rules/logbook { Logbook, Move }
 import ./rules/river { River }
+import ./rules/steamer { channel_course }
 
 const one_frame = 250ms
 
@@ -73,4 +76,12 @@ pub fn sail(tab: BrowserTab, course: [Place]) {
   draw(tab, course)
   tab.click("Cast off")
   expect becomes_true(15s, () => not tab.is_visible("Under way"))
+}
+
+// What's saved once this many full loads have been landed on river 1.
+pub fn logbook_after(trips: Int) -> Text {
+  moves = List.filled_by(trips, i => Move.sail(channel_course(River(1, i + 1)).cells, :full))
+  var logbook = Logbook()
+  logbook.write(1, moves)
+  json.encode(logbook)
 }
