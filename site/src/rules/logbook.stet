@@ -15,6 +15,17 @@ data Entry { number: RiverNumber, moves: List<Move> }
 
 // The latest river is last.
 pub type Logbook { entries: List<Entry> = [], pub readonly best_tally: Int = 0 }
+  // No saved move is taken back or changed, unless its whole river has made way for another.
+  claim every method {
+    every number: RiverNumber {
+      @moves_on(number).starts_with((old self).moves_on(number))
+        or ((old @entries).size >= rivers_kept
+          and (old @entries)[0].number == number
+          and @latest_river() != number)
+    }
+  }
+  claim every method { @best_tally >= old @best_tally }
+
 pub Logbook is Json
 
 pub fn Logbook.new() -> Logbook { Logbook {} }
