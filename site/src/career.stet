@@ -1,6 +1,7 @@
 // The season that's being played. Each move is saved as it's made, so a reload takes nothing back.
 import router
 import storage
+import widgets/toasts
 import ./rules/banks { RiverNumber, river_count }
 import ./rules/logbook { Logbook, Move, replay }
 import ./rules/season { Season }
@@ -30,22 +31,26 @@ fn unplayed_river() -> RiverNumber {
 
 fn linked_river() -> RiverNumber? { RiverNumber.of(try router.query("river")?.to_int()) }
 
-// Returns false if the rules refuse the move.
+// Returns false if the rules refuse the move, or if another tab has moved first.
 pub fn make_move(move: Move) -> Bool {
-  claim if result { save called }
+  claim if result { save returned true }
 
   if not logbook.play(edit @season, move) { return false }
   @moves.push(move)
-  save()
-  true
+  if save() { return true }
+  catch_up()
+  toasts.show("Another tab has played on, so that move wasn’t made. The map is up to date now.")
+  false
 }
 
-fn save() {
+// Returns false if that would write over a move which this tab hasn't seen.
+fn save() -> Bool {
   (number, moves_made) = (@season.number, @moves)
   final_tally = if @season.is_over() { @season.voyages.sum(it => it.bales_landed()) } else { 0 }
   @saved.change(it => {
-    it.write(number, moves_made)
+    if not it.write(number, moves_made) { return false }
     it.note_tally(final_tally)
+    true
   })
 }
 
@@ -62,5 +67,5 @@ fn open(number: RiverNumber) {
 
 // Another tab has saved something, which matters if it's playing the same river.
 fn catch_up() {
-  if @saved.value.moves_on(@season.number).size > @moves.size { open(@season.number) }
+  if not @moves.starts_with(@saved.value.moves_on(@season.number)) { open(@season.number) }
 }

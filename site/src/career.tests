@@ -68,8 +68,18 @@ test "a tab that has missed another's trips doesn't erase them" {
   tab = open_river(1)
   tab.store(:local, "logbook", playing.logbook_after(3), is_heard: false)
   row(tab, [(41, 80), (45, 80)])
+  expect tab.has_text(css(".toasts"), "Another tab has played on")
+  expect standing(tab) == ["4 of 6", "600"] and reading_at(tab, (45, 80)) == "Unknown water."
   tab.reload()
   expect standing(tab) == ["4 of 6", "600"] and gauge(tab) == ["900 yards of line", "4 launches"]
+}
+
+test "of two moves that are saved at once, the one that's kept is the one that's shown" {
+  set_time_limit(120s)
+  tab = open_river(1)
+  row(tab, [(41, 80), (45, 80)])
+  tab.store(:local, "logbook", playing.logbook_after(1))
+  expect standing(tab) == ["2 of 6", "200"] and reading_at(tab, (45, 80)) == "Unknown water."
 }
 
 test "a bad link and a damaged logbook still give a river to play" {

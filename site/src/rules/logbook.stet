@@ -36,12 +36,18 @@ pub fn Logbook.moves_on(self, number: RiverNumber) -> List<Move> {
   @entries.last_where(entry => entry.number == number)?.moves else []
 }
 
-pub fn Logbook.write(edit self, number: RiverNumber, moves: [Move]) {
-  claim @moves_on(number) == moves and @latest_river() == number
+// Returns false if the logbook has a move on that river which these don't follow on from.
+pub fn Logbook.write(edit self, number: RiverNumber, moves: [Move]) -> ignorable Bool {
+  claim result == moves.starts_with((old self).moves_on(number))
+  claim if result { @moves_on(number) == moves and @latest_river() == number }
+  claim if not result { identical(self, old self) }
 
+  if not moves.starts_with(@moves_on(number)) { return false }
+  is_new = @entries.all(entry => entry.number != number)
+  if is_new and @entries.size >= rivers_kept { _ = @entries.remove(0) }
   @entries.retain(entry => entry.number != number)
-  if @entries.size >= rivers_kept { _ = @entries.remove(0) }
   @entries.push(Entry { number, moves })
+  true
 }
 
 pub fn Logbook.note_tally(edit self, tally: Int) { @best_tally = max(@best_tally, tally) }
