@@ -13,6 +13,18 @@ test "coming back finds the same river, chart and line" {
   expect reading_at(tab, (45, 80)) == "6.2 ft, sounded on trip 1."
 }
 
+test "a reload stays on its river, though another has been played since" {
+  set_time_limit(120s)
+  tab = playing.open_at("/")
+  heading = tab.texts(css("hgroup"))
+  draw(tab, [(25, 70), (25, 80)])
+  other = open_river(7)
+  draw(other, [(25, 70), (25, 90)])
+  other.close()
+  tab.reload()
+  expect tab.texts(css("hgroup")) == heading and gauge(tab) == ["850 yards of line", "3 launches"]
+}
+
 test "reloading while she's under way doesn't take the trip back" {
   set_time_limit(120s)
   tab = open_river(1)

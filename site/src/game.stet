@@ -72,7 +72,10 @@ pub fn finish_stroke() {
 pub fn cancel_stroke() { @stroke = none }
 
 fn row(track: Track) {
-  if track.yards == 0 { return toasts.show("Press and drag to draw the rowboat’s path.") }
+  if track.yards == 0 {
+    return toasts.show("Press and drag to draw the rowboat’s path.")
+  }
+
   known = career.season.soundings.size
   if not career.make_move(:row(track.cells)) { return }
   change_phase(it => it.watch_rowboat(career.season.soundings.size - known))

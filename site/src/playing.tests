@@ -9,8 +9,10 @@ const one_frame = 250ms
 
 pub type Place = (Int, Int)
 
-pub fn open_river(number: Int) -> BrowserTab {
-  tab = open_tab("/?river={number}")
+pub fn open_river(number: Int) -> BrowserTab { open_at("/?river={number}") }
+
+pub fn open_at(address: Str) -> BrowserTab {
+  tab = open_tab(address)
   tab.set_frame_rate(4)
   wait(500ms)
   tab
