@@ -25,6 +25,16 @@ test "a reload stays on its river, though another has been played since" {
   expect tab.texts(css("hgroup")) == heading and gauge(tab) == ["850 yards of line", "3 launches"]
 }
 
+test "however a river was come to, the address names it" {
+  set_time_limit(120s)
+  tab = playing.open_at(each("/", "/?river=7", "/?river=10000", "/?river=catfish"))
+  for _ in 0..2 {
+    number = tab.address().strip_prefix("/?river=") else ""
+    expect tab.texts(css("hgroup p"))[0].ends_with("river no. {number}")
+    tab.click("New river")
+  }
+}
+
 test "reloading while she's under way doesn't take the trip back" {
   set_time_limit(120s)
   tab = open_river(1)
