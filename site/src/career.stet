@@ -54,8 +54,12 @@ fn save() -> Bool {
   })
 }
 
-pub fn open_new_river() {
-  open(unplayed_river())
+pub fn open_new_river() { open(unplayed_river()) }
+
+// A reload comes back to this river, whatever has been played in other tabs since.
+task name_the_river {
+  restart on @season.number
+
   router.replace("?river={@season.number}")
 }
 
