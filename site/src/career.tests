@@ -35,6 +35,28 @@ test "however a river was come to, the address names it" {
   }
 }
 
+test "a reload keeps the course that's been drawn, and the load" {
+  set_time_limit(120s)
+  tab = open_river(1)
+  tab.click("Plot the course")
+  draw(tab, channel(1, 1))
+  tab.click("200 bales, needing 9 ft")
+  tab.reload()
+  tab.click("Cast off")
+  wait(10s)
+  expect standing(tab) == ["1 of 6", "200"]
+}
+
+test "a sounding in one tab leaves the course in another, with its undo" {
+  set_time_limit(120s)
+  (first, second) = (open_river(1), open_river(1))
+  first.click("Plot the course")
+  draw(first, [(60, 75), (226, 75)])
+  draw(second, [(41, 80), (45, 80)])
+  expect reading_at(first, (45, 80)) == "6.2 ft, sounded on trip 1."
+  expect first.is_enabled("Clear") and first.is_enabled("Undo")
+}
+
 test "reloading while she's under way doesn't take the trip back" {
   set_time_limit(120s)
   tab = open_river(1)
