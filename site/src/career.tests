@@ -1,5 +1,7 @@
-import test_tabs { css, open_blank_tab, wait }
+import json
+import test_tabs { BrowserTab, css, open_blank_tab, wait }
 import ./playing { channel, drag, draw, gauge, open_river, reading_at, row, standing }
+import ./rules/grid { Cell }
 
 with test_tabs
 
@@ -55,6 +57,33 @@ test "a sounding in one tab leaves the course in another, with its undo" {
   draw(second, [(41, 80), (45, 80)])
   expect reading_at(first, (45, 80)) == "6.2 ft, sounded on trip 1."
   expect first.is_enabled("Clear") and first.is_enabled("Undo")
+}
+
+// What the player has made for this trip: which of two legs are drawn, and the load.
+fn plan(tab: BrowserTab) -> (List<Bool>, List<Text>) {
+  tab.click("2. Steer")
+  legs = [(35, 75), (50, 85)].map(place => playing.is_marked(tab, "traffic", place))
+  (legs, tab.texts(css(".loads [aria-pressed=true] b")))
+}
+
+test "no interruption loses the plan, whatever was done to it last" {
+  set_time_limit(120s)
+  tab = open_river(1)
+  tab.click("Plot the course")
+  for place in [(50, 75), (50, 95)] { draw(tab, [place]) }
+  tab.click(each("130 bales, needing 7 ft", "Undo", "Clear", "1. Sound"))
+  before = plan(tab)
+
+  var rowed = Logbook()
+  rowed.write(1, [:row([Cell { x: 100, y: 90 }, Cell { x: 101, y: 90 }])])
+  tab.store(:local, "logbook", json.encode(rowed))
+  expect plan(tab) == before
+
+  for address in [tab.address(), "/?river=2", "/?river=1"] {
+    tab.visit(address)
+    wait(500ms)
+    expect plan(tab) == if address == "/?river=2" { ([false, false], before.1) } else { before }
+  }
 }
 
 test "reloading while she's under way doesn't take the trip back" {
