@@ -3,10 +3,17 @@ import router
 import storage
 import widgets/toasts
 import ./rules/banks { RiverNumber, river_count }
+import ./rules/drafts { Drafts }
 import ./rules/logbook { Logbook, Move, replay }
 import ./rules/season { Season }
+import ./rules/steamer { Load }
+import ./rules/track { Track }
 
 live saved = storage.slot("logbook", Logbook(), on.outside_change: catch_up())
+
+// What's planned for the trip is saved too, but each open tab goes on with a plan of its own.
+live drafts = storage.slot("drafts", Drafts())
+live last_load = storage.slot("load", Load.fair)
 
 pub live best_tally = @saved.value.best_tally
 
@@ -53,6 +60,16 @@ fn save() -> Bool {
     true
   })
 }
+
+pub fn saved_course() -> Track { @drafts.value.course_for(@season.number, @season.trip()) }
+
+pub fn save_course(course: Track) {
+  (number, trip) = (@season.number, @season.trip())
+  @drafts.change(it => it.write(number, trip, course))
+}
+
+pub fn saved_load() -> Load { @last_load.value }
+pub fn save_load(load: Load) { @last_load.set(load) }
 
 pub fn open_new_river() { open(unplayed_river()) }
 

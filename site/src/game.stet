@@ -15,7 +15,7 @@ import ./rules/track { Track, diagonal_yards }
 const rowboat_steps_a_second = 28.0
 const steamer_steps_a_second = 26.0
 
-var pilot = Pilot(career.season)
+var pilot = Pilot(career.season, career.saved_load(), career.saved_course())
 pub var course_history = undo.History<Track>.new()
 
 // The line that's being drawn, while the pointer is down.
@@ -60,7 +60,10 @@ fn change_phase(change: fn(edit Pilot)) {
   @progress = 0.0
 }
 
-pub fn choose_load(load: Load) { @pilot.choose_load(load) }
+pub fn choose_load(load: Load) {
+  @pilot.choose_load(load)
+  career.save_load(@pilot.chosen_load)
+}
 
 pub fn set_stroke(track: Track) { @stroke = track }
 
@@ -87,9 +90,14 @@ pub fn start_sounding() { change_phase(it => it.start_sounding(career.season)) }
 pub fn start_plotting() { change_phase(it => it.start_plotting()) }
 
 fn set_course(track: Track) {
-  @stroke = none
   if track != @course { @course_history.record(@course) }
+  keep_course(track)
+}
+
+fn keep_course(take track: Track) {
+  @stroke = none
   @pilot.set_course(track)
+  career.save_course(@course)
 }
 
 pub fn clear_course() { set_course(Track(berth)) }
@@ -99,10 +107,9 @@ pub fn reuse_last_course() {
 }
 
 pub fn undo_course() {
-  @stroke = none
   var earlier = @course
   @course_history.undo(edit earlier)
-  @pilot.set_course(earlier)
+  keep_course(earlier)
 }
 
 pub fn cast_off() {
@@ -114,7 +121,7 @@ pub fn cast_off() {
 pub fn next_trip() {
   @course_history.clear()
   @stroke = none
-  change_phase(it => it.begin_trip(career.season))
+  change_phase(it => it.begin_trip(career.season, career.saved_course()))
 }
 
 pub fn review_trip(trip: TripNumber) { @pilot.review_trip(trip) }
@@ -123,7 +130,12 @@ pub fn show_true_bed(is_shown: Bool) { @pilot.show_true_bed(is_shown) }
 task follow_the_season {
   restart on career.times_replaced
 
-  next_trip()
+  if not @pilot.is_planning_next_trip(career.season) { return next_trip() }
+
+  // Another tab has only rowed. That leaves the course alone, but has used some of the line.
+  if @phase == :plotting { return }
+  cancel_stroke()
+  if career.season.can_row() { start_sounding() } else { start_plotting() }
 }
 
 task move_boats {

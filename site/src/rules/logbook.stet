@@ -7,7 +7,7 @@ import ./season { Season }
 import ./steamer { Load }
 import ./track { Track }
 
-const rivers_kept = 8
+pub const rivers_kept = 8
 
 pub type Move = row(cells: List<Cell>) | sail(cells: List<Cell>, load: Load)
 

@@ -1,6 +1,7 @@
 // Where the player is in a trip, and so what the page may show of the season.
+import ./banks { RiverNumber }
 import ./chart { Sounding }
-import ./grid { Cell, berth }
+import ./grid { Cell }
 import ./river { River }
 import ./sand { TripNumber, trips_a_season }
 import ./season { Season, Voyage }
@@ -13,8 +14,11 @@ pub type Phase = sounding | rowing | plotting | steaming | stopped | reviewing
 
 pub type Pilot {
   pub readonly phase: Phase,
-  pub readonly chosen_load: Load = Load.fair,
-  pub readonly course: Track = Track(berth),
+  pub readonly chosen_load: Load,
+  pub readonly course: Track,
+  // The river and the trip that the course is for.
+  number: RiverNumber,
+  voyages_before: Size,
   // The rules take a track's soundings all at once. These are the ones that the boat has yet to
   // reach.
   pub readonly unreached: Size = 0,
@@ -33,23 +37,36 @@ pub type Pilot {
     (@phase == :reviewing) == (old @phase == :reviewing)
   }
 
-pub fn Pilot.new(season: Season) -> Pilot {
+// A trip that has some of its course already opens with that on show.
+pub fn Pilot.new(season: Season, chosen_load: Load, take course: Track) -> Pilot {
   claim (result.phase == :reviewing) == (season.voyages.size == trips_a_season)
+  claim result.chosen_load == chosen_load and result.course == course
 
-  Pilot { phase: if season.is_over() { :reviewing } else { planning_phase(season) } }
+  first_step = if course.yards > 0 { Phase.plotting } else { planning_phase(season) }
+  Pilot {
+    phase: if season.is_over() { :reviewing } else { first_step },
+    chosen_load,
+    course,
+    number: season.number,
+    voyages_before: season.voyages.size,
+  }
 }
 
 fn planning_phase(season: Season) -> Phase {
   if season.can_row() { :sounding } else { :plotting }
 }
 
-pub fn Pilot.begin_trip(edit self, season: Season) {
+pub fn Pilot.begin_trip(edit self, season: Season, take course: Track) {
   claim (@phase == :reviewing) == (season.voyages.size == trips_a_season)
 
-  self = Pilot { ..Pilot(season), chosen_load: @chosen_load }
+  self = Pilot(season, @chosen_load, course)
 }
 
 fn Pilot.is_planning(self) -> Bool { @phase is :sounding | :rowing | :plotting }
+
+pub fn Pilot.is_planning_next_trip(self, season: Season) -> Bool {
+  @is_planning() and @number == season.number and @voyages_before == season.voyages.size
+}
 
 fn Pilot.enter(edit self, next: Phase) {
   @phase = next

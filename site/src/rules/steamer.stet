@@ -1,4 +1,5 @@
 // What the steamer carries, and when she runs aground.
+import json { Json }
 import ./grid { Cell, Depth, berth, columns, port_column, rows }
 import ./river { River }
 import ./track { Track }
@@ -10,6 +11,8 @@ pub table Load | draft: Depth | bales: Int {
   heavy        | 70           | 130
   full         | 90           | 200
 }
+
+pub Load is Json
 
 // The hull is five cells wide. Its round forward part meets the bottom first, and the rest follows
 // in the same track.

@@ -1,0 +1,42 @@
+// Courses that have been drawn but not yet sailed, which are kept between visits.
+import json { Json }
+import ./banks { RiverNumber }
+import ./grid { Cell, berth }
+import ./logbook { rivers_kept }
+import ./sand { TripNumber }
+import ./track { Track }
+
+data Draft { number: RiverNumber, trip: TripNumber, cells: List<Cell> }
+
+// A river has at most one, and the latest is last.
+pub type Drafts { drafts: List<Draft> = [] }
+pub Drafts is Json
+
+pub fn Drafts.new() -> Drafts { Drafts {} }
+
+// This is just the berth if nothing has been drawn for that trip.
+pub fn Drafts.course_for(self, number: RiverNumber, trip: TripNumber) -> Track {
+  claim result.start() == berth
+
+  draft = @drafts.last_where(it => it.number == number and it.trip == trip) else return Track(berth)
+  if Track.through(draft.cells) is some(course) and course.start() == berth { return course }
+
+  // Only a hand can have written such a draft.
+  Track(berth)
+}
+
+pub fn Drafts.write(edit self, number: RiverNumber, trip: TripNumber, course: Track) {
+  claim if course.start() == berth { @course_for(number, trip) == course }
+
+  @drafts.retain(draft => draft.number != number)
+  if @drafts.size >= rivers_kept { _ = @drafts.remove(0) }
+  @drafts.push(Draft { number, trip, cells: course.cells })
+}
+
+test "a course is kept for its own trip, on each of the last eight rivers" {
+  var course = Track(berth), drafts = Drafts()
+  course.step_to(Cell { x: 21, y: 75 })
+  for number in [1, 2, 3, 4, 5, 6, 7, 8, 1, 9] { drafts.write(number, 2, course) }
+  expect [1, 2, 3, 9].map(number => drafts.course_for(number, 2).yards) == [5, 0, 5, 5]
+  expect drafts.course_for(1, 3) == Track(berth)
+}
