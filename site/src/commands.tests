@@ -15,6 +15,17 @@ test "leaving a season that's under way is asked about first" {
   expect gauge(tab) == ["900 yards of line", "4 launches"] and tab.address() != "/?river=1"
 }
 
+test "leaving is asked about while she's on her last voyage" {
+  set_time_limit(120s)
+  tab = open_river(1)
+  tab.store(:local, "logbook", playing.logbook_after(5))
+  tab.click("2. Steer")
+  draw(tab, channel(1, 6))
+  tab.click("Cast off")
+  tab.click("New river")
+  expect tab.is_visible("Leave this river?")
+}
+
 test "the link names this river, and the guide opens and closes" {
   set_time_limit(120s)
   tab = open_river(42)
