@@ -1,4 +1,4 @@
-import test_tabs { css }
+import test_tabs { BrowserTab, css, wait }
 import ./playing { channel, draw, gauge, open_river }
 
 with test_tabs
@@ -24,6 +24,34 @@ test "leaving is asked about while she's on her last voyage" {
   tab.click("Cast off")
   tab.click("New river")
   expect tab.is_visible("Leave this river?")
+}
+
+fn is_asked_before_leaving(tab: BrowserTab) -> Bool {
+  tab.click("New river")
+  is_asked = tab.is_visible("Leave this river?")
+  if is_asked { tab.click("Stay") }
+  is_asked
+}
+
+test "leaving is asked about at each step from the first stroke until the review" {
+  set_time_limit(120s)
+  trips_made = each(0, 5)
+  tab = open_river(2)
+  expect not is_asked_before_leaving(tab)
+
+  tab.store(:local, "logbook", playing.logbook_after(trips_made))
+  tab.visit("/?river=1")
+  tab.click("2. Steer")
+  draw(tab, channel(1, trips_made + 1))
+  expect is_asked_before_leaving(tab)
+  tab.click("Cast off")
+  for heading in ["Under way", "Safe in port"] {
+    expect tab.is_visible(heading) and is_asked_before_leaving(tab)
+    wait(10s)
+  }
+
+  tab.click(if trips_made == 5 { "See what the river hid" } else { "Begin trip 2" })
+  expect is_asked_before_leaving(tab) == (trips_made < 5)
 }
 
 test "the link names this river, and the guide opens and closes" {
