@@ -37,10 +37,8 @@ pub fn hear(event: KeyEvent) {
 action ask_for_new_river() {
   skip if running
 
-  season = career.season
-  is_midway = not season.is_over() and season.soundings.size + season.voyages.size > 0
-  detail = "The season here isn’t finished."
-  if is_midway
+  detail = "The season here isn’t finished. To come back, put ?river={career.season.number} in the address."
+  if game.is_midway
       and not await dialog.confirm(
         "Leave this river?",
         detail: detail,

@@ -33,6 +33,10 @@ pub live load: Load = @voyage?.load else @pilot.chosen_load
 pub live logged = @pilot.logged(career.season)
 pub live tally = @logged.sum(voyage => voyage.bales_landed())
 
+// The player has made something on this river, and hasn't yet seen how the season ends.
+pub live is_midway = @phase != :reviewing
+  and career.season.soundings.size + career.season.voyages.size + @course.yards > 0
+
 pub live can_cast_off = @pilot.can_cast_off()
 pub live is_out_of_wood = @course.yards + diagonal_yards > longest_course_yards
 pub live line_left = career.season.line_left() - (@stroke?.yards else 0)
