@@ -1,6 +1,7 @@
 import ./banks { RiverNumber }
 import ./grid { columns }
 import ./sand { TripNumber }
+import ./steamer { channel_course }
 
 type Stride = Int where 1 <= it <= 6
 type Shake = Int where -1 <= it <= 1
@@ -50,4 +51,15 @@ test "a course that's drawn along either shore still reaches the port" (number: 
   var course = Track(berth)
   for x in 0..columns by 3 { course = pull_course(course, Cell { x, y }, banks) }
   expect is_whole_course(course)
+}
+
+// The course down the channel, as far as this column.
+fn channel_to(x: Column, river: River) -> Track {
+  Track.through(channel_course(river).cells[..=x - berth.x]) else panic("it's part of a track")
+}
+
+test "a last flick toward the town doesn't ground her after she's reached the buoys" {
+  river = River(1, 1)
+  course = pull_course(channel_to(225, river), Cell { x: 230, y: 110 }, river.banks)
+  expect carries_a_full_load(course, river)
 }
