@@ -28,8 +28,16 @@ pub fn pull_line(take line: Track, pencil: Cell, banks: Banks, most_yards: Int) 
   line
 }
 
+// A trip runs from the berth until she reaches the buoys, so only its last cell may be among them.
+spec fn stops_at_buoys(course: Track) -> Bool {
+  course.start() == berth
+    and every step in 0..course.last_step() { course.cells[step].x < port_column }
+}
+
 // People take hold of the steamer anywhere, so the course waits for them to pass her bow.
 pub fn pull_course(take course: Track, pencil: Cell, banks: Banks) -> Track {
+  claim if stops_at_buoys(old course) { stops_at_buoys(result) }
+
   if pencil.x <= berth.x or is_whole_course(course) { return course }
   pull_line(course, pencil, banks, longest_course_yards)
 }
@@ -38,6 +46,7 @@ pub fn pull_course(take course: Track, pencil: Cell, banks: Banks) -> Track {
 // is none if the course is finished, and the press misses it.
 pub fn begin_leg(course: Track, pencil: Cell, banks: Banks) -> Track? {
   claim if course == Track(berth) and pencil == berth { result == course }
+  claim if stops_at_buoys(course) and result is some(leg) { stops_at_buoys(leg) }
 
   is_finished = is_whole_course(course)
   if course.cut_near(pencil, if is_finished { grip } else { close_grip }) is some(kept) {
