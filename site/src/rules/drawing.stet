@@ -39,7 +39,13 @@ pub fn pull_course(take course: Track, pencil: Cell, banks: Banks) -> Track {
   claim if stops_at_buoys(old course) { stops_at_buoys(result) }
 
   if pencil.x <= berth.x or is_whole_course(course) { return course }
-  pull_line(course, pencil, banks, longest_course_yards)
+  as_far_as_buoys(pull_line(course, pencil, banks, longest_course_yards))
+}
+
+// A steep leg meets the buoys before its end, and would go on along them.
+fn as_far_as_buoys(take course: Track) -> Track {
+  step = course.cells.find_where(cell => cell.x >= port_column) else return course
+  Track.through(course.cells[..=step]) else panic("it's part of a track")
 }
 
 // A leg goes on from the end of the course, but a press on the course redraws it from there. This
