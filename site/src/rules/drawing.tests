@@ -63,3 +63,10 @@ test "a last flick toward the town doesn't ground her after she's reached the bu
   course = pull_course(channel_to(225, river), Cell { x: 230, y: 110 }, river.banks)
   expect carries_a_full_load(course, river)
 }
+
+test "a mark on the buoys finishes a course that's just short of them" {
+  river = River(1, 1)
+  buoy = channel_course(river).end()
+  course = begin_leg(channel_to(224, river), buoy, river.banks) else panic("it isn't finished")
+  expect course.end() == buoy
+}
