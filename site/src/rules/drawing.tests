@@ -70,3 +70,19 @@ test "a mark on the buoys finishes a course that's just short of them" {
   course = begin_leg(channel_to(224, river), buoy, river.banks) else panic("it isn't finished")
   expect course.end() == buoy
 }
+
+test "however near the buoys a course ends, a mark on or past them finishes it" (
+  number: RiverNumber,
+  trip: TripNumber,
+) {
+  river = River(number, trip)
+  for short in 1..=12 {
+    course = channel_to(port_column - short, river)
+    for x in port_column..port_column + 4 {
+      for y in course.end().y - 4..=course.end().y + 4 {
+        leg = begin_leg(course, Cell { x, y }, river.banks) else panic("it isn't finished")
+        expect is_whole_course(leg) and leg.cells.starts_with(course.cells)
+      }
+    }
+  }
+}
