@@ -48,13 +48,14 @@ fn as_far_as_buoys(take course: Track) -> Track {
   Track.through(course.cells[..=step]) else panic("it's part of a track")
 }
 
-// A leg goes on from the end of the course, but a press on the course redraws it from there. This
-// is none if the course is finished, and the press misses it.
+// A leg goes on from the end of the course, but a press on the course redraws it from there, unless
+// it's also on the buoys. This is none if the course is finished, and the press misses it.
 pub fn begin_leg(course: Track, pencil: Cell, banks: Banks) -> Track? {
   claim if course == Track(berth) and pencil == berth { result == course }
   claim if stops_at_buoys(course) and result is some(leg) { stops_at_buoys(leg) }
 
   is_finished = is_whole_course(course)
+  if not is_finished and pencil.x >= port_column { return pull_course(course, pencil, banks) }
   if course.cut_near(pencil, if is_finished { grip } else { close_grip }) is some(kept) {
     return kept
   }
