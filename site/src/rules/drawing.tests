@@ -1,5 +1,5 @@
 import ./banks { RiverNumber }
-import ./grid { columns }
+import ./grid { Row, columns }
 import ./sand { TripNumber }
 import ./steamer { channel_course }
 
@@ -85,4 +85,26 @@ test "however near the buoys a course ends, a mark on or past them finishes it" 
       }
     }
   }
+}
+
+// She's painted from 15 cells behind the berth to 4 ahead of it, and 5 across.
+type AlongHer = Int where -15 <= it <= 4
+type AcrossHer = Int where -2 <= it <= 2
+type Midway = Int where berth.x + 10 <= it < port_column
+
+test "a drag downstream from anywhere on her never doubles back over an old course" (
+  mark: (Midway, Row),
+  along: AlongHer,
+  across: AcrossHer,
+) {
+  river = River(1, 1)
+  unfinished = pull_course(Track(berth), Cell { x: mark.0, y: mark.1 }, river.banks)
+  press = Cell { x: berth.x + along, y: berth.y + across }
+  var course = begin_leg(unfinished, press, river.banks) else panic("it isn't finished")
+  for x in press.x + 3..columns {
+    course = pull_course(course, Cell { x, y: river.channel.row_at(x) }, river.banks)
+  }
+
+  expect every step in 1..course.cells.size { course.cells[step - 1].x <= course.cells[step].x }
+  expect carries_a_full_load(course, river)
 }
