@@ -2,7 +2,7 @@
 import ./banks { Banks }
 import ./grid { Cell, Column, berth, port_column }
 import ./river { River }
-import ./steamer { Load, is_mid_channel, is_whole_course, mid_channel_is_safe, run }
+import ./steamer { Load, hull_radius, is_mid_channel, is_whole_course, mid_channel_is_safe, run }
 import ./track { Track, is_on_the_way }
 
 // The steamer has wood for about three times the river's length.
@@ -48,8 +48,8 @@ fn as_far_as_buoys(take course: Track) -> Track {
   Track.through(course.cells[..=step]) else panic("it's part of a track")
 }
 
-// A leg goes on from the end of the course, but a press on the course redraws it from there, unless
-// it's also on the buoys. This is none if the course is finished, and the press misses it.
+// A leg goes on from the end of the course. But short of the buoys, a press on the course or on the
+// steamer redraws it from there. This is none if the course is finished, and the press misses it.
 pub fn begin_leg(course: Track, pencil: Cell, banks: Banks) -> Track? {
   claim if course == Track(berth) and pencil == berth { result == course }
   claim if stops_at_buoys(course) and result is some(leg) { stops_at_buoys(leg) }
@@ -60,7 +60,13 @@ pub fn begin_leg(course: Track, pencil: Cell, banks: Banks) -> Track? {
     return kept
   }
 
-  if is_finished { none } else { pull_course(course, pencil, banks) }
+  if is_finished { return none }
+  pull_course(if is_on_steamer(pencil) { Track(berth) } else { course }, pencil, banks)
+}
+
+// She's painted from near the map's edge to four cells past the berth.
+fn is_on_steamer(cell: Cell) -> Bool {
+  cell.x <= berth.x + 4 and (cell.y - berth.y).abs() <= hull_radius + close_grip
 }
 
 // What a player gets by dragging the pencil from the berth down the middle of the channel. Its
