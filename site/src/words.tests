@@ -14,4 +14,15 @@ test "a reading gives the latest sounding of a place, and only calls the cells b
   expect reading(soundings, Cell { x: 12, y: 75 }, 2) == "A good guess: 8.9 ft."
 }
 
+// The third hides the second's figure, which leaves room for the first's.
+test "pointing at a figure doesn't read a hidden sounding beside it" {
+  place = Cell { x: 50, y: 75 }
+  soundings = [
+    Sounding(place, 46, 2),
+    Sounding(Cell { x: 51, y: 75 }, 53, 2),
+    Sounding(Cell { x: 55, y: 76 }, 70, 2),
+  ]
+  expect reading(soundings, place, 2) == "4.6 ft, sounded on trip 2."
+}
+
 expect [leadsmans_call(69), leadsmans_call(120)] == ["6 feet!", "Mark twain!"]
