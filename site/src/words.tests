@@ -1,3 +1,5 @@
+import ./paint/figures { legible }
+
 test "a reading tells a measurement from a guess" {
   soundings = [Sounding(Cell { x: 10, y: 75 }, 64, 2)]
   expect reading(soundings, Cell { x: 11, y: 75 }, 3) == "6.4 ft, sounded on trip 2."
@@ -23,6 +25,19 @@ test "pointing at a figure doesn't read a hidden sounding beside it" {
     Sounding(Cell { x: 55, y: 76 }, 70, 2),
   ]
   expect reading(soundings, place, 2) == "4.6 ft, sounded on trip 2."
+}
+
+// Few places, so that the figures are crowded.
+type Nearby = Int where 50 <= it <= 58
+
+test "every figure on the map reads as its own sounding" (casts: List<(Nearby, Nearby, Depth)>) {
+  soundings = casts.map(((x, y, depth)) => Sounding(Cell { x, y }, depth, 2))
+  for figure in legible(soundings) {
+    for (dx, dy) in [(0, 0), (1, 0), (-1, 1), (0, -1)] {
+      pointed = Cell { x: figure.cell.x + dx, y: figure.cell.y + dy }
+      expect reading(soundings, pointed, 2) == "{feet(figure.depth)}, sounded on trip 2."
+    }
+  }
 }
 
 expect [leadsmans_call(69), leadsmans_call(120)] == ["6 feet!", "Mark twain!"]

@@ -9,7 +9,7 @@ import ./pen { Pen, center_of, ink, upright, write }
 const crowded = 20
 
 // Where figures would overlap, the newest is the one that's written.
-fn legible(soundings: [Sounding]) -> List<Sounding> {
+pub fn legible(soundings: [Sounding]) -> List<Sounding> {
   var kept = List<Sounding>()
   for sounding in reverse soundings {
     if kept.all(other => other.cell.squared_distance(sounding.cell) >= crowded) {
