@@ -1,4 +1,5 @@
 // How the page puts depths into words.
+import ./paint/figures { legible }
 import ./rules/chart { Sounding, Trust, guess_at }
 import ./rules/grid { Cell, Depth, foot }
 import ./rules/sand { TripNumber }
@@ -13,9 +14,13 @@ table kind_of_guess(trust: Trust) -> Str {
   else     => "A doubtful guess"
 }
 
+fn beside(soundings: [Sounding], cell: Cell) -> Sounding? {
+  soundings.last_where(sounding => sounding.cell.squared_distance(cell) <= 2)
+}
+
 // What the chart has to say about one cell. Pointing at a sounding's figure reads that sounding.
 pub fn reading(soundings: [Sounding], cell: Cell, trip: TripNumber) -> Text {
-  if soundings.last_where(sounding => sounding.cell.squared_distance(cell) <= 2) is some(found) {
+  if (beside(legible(soundings), cell) else beside(soundings, cell)) is some(found) {
     return "{feet(found.depth)}, sounded on trip {found.trip}."
   }
 

@@ -1,5 +1,3 @@
-import ./paint/figures { legible }
-
 test "a reading tells a measurement from a guess" {
   soundings = [Sounding(Cell { x: 10, y: 75 }, 64, 2)]
   expect reading(soundings, Cell { x: 11, y: 75 }, 3) == "6.4 ft, sounded on trip 2."
