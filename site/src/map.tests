@@ -82,3 +82,20 @@ test "a cross marks where she struck, but not before she does" {
   expect color(tab, "traffic", (amidships.x, amidships.y + 2)).a == 255
   expect color(tab, "traffic", (10, 75)).a < 100
 }
+
+test "the leadsman doesn't call out last trip's depth as the rowboat sets off" {
+  set_time_limit(120s)
+  tab = open_river(1)
+  row(tab, [(41, 80), (45, 80)])
+  playing.sail(tab, channel(1, 1))
+  tab.click("Begin trip 2")
+  tab.set_frame_rate(60)
+  wait(500ms)
+
+  // Its first cast is four cells along, and his call is on a slip of paper above the boat.
+  draw(tab, [(41, 80), (50, 80)])
+  wait(50ms)
+  expect color(tab, "traffic", (35, 71)).a < 255
+  wait(150ms)
+  expect color(tab, "traffic", (37, 71)).a == 255
+}
