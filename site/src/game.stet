@@ -42,6 +42,7 @@ pub live is_out_of_wood = @course.yards + diagonal_yards > longest_course_yards
 pub live line_left = career.season.line_left() - (@stroke?.yards else 0)
 
 pub live soundings = @pilot.soundings(career.season)
+pub live called_sounding = @pilot.called_sounding(career.season)
 pub live shows_true_bed = @pilot.shows_true_bed
 pub live is_bed_revealed = @pilot.is_bed_revealed()
 

@@ -48,7 +48,7 @@ fn paint_rowing(pen: Pen, seconds: F64) {
   if game.phase != :rowing { return rowboat.paint(pen, track, F64(track.last_step())) }
   rowboat.paint_line(pen, track, from: game.progress)
   rowboat.paint(pen, track, game.progress)
-  if game.soundings.last() is some(cast) and track.cells.has(cast.cell) {
+  if game.called_sounding is some(cast) {
     above = route.rowboat_pose(track, game.progress).at + Point { x: -8.0, y: -9.0 }
     sign(pen, words.leadsmans_call(cast.depth), above)
   }

@@ -165,6 +165,17 @@ pub fn Pilot.soundings(self, season: Season) -> List<Sounding> {
   all[..max(all.size - @unreached, 0)].filter(sounding => sounding.trip <= trip)
 }
 
+// The sounding that the leadsman is calling out, which has no stamp to say how old it is.
+pub fn Pilot.called_sounding(self, season: Season) -> Sounding? {
+  claim if result is some(called) {
+    season.soundings.has(called) and called.trip == @trip(season)
+  }
+
+  latest = try @soundings(season).last()
+  track = try season.rowed.last()
+  if track.cells.has(latest.cell) { latest } else { none }
+}
+
 pub fn Pilot.is_bed_revealed(self) -> Bool { @phase == :reviewing and @shows_true_bed }
 
 pub fn Pilot.true_bed(self, season: Season) -> read River? {
