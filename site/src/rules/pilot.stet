@@ -173,7 +173,7 @@ pub fn Pilot.called_sounding(self, season: Season) -> Sounding? {
 
   latest = try @soundings(season).last()
   track = try season.rowed.last()
-  if track.cells.has(latest.cell) { latest } else { none }
+  if latest.trip == @trip(season) and track.cells.has(latest.cell) { latest } else { none }
 }
 
 pub fn Pilot.is_bed_revealed(self) -> Bool { @phase == :reviewing and @shows_true_bed }
