@@ -3,8 +3,9 @@
 import json { Json }
 import ./banks { RiverNumber }
 import ./grid { Cell }
+import ./sand { trips_a_season }
 import ./season { Season }
-import ./steamer { Load }
+import ./steamer { Load, is_whole_course }
 import ./track { Track }
 
 pub const rivers_kept = 8
@@ -56,6 +57,20 @@ pub fn Logbook.note_tally(edit self, tally: Int) { @best_tally = max(@best_tally
 pub fn play(edit season: Season, move: Move) -> Bool {
   claim season.number == old season.number
   claim if not result { identical(season, old season) }
+
+  // A move is refused only where the season would refuse it.
+  claim if move is :sail(cells, _) and Track.through(cells) is some(course) {
+    result == (is_whole_course(course) and old season.voyages.size < trips_a_season)
+  }
+
+  claim if move is :row(cells) and Track.through(cells) is some(track) {
+    result == (old season).allows_rowing(track)
+  }
+
+  // The rowboat goes where the move says, and that ends no trip.
+  claim if result and move is :row(cells) {
+    season.rowed.last()?.cells == cells and season.voyages == old season.voyages
+  }
 
   // She sails the course and carries the load that the move names.
   claim if result and move is :sail(cells, load) {

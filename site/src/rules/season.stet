@@ -82,7 +82,7 @@ pub fn Season.revealed_river(self, trip: TripNumber) -> read River? {
 // Carrying on from where the rowboat lies doesn't take a launch.
 fn Season.needs_launch(self, track: Track) -> Bool { @rowboat() != track.start() }
 
-fn Season.allows_rowing(self, track: Track) -> Bool {
+pub fn Season.allows_rowing(self, track: Track) -> Bool {
   claim never panics
 
   not @is_over()
