@@ -59,6 +59,12 @@ test "a sounding in one tab leaves the course in another, with its undo" {
   expect first.is_enabled("Clear") and first.is_enabled("Undo")
 }
 
+fn logbook_with_a_sounding() -> Text {
+  var rowed = Logbook()
+  rowed.write(1, [:row([Cell { x: 44, y: 80 }, Cell { x: 45, y: 80 }])])
+  json.encode(rowed)
+}
+
 // What the player has made for this trip: which of two legs are drawn, and the load.
 fn plan(tab: BrowserTab) -> (List<Bool>, List<Text>) {
   tab.click("2. Steer")
@@ -74,9 +80,7 @@ test "no interruption loses the plan, whatever was done to it last" {
   tab.click(each("130 bales, needing 7 ft", "Undo", "Clear", "1. Sound"))
   before = plan(tab)
 
-  var rowed = Logbook()
-  rowed.write(1, [:row([Cell { x: 100, y: 90 }, Cell { x: 101, y: 90 }])])
-  tab.store(:local, "logbook", json.encode(rowed))
+  tab.store(:local, "logbook", logbook_with_a_sounding())
   expect plan(tab) == before
 
   for address in [tab.address(), "/?river=2", "/?river=1"] {
@@ -147,6 +151,20 @@ test "a tab that has missed another's trips doesn't erase them" {
   expect standing(tab) == ["4 of 6", "600"] and gauge(tab) == ["900 yards of line", "4 launches"]
 }
 
+test "a tab that has missed a sounding keeps its course, and casts off at the second try" {
+  set_time_limit(120s)
+  tab = open_river(1)
+  tab.click("Plot the course")
+  draw(tab, channel(1, 1))
+  tab.store(:local, "logbook", logbook_with_a_sounding(), is_heard: false)
+  tab.click("Cast off")
+  expect not tab.is_visible("Under way")
+  expect reading_at(tab, (45, 80)) == "6.2 ft, sounded on trip 1."
+  wait(1s)
+  tab.click("Cast off")
+  expect tab.is_visible("Under way")
+}
+
 test "of two moves that are saved at once, the one that's kept is the one that's shown" {
   set_time_limit(120s)
   tab = open_river(1)
@@ -170,4 +188,6 @@ test "play goes on when nothing more can be saved" {
   row(tab, [(41, 80), (45, 80)])
   row(tab, [(30, 55), (30, 65)])
   expect gauge(tab) == ["830 yards of line", "2 launches"]
+  playing.sail(tab, channel(1, 1))
+  expect standing(tab) == ["1 of 6", "80"]
 }
