@@ -6,7 +6,9 @@ A game for the browser. Brown water hides a river's sandbars, and you have six t
 2. **Steer.** Draw a course to the buoys, choose a load, and cast off. More bales need more water, and if she grounds they're all lost.
 3. **Go again.** The bars creep downstream, and your old soundings fade. After the last trip, the river shows its true bed under each course that you steered.
 
-It works with a mouse, a finger or the keyboard, and `?` opens the guide. Your last eight rivers are saved in the browser. There are 9,999 of them, and `?river=2870` in the address opens one.
+It works with a mouse, a finger or the keyboard, and `?` opens the guide. There are 9,999 rivers, and `?river=2870` in the address opens one. The address always names the river that's being played.
+
+Your last eight rivers are saved in the browser, and so are the course that you're drawing and your load. Undo doesn't outlast a reload. Tabs on one river share its season, and each has its own course. If a tab has missed another's move, its own next move is refused, and it catches up and says so.
 
 It's written in Stet, whose pages are experimental. It has only been tried in Chromium.
 
@@ -14,6 +16,18 @@ It's written in Stet, whose pages are experimental. It has only been tried in Ch
     stet test           # the page tests need Chromium
     stet prove
     stet release        # writes the site to site/dist
+
+## Open questions for the owner
+
+The spec doesn't settle these, so each stays as it was built.
+
+1. **Should the stern ground her?** Only her round forward part does, so she can be seen to swing across a bar and sail on. Of 169 five-leg courses that landed 130 bales, 4 did that. Testing the whole hull would change saved voyages.
+2. **Is "one passable channel" exactly one?** It's built as at least one, and a light load often finds other ways.
+3. **Should a grounding count as a measurement?** It leaves a cross, which has no trip stamp, never fades and doesn't change the guesses, though the bar moves on.
+4. **Should the channel's bends creep as evenly as the bars?** They move from 0 to 55 yards a trip. Evening that out would change saved seasons.
+5. **Should there be a list of saved rivers?** The only way back to one is its number, and playing a ninth drops the oldest without warning, even if it's unfinished.
+6. **Should a tap on a finished course cut it there?** It does, and Undo mends it. But on a phone, a tap is also the only way to read the chart.
+7. **Should the keys reach every cell?** They move two at a time, which is enough for the channel, but a mouse can steer five yards finer.
 
 ## The rules that it keeps
 
@@ -24,16 +38,19 @@ The proofs stop where the canvas and the browser's events begin. They're about c
 - Proved: the rowboat goes just when the season isn't over, its path is on the water, and there's the line and any launch that it needs. That never ends a trip.
 - Proved: every cell of water on the chart has the weighted mean of the soundings that bear on it. There's no guess without a sounding within 90 yards, and there's always one that near a fresh sounding. A guess lies between the least and the greatest of its soundings, and is trusted as far as the best of them. A sounding's trust never grows with distance, and falls with each trip until it's gone.
 - Proved: the chart is made from no soundings but the season's, up to the trip that's shown, and from all of those once the rowboat has stopped.
+- Proved: the sounding that's chosen for the leadsman to call is one of this trip's.
 - Checked by the compiler: nothing but the season makes a sounding.
-- Only tested: that the map's colors, figures, stamps and words match that chart, and are repainted when it changes. A grounding leaves a cross, but isn't a sounding.
+- Only tested: that the map's colors, figures, stamps and words match that chart, and are repainted when it changes.
 
 **The true bed stays hidden until the end.**
-- Proved: the page is given a true bed only in the review of a finished season, and it's the bed of the trip that's shown. Nothing that's done during a trip opens the review, even while she's on her last voyage.
+- Proved: the page is given a true bed only in the review of a finished season, and it's the bed of the trip that's shown. No step of a trip opens the review, apart from beginning the next one.
+- Only tested: that the page waits for her last voyage to be seen before it takes that step. A reload or a second tab doesn't wait, since the voyage is settled as she casts off.
 - Checked by the compiler, by the limits in package.stet: no view or painter can make sand, a river or a season, play on a copy of the season, or ask it for its bed. Those limits say who may call what, so they trust the modules that they list not to hand a depth on.
 
 **The steamer grounds only where the true depth under her hull is too little.**
 - Proved: she stops at the first step of her course where a cell under her hull is shallower than her draft, and otherwise arrives. Each voyage is judged by its own trip's bed, and its course goes from the berth to the port without skipping a cell.
 - Proved: for the rules, the hull is its round forward part, five cells across. The stern is drawn behind that, and never grounds her when it swings wide in a turn.
+- Proved: however the pencil is pressed or pulled, a course stops at the first cell where it reaches the buoys.
 - Proved: once she has cast off, her course and load can't change until the next trip is begun.
 - Only tested, after each event of the page tests: that the voyage which the season records has the course and load that were chosen.
 - Only tested: that the ribbon on the map touches every cell that can ground her, where she's drawn, and the tally.
@@ -48,12 +65,17 @@ The proofs stop where the canvas and the browser's events begin. They're about c
 - Only tested: that on the bed itself, the bars in open water move 30 yards, and that between straight banks the channel would too.
 - Only tested: that the channel's bends follow. The banks stay put, and the channel can only turn so fast, so a river's bends move from 0 to 55 yards a trip, measured from its middle, and 27 on average.
 
-Saving, sharing a river between tabs, and the controls are only tested too, apart from a proof that a save is tried after each move. No test hears the sounds.
+**A saved move is never taken back.**
+- Proved: the logbook takes a river's moves just when they follow on from those that it has. It never loses or changes one, except when the oldest of eight rivers makes way for another, and the best tally never falls.
+- Proved: a course that's put among the drafts is found there for the same river and trip.
+- Only tested: that the page saves each move, course and load, reads them back, and follows other tabs. If the browser's storage is full, play goes on unsaved. A browser has no lock on that storage, so of two saves within a few milliseconds, one may be lost.
+
+The controls are only tested too. No test hears the sounds.
 
 ## The code
 
-In site/src, rules/ has the rules and their claims, with no vars or views, and paint/ draws on the canvases. career.stet keeps and saves the season. game.stet runs the steps of a trip, whose state is in rules/pilot.stet. pencil.stet and strokes.stet turn gestures into tracks, by rules/drawing.stet. Most of the rest are views.
+In site/src, rules/ has the rules and their claims, with no vars or views, and paint/ draws on the canvases. career.stet keeps and saves the season, and saves the trip's plan. game.stet runs the steps of a trip, whose state is in rules/pilot.stet. pencil.stet and strokes.stet turn gestures into tracks, by rules/drawing.stet. Most of the rest are views.
 
-A save holds only the player's moves, which are replayed through the rules. So a change to how rivers are made also changes the seasons that people have saved, and a test in rules/logbook.tests pins three beds to catch that.
+The logbook holds only the player's moves, which are replayed through the rules. So a change to how rivers are made also changes the seasons that people have saved, and a test in rules/logbook.tests pins three beds to catch that.
 
 The page uses Stet's look, icons, data table, undo, tabs, dialog, toasts, tooltips and shortcuts. It leaves out extra/zoomable, which pans on a drag, since here a drag draws.
