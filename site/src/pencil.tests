@@ -1,4 +1,4 @@
-import test_tabs { css, wait }
+import test_tabs { BrowserTab, css, wait }
 import ./playing {
   channel, drag, draw, gauge, is_marked, open_river, pixel_of, row, sail, standing,
 }
@@ -116,4 +116,53 @@ test "a full load can be steered to port by the keys" {
   tab.press_in("Cast off", "enter")
   wait(10s)
   expect standing(tab) == ["1 of 6", "200"]
+}
+
+const course_is_complete = "The course is complete. To change it, drag from any point on it."
+
+fn open_with_finished_course() -> BrowserTab {
+  tab = open_river(2870)
+  row(tab, [(55, 52), (55, 98)])
+  tab.click("Plot the course")
+  draw(tab, channel(2870, 1))
+  tab
+}
+
+test "a tap beside a finished course reads the chart, and she still sails it after a reload" {
+  set_time_limit(120s)
+  tab = open_with_finished_course()
+  draw(tab, [(50, 99)])
+  expect tab.texts(css(".reading")) == ["A good guess: 13.1 ft."] and tab.is_enabled("Cast off")
+  tab.reload()
+  for button in ["200 bales, needing 9 ft", "Cast off"] { tab.click(button) }
+  wait(12s)
+  expect tab.is_visible("Safe in port") and standing(tab) == ["1 of 6", "200"]
+}
+
+test "far from a finished course, a tap brings no notice, and a drag does" {
+  set_time_limit(120s)
+  tab = open_with_finished_course()
+  finished = tab.stored(:local, "drafts")
+  draw(tab, [(120, 62)])
+  expect tab.texts(css(".reading")) == ["Unknown water."] and not tab.is_visible(course_is_complete)
+  draw(tab, [(120, 62), (140, 62)])
+  expect tab.is_visible(course_is_complete) and tab.stored(:local, "drafts") == finished
+}
+
+test "a finger that slips a little leaves a finished course, and a drag redraws it in one step" {
+  set_time_limit(120s)
+  tab = open_with_finished_course()
+  finished = tab.stored(:local, "drafts")
+  (x, y) = pixel_of(tab, (80, 108))
+  tab.finger_down(css(".map"), x, y)
+  tab.finger_move(css(".map"), x + 6.0, y)
+  tab.finger_up()
+  expect tab.is_enabled("Cast off") and tab.stored(:local, "drafts") == finished
+
+  draw(tab, [(80, 108), (100, 100)])
+  expect tab.is_disabled("Cast off") and is_marked(tab, "traffic", (95, 102))
+  tab.click("Undo")
+  expect tab.is_enabled("Cast off") and tab.stored(:local, "drafts") == finished
+  tab.click("Undo")
+  expect tab.is_disabled("Clear") and tab.is_disabled("Undo")
 }
