@@ -1,3 +1,4 @@
+import random
 import test_tabs { BrowserTab, css, wait }
 import ./playing {
   channel, drag, draw, gauge, is_marked, open_river, pixel_of, row, sail, standing,
@@ -163,6 +164,67 @@ test "a finger that slips a little leaves a finished course, and a drag redraws 
   expect tab.is_disabled("Cast off") and is_marked(tab, "traffic", (95, 102))
   tab.click("Undo")
   expect tab.is_enabled("Cast off") and tab.stored(:local, "drafts") == finished
+  tab.click("Undo")
+  expect tab.is_disabled("Clear") and tab.is_disabled("Undo")
+}
+
+// All that a press can change, apart from the reading.
+fn all_but_the_reading(tab: BrowserTab) -> (List<Text>, List<Text?>) {
+  (tab.texts(css(".orders, .toasts")), ["drafts", "logbook"].map(key => tab.stored(:local, key)))
+}
+
+// Presses at the first of these pixels and moves through the others, without letting go.
+fn hold(tab: BrowserTab, pixels: [(F64, F64)], is_finger: Bool) {
+  for i, (x, y) in pixels {
+    if is_finger and i == 0 {
+      tab.finger_down(css(".map"), x, y)
+    } else if is_finger {
+      tab.finger_move(css(".map"), x, y)
+    } else {
+      tab.point_at(css(".map"), x, y)
+      if i == 0 { tab.pointer_down() }
+    }
+  }
+}
+
+fn let_go(tab: BrowserTab, is_finger: Bool) {
+  if is_finger { tab.finger_up() } else { tab.pointer_up() }
+}
+
+test "no tap changes anything but the reading, at either step, while the course is finished" {
+  set_time_limit(120s)
+  (job, is_finger) = (each("1. Sound", "2. Steer"), each(true, false))
+  tab = open_river(1)
+  tab.click("Plot the course")
+  course = channel(1, 1)
+  draw(tab, course)
+  tab.click(job)
+  before = all_but_the_reading(tab)
+
+  var rng = random.new(if is_finger { 1 } else { 2 })
+  for i in 0..12 {
+    // Every other tap is on the course or beside it, and the rest are anywhere.
+    mark = course[rng.below(course.size)]
+    place = if i % 2 == 0 {
+      (mark.0, mark.1 - 8 + rng.below(17))
+    } else {
+      (5 + rng.below(230), 5 + rng.below(140))
+    }
+
+    (x, y) = pixel_of(tab, place)
+    var pixels: List<(F64, F64)> = [(x, y)]
+    for _ in 0..rng.below(4) {
+      angle = 6.283 * rng.float()
+      pixels.push((x + 9.9 * angle.cos(), y + 9.9 * angle.sin()))
+    }
+
+    hold(tab, pixels, is_finger)
+    expect job == "1. Sound" or is_marked(tab, "traffic", course[20])
+    let_go(tab, is_finger)
+    expect all_but_the_reading(tab) == before
+  }
+
+  tab.click("2. Steer")
   tab.click("Undo")
   expect tab.is_disabled("Clear") and tab.is_disabled("Undo")
 }
