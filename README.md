@@ -8,6 +8,8 @@ A game for the browser. Brown water hides a river's sandbars, and you have six t
 
 It works with a mouse, a finger or the keyboard, and `?` opens the guide. There are 9,999 rivers, and `?river=2870` in the address opens one. The address always names the river that's being played.
 
+While the course is finished, a tap on the map only reads the chart, at either step of the trip. A tap is a press, by finger or mouse, that never gets more than 10 pixels from where it went down. To change the course, drag from any point on it.
+
 Your last eight rivers are saved in the browser, and so are the course that you're drawing and your load. Undo doesn't outlast a reload. Tabs on one river share its season, and each has its own course. If a tab has missed another's move, its own next move is refused, and it catches up and says so.
 
 It's written in Stet, whose pages are experimental. It has only been tried in Chromium.
@@ -26,8 +28,7 @@ The spec doesn't settle these, so each stays as it was built.
 3. **Should a grounding count as a measurement?** It leaves a cross, which has no trip stamp, never fades and doesn't change the guesses, though the bar moves on.
 4. **Should the channel's bends creep as evenly as the bars?** They move from 0 to 55 yards a trip. Evening that out would change saved seasons.
 5. **Should there be a list of saved rivers?** The only way back to one is its number, and playing a ninth drops the oldest without warning, even if it's unfinished.
-6. **Should a tap on a finished course cut it there?** It does, and Undo mends it. But on a phone, a tap is also the only way to read the chart.
-7. **Should the keys reach every cell?** They move two at a time, which is enough for the channel, but a mouse can steer five yards finer.
+6. **Should the keys reach every cell?** They move two at a time, which is enough for the channel, but a mouse can steer five yards finer.
 
 ## The rules that it keeps
 
@@ -64,6 +65,9 @@ The proofs stop where the canvas and the browser's events begin. They're about c
 - Proved: the sand's pattern slides by the same distance after each trip.
 - Only tested: that on the bed itself, the bars in open water move 30 yards, and that between straight banks the channel would too.
 - Only tested: that the channel's bends follow. The banks stay put, and the channel can only turn so fast, so a river's bends move from 0 to 55 yards a trip, measured from its middle, and 27 on average.
+
+**Reading the chart never changes a finished course.**
+- Only tested: taps by finger and mouse, on the course and all over the map, at both steps of a trip.
 
 **A saved move is never taken back.**
 - Proved: the logbook takes a river's moves just when they follow on from those that it has. It never loses or changes one, except when the oldest of eight rivers makes way for another, and the best tally never falls.

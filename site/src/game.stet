@@ -8,7 +8,7 @@ import ./rules/grid { Cell, Depth, berth }
 import ./rules/pilot { Pilot }
 import ./rules/sand { TripNumber }
 import ./rules/season { steps_between_soundings }
-import ./rules/steamer { Load }
+import ./rules/steamer { Load, is_whole_course }
 import ./rules/survey { Survey }
 import ./rules/track { Track, diagonal_yards }
 
@@ -20,6 +20,9 @@ pub var course_history = undo.History<Track>.new()
 
 // The line that's being drawn, while the pointer is down.
 pub var stroke: Track? = none
+
+// Where the pointer has been in a press that may yet be a tap, and so hasn't begun a stroke.
+pub var held_back: List<Cell> = []
 
 // How many steps along its track the moving boat is.
 pub var progress = 0.0
@@ -37,6 +40,7 @@ pub live tally = @logged.sum(voyage => voyage.bales_landed())
 pub live is_midway = @phase != :reviewing
   and career.season.soundings.size + career.season.voyages.size + @course.yards > 0
 
+pub live is_course_finished = is_whole_course(@course)
 pub live can_cast_off = @pilot.can_cast_off()
 pub live is_out_of_wood = @course.yards + diagonal_yards > longest_course_yards
 pub live line_left = career.season.line_left() - (@stroke?.yards else 0)
@@ -61,8 +65,10 @@ fn change_phase(change: fn(edit Pilot)) {
   before = @phase
   change(edit @pilot)
   if @phase == before { return }
-  @stroke = none
   @progress = 0.0
+
+  // A press that was made as the rowboat finished may still become its next path.
+  if before != :rowing or @phase != :sounding { cancel_stroke() }
 }
 
 pub fn choose_load(load: Load) {
@@ -72,12 +78,18 @@ pub fn choose_load(load: Load) {
 
 pub fn set_stroke(track: Track) { @stroke = track }
 
+pub fn hold_back(cell: Cell) { @held_back.push(cell) }
+
 pub fn finish_stroke() {
+  @held_back.clear()
   track = @stroke.take() else return
   if @phase == :plotting { set_course(track) } else { row(track) }
 }
 
-pub fn cancel_stroke() { @stroke = none }
+pub fn cancel_stroke() {
+  @stroke = none
+  @held_back.clear()
+}
 
 fn row(track: Track) {
   if track.yards == 0 {
@@ -100,7 +112,7 @@ fn set_course(track: Track) {
 }
 
 fn keep_course(take track: Track) {
-  @stroke = none
+  cancel_stroke()
   @pilot.set_course(track)
   career.save_course(@course)
 }
@@ -125,7 +137,7 @@ pub fn cast_off() {
 
 pub fn next_trip() {
   @course_history.clear()
-  @stroke = none
+  cancel_stroke()
   change_phase(it => it.begin_trip(career.season, career.saved_course()))
 }
 

@@ -59,7 +59,7 @@ test "a new trip starts with no course, and can take the last one" {
   tab.click("Plot the course")
   expect tab.is_disabled("Cast off") and tab.is_disabled("Undo")
   tab.click("Last course")
-  draw(tab, [(30, 95)])
+  draw(tab, [(30, 95), (40, 95)])
   expect tab.is_visible("The course is complete. To change it, drag from any point on it.")
   expect tab.is_enabled("Cast off")
 }

@@ -6,11 +6,15 @@ import ./strokes
 const cells_a_key = 2
 const cells_with_shift = 10
 
+// A press is a tap if it never gets further than this from where it went down.
+const tap_pixels = 10.0
+
 // The cell that the player is pointing at.
 pub var cursor: Cell? = none
 
 // Only the pointer that began a stroke can go on with it, so a second finger does no harm.
 var held_by: Int? = none
+var pressed_at = (0.0, 0.0)
 
 pub var is_using_keys = false
 
@@ -28,27 +32,40 @@ fn cell_under(event: PointerEvent) -> Cell {
 }
 
 fn is_from_another_pointer(event: PointerEvent) -> Bool {
-  game.stroke is not none and @held_by != event.id
+  (game.stroke is not none or not game.held_back.is_empty()) and @held_by != event.id
+}
+
+fn is_too_far_for_a_tap(event: PointerEvent) -> Bool {
+  (right, down) = (event.client_x - @pressed_at.0, event.client_y - @pressed_at.1)
+  right * right + down * down > tap_pixels * tap_pixels
 }
 
 pub fn press(event: PointerEvent) {
   put_keys_away()
   if event.button != 0 or is_from_another_pointer(event) { return }
   @held_by = event.id
+  @pressed_at = (event.client_x, event.client_y)
   @cursor = cell_under(event)
-  strokes.begin(cell_under(event))
+  if not game.is_course_finished { return strokes.begin(cell_under(event)) }
+
+  // A tap only reads the chart now, so nothing is drawn until this is known to be a drag.
+  game.cancel_stroke()
+  game.hold_back(cell_under(event))
 }
 
 pub fn move(event: PointerEvent) {
   if is_from_another_pointer(event) { return }
   @is_using_keys = false
   @cursor = cell_under(event)
-  strokes.pull(cell_under(event))
+  if game.held_back.is_empty() { return strokes.pull(cell_under(event)) }
+  game.hold_back(cell_under(event))
+  if is_too_far_for_a_tap(event) { strokes.draw_held_back() }
 }
 
 pub fn lift(event: PointerEvent) {
   if @held_by != event.id { return }
   @held_by = none
+  if is_too_far_for_a_tap(event) { strokes.draw_held_back() }
   game.finish_stroke()
 }
 

@@ -228,3 +228,54 @@ test "no tap changes anything but the reading, at either step, while the course 
   tab.click("Undo")
   expect tab.is_disabled("Clear") and tab.is_disabled("Undo")
 }
+
+test "ten pixels is still a tap, and eleven is a drag even if it comes back" {
+  set_time_limit(120s)
+  is_finger = each(true, false)
+  tab = open_river(1)
+  tab.click("Plot the course")
+  draw(tab, channel(1, 1))
+  (x, y) = pixel_of(tab, channel(1, 1)[10])
+  for (down, is_tap) in [(8.0, true), (9.0, false)] {
+    hold(tab, [(x, y), (x + 6.0, y + down), (x, y)], is_finger)
+    let_go(tab, is_finger)
+    expect tab.is_enabled("Cast off") == is_tap
+  }
+}
+
+test "a press that may yet be a tap is dropped by Escape, and isn't taken over by a second finger" {
+  set_time_limit(120s)
+  tab = open_river(1)
+  tab.click("Plot the course")
+  draw(tab, channel(1, 1))
+  before = all_but_the_reading(tab)
+  (x, y) = pixel_of(tab, channel(1, 1)[10])
+
+  hold(tab, [(x, y)], false)
+  tab.press("escape")
+  tab.point_at(css(".map"), x + 40.0, y)
+  tab.pointer_up()
+  expect all_but_the_reading(tab) == before
+
+  hold(tab, [(x, y)], true)
+  tab.finger_down(css(".map"), x + 50.0, y, finger: 2)
+  tab.finger_move(css(".map"), x + 90.0, y, finger: 2)
+  for finger in [2, 1] { tab.finger_up(finger: finger) }
+  expect all_but_the_reading(tab) == before
+}
+
+test "with a finished course, a drag still rows from where it went down, though the boat stops" {
+  set_time_limit(120s)
+  tab = open_river(1)
+  tab.click("Plot the course")
+  draw(tab, channel(1, 1))
+  tab.click("1. Sound")
+  draw(tab, [(25, 70), (25, 71), (25, 80)])
+  expect gauge(tab) == ["850 yards of line", "3 launches"]
+
+  drag(tab, [(40, 70)])
+  wait(1s)
+  playing.point(tab, (40, 80))
+  tab.pointer_up()
+  expect gauge(tab) == ["800 yards of line", "2 launches"]
+}

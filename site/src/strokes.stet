@@ -32,6 +32,15 @@ fn begin_course_leg(cell: Cell) {
   }
 }
 
+// A press has turned out to be a drag, so it draws all that it would have from the start.
+pub fn draw_held_back() {
+  cells = copy game.held_back
+  first = cells.first() else return
+  game.cancel_stroke()
+  begin(first)
+  for cell in cells[1..] { pull(cell) }
+}
+
 pub fn pull(cell: Cell) {
   track = game.stroke else return
   if game.phase == :sounding {
