@@ -1,0 +1,141 @@
+import json
+import test_tabs { BrowserTab, css, open_blank_tab, wait }
+import ./playing { channel, draw, gauge, open_river, reading_at, standing }
+import ./rules/grid { Cell }
+import ./rules/logbook { Logbook, Move }
+import ./rules/river { River }
+import ./rules/steamer { channel_course }
+
+with test_tabs
+
+const stroke: List<playing.Place> = [(25, 70), (25, 80)]
+
+// River 1 has five trips made and 1,000 bales, and rivers 2 to 8 were played after it, in order.
+// Each of those has one stroke, unless it's finished.
+fn eight_seasons(finished: [Int]) -> Logbook {
+  var logbook = json.decode<Logbook>(playing.logbook_after(5))
+  for number in 2..=8 {
+    var moves: List<Move> = [:row([Cell { x: 25, y: 74 }, Cell { x: 25, y: 75 }])]
+    if finished.has(number) {
+      for trip in 1..=6 {
+        moves.push(:sail(channel_course(River(number, trip)).cells, :fair))
+      }
+
+      logbook.note_tally(480)
+    }
+
+    logbook.write(number, moves)
+  }
+
+  logbook
+}
+
+fn visit(tab: BrowserTab, number: Int) {
+  tab.visit("/?river={number}")
+  tab.set_frame_rate(4)
+  wait(500ms)
+}
+
+fn open_with(logbook: Logbook, number: Int) -> BrowserTab {
+  tab = open_blank_tab()
+  tab.store(:local, "logbook", json.encode(logbook))
+  visit(tab, number)
+  tab
+}
+
+fn saved(tab: BrowserTab) -> Logbook { json.decode<Logbook>(tab.stored(:local, "logbook") else "") }
+
+fn kept_rivers(tab: BrowserTab) -> List<Int> {
+  logbook = saved(tab)
+  List.filled_by(20, i => i + 1).filter(number => not logbook.moves_on(number).is_empty())
+}
+
+fn is_asking(tab: BrowserTab) -> Bool { tab.count(css("dialog")) > 0 }
+
+fn is_asking_about(tab: BrowserTab, number: Int, trip: Int) -> Bool {
+  is_asking(tab)
+    and tab.has_text(
+      css("dialog"),
+      "river no. {number}, which is on trip {trip}, will be forgotten",
+    )
+}
+
+test "the oldest finished season makes way for a ninth, with no question" {
+  set_time_limit(120s)
+  tab = open_with(eight_seasons([3, 5]), 9)
+  expect kept_rivers(tab) == [1, 2, 3, 4, 5, 6, 7, 8]
+  draw(tab, stroke)
+  expect not is_asking(tab) and kept_rivers(tab) == [1, 2, 4, 5, 6, 7, 8, 9]
+
+  visit(tab, 3)
+  expect standing(tab) == ["1 of 6", "0"] and reading_at(tab, (25, 75)) == "Unknown water."
+  visit(tab, 5)
+  expect tab.is_visible("480 bales. Your best is 480.")
+  visit(tab, 1)
+  expect standing(tab) == ["6 of 6", "1,000"]
+}
+
+test "declining to forget an unfinished season drops nothing and spends nothing" {
+  set_time_limit(120s)
+  tab = open_with(eight_seasons([]), 9)
+  draw(tab, stroke)
+  expect is_asking_about(tab, 1, 6)
+  tab.click("Keep it")
+  expect not is_asking(tab) and gauge(tab) == ["900 yards of line", "4 launches"]
+  expect reading_at(tab, (25, 80)) == "Unknown water." and saved(tab) == eight_seasons([])
+}
+
+test "agreeing forgets that season alone, and makes the move" {
+  set_time_limit(120s)
+  before = eight_seasons([])
+  tab = open_with(before, 9)
+  draw(tab, stroke)
+  tab.click("Forget it")
+  expect gauge(tab) == ["850 yards of line", "3 launches"]
+  tab.reload()
+  expect gauge(tab) == ["850 yards of line", "3 launches"]
+  draw(tab, [(40, 70), (40, 80)])
+  expect not is_asking(tab) and gauge(tab) == ["800 yards of line", "2 launches"]
+
+  visit(tab, 1)
+  expect standing(tab) == ["1 of 6", "0"]
+  after = saved(tab)
+  for number in 2..=8 { expect after.moves_on(number) == before.moves_on(number) }
+}
+
+test "Escape leaves her at her berth with her course and her load, and agreeing sends her off" {
+  set_time_limit(120s)
+  tab = open_with(eight_seasons([]), 9)
+  for button in ["200 bales, needing 9 ft", "Plot the course"] { tab.click(button) }
+  draw(tab, channel(9, 1))
+  tab.click("Cast off")
+  expect is_asking_about(tab, 1, 6)
+  tab.press("escape")
+  expect not is_asking(tab) and standing(tab) == ["1 of 6", "0"] and tab.is_enabled("Cast off")
+  expect tab.texts(css(".loads [aria-pressed=true] b")) == ["200"]
+  expect saved(tab) == eight_seasons([])
+
+  wait(1s)
+  for button in ["Cast off", "Forget it"] { tab.click(button) }
+  expect tab.is_visible("She carries 200 bales, and needs 9 ft of water all the way.")
+  expect kept_rivers(tab) == [2, 3, 4, 5, 6, 7, 8, 9]
+}
+
+test "a season that's played on while the question is open stays, and the next is asked about" {
+  set_time_limit(120s)
+  tab = open_with(eight_seasons([]), 9)
+  other = open_river(1)
+  draw(tab, stroke)
+  expect is_asking_about(tab, 1, 6)
+  draw(other, stroke)
+  tab.click("Forget it")
+  expect is_asking_about(tab, 2, 1) and kept_rivers(tab) == [1, 2, 3, 4, 5, 6, 7, 8]
+  other.reload()
+  expect standing(other) == ["6 of 6", "1,000"]
+  expect reading_at(other, (25, 80)).ends_with("sounded on trip 6.")
+
+  wait(1s)
+  tab.click("Forget it")
+  expect kept_rivers(tab) == [1, 3, 4, 5, 6, 7, 8, 9]
+  expect gauge(tab) == ["850 yards of line", "3 launches"]
+}
