@@ -14,6 +14,15 @@ pub type Move = row(cells: List<Cell>) | sail(cells: List<Cell>, load: Load)
 
 data Entry { number: RiverNumber, moves: List<Move> }
 
+fn Move.is_voyage(self) -> Bool {
+  self is :sail(cells, _) and Track.through(cells) is some(course) and is_whole_course(course)
+}
+
+// `replay` claims that this agrees with the season itself.
+pub fn voyages_in(moves: [Move]) -> Int { min(moves.count(it => it.is_voyage()), trips_a_season) }
+
+fn is_finished(moves: [Move]) -> Bool { voyages_in(moves) == trips_a_season }
+
 // The latest river is last.
 pub type Logbook { entries: List<Entry> = [], pub readonly best_tally: Int = 0 }
   // No saved move is taken back or changed, unless its whole river has made way for another.
@@ -23,6 +32,13 @@ pub type Logbook { entries: List<Entry> = [], pub readonly best_tally: Int = 0 }
         or ((old @entries).size >= rivers_kept
           and (old @entries)[0].number == number
           and @latest_river() != number)
+    }
+  }
+  // No unfinished season is forgotten.
+  claim every method {
+    every number: RiverNumber {
+      @moves_on(number).starts_with((old self).moves_on(number))
+        or is_finished((old self).moves_on(number))
     }
   }
   claim every method { @best_tally >= old @best_tally }
@@ -88,7 +104,7 @@ pub fn play(edit season: Season, move: Move) -> Bool {
 
 // A move that the rules refuse, which only a hand can have written, is left out.
 pub fn replay(number: RiverNumber, moves: [Move]) -> Season {
-  claim result.number == number
+  claim result.number == number and result.voyages.size == voyages_in(moves)
 
   var season = Season(number)
   for move in moves { _ = play(edit season, move) }
