@@ -10,7 +10,13 @@ It works with a mouse, a finger or the keyboard, and `?` opens the guide. There 
 
 While the course is finished, a tap on the map only reads the chart, at either step of the trip. A tap is a press, by finger or mouse, that never gets more than 10 pixels from where it went down. To change the course, drag from any point on it.
 
-Your last eight rivers are saved in the browser, and so are the course that you're drawing and your load. Undo doesn't outlast a reload. Tabs on one river share its season, and each has its own course. If a tab has missed another's move, its own next move is refused, and it catches up and says so.
+Eight rivers are saved in the browser, and so are the course that you're drawing and your load. Undo doesn't outlast a reload. Tabs on one river share its season, and each has its own course. If a tab has missed another's move, its own next move is refused, and it catches up and says so.
+
+A ninth river needs room at its first move, which is sending out the rowboat or casting off.
+- Of the finished seasons, the one whose last move is oldest makes way, with no question. A season is finished once its sixth voyage has cast off.
+- If all eight are unfinished, the page asks whether to forget the one whose last move is oldest, and names its river and trip. Declining, or closing the question, drops nothing and spends nothing.
+- Agreeing covers only that season as it was named. If another tab has played on it meanwhile, room is sought afresh. So it stays, unless that play finished it and it's now the oldest finished season.
+- A tab that's still open on a forgotten river goes on showing it, and its next move needs room as a ninth river's does.
 
 It's written in Stet, whose pages are experimental. It has only been tried in Chromium.
 
@@ -27,7 +33,7 @@ The spec doesn't settle these, so each stays as it was built.
 2. **Is "one passable channel" exactly one?** It's built as at least one, and a light load often finds other ways.
 3. **Should a grounding count as a measurement?** It leaves a cross, which has no trip stamp, never fades and doesn't change the guesses, though the bar moves on.
 4. **Should the channel's bends creep as evenly as the bars?** They move from 0 to 55 yards a trip. Evening that out would change saved seasons.
-5. **Should there be a list of saved rivers?** The only way back to one is its number, and playing a ninth drops the oldest without warning, even if it's unfinished.
+5. **Should there be a list of saved rivers?** The only way back to one is its number.
 6. **Should the keys reach every cell?** They move two at a time, which is enough for the channel, but a mouse can steer five yards finer.
 
 ## The rules that it keeps
@@ -70,9 +76,19 @@ The proofs stop where the canvas and the browser's events begin. They're about c
 - Only tested: taps by finger and mouse, on the course and all over the map, at both steps of a trip.
 
 **A saved move is never taken back.**
-- Proved: the logbook takes a river's moves just when they follow on from those that it has. It never loses or changes one, except when the oldest of eight rivers makes way for another, and the best tally never falls.
+- Proved: the logbook takes a river's moves just when they follow on from those that it has. It never loses or changes one, except when one of eight rivers makes way for another, and the best tally never falls.
 - Proved: a course that's put among the drafts is found there for the same river and trip.
 - Only tested: that the page saves each move, course and load, reads them back, and follows other tabs. If the browser's storage is full, play goes on unsaved. A browser has no lock on that storage, so of two saves within a few milliseconds, one may be lost.
+
+**No unfinished season is forgotten unless the player has agreed to lose that very season.**
+- Proved: the logbook forgets a season only when a ninth needs room, and then just one. Unasked, that's the oldest finished season, and if there's none it changes nothing and names the oldest season.
+- Proved: the only unfinished season that it forgets is the one that it's told was given up, and only if that has no move since it was named. The page only tells it so after a yes to the question about that season.
+- Proved: the logbook counts a season's voyages as the season itself does.
+- Only tested: the question's words, and that no double click, key or short stroke of a finger answers it unseen.
+
+**Saying no costs nothing.**
+- Proved: the logbook is unchanged by a move for which it has no room.
+- Only tested: that the line, the launches, the trip, the course and the load are as they were.
 
 The controls are only tested too. No test hears the sounds.
 

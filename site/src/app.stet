@@ -9,7 +9,7 @@ import ./log { Briefing, TripLog }
 import ./map { RiverMap }
 import ./names
 import ./orders { Orders }
-import ./rules/logbook
+import ./rules/logbook { Logbook }
 import ./rules/sand { trips_a_season }
 
 // A move is only played to be saved, or to read back one that was.
@@ -17,6 +17,13 @@ claim never uses logbook.play except [career.make_move, career.saved_season]
 
 // No handler or task makes a move behind the pilot's back.
 claim never uses career.make_move except [game.row, game.cast_off]
+
+// A season is only given up once the player has said yes to the question about that season.
+claim before career.save(_, _, given_up) {
+  if given_up is some(named) { career.agrees_to_forget(named) returned true }
+}
+
+claim never uses Logbook.write_in_place_of except [career.save]
 
 view Page() {
   <main class="light" on.keydown={commands.hear(event)}>

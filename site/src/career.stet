@@ -1,10 +1,11 @@
 // The season that's being played. Each move is saved as it's made, so a reload takes nothing back.
 import router
 import storage
+import widgets/dialog
 import widgets/toasts
 import ./rules/banks { RiverNumber, river_count }
 import ./rules/drafts { Drafts }
-import ./rules/logbook { Logbook, Move, replay }
+import ./rules/logbook { Entry, Logbook, Move, Writing, replay, rivers_kept }
 import ./rules/season { Season }
 import ./rules/steamer { Load }
 import ./rules/track { Track }
@@ -38,26 +39,60 @@ fn unplayed_river() -> RiverNumber {
 
 fn linked_river() -> RiverNumber? { RiverNumber.of(try router.query("river")?.to_int()) }
 
-// Returns false if the rules refuse the move, or if another tab has moved first.
+// Returns false if the rules refuse the move, if the player won't make room for it, or if another
+// tab has moved first. The season doesn't change until the move is saved.
 pub fn make_move(move: Move) -> Bool {
-  claim if result { save returned true }
+  claim if result { save returned :written(_) }
 
-  if not logbook.play(edit @season, move) { return false }
-  @moves.push(move)
-  if save() { return true }
-  catch_up()
-  toasts.show("Another tab has played on, so that move wasn’t made. The map is up to date now.")
-  false
+  var played = copy @season
+  if not logbook.play(edit played, move) { return false }
+  (moves_made, replaced_before) = (@moves + [move], @times_replaced)
+  var writing = save(played, moves_made, none)
+  while writing is :full(oldest) {
+    if not await agrees_to_forget(oldest) { return false }
+    writing = if @times_replaced == replaced_before {
+      save(played, moves_made, oldest)
+    } else {
+      :behind
+    }
+  }
+
+  if writing is :behind {
+    catch_up()
+    toasts.show("Another tab has played on, so that move wasn’t made. The map is up to date now.")
+    return false
+  }
+
+  @season = played
+  @moves = moves_made
+  true
 }
 
-// Returns false if that would write over a move which this tab hasn't seen.
-fn save() -> Bool {
-  (number, moves_made) = (@season.number, @moves)
-  final_tally = if @season.is_over() { @season.voyages.sum(it => it.bales_landed()) } else { 0 }
+fn agrees_to_forget(oldest: Entry) -> Bool {
+  claim if result { dialog.confirm returned true }
+
+  why = "Only {rivers_kept} rivers are kept, and none of yours is finished."
+  named = "your season on river no. {oldest.number}, which is on trip {oldest.trip()}"
+  await dialog.confirm(
+    "Forget a season to make room?",
+    detail: "{why} If you play here, {named}, will be forgotten.",
+    accept: "Forget it",
+    decline: "Keep it",
+    is_destructive: true,
+  )
+}
+
+fn save(played: Season, moves_made: [Move], given_up: Entry?) -> Writing {
+  number = played.number
+  final_tally = if played.is_over() { played.voyages.sum(it => it.bales_landed()) } else { 0 }
   @saved.change(it => {
-    if not it.write(number, moves_made) { return false }
-    it.note_tally(final_tally)
-    true
+    writing = match given_up {
+      some(entry) => it.write_in_place_of(entry, number, moves_made)
+      none => it.write(number, moves_made)
+    }
+
+    if writing is :written(_) { it.note_tally(final_tally) }
+    writing
   })
 }
 

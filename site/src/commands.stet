@@ -12,7 +12,8 @@ import ./rules/steamer { Load }
 
 type Shortcut = carry(Load) | undo | drop_stroke | help
 
-const commands: List<Command<Shortcut>> = [
+// It never changes, but as a constant it would stop the proof of the rule in app.stet.
+live commands: List<Command<Shortcut>> = [
   Command { id: :carry(:light), label: "Carry {Load.light.bales} bales", keys: "1" },
   Command { id: :carry(:fair), label: "Carry {Load.fair.bales} bales", keys: "2" },
   Command { id: :carry(:heavy), label: "Carry {Load.heavy.bales} bales", keys: "3" },
@@ -26,7 +27,7 @@ var listener = shortcuts.Listener()
 var shows_help = false
 
 pub fn hear(event: KeyEvent) {
-  match @listener.press(event, commands) else return {
+  match @listener.press(event, @commands) else return {
     :carry(load) => game.choose_load(load)
     :undo => if game.phase == :plotting { game.undo_course() }
     :drop_stroke => game.cancel_stroke()
@@ -74,7 +75,7 @@ pub view Toolbar() {
     <Tool label="New river" icon={icons.dices} on.press={ask_for_new_river()}/>
   </div>
   if @shows_help {
-    <Help on.close={@shows_help = false}><shortcuts.Sheet commands={commands}/></Help>
+    <Help on.close={@shows_help = false}><shortcuts.Sheet commands={@commands}/></Help>
   }
 }
 

@@ -42,6 +42,7 @@ pub live is_midway = @phase != :reviewing
 
 pub live is_course_finished = is_whole_course(@course)
 pub live can_cast_off = @pilot.can_cast_off()
+pub live is_asking_to_row = row.running
 pub live is_out_of_wood = @course.yards + diagonal_yards > longest_course_yards
 pub live line_left = career.season.line_left() - (@stroke?.yards else 0)
 
@@ -91,13 +92,15 @@ pub fn cancel_stroke() {
   @held_back.clear()
 }
 
-fn row(track: Track) {
+action row(track: Track) {
+  skip if running
+
   if track.yards == 0 {
     return toasts.show("Press and drag to draw the rowboat’s path.")
   }
 
   known = career.season.soundings.size
-  if not career.make_move(:row(track.cells)) { return }
+  if not await career.make_move(:row(track.cells)) { return }
   change_phase(it => it.watch_rowboat(career.season.soundings.size - known))
   audio.launch()
 }
@@ -129,8 +132,11 @@ pub fn undo_course() {
   keep_course(earlier)
 }
 
-pub fn cast_off() {
-  if not @can_cast_off or not career.make_move(:sail(@course.cells, @pilot.chosen_load)) { return }
+pub action cast_off() {
+  skip if running
+
+  if not @can_cast_off { return }
+  if not await career.make_move(:sail(@course.cells, @pilot.chosen_load)) { return }
   change_phase(it => it.cast_off())
   audio.whistle()
 }

@@ -64,6 +64,8 @@ pub view RiverMap() {
     on.pointerup={pencil.lift(event)}
     on.pointercancel={pencil.cancel(event)}
     on.pointerleave={pencil.leave(event)}
+    // A very short stroke ends in a click too, which would land on the question that it has opened.
+    on.touchend={if game.is_asking_to_row { event.prevent_default() }}
   >
     <canvas id="scenery"></canvas>
     <canvas id="wash"></canvas>

@@ -1,3 +1,4 @@
+// How the page makes room for a ninth river.
 import json
 import test_tabs { BrowserTab, css, open_blank_tab, wait }
 import ./playing { channel, draw, gauge, open_river, reading_at, standing }
@@ -9,13 +10,14 @@ import ./rules/steamer { channel_course }
 with test_tabs
 
 const stroke: List<playing.Place> = [(25, 70), (25, 80)]
+const short_row = Move.row([Cell { x: 25, y: 74 }, Cell { x: 25, y: 75 }])
 
 // River 1 has five trips made and 1,000 bales, and rivers 2 to 8 were played after it, in order.
 // Each of those has one stroke, unless it's finished.
 fn eight_seasons(finished: [Int]) -> Logbook {
   var logbook = json.decode<Logbook>(playing.logbook_after(5))
   for number in 2..=8 {
-    var moves: List<Move> = [:row([Cell { x: 25, y: 74 }, Cell { x: 25, y: 75 }])]
+    var moves: List<Move> = [short_row]
     if finished.has(number) {
       for trip in 1..=6 {
         moves.push(:sail(channel_course(River(number, trip)).cells, :fair))
@@ -138,4 +140,82 @@ test "a season that's played on while the question is open stays, and the next i
   tab.click("Forget it")
   expect kept_rivers(tab) == [1, 3, 4, 5, 6, 7, 8, 9]
   expect gauge(tab) == ["850 yards of line", "3 launches"]
+}
+
+test "a tab that never heard of the other's move doesn't forget that season either" {
+  set_time_limit(120s)
+  var logbook = eight_seasons([])
+  tab = open_with(logbook, 9)
+  draw(tab, stroke)
+  logbook.write(1, logbook.moves_on(1) + [short_row])
+  tab.store(:local, "logbook", json.encode(logbook), is_heard: false)
+
+  // The second half of a double click doesn't answer the next question.
+  tab.double_click("Forget it")
+  expect is_asking_about(tab, 2, 1) and saved(tab) == logbook
+}
+
+test "if another tab sails this trip while the question is open, agreeing doesn't sail the next" {
+  set_time_limit(120s)
+  tab = open_with(eight_seasons([]), 9)
+  tab.click("Plot the course")
+  draw(tab, channel(9, 1))
+  other = open_river(9)
+  tab.click("Cast off")
+  for button in ["Cast off", "Forget it"] { other.click(button) }
+  before = saved(other)
+  tab.click("Forget it")
+  expect tab.has_text(css(".toasts"), "Another tab has played on")
+  expect standing(tab)[0] == "2 of 6" and saved(tab) == before
+}
+
+test "no key changes the course or the load behind the question" {
+  set_time_limit(120s)
+  tab = open_with(eight_seasons([]), 9)
+  tab.click("Plot the course")
+  draw(tab, channel(9, 1))
+  tab.click("Cast off")
+  for key in ["4", "ctrl+z"] { tab.press(key) }
+  tab.click("Forget it")
+  expect tab.is_visible("She carries 80 bales, and needs 5 ft of water all the way.")
+}
+
+test "the key that ends a stroke doesn't answer the question, and another press of it declines" {
+  set_time_limit(120s)
+  mark = each("space", "enter")
+  tab = open_with(eight_seasons([]), 9)
+  for key in ["shift+right", mark, "shift+right", mark] { tab.press_in(css(".map"), key) }
+  expect is_asking_about(tab, 1, 6)
+  wait(1s)
+  tab.press(mark)
+  expect not is_asking(tab) and saved(tab) == eight_seasons([])
+}
+
+test "a short stroke of a finger doesn't press the button that appears under it" {
+  set_time_limit(120s)
+  tab = open_with(eight_seasons([]), 9)
+  tab.resize(360, 740)
+  for key in ["shift+right", "space", "shift+right", "space"] { tab.press_in(css(".map"), key) }
+  wait(1s)
+  (button, map) = (tab.bounding_box("Forget it"), tab.bounding_box(css(".map")))
+  tab.click("Keep it")
+  wait(1s)
+
+  (x, y) = (button.x + 4.0 - map.x, button.y + button.height / 2.0 - map.y)
+  tab.finger_down(css(".map"), x, y - 4.0)
+  tab.finger_move(css(".map"), x, y + 4.0)
+  tab.finger_up()
+  wait(1s)
+  expect kept_rivers(tab) == [1, 2, 3, 4, 5, 6, 7, 8] and is_asking_about(tab, 1, 6)
+}
+
+test "with the storage full, one yes is enough to play on" {
+  set_time_limit(120s)
+  tab = open_with(eight_seasons([]), 9)
+  tab.set_storage_full(true)
+  draw(tab, stroke)
+  tab.click("Forget it")
+  wait(1s)
+  draw(tab, [(40, 70), (40, 80)])
+  expect not is_asking(tab) and gauge(tab) == ["800 yards of line", "2 launches"]
 }

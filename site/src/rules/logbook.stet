@@ -3,7 +3,7 @@
 import json { Json }
 import ./banks { RiverNumber }
 import ./grid { Cell }
-import ./sand { trips_a_season }
+import ./sand { TripNumber, trips_a_season }
 import ./season { Season }
 import ./steamer { Load, is_whole_course }
 import ./track { Track }
@@ -12,30 +12,30 @@ pub const rivers_kept = 8
 
 pub type Move = row(cells: List<Cell>) | sail(cells: List<Cell>, load: Load)
 
-data Entry { number: RiverNumber, moves: List<Move> }
+pub data Entry { number: RiverNumber, moves: List<Move> }
 
 fn Move.is_voyage(self) -> Bool {
   self is :sail(cells, _) and Track.through(cells) is some(course) and is_whole_course(course)
 }
 
 // `replay` claims that this agrees with the season itself.
-pub fn voyages_in(moves: [Move]) -> Int { min(moves.count(it => it.is_voyage()), trips_a_season) }
+fn voyages_in(moves: [Move]) -> Int { min(moves.count(it => it.is_voyage()), trips_a_season) }
 
 fn is_finished(moves: [Move]) -> Bool { voyages_in(moves) == trips_a_season }
 
-// The latest river is last.
+pub fn Entry.trip(self) -> TripNumber { min(voyages_in(@moves) + 1, trips_a_season) }
+
+// The river whose last move is oldest comes first.
 pub type Logbook { entries: List<Entry> = [], pub readonly best_tally: Int = 0 }
   // No saved move is taken back or changed, unless its whole river has made way for another.
   claim every method {
     every number: RiverNumber {
       @moves_on(number).starts_with((old self).moves_on(number))
-        or ((old @entries).size >= rivers_kept
-          and (old @entries)[0].number == number
-          and @latest_river() != number)
+        or ((old @entries).size >= rivers_kept and not @has(number))
     }
   }
-  // No unfinished season is forgotten.
-  claim every method {
+  // No unfinished season is forgotten, except by the method that has to be told which.
+  claim every method except [write_in_place_of] {
     every number: RiverNumber {
       @moves_on(number).starts_with((old self).moves_on(number))
         or is_finished((old self).moves_on(number))
@@ -53,18 +53,106 @@ pub fn Logbook.moves_on(self, number: RiverNumber) -> List<Move> {
   @entries.last_where(entry => entry.number == number)?.moves else []
 }
 
-// Returns false if the logbook has a move on that river which these don't follow on from.
-pub fn Logbook.write(edit self, number: RiverNumber, moves: [Move]) -> ignorable Bool {
-  claim result == moves.starts_with((old self).moves_on(number))
-  claim if result { @moves_on(number) == moves and @latest_river() == number }
-  claim if not result { identical(self, old self) }
+fn Logbook.has(self, number: RiverNumber) -> Bool { @entries.any(entry => entry.number == number) }
 
-  if not moves.starts_with(@moves_on(number)) { return false }
-  is_new = @entries.all(entry => entry.number != number)
-  if is_new and @entries.size >= rivers_kept { _ = @entries.remove(0) }
-  @entries.retain(entry => entry.number != number)
-  @entries.push(Entry { number, moves })
-  true
+fn Logbook.needs_room_for(self, number: RiverNumber) -> Bool {
+  @entries.size >= rivers_kept and not @has(number)
+}
+
+fn Logbook.oldest(self) -> Entry? {
+  number = try @entries.first()?.number
+  Entry { number, moves: @moves_on(number) }
+}
+
+// The entries with this river's last, and without the one that makes way for it.
+fn with_latest(
+  take entries: List<Entry>,
+  take latest: Entry,
+  forgotten: RiverNumber?,
+) -> List<Entry> {
+  entries.retain(entry => entry.number != latest.number and entry.number != forgotten)
+  entries.push(latest)
+  entries
+}
+
+pub type Writing =
+  | written(forgotten: RiverNumber?)
+  // The logbook has a move on that river which these don't follow on from.
+  | behind
+  // Room is needed, and every season is unfinished.
+  | full(oldest: Entry)
+
+// If room is needed, the oldest finished season makes way.
+pub fn Logbook.write(edit self, number: RiverNumber, moves: [Move]) -> ignorable Writing {
+  spec before = old self
+  spec finished = before.entries.filter(it => is_finished(before.moves_on(it.number)))
+  claim (result is :behind) == not moves.starts_with(before.moves_on(number))
+  claim (result is :full(_)) == (before.needs_room_for(number) and finished.is_empty())
+  claim if result is :full(oldest) { oldest == before.oldest() }
+  claim if result is :written(forgotten) {
+    forgotten == if before.needs_room_for(number) { finished.first()?.number } else { none }
+  }
+
+  claim is_just_as_told(before, self, number, moves, result)
+
+  if not moves.starts_with(@moves_on(number)) { return :behind }
+  var forgotten: RiverNumber? = none
+  if @needs_room_for(number) and @oldest() is some(oldest) {
+    forgotten = @entries.first_where(it => is_finished(@moves_on(it.number)))?.number
+    if forgotten is none { return :full(oldest) }
+  }
+
+  @entries = with_latest(@entries, Entry { number, moves }, forgotten)
+  :written(forgotten)
+}
+
+// The player has agreed to lose `given_up`. That's void if it has been played on since.
+pub fn Logbook.write_in_place_of(
+  edit self,
+  given_up: Entry,
+  number: RiverNumber,
+  moves: [Move],
+) -> Writing {
+  spec before = old self
+  claim (result is :behind) == not moves.starts_with(before.moves_on(number))
+  claim if before.needs_room_for(number) and before.oldest() == given_up {
+    result == :written(given_up.number)
+  }
+
+  claim is_just_as_told(before, self, number, moves, result)
+
+  // No unfinished season is forgotten but that very one, with no move that the player didn't know
+  // of.
+  claim every other: RiverNumber {
+    @moves_on(other).starts_with(before.moves_on(other))
+      or is_finished(before.moves_on(other))
+      or (other == given_up.number and before.moves_on(other) == given_up.moves)
+  }
+
+  if not @needs_room_for(number) or @oldest() != given_up { return @write(number, moves) }
+  @entries = with_latest(@entries, Entry { number, moves }, given_up.number)
+  :written(given_up.number)
+}
+
+// A write that's refused changes nothing. Any other changes just the two rivers that it names.
+spec fn is_just_as_told(
+  before: Logbook,
+  after: Logbook,
+  number: RiverNumber,
+  moves: [Move],
+  writing: Writing,
+) -> Bool {
+  :written(forgotten) = writing else return identical(after, before)
+  after.moves_on(number) == moves
+    and after.latest_river() == number
+    and after.entries.size <= max(before.entries.size, rivers_kept)
+    and every other: RiverNumber {
+      if other == forgotten {
+        not after.has(other)
+      } else {
+        other == number or after.moves_on(other) == before.moves_on(other)
+      }
+    }
 }
 
 pub fn Logbook.note_tally(edit self, tally: Int) { @best_tally = max(@best_tally, tally) }

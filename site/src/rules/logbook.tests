@@ -4,11 +4,81 @@ import ./steamer { channel_course }
 
 const short_row = Move.row([berth, Cell { x: 21, y: 75 }])
 
-test "the eight rivers that were played last are kept" {
+const straight_run = Move.sail(List.filled_by(207, i => Cell { x: berth.x + i, y: berth.y }), :fair)
+
+fn with_one_stroke_on(numbers: [Int]) -> Logbook {
   var logbook = Logbook()
-  for number in [1, 2, 3, 4, 5, 6, 7, 8, 1, 9] { logbook.write(number, [short_row]) }
+  for number in numbers { logbook.write(number, [short_row]) }
+  logbook
+}
+
+test "the eight rivers that were played last are kept, once the player has agreed" {
+  var logbook = with_one_stroke_on([1, 2, 3, 4, 5, 6, 7, 8, 1])
+  :full(oldest) = logbook.write(9, [short_row]) else panic("none is finished")
+  expect logbook.write_in_place_of(oldest, 9, [short_row]) == :written(2)
   expect logbook.entries.map(entry => entry.number) == [3, 4, 5, 6, 7, 8, 1, 9]
   expect logbook.moves_on(2).is_empty()
+}
+
+test "a voyage that the rules refuse doesn't count toward finishing a season" {
+  moves = List.filled(5, straight_run) + [Move.sail([berth], :full)]
+  expect not is_finished(moves) and Entry { number: 1, moves }.trip() == 6
+}
+
+type FewRivers = Int where 1 <= it <= 11
+type Voyages = Int where 0 <= it <= 6
+
+// A turn is one stroke and some voyages. The question may stay open while other tabs take theirs.
+type Turn = take_turn(FewRivers, Voyages) | agree
+type Turns = List<Turn> where it.size <= 40
+
+// Seasons as the ticket tells of them. `last_move` counts turns.
+data Kept { number: RiverNumber, voyages: Int, last_move: Int }
+
+// What has to go for a new river, and whether the player has to be asked first.
+fn next_to_go(kept: [Kept], agreed: Kept?) -> (Kept, Bool) {
+  if agreed is some(season) and kept.has(season) { return (season, false) }
+  if kept.filter(it => it.voyages == 6).min_by(it => it.last_move) is some(season) {
+    return (season, false)
+  }
+
+  (kept.min_by(it => it.last_move) else panic("there are eight"), true)
+}
+
+test "room is made as a plain list of seasons says" (turns: Turns) {
+  var logbook = with_one_stroke_on([1, 2, 3, 4, 5, 6, 7, 8])
+  var kept = List.filled_by(8, i => Kept { number: i + 1, voyages: 0, last_move: i - 8 })
+  var question: (RiverNumber, Entry, Kept)? = none
+  for now, turn in turns {
+    answered = if turn is :agree { question.take() } else { none }
+    (number, sailed) = match turn {
+      :take_turn(river, count) => (RiverNumber(river), Int(count))
+      :agree => (answered?.0 else continue, 0)
+    }
+
+    before = kept.first_where(it => it.number == number)?.voyages
+    if before == 6 { continue }
+
+    moves = logbook.moves_on(number) + [short_row] + List.filled(sailed, straight_run)
+    writing = match answered {
+      some((_, named, _)) => logbook.write_in_place_of(named, number, moves)
+      none => logbook.write(number, moves)
+    }
+
+    (leaving, must_ask) = next_to_go(kept, answered?.2)
+    if before is none and must_ask {
+      :full(named) = writing else panic("the player should be asked")
+      expect named.number == leaving.number and named.trip() == leaving.voyages + 1
+      question = (number, named, leaving)
+    } else {
+      gone = if before is none { leaving.number } else { number }
+      kept.retain(it => it.number != gone)
+      kept.push(Kept { number, voyages: min((before else 0) + sailed, 6), last_move: now })
+    }
+
+    expect logbook.entries.map(it => (it.number, voyages_in(it.moves)))
+      == kept.map(it => (it.number, it.voyages))
+  }
 }
 
 test "a course that leaps to the port isn't replayed" {
