@@ -219,3 +219,47 @@ test "with the storage full, one yes is enough to play on" {
   draw(tab, [(40, 70), (40, 80)])
   expect not is_asking(tab) and gauge(tab) == ["800 yards of line", "2 launches"]
 }
+
+fn draw_a_leg(tab: BrowserTab, number: Int) {
+  visit(tab, number)
+  tab.click("2. Steer")
+  draw(tab, [(40, 75)])
+}
+
+fn has_course(tab: BrowserTab, number: Int) -> Bool {
+  visit(tab, number)
+  tab.click("2. Steer")
+  tab.is_enabled("Clear")
+}
+
+test "a season keeps its course while nine other rivers are drawn on, and one is played" {
+  set_time_limit(120s)
+  tab = open_with(eight_seasons([3, 5]), 1)
+  draw_a_leg(tab, 1)
+  for number in 9..=17 { draw_a_leg(tab, number) }
+  expect saved(tab) == eight_seasons([3, 5])
+
+  visit(tab, 9)
+  tab.click("1. Sound")
+  draw(tab, stroke)
+  expect not is_asking(tab) and kept_rivers(tab) == [1, 2, 4, 5, 6, 7, 8, 9]
+  expect has_course(tab, 1) and standing(tab) == ["6 of 6", "1,000"]
+  expect has_course(tab, 9) and not has_course(tab, 3)
+}
+
+test "a river that's forgotten on its first trip opens with no course" {
+  set_time_limit(120s)
+  var logbook = eight_seasons([])
+  logbook.write(1, logbook.moves_on(1) + [short_row])
+  tab = open_with(logbook, 2)
+  for number in [2, 3] { draw_a_leg(tab, number) }
+  visit(tab, 9)
+  draw(tab, stroke)
+  tab.click("Keep it")
+  expect has_course(tab, 2)
+
+  visit(tab, 9)
+  draw(tab, stroke)
+  tab.click("Forget it")
+  expect not has_course(tab, 2) and has_course(tab, 3)
+}
