@@ -10,6 +10,11 @@ data Draft { number: RiverNumber, trip: TripNumber, cells: List<Cell> }
 
 // A river has at most one, and the latest is last.
 pub type Drafts { drafts: List<Draft> = [] }
+  // No river loses its draft.
+  claim every method {
+    every draft in old @drafts { @drafts.any(it => it.number == draft.number) }
+  }
+
 pub Drafts is Json
 
 pub fn Drafts.new() -> Drafts { Drafts {} }
@@ -27,10 +32,19 @@ pub fn Drafts.course_for(self, number: RiverNumber, trip: TripNumber) -> Track {
 
 pub fn Drafts.write(edit self, number: RiverNumber, trip: TripNumber, course: Track) {
   claim if course.start() == berth { @course_for(number, trip) == course }
+  claim keeps_other_rivers(old self, self, number)
 
   @drafts.retain(draft => draft.number != number)
   if @drafts.size >= rivers_kept { _ = @drafts.remove(0) }
   @drafts.push(Draft { number, trip, cells: course.cells })
+}
+
+spec fn keeps_other_rivers(before: Drafts, after: Drafts, number: RiverNumber) -> Bool {
+  every other: RiverNumber {
+    every trip: TripNumber {
+      other == number or after.course_for(other, trip) == before.course_for(other, trip)
+    }
+  }
 }
 
 test "a course is kept for its own trip, on each of the last eight rivers" {
