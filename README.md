@@ -12,11 +12,12 @@ While the course is finished, a tap on the map only reads the chart, at either s
 
 Eight rivers are saved in the browser, and so are the course that you're drawing and your load. Undo doesn't outlast a reload. Tabs on one river share its season, and each has its own course. If a tab has missed another's move, its own next move is refused, and it catches up and says so.
 
-A ninth river needs room at its first move, which is sending out the rowboat or casting off.
+Opening a ninth river, or drawing a course on it, drops nothing. It needs room at its first move, which is sending out the rowboat or casting off.
 - Of the finished seasons, the one whose last move is oldest makes way, with no question. A season is finished once its sixth voyage has cast off.
 - If all eight are unfinished, the page asks whether to forget the one whose last move is oldest, and names its river and trip. Declining, or closing the question, drops nothing and spends nothing.
 - Agreeing covers only that season as it was named. If another tab has played on it meanwhile, room is sought afresh. So it stays, unless that play finished it and it's now the oldest finished season.
-- A tab that's still open on a forgotten river goes on showing it, and its next move needs room as a ninth river's does.
+- A river keeps its drawn course until it's forgotten, and then opens fresh. The best tally stays.
+- A tab that's still open on a forgotten river goes on showing it. Its next move saves that season again, and needs room as a ninth river's does.
 
 It's written in Stet, whose pages are experimental. It has only been tried in Chromium.
 
@@ -77,8 +78,8 @@ The proofs stop where the canvas and the browser's events begin. They're about c
 
 **A saved move is never taken back.**
 - Proved: the logbook takes a river's moves just when they follow on from those that it has. It never loses or changes one, except when one of eight rivers makes way for another, and the best tally never falls.
-- Proved: a course that's put among the drafts is found there for the same river and trip.
-- Only tested: that the page saves each move, course and load, reads them back, and follows other tabs. If the browser's storage is full, play goes on unsaved. A browser has no lock on that storage, so of two saves within a few milliseconds, one may be lost.
+- Proved: a course that's put among the drafts is found there for the same river and trip. Writing or forgetting one river's course changes no other's, and a forgotten one is gone.
+- Only tested: that the page saves each move, course and load, reads them back, forgets a course with its season, and follows other tabs. If the browser's storage is full, play goes on unsaved. A browser has no lock on that storage, so of two saves within a few milliseconds, one may be lost.
 
 **No unfinished season is forgotten unless the player has agreed to lose that very season.**
 - Proved: the logbook forgets a season only when a ninth needs room, and then just one. Unasked, that's the oldest finished season, and if there's none it changes nothing and names the oldest season.

@@ -57,12 +57,14 @@ pub fn make_move(move: Move) -> Bool {
     }
   }
 
-  if writing is :behind {
+  :written(forgotten) = writing else {
     catch_up()
     toasts.show("Another tab has played on, so that move wasn’t made. The map is up to date now.")
     return false
   }
 
+  // If the save failed, that season is still in the browser, and so needs its course.
+  if forgotten is some(number) and not @saved.has_failed { @drafts.change(it => it.forget(number)) }
   @season = played
   @moves = moves_made
   true

@@ -103,6 +103,9 @@ action row(track: Track) {
   if not await career.make_move(:row(track.cells)) { return }
   change_phase(it => it.watch_rowboat(career.season.soundings.size - known))
   audio.launch()
+
+  // If another tab had forgotten this river, that move brought it back without its course.
+  if @course.yards > 0 and career.saved_course().yards == 0 { career.save_course(@course) }
 }
 
 pub fn start_sounding() { change_phase(it => it.start_sounding(career.season)) }

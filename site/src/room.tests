@@ -209,15 +209,18 @@ test "a short stroke of a finger doesn't press the button that appears under it"
   expect kept_rivers(tab) == [1, 2, 3, 4, 5, 6, 7, 8] and is_asking_about(tab, 1, 6)
 }
 
-test "with the storage full, one yes is enough to play on" {
+test "with the storage full, one yes is enough to play on, and what's saved stays whole" {
   set_time_limit(120s)
-  tab = open_with(eight_seasons([]), 9)
+  tab = open_with(eight_seasons([]), 1)
+  draw_a_leg(tab, 1)
+  visit(tab, 9)
   tab.set_storage_full(true)
   draw(tab, stroke)
   tab.click("Forget it")
   wait(1s)
   draw(tab, [(40, 70), (40, 80)])
   expect not is_asking(tab) and gauge(tab) == ["800 yards of line", "2 launches"]
+  expect has_course(tab, 1) and standing(tab) == ["6 of 6", "1,000"]
 }
 
 fn draw_a_leg(tab: BrowserTab, number: Int) {
@@ -262,4 +265,19 @@ test "a river that's forgotten on its first trip opens with no course" {
   draw(tab, stroke)
   tab.click("Forget it")
   expect not has_course(tab, 2) and has_course(tab, 3)
+}
+
+test "a tab that's still open on a forgotten river asks for room, and brings it back whole" {
+  set_time_limit(120s)
+  tab = open_with(eight_seasons([]), 1)
+  draw_a_leg(tab, 1)
+  other = open_river(9)
+  draw(other, stroke)
+  other.click("Forget it")
+
+  tab.click("1. Sound")
+  draw(tab, stroke)
+  expect is_asking_about(tab, 2, 1)
+  tab.click("Forget it")
+  expect has_course(tab, 1) and standing(tab) == ["6 of 6", "1,000"]
 }

@@ -2,7 +2,6 @@
 import json { Json }
 import ./banks { RiverNumber }
 import ./grid { Cell, berth }
-import ./logbook { rivers_kept }
 import ./sand { TripNumber }
 import ./track { Track }
 
@@ -10,8 +9,8 @@ data Draft { number: RiverNumber, trip: TripNumber, cells: List<Cell> }
 
 // A river has at most one, and the latest is last.
 pub type Drafts { drafts: List<Draft> = [] }
-  // No river loses its draft.
-  claim every method {
+  // No river loses its draft until it's forgotten.
+  claim every method except [forget] {
     every draft in old @drafts { @drafts.any(it => it.number == draft.number) }
   }
 
@@ -35,8 +34,14 @@ pub fn Drafts.write(edit self, number: RiverNumber, trip: TripNumber, course: Tr
   claim keeps_other_rivers(old self, self, number)
 
   @drafts.retain(draft => draft.number != number)
-  if @drafts.size >= rivers_kept { _ = @drafts.remove(0) }
   @drafts.push(Draft { number, trip, cells: course.cells })
+}
+
+pub fn Drafts.forget(edit self, number: RiverNumber) {
+  claim every trip: TripNumber { @course_for(number, trip) == Track(berth) }
+  claim keeps_other_rivers(old self, self, number)
+
+  @drafts.retain(draft => draft.number != number)
 }
 
 spec fn keeps_other_rivers(before: Drafts, after: Drafts, number: RiverNumber) -> Bool {
@@ -47,10 +52,11 @@ spec fn keeps_other_rivers(before: Drafts, after: Drafts, number: RiverNumber) -
   }
 }
 
-test "a course is kept for its own trip, on each of the last eight rivers" {
+test "a course is kept for its own trip, until its river is forgotten" {
   var course = Track(berth), drafts = Drafts()
   course.step_to(Cell { x: 21, y: 75 })
   for number in [1, 2, 3, 4, 5, 6, 7, 8, 1, 9] { drafts.write(number, 2, course) }
-  expect [1, 2, 3, 9].map(number => drafts.course_for(number, 2).yards) == [5, 0, 5, 5]
+  drafts.forget(3)
+  expect [1, 2, 3, 9].map(number => drafts.course_for(number, 2).yards) == [5, 5, 0, 5]
   expect drafts.course_for(1, 3) == Track(berth)
 }
