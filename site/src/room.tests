@@ -281,3 +281,14 @@ test "a tab that's still open on a forgotten river asks for room, and brings it 
   tab.click("Forget it")
   expect has_course(tab, 1) and standing(tab) == ["6 of 6", "1,000"]
 }
+
+test "a finished season that the tab hasn't heard of makes way, and she's seen to sail" {
+  set_time_limit(120s)
+  tab = open_with(eight_seasons([]), 9)
+  tab.click("Plot the course")
+  draw(tab, channel(9, 1))
+  tab.store(:local, "logbook", json.encode(eight_seasons([4])), is_heard: false)
+  tab.click("Cast off")
+  wait(1s)
+  expect tab.is_visible("Under way") and kept_rivers(tab) == [1, 2, 3, 5, 6, 7, 8, 9]
+}
