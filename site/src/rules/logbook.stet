@@ -84,16 +84,8 @@ pub type Writing =
 
 // If room is needed, the oldest finished season makes way.
 pub fn Logbook.write(edit self, number: RiverNumber, moves: [Move]) -> ignorable Writing {
-  spec before = old self
-  spec finished = before.entries.filter(it => is_finished(before.moves_on(it.number)))
-  claim (result is :behind) == not moves.starts_with(before.moves_on(number))
-  claim (result is :full(_)) == (before.needs_room_for(number) and finished.is_empty())
-  claim if result is :full(oldest) { oldest == before.oldest() }
-  claim if result is :written(forgotten) {
-    forgotten == if before.needs_room_for(number) { finished.first()?.number } else { none }
-  }
-
-  claim is_just_as_told(before, self, number, moves, result)
+  claim is_right_unasked(old self, number, moves, result)
+  claim is_just_as_told(old self, self, number, moves, result)
 
   if not moves.starts_with(@moves_on(number)) { return :behind }
   var forgotten: RiverNumber? = none
@@ -114,9 +106,10 @@ pub fn Logbook.write_in_place_of(
   moves: [Move],
 ) -> Writing {
   spec before = old self
-  claim (result is :behind) == not moves.starts_with(before.moves_on(number))
   claim if before.needs_room_for(number) and before.oldest() == given_up {
     result == :written(given_up.number)
+  } else {
+    is_right_unasked(before, number, moves, result)
   }
 
   claim is_just_as_told(before, self, number, moves, result)
@@ -132,6 +125,21 @@ pub fn Logbook.write_in_place_of(
   if not @needs_room_for(number) or @oldest() != given_up { return @write(number, moves) }
   @entries = with_latest(@entries, Entry { number, moves }, given_up.number)
   :written(given_up.number)
+}
+
+// What comes of a write when the player has given nothing up.
+spec fn is_right_unasked(
+  before: Logbook,
+  number: RiverNumber,
+  moves: [Move],
+  writing: Writing,
+) -> Bool {
+  if not moves.starts_with(before.moves_on(number)) { return writing == :behind }
+  if not before.needs_room_for(number) { return writing == :written(none) }
+  match before.entries.filter(it => is_finished(before.moves_on(it.number))).first() {
+    some(finished) => writing == :written(finished.number)
+    none => writing is :full(oldest) and oldest == before.oldest()
+  }
 }
 
 // A write that's refused changes nothing. Any other changes just the two rivers that it names.
