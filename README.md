@@ -26,16 +26,15 @@ It's written in Stet, whose pages are experimental. It has only been tried in Ch
     stet prove
     stet release        # writes the site to site/dist
 
-## Open questions for the owner
+## Smaller rules and limits
 
-The spec doesn't settle these, so each stays as it was built.
-
-1. **Should the stern ground her?** Only her round forward part does, so she can be seen to swing across a bar and sail on. Of 169 five-leg courses that landed 130 bales, 4 did that. Testing the whole hull would change saved voyages.
-2. **Is "one passable channel" exactly one?** It's built as at least one, and a light load often finds other ways.
-3. **Should a grounding count as a measurement?** It leaves a cross, which has no trip stamp, never fades and doesn't change the guesses, though the bar moves on.
-4. **Should the channel's bends creep as evenly as the bars?** They move from 0 to 55 yards a trip. Evening that out would change saved seasons.
-5. **Should there be a list of saved rivers?** The only way back to one is its number.
-6. **Should the keys reach every cell?** They move two at a time, which is enough for the channel, but a mouse can steer five yards finer.
+- Only her round forward part grounds her, so her stern can be seen to swing across a bar as she sails on.
+- "One passable channel" means at least one. A light load often finds other ways.
+- A grounding is no measurement, and changes no guess. Its cross has no trip stamp, and never fades.
+- The bars creep 30 yards a trip, and the channel's bends may move unevenly. The beds that rivers are given don't change, since saved seasons are replayed on them.
+- The keys move two cells at a time, which is enough for the channel. A mouse can steer five yards finer.
+- There's no list of saved rivers. The way back to one is its number.
+- A course on a river with no move yet is kept however many there are. Each takes about 3.5 KB of the browser's 5 MB.
 
 ## The rules that it keeps
 
@@ -77,14 +76,15 @@ The proofs stop where the canvas and the browser's events begin. They're about c
 - Only tested: taps by finger and mouse, on the course and all over the map, at both steps of a trip.
 
 **A saved move is never taken back.**
-- Proved: the logbook takes a river's moves just when they follow on from those that it has. It never loses or changes one, except when one of eight rivers makes way for another, and the best tally never falls.
+- Proved: the logbook takes a river's moves just when they follow on from those that it has, and there's room or it can make some. It never loses or changes one, except when one of eight rivers makes way for another, and the best tally never falls.
 - Proved: a course that's put among the drafts is found there for the same river and trip. Writing or forgetting one river's course changes no other's, and a forgotten one is gone.
 - Only tested: that the page saves each move, course and load, reads them back, forgets a course with its season, and follows other tabs. If the browser's storage is full, play goes on unsaved. A browser has no lock on that storage, so of two saves within a few milliseconds, one may be lost.
 
 **No unfinished season is forgotten unless the player has agreed to lose that very season.**
-- Proved: the logbook forgets a season only when a ninth needs room, and then just one. Unasked, that's the oldest finished season, and if there's none it changes nothing and names the oldest season.
+- Proved: the logbook forgets a season only when a ninth needs room, and then just one. Unasked, that's the first finished season in its list, and if there's none it names the first of all.
 - Proved: the only unfinished season that it forgets is the one that it's told was given up, and only if that has no move since it was named. The page only tells it so after a yes to the question about that season.
 - Proved: the logbook counts a season's voyages as the season itself does.
+- Only tested, against a plain model: that the list is in order of last move.
 - Only tested: the question's words, and that no double click, key or short stroke of a finger answers it unseen.
 
 **Saying no costs nothing.**
