@@ -82,7 +82,8 @@ The proofs stop where the canvas and the browser's events begin. They're about c
 
 **No unfinished season is forgotten unless the player has agreed to lose that very season.**
 - Proved: the logbook forgets a season only when a ninth needs room, and then just one. Unasked, that's the first finished season in its list, and if there's none it names the first of all.
-- Proved: the only unfinished season that it forgets is the one that it's told was given up, and only if that has no move since it was named. The page only tells it so after a yes to the question about that season.
+- Proved: the only unfinished season that it forgets is the one that it's told was given up, and only if that has no move since it was named.
+- Proved: the page only saves a move with a season given up after a yes to the question about that season. That the save passes that same season to the logbook is only tested.
 - Proved: the logbook counts a season's voyages as the season itself does.
 - Only tested, against a plain model: that the list is in order of last move.
 - Only tested: the question's words, and that no double click, key or short stroke of a finger answers it unseen.
