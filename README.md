@@ -6,7 +6,7 @@ A game for the browser. Brown water hides a river's sandbars, and you have six t
 2. **Steer.** Draw a course to the buoys, choose a load, and cast off. More bales need more water, and if she grounds they're all lost.
 3. **Go again.** The bars creep downstream, and your old soundings fade. After the last trip, the river shows its true bed under each course that you steered.
 
-It works with a mouse, a finger or the keyboard, and `?` opens the guide. There are 9,999 rivers, and `?river=2870` in the address opens one. The address always names the river that's being played.
+It works with a mouse, a finger or the keyboard, and `?` opens the guide. There are 9,999 rivers, and `?river=2870` in the address opens one. The address always names the river that's being played. If it comes with a `?river=` that names no river, a notice says so, and names the one that was opened.
 
 While the course is finished, a tap on the map only reads the chart, at either step of the trip. A tap is a press, by finger or mouse, that never gets more than 10 pixels from where it went down. To change the course, drag from any point on it.
 
@@ -26,12 +26,34 @@ It's written in Stet, whose pages are experimental. It has only been tried in Ch
     stet prove
     stet release        # writes the site to site/dist
 
+## Allowing for the creep
+
+The switch "Allow for the creep" starts off. It works at every step and in the review, and is remembered across reloads, rivers and tabs.
+- While it's on, each sounding is charted six columns, or 30 yards, downstream for every trip between its stamp and the trip that's shown.
+- It keeps its offset in rows from the river's middle. A column's middle is halfway between its first and last rows of water, rounded down.
+- One that would land off the map or ashore is left out for that trip.
+- It keeps its depth and its stamp, and fades as any other does. The colors, figures and readings follow it. Its figure is blue and underlined, and its reading says how far it was carried.
+
+## Checking the course
+
+While you steer, the page checks the course so far against the chart as it's shown, even in the middle of a drag. Each step of 5 or 7 yards is judged by the cells under her hull where that step ends. Only good and fair guesses count, and land counts as 0 feet. A step is:
+- **shoal** if any counted depth is less than the load needs;
+- **clear** if every cell counts, and none is too shallow;
+- **unsure** otherwise.
+
+The check gives the yards of each kind and the least counted depth, and marks each load that would have a shoal step. "Show me" rings the end of the first step with the least depth, until that depth, its place or the trip changes. A strip draws each step's least counted depth against the load's draft. On the strip and on the ribbon, shoal stretches are barred and unsure ones are dotted.
+
+**Clear is no promise.** The check knows only what the chart knows, and a guess can be wrong. It's only advice, so casting off is never refused or questioned for it.
+
+It stays on show through her voyage. In the review it covers the shown trip's course and load, by that trip's chart. While the true bed is on show, the strip adds the true depths under her hull, and gives their least. Those run the whole course, even past a grounding.
+
 ## Smaller rules and limits
 
 - Only her round forward part grounds her, so her stern can be seen to swing across a bar as she sails on.
 - "One passable channel" means at least one. A light load often finds other ways.
 - A grounding is no measurement, and changes no guess. Its cross has no trip stamp, and never fades.
 - The bars creep 30 yards a trip, and the channel's bends may move unevenly. The beds that rivers are given don't change, since saved seasons are replayed on them.
+- Figures are written over the course and the boats, and only a slip of paper such as the leadsman's call covers one. Of two that would touch, the newer is written. A small map has larger figures, so a phone shows every other one in a row across the river. The rest still count, and a tap reads them.
 - The keys move two cells at a time, which is enough for the channel. A mouse can steer five yards finer.
 - There's no list of saved rivers. The way back to one is its number.
 - A course on a river with no move yet is kept however many there are. Each takes about 3.5 KB of the browser's 5 MB.
