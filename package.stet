@@ -17,6 +17,7 @@ limits site
 
   // There's no sounding anywhere in the page that the season didn't take.
   only site/src/rules/season may use site/src/rules/chart.Sounding.new
+  only site/src/rules/pilot may use site/src/rules/chart.Sounding.carried
 
   // The game's one pilot decides when the true bed is shown, and what the map is painted from.
   only site/src/game may use site/src/rules/pilot.stet

@@ -1,7 +1,7 @@
 // The part of a river that anyone can see. It stays the same all season.
 import random
 import ./curves { Wave, ease }
-import ./grid { Cell, Column, berth, columns, rows }
+import ./grid { Cell, Column, Row, berth, columns, rows }
 import ./lane { Lane }
 
 pub const river_count = 9999
@@ -50,6 +50,29 @@ pub fn Banks.offshore(self, cell: Cell) -> F64 {
 // The first test is in whole numbers, so that a proof can rely on it.
 pub fn Banks.is_water(self, cell: Cell) -> Bool {
   (cell.y - @middle.row_at(cell.x)).abs() <= least_half_width or @offshore(cell) > 0.0
+}
+
+// The row halfway between a column's first and last rows of water, rounded down. It isn't always
+// on the `middle` lane, which takes no notice of bays.
+pub fn Banks.midstream(self, x: Column) -> Row {
+  claim every first: Row {
+    every last: Row {
+      if @is_span_of_water(x, first, last) { result == (first + last) / 2 }
+    }
+  }
+
+  var first: Row = 0, last: Row = rows - 1
+  while not @is_water(Cell { x, y: first }) { first += 1 }
+  while not @is_water(Cell { x, y: last }) { last -= 1 }
+  (first + last) / 2
+}
+
+spec fn Banks.is_span_of_water(self, x: Column, first: Row, last: Row) -> Bool {
+  @is_water(Cell { x, y: first })
+    and @is_water(Cell { x, y: last })
+    and every y: Row {
+      if @is_water(Cell { x, y }) { first <= y <= last }
+    }
 }
 
 // The nearest cell in the same column that's a little way out from the shore. Here too, the first

@@ -1,16 +1,45 @@
 // The chart guesses at depths from the soundings alone. This module never sees a river.
-import ./grid { Cell, Column, Depth, greatest_depth }
-import ./sand { TripNumber }
+import ./banks { Banks }
+import ./grid { Cell, Column, Depth, Row, columns, greatest_depth, rows }
+import ./sand { TripNumber, creep }
 
-// Only the season may make one, as package.stet says, and nobody can change one.
+// Only the season may make one, and only the pilot may carry a copy of one downstream, as
+// package.stet says. Nobody can change one.
 pub type Sounding {
   pub readonly cell: Cell,
   pub readonly depth: Depth,
   pub readonly trip: TripNumber,
+  // How far `cell` lies downstream of the place that was sounded.
+  pub readonly columns_carried: Int = 0,
 }
 
 pub fn Sounding.new(cell: Cell, depth: Depth, trip: TripNumber) -> Sounding {
   Sounding { cell, depth, trip }
+}
+
+// The sounding as it's charted on a later trip, once the creep is allowed for. This is none if it
+// would land off the map or ashore.
+pub fn Sounding.carried(self, banks: Banks, trip: TripNumber) -> Sounding? {
+  spec column = @cell.x + 6 * (trip - @trip)
+  spec offset = @cell.y - banks.midstream(@cell.x)
+  claim (result is not none)
+    == (0 <= column < columns
+      and 0 <= banks.midstream(column) + offset < rows
+      and banks.is_water(Cell { x: column, y: banks.midstream(column) + offset }))
+  claim if result is some(moved) {
+    moved.cell.x == column
+      and moved.cell.y - banks.midstream(column) == offset
+      and moved.columns_carried == column - @cell.x
+  }
+
+  // Carrying never makes a sounding deeper or fresher, and leaves one of this trip where it is.
+  claim if result is some(moved) { moved.depth == @depth and moved.trip == @trip }
+  claim if trip == @trip and banks.is_water(@cell) { result?.cell == @cell }
+
+  columns_carried = creep * (trip - @trip)
+  x = try Column.of(@cell.x + columns_carried)
+  cell = Cell { x, y: try Row.of(banks.midstream(x) + @cell.y - banks.midstream(@cell.x)) }
+  if banks.is_water(cell) { Sounding { ..self, cell, columns_carried } } else { none }
 }
 
 // How far a guess can be relied on, where 100 is a depth that was measured there on this trip.
