@@ -91,12 +91,15 @@ aside p { margin: 0; line-height: 1.35 }
 figcaption { display: flex; flex-wrap: wrap; align-items: center; gap: 0.3rem 1.4rem; margin-top: 1rem; color: inherit }
 figcaption p { margin: 0 }
 .reading { flex: 1 0 15rem; font-size: 1.05rem; font-style: italic }
-.stamp { color: var(--faded-ink); font-size: 0.95rem }
+.stamp { display: flex; gap: 0 0.8rem; color: var(--faded-ink); font-size: 0.95rem }
 .stamp b { color: var(--ink) }
+.stamp u { color: #12408f; font-style: italic }
 .stamp sub { color: #6b1d10; font-style: italic }
 .scale { display: flex; font-size: 0.85rem }
 .scale span { width: 1.5rem; line-height: 1.4rem; text-align: center }
 .too-shallow { background-image: repeating-linear-gradient(45deg, #0000 0 6px, #b3301c88 6px 7px) }
+
+.creep { padding-inline: 0.9rem }
 
 .briefing { margin: 0.3rem 0; padding: 0 0.9rem; border: 0; color: var(--faded-ink) }
 .briefing p { font-size: 1.05rem; font-style: italic }

@@ -4,7 +4,7 @@ import widgets/tooltips
 import ./career
 import ./commands
 import ./game
-import ./key { MapKey }
+import ./key { CreepSwitch, MapKey }
 import ./log { Briefing, TripLog }
 import ./map { RiverMap }
 import ./names
@@ -41,6 +41,7 @@ view Page() {
     <figure><RiverMap/><MapKey/></figure>
     <aside>
       <Orders/>
+      <CreepSwitch/>
       if game.logged.is_empty() { <Briefing/> } else { <TripLog/> }
     </aside>
     <toasts.ToastList/>

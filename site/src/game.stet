@@ -1,4 +1,5 @@
 // What the player is doing on this trip.
+import storage
 import extra/undo
 import widgets/toasts
 import ./audio
@@ -17,6 +18,9 @@ const steamer_steps_a_second = 26.0
 
 var pilot = Pilot(career.season, career.saved_load(), career.saved_course())
 pub var course_history = undo.History<Track>.new()
+
+live creep_setting = storage.slot("allows_for_creep", false)
+pub live allows_for_creep = @creep_setting.value
 
 // The line that's being drawn, while the pointer is down.
 pub var stroke: Track? = none
@@ -46,7 +50,7 @@ pub live is_asking_to_row = row.running
 pub live is_out_of_wood = @course.yards + diagonal_yards > longest_course_yards
 pub live line_left = career.season.line_left() - (@stroke?.yards else 0)
 
-pub live soundings = @pilot.soundings(career.season)
+pub live soundings = @pilot.charted_soundings(career.season, @allows_for_creep)
 pub live called_sounding = @pilot.called_sounding(career.season)
 pub live shows_true_bed = @pilot.shows_true_bed
 pub live is_bed_revealed = @pilot.is_bed_revealed()
@@ -56,7 +60,7 @@ tested claim if @phase is :steaming | :stopped {
   @voyage?.course == @course and @voyage?.load == @pilot.chosen_load
 }
 
-pub fn shown_survey() -> Survey { @pilot.survey(career.season) }
+pub fn shown_survey() -> Survey { @pilot.survey(career.season, @allows_for_creep) }
 
 // This is none unless the true bed is on show.
 pub fn true_depth(cell: Cell) -> Depth? { @pilot.true_bed(career.season)?.depth_at(cell) }
@@ -76,6 +80,8 @@ pub fn choose_load(load: Load) {
   @pilot.choose_load(load)
   career.save_load(@pilot.chosen_load)
 }
+
+pub fn allow_for_creep(is_allowed: Bool) { @creep_setting.set(is_allowed) }
 
 pub fn set_stroke(track: Track) { @stroke = track }
 

@@ -16,7 +16,10 @@ fn reading() -> Text {
 pub view MapKey() {
   <figcaption>
     <p class="reading" role="status">{reading()}</p>
-    <p class="stamp"><b>"8"</b><sub>"2"</sub>" is 8 ft, on trip 2"</p>
+    <p class="stamp">
+      <span><b>"8"</b><sub>"2"</sub>" is 8 ft, on trip 2"</span>
+      if game.allows_for_creep { <span><u>"8"</u><sub>"2"</sub>" is carried"</span> }
+    </p>
     <p class="scale" role="img" aria-label="Under {words.feet(game.load.draft)} is hatched in red">
       for feet in 1..=13 {
         [red, green, blue] = wash.color_of(feet * foot, game.load.draft)
@@ -30,4 +33,16 @@ pub view MapKey() {
       <span>"ft"</span>
     </p>
   </figcaption>
+}
+
+pub view CreepSwitch() {
+  <label class="creep">
+    <input
+      type="checkbox"
+      role="switch"
+      checked={game.allows_for_creep}
+      on.change={game.allow_for_creep(checked)}
+    />
+    "Allow for the creep"
+  </label>
 }

@@ -1,9 +1,13 @@
 // Steps that the page tests share. Places on the map are given in cells.
 import json
 import test_tabs { BrowserTab, TestColor, becomes_true, css, open_tab, wait }
+import ./rules/banks { Banks }
+import ./rules/drawing
+import ./rules/grid { Cell, berth }
 import ./rules/logbook { Logbook, Move }
 import ./rules/river { River }
-import ./rules/steamer { channel_course }
+import ./rules/steamer { Load, channel_course }
+import ./rules/track { Track }
 
 const one_frame = 250ms
 
@@ -86,4 +90,36 @@ pub fn logbook_after(trips: Int) -> Text {
   var logbook = Logbook()
   logbook.write(1, moves)
   json.encode(logbook)
+}
+
+// The tests of the creep and the check are on river 2870, with four rows and one course.
+pub const row_starts: List<Place> = [(58, 62), (102, 71), (146, 67), (190, 43)]
+
+pub const course_a: List<Place> = [
+  (30, 76), (50, 92), (60, 101), (70, 106), (90, 107), (130, 90), (190, 51), (226, 50),
+]
+
+pub const creep_switch = "Allow for the creep"
+
+pub fn four_rows() -> List<Move> {
+  row_starts.map(((x, y)) => Move.row(List.filled_by(46, i => Cell { x, y: y + i })))
+}
+
+pub fn voyage_a(load: Load) -> Move {
+  banks = Banks(2870)
+  var course = Track(berth)
+  for (x, y) in course_a {
+    course = drawing.begin_leg(course, Cell { x, y }, banks) else panic("it isn't finished")
+  }
+
+  :sail(course.cells, load)
+}
+
+pub fn open_after(moves: [Move]) -> BrowserTab {
+  var logbook = Logbook()
+  logbook.write(2870, moves)
+  tab = open_river(2870)
+  tab.store(:local, "logbook", json.encode(logbook))
+  wait(500ms)
+  tab
 }

@@ -3,6 +3,7 @@ import ./paint/figures { legible }
 import ./rules/chart { Sounding, Trust, guess_at }
 import ./rules/grid { Cell, Depth, foot }
 import ./rules/sand { TripNumber }
+import ./rules/track { straight_yards }
 
 pub fn feet(depth: Depth) -> Text {
   if depth % foot == 0 { "{depth / foot} ft" } else { "{depth / foot}.{depth % foot} ft" }
@@ -21,7 +22,9 @@ fn beside(soundings: [Sounding], cell: Cell) -> Sounding? {
 // What the chart has to say about one cell. Pointing at a sounding's figure reads that sounding.
 pub fn reading(soundings: [Sounding], cell: Cell, trip: TripNumber) -> Text {
   if (beside(legible(soundings), cell) else beside(soundings, cell)) is some(found) {
-    return "{feet(found.depth)}, sounded on trip {found.trip}."
+    yards = straight_yards * found.columns_carried
+    carriage = if yards > 0 { ", carried {yards} yards" } else { "" }
+    return "{feet(found.depth)}, sounded on trip {found.trip}{carriage}."
   }
 
   guess = guess_at(soundings, cell, trip) else return "Unknown water."

@@ -3,10 +3,12 @@ import browser
 import ../rules/chart { Sounding }
 import ../rules/grid { foot }
 import ../rules/sand { TripNumber }
-import ./pen { Pen, center_of, ink, upright, write }
+import ./pen { Pen, box, center_of, ink, upright, write }
 
 // Two figures whose squared distance is less than this would overlap.
 const crowded = 20
+
+const carried_ink = "#12408f"
 
 // Where figures would overlap, the newest is the one that's written.
 pub fn legible(soundings: [Sounding]) -> List<Sounding> {
@@ -34,6 +36,8 @@ fn feet_and_stamp(sounding: Sounding) -> (Text, Text) {
 fn paint_figure(pen: Pen, sounding: Sounding, is_fresh: Bool) {
   (feet, stamp) = feet_and_stamp(sounding)
   pen.global_alpha = if is_fresh { 1.0 } else { 0.8 }
-  write(pen, feet, -0.4, 0.0, 3.1, ink, style: if is_fresh { "bold" } else { "italic" })
+  color = if sounding.columns_carried > 0 { carried_ink } else { ink }
+  if sounding.columns_carried > 0 { box(pen, -1.9, 1.3, 3.0, 0.3, color) }
+  write(pen, feet, -0.4, 0.0, 3.1, color, style: if is_fresh { "bold" } else { "italic" })
   write(pen, stamp, 0.3 + 0.8 * F64(feet.size), 1.0, 2.0, "#6b1d10", style: "italic")
 }

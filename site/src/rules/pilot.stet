@@ -165,6 +165,23 @@ pub fn Pilot.soundings(self, season: Season) -> List<Sounding> {
   all[..max(all.size - @unreached, 0)].filter(sounding => sounding.trip <= trip)
 }
 
+// Those soundings, in the places where the chart has them.
+pub fn Pilot.charted_soundings(self, season: Season, allows_for_creep: Bool) -> List<Sounding> {
+  claim if allows_for_creep {
+    result == @soundings(season).filter_map(it => it.carried(season.banks, @trip(season)))
+  } else {
+    result == @soundings(season)
+  }
+
+  // Either way, the chart has no depth but one that was sounded, and none under a false stamp.
+  claim every shown in result {
+    any taken in season.soundings { taken.depth == shown.depth and taken.trip == shown.trip }
+  }
+
+  (taken, trip) = (@soundings(season), @trip(season))
+  if allows_for_creep { taken.filter_map(it => it.carried(season.banks, trip)) } else { taken }
+}
+
 // The sounding that the leadsman is calling out, which has no stamp to say how old it is.
 pub fn Pilot.called_sounding(self, season: Season) -> Sounding? {
   claim if result is some(called) {
@@ -189,14 +206,15 @@ pub fn Pilot.true_bed(self, season: Season) -> read River? {
 }
 
 // What the map is painted from.
-pub fn Pilot.survey(self, season: Season) -> Survey {
+pub fn Pilot.survey(self, season: Season, allows_for_creep: Bool) -> Survey {
+  spec shown = @charted_soundings(season, allows_for_creep)
   claim every cell: Cell {
     match @true_bed(season) {
       some(river) => result.at(cell)?.depth == river.depth_at(cell)
-      none => result.at(cell) == charted(@soundings(season), season.banks, cell, @trip(season))
+      none => result.at(cell) == charted(shown, season.banks, cell, @trip(season))
     }
   }
 
   if @true_bed(season) is some(river) { return Survey.of_true_bed(river) }
-  Survey.from_soundings(@soundings(season), season.banks, @trip(season))
+  Survey.from_soundings(@charted_soundings(season, allows_for_creep), season.banks, @trip(season))
 }
