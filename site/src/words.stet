@@ -1,6 +1,6 @@
 // How the page puts depths into words.
 import ./paint/figures { legible }
-import ./rules/chart { Sounding, Trust, guess_at }
+import ./rules/chart { Sounding, Trust, fair_trust, guess_at }
 import ./rules/grid { Cell, Depth, foot }
 import ./rules/sand { TripNumber }
 import ./rules/track { straight_yards }
@@ -10,9 +10,9 @@ pub fn feet(depth: Depth) -> Text {
 }
 
 table kind_of_guess(trust: Trust) -> Str {
-  90..=100 => "A good guess"
-  65..=89  => "A fair guess"
-  else     => "A doubtful guess"
+  90..=100        => "A good guess"
+  fair_trust..=89 => "A fair guess"
+  else            => "A doubtful guess"
 }
 
 fn beside(soundings: [Sounding], cell: Cell) -> Sounding? {

@@ -46,6 +46,9 @@ pub fn Sounding.carried(self, banks: Banks, trip: TripNumber) -> Sounding? {
 pub type Trust = Int where 0 <= it <= 100
 pub data Guess { depth: Depth, trust: Trust }
 
+// A guess that's trusted less than this is doubtful, and the rest are fair or good.
+pub const fair_trust = 65
+
 // A sounding says nothing about a cell that's this many cells away, or more.
 pub const reach = 18
 

@@ -26,6 +26,19 @@ pub fn is_under_hull(cell: Cell, bow: Cell) -> Bool {
   dx <= hull_radius and dy <= hull_radius and dx + dy < 2 * hull_radius
 }
 
+pub fn cells_under_hull(bow: Cell) -> List<Cell> {
+  claim every cell: Cell { result.has(cell) == is_under_hull(cell, bow) }
+
+  var cells = List<Cell>()
+  for x in max(bow.x - hull_radius, 0)..min(bow.x + hull_radius + 1, columns) {
+    for y in max(bow.y - hull_radius, 0)..min(bow.y + hull_radius + 1, rows) {
+      if is_under_hull(Cell { x, y }, bow) { cells.push(Cell { x, y }) }
+    }
+  }
+
+  cells
+}
+
 pub spec fn floats(river: River, bow: Cell, load: Load) -> Bool {
   every cell: Cell {
     if is_under_hull(cell, bow) { river.depth_at(cell) >= load.draft }

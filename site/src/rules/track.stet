@@ -17,11 +17,11 @@ fn are_neighbors(a: Cell, b: Cell) -> Bool {
 pub const straight_yards = 5
 pub const diagonal_yards = 7
 
-fn step_yards(from: Cell, to: Cell) -> Int {
+pub fn step_yards(from: Cell, to: Cell) -> Int {
   if from.x == to.x or from.y == to.y { straight_yards } else { diagonal_yards }
 }
 
-spec fn yards_along(cells: [Cell]) -> Int {
+pub spec fn yards_along(cells: [Cell]) -> Int {
   if cells.size < 2 { return 0 }
   last = cells.size - 1
   yards_along(cells[..last]) + step_yards(cells[last - 1], cells[last])

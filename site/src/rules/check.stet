@@ -1,0 +1,158 @@
+// What the chart says of a course. Like the chart, this module never sees a river.
+import ./banks { Banks }
+import ./chart { Sounding, fair_trust, guess_at, plain_guess }
+import ./grid { Cell, Depth }
+import ./sand { TripNumber }
+import ./steamer { Load, cells_under_hull, is_under_hull }
+import ./track { Track, step_yards, yards_along }
+
+pub table Verdict | label: Str {
+  shoal           | "Shoal"
+  unsure          | "Unsure"
+  clear           | "Clear"
+}
+
+// What's under her hull where one step of the course ends. `least` is none if no cell counts.
+pub data Step { end: Cell, yards: Int, least: Depth?, is_all_counted: Bool }
+
+pub fn Step.verdict(self, load: Load) -> Verdict {
+  if @least is some(depth) and depth < load.draft { return :shoal }
+  if @is_all_counted { :clear } else { :unsure }
+}
+
+// Only good and fair guesses count, and land counts as no water at all.
+spec fn counted(soundings: [Sounding], banks: Banks, cell: Cell, trip: TripNumber) -> Depth? {
+  if not banks.is_water(cell) { return 0 }
+  guess = try plain_guess(soundings, cell, trip)
+  if guess.trust >= 65 { guess.depth } else { none }
+}
+
+fn counted_depth(soundings: [Sounding], banks: Banks, cell: Cell, trip: TripNumber) -> Depth? {
+  claim result == counted(soundings, banks, cell, trip)
+
+  if not banks.is_water(cell) { return 0 }
+  guess = try guess_at(soundings, cell, trip)
+  if guess.trust >= fair_trust { guess.depth } else { none }
+}
+
+spec fn Step.is_by_chart(self, soundings: [Sounding], banks: Banks, trip: TripNumber) -> Bool {
+  @is_all_counted == (every cell: Cell {
+    if is_under_hull(cell, @end) { counted(soundings, banks, cell, trip) is not none }
+  })
+    and (every cell: Cell {
+      if is_under_hull(cell, @end) and counted(soundings, banks, cell, trip) is some(depth) {
+        @least is some(least) and least <= depth
+      }
+    })
+    and (@least is none or any cell: Cell {
+      is_under_hull(cell, @end) and counted(soundings, banks, cell, trip) == @least
+    })
+}
+
+fn judge(from: Cell, end: Cell, soundings: [Sounding], banks: Banks, trip: TripNumber) -> Step {
+  claim result.end == end and result.yards == step_yards(from, end)
+  claim result.is_by_chart(soundings, banks, trip)
+
+  depths = cells_under_hull(end).map(cell => counted_depth(soundings, banks, cell, trip))
+  Step {
+    end,
+    yards: step_yards(from, end),
+    least: depths.filter_map(depth => depth).min(),
+    is_all_counted: depths.all(depth => depth is not none),
+  }
+}
+
+pub type Check { pub readonly steps: List<Step> }
+
+pub fn Check.new(course: Track, soundings: [Sounding], banks: Banks, trip: TripNumber) -> Check {
+  claim result.is_of(course, soundings, banks, trip)
+
+  var steps = List<Step>()
+  for i in 1..course.cells.size {
+    steps.push(judge(course.cells[i - 1], course.cells[i], soundings, banks, trip))
+  }
+
+  Check { steps }
+}
+
+// It has each step of this course in order, and each is judged by this chart.
+pub spec fn Check.is_of(
+  self,
+  course: Track,
+  soundings: [Sounding],
+  banks: Banks,
+  trip: TripNumber,
+) -> Bool {
+  @steps.size == course.last_step()
+    and @steps.sum(step => step.yards) == course.yards
+    and every i, step in @steps {
+      step.end == course.cells[i + 1]
+        and step.yards == step_yards(course.cells[i], step.end)
+        and step.is_by_chart(soundings, banks, trip)
+    }
+}
+
+pub fn Check.yards(self, verdict: Verdict, load: Load) -> Int {
+  @steps.sum(step => if step.verdict(load) == verdict { step.yards } else { 0 })
+}
+
+pub proof fn lengths_add_up(check: Check, load: Load) {
+  claim check.yards(:shoal, load) + check.yards(:unsure, load) + check.yards(:clear, load)
+    == check.steps.sum(step => step.yards)
+}
+
+pub fn Check.has_shoal(self, load: Load) -> Bool {
+  claim result == (@least() is some(least) and least.depth < load.draft)
+
+  @steps.any(step => step.verdict(load) == :shoal)
+}
+
+// The least counted depth of a course, and the end of the first step that has it.
+pub data Least { depth: Depth, place: Cell }
+
+pub fn Check.least(self) -> Least? {
+  claim (result is none) == every step in @steps { step.least is none }
+  claim if result is some(found) {
+    any first, step in @steps {
+      step.end == found.place and step.least == found.depth and every i, other in @steps {
+        if other.least is some(depth) {
+          depth > found.depth or (depth == found.depth and i >= first)
+        }
+      }
+    }
+  }
+
+  var found: Least? = none
+  for step in @steps {
+    depth = step.least else continue
+    if found is some(earlier) and earlier.depth <= depth { continue }
+    found = Least { depth, place: step.end }
+  }
+
+  found
+}
+
+// The harms are a step that's called clear on poor evidence, and a known shoal that isn't named.
+pub proof fn verdicts_follow_the_chart(
+  step: Step,
+  load: Load,
+  soundings: [Sounding],
+  banks: Banks,
+  trip: TripNumber,
+) {
+  require step.is_by_chart(soundings, banks, trip)
+  claim (step.verdict(load) == :clear) == every cell: Cell {
+    if is_under_hull(cell, step.end) {
+      banks.is_water(cell)
+        and plain_guess(soundings, cell, trip) is some(guess)
+        and guess.trust >= 65
+        and guess.depth >= load.draft
+    }
+  }
+
+  claim (step.verdict(load) == :shoal) == any cell: Cell {
+    is_under_hull(cell, step.end)
+      and counted(soundings, banks, cell, trip) is some(depth)
+      and depth < load.draft
+  }
+}
