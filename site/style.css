@@ -84,6 +84,8 @@ aside p { margin: 0; line-height: 1.35 }
 .loads { display: grid; grid-template-columns: repeat(4, 1fr); gap: 0.35rem; margin: 0; padding: 0; border: 0 }
 .loads legend { margin-bottom: 0.3rem; padding: 0; color: var(--faded-ink); font: italic 0.92rem var(--font-sans) }
 .loads button { display: grid; gap: 0; height: auto; padding: 0.35rem 0; line-height: 1.15 }
+.loads .marked { position: relative }
+.loads .marked svg { position: absolute; inset: -0.3rem -0.15rem auto auto; width: 1.1rem; height: 1.1rem; fill: #ffd75e; color: #8a1c0b }
 .loads b { font-size: 1.2rem }
 .loads small { color: inherit }
 .loads [aria-pressed="true"] { border: 1px solid var(--ink); background: var(--ink); color: var(--paper) }
@@ -100,6 +102,15 @@ figcaption p { margin: 0 }
 .too-shallow { background-image: repeating-linear-gradient(45deg, #0000 0 6px, #b3301c88 6px 7px) }
 
 .creep { padding-inline: 0.9rem }
+
+.advice, .findings { display: grid; gap: 0.5rem }
+.advice { padding: 0.7rem 0.9rem; border: 1px solid var(--rule); border-radius: var(--radius); background: var(--paper) }
+.lengths { display: grid; grid-template-columns: repeat(3, 1fr); gap: 0.6rem; margin: 0; line-height: 1.2; white-space: nowrap }
+.lengths dt { color: var(--faded-ink); font-size: 0.92rem; font-style: italic }
+.lengths dd { margin: 0 }
+.lengths b { font-size: 1.2rem }
+.least { display: flex; align-items: center; justify-content: space-between; gap: 0.4rem; font-size: 0.95rem }
+.shoal-loads { font-size: 0.95rem }
 
 .briefing { margin: 0.3rem 0; padding: 0 0.9rem; border: 0; color: var(--faded-ink) }
 .briefing p { font-size: 1.05rem; font-style: italic }

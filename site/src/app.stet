@@ -1,6 +1,7 @@
 import widgets/dialog
 import widgets/toasts
 import widgets/tooltips
+import ./advice { Advice }
 import ./career
 import ./commands
 import ./game
@@ -42,6 +43,7 @@ view Page() {
     <aside>
       <Orders/>
       <CreepSwitch/>
+      if game.check is some(check) { <Advice check={check}/> }
       if game.logged.is_empty() { <Briefing/> } else { <TripLog/> }
     </aside>
     <toasts.ToastList/>

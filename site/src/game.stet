@@ -52,6 +52,7 @@ pub live line_left = career.season.line_left() - (@stroke?.yards else 0)
 
 pub live soundings = @pilot.charted_soundings(career.season, @allows_for_creep)
 pub live called_sounding = @pilot.called_sounding(career.season)
+pub live check = @pilot.check(career.season, @allows_for_creep, @stroke)
 pub live shows_true_bed = @pilot.shows_true_bed
 pub live is_bed_revealed = @pilot.is_bed_revealed()
 

@@ -131,13 +131,17 @@ view Loads() {
   <fieldset class="loads">
     <legend>"Bales to carry, and the water they need"</legend>
     for load in Load.all {
+      is_marked = game.check?.has_shoal(load) == true
       <button
+        class.marked={is_marked}
         aria-label="{load.bales} bales, needing {words.feet(load.draft)}"
+        aria-description={if is_marked { some("The course has a shoal for it.") } else { none }}
         aria-pressed={load == game.load}
         on.click={game.choose_load(load)}
       >
         <b>"{load.bales}"</b>
         <small>{words.feet(load.draft)}</small>
+        if is_marked { <Icon name={icons.triangle_alert}/> }
       </button>
     }
   </fieldset>

@@ -3,6 +3,7 @@ import ./paint/figures { legible }
 import ./rules/chart { Sounding, Trust, fair_trust, guess_at }
 import ./rules/grid { Cell, Depth, foot }
 import ./rules/sand { TripNumber }
+import ./rules/steamer { Load }
 import ./rules/track { straight_yards }
 
 pub fn feet(depth: Depth) -> Text {
@@ -29,6 +30,14 @@ pub fn reading(soundings: [Sounding], cell: Cell, trip: TripNumber) -> Text {
 
   guess = guess_at(soundings, cell, trip) else return "Unknown water."
   "{kind_of_guess(guess.trust)}: {feet(guess.depth)}."
+}
+
+pub fn shoal_loads(loads: [Load]) -> Text {
+  bales = loads.map(load => "{load.bales}")
+  last = bales.last() else return "No shoal is charted for any load."
+  others = bales[..bales.size - 1]
+  if others.is_empty() { return "Shoal for {last} bales." }
+  "Shoal for {others.join(", ")} and {last} bales."
 }
 
 // A leadsman counts deep water in fathoms of six feet, and shoal water in feet.

@@ -1,6 +1,7 @@
 // Where the player is in a trip, and so what the page may show of the season.
 import ./banks { RiverNumber }
 import ./chart { Sounding }
+import ./check { Check }
 import ./grid { Cell }
 import ./river { River }
 import ./sand { TripNumber, trips_a_season }
@@ -191,6 +192,20 @@ pub fn Pilot.called_sounding(self, season: Season) -> Sounding? {
   latest = try @soundings(season).last()
   track = try season.rowed.last()
   if latest.trip == @trip(season) and track.cells.has(latest.cell) { latest } else { none }
+}
+
+// There's a check from the time that the player steers. `stroke` is the course as it's being drawn.
+pub fn Pilot.check(self, season: Season, allows_for_creep: Bool, stroke: Track?) -> Check? {
+  spec steered = if @phase == :plotting { some(stroke else @course) } else { @voyage(season)?.course }
+  claim (result is none) == (steered is none)
+
+  // It goes by the chart, even while the true bed is on show.
+  claim if result is some(check) and steered is some(course) {
+    check.is_of(course, @charted_soundings(season, allows_for_creep), season.banks, @trip(season))
+  }
+
+  course = if @phase == :plotting { stroke else @course } else { try @voyage(season)?.course }
+  Check(course, @charted_soundings(season, allows_for_creep), season.banks, @trip(season))
 }
 
 pub fn Pilot.is_bed_revealed(self) -> Bool { @phase == :reviewing and @shows_true_bed }

@@ -1,0 +1,33 @@
+// What the chart says of the course. Nothing here stops her from casting off.
+import ./game
+import ./rules/check { Check, Verdict }
+import ./rules/steamer { Load }
+import ./words
+
+pub view Advice(check: Check) {
+  live least = check.least()
+  live marked = Load.all.filter(load => check.has_shoal(load))
+
+  <section class="advice" aria-label="Check of the course">
+    <div class="findings">
+      <dl class="lengths">
+        for verdict in Verdict.all {
+          <div class={verdict.name}>
+            <dt>{verdict.label}</dt>
+            <dd><b>{check.yards(verdict, game.load).with_commas()}</b>" yd"</dd>
+          </div>
+        }
+      </dl>
+      <div class="least">
+        <p>
+          if @least is some(least) {
+            "Least charted depth: "<b>{words.feet(least.depth)}</b>
+          } else {
+            "No least depth is charted."
+          }
+        </p>
+      </div>
+    </div>
+    <p class="shoal-loads">{words.shoal_loads(@marked)}</p>
+  </section>
+}

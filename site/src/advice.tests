@@ -1,0 +1,112 @@
+import json
+import test_tabs { BrowserTab, css, wait }
+import ./playing {
+  course_a, creep_switch, drag, draw, four_rows, open_after, open_river, reading_at, row_starts,
+  voyage_a,
+}
+import ./rules/grid { Cell }
+import ./rules/logbook { Logbook, replay }
+
+with test_tabs
+
+// The yards that are shoal, unsure and clear.
+pub fn lengths(tab: BrowserTab) -> Text { tab.texts(css(".lengths b")).join(" ") }
+
+fn least(tab: BrowserTab) -> Text { tab.texts(css(".least p")).join("") }
+
+fn marked_loads(tab: BrowserTab) -> List<Text> { tab.texts(css(".loads .marked:has(svg) b")) }
+
+pub fn tap_out_course_a(tab: BrowserTab) {
+  tab.click("2. Steer")
+  for place in course_a { draw(tab, [place]) }
+}
+
+const no_least = "No least depth is charted."
+
+test "with no soundings, the whole course is unsure" {
+  set_time_limit(120s)
+  tab = open_river(2870)
+  expect tab.count(css(".advice")) == 0
+  tap_out_course_a(tab)
+  expect tab.texts(css(".lengths dt")) == ["Shoal", "Unsure", "Clear"]
+  expect lengths(tab) == "0 1,208 0" and least(tab) == no_least and marked_loads(tab) == []
+  expect tab.is_visible("No shoal is charted for any load.")
+}
+
+test "the check follows the load, doesn't stop her casting off, and stays through her voyage" {
+  set_time_limit(120s)
+  tab = open_river(2870)
+  for (x, y) in row_starts { playing.row(tab, [(x, y), (x, y + 45)]) }
+  tap_out_course_a(tab)
+  for _ in 0..2 {
+    for (key, expected) in [("2", "0 794 414"), ("3", "19 775 414"), ("4", "50 751 407")] {
+      tab.press(key)
+      expect lengths(tab) == expected and least(tab) == "Least charted depth: 6.5 ft"
+      expect marked_loads(tab) == ["130", "200"]
+    }
+
+    tab.click(creep_switch)
+  }
+
+  tab.click("Cast off")
+  for heading in ["Under way", "Safe in port"] {
+    expect tab.is_visible(heading) and lengths(tab) == "50 751 407"
+    expect tab.is_visible("Shoal for 130 and 200 bales.")
+    wait(10s)
+  }
+}
+
+test "an unfinished course is checked as it's drawn, dropped and undone" {
+  set_time_limit(120s)
+  tab = open_after(four_rows())
+  for label in ["2. Steer", "40 bales, needing 3 ft"] { tab.click(label) }
+  drag(tab, [(70, 80)])
+  expect lengths(tab) == "42 171 47"
+  tab.press("escape")
+  tab.pointer_up()
+  expect lengths(tab) == "0 0 0"
+
+  draw(tab, [(70, 80)])
+  expect lengths(tab) == "42 171 47" and least(tab) == "Least charted depth: 2.6 ft"
+  expect marked_loads(tab) == ["40", "80", "130", "200"]
+  expect tab.is_visible("Shoal for 40, 80, 130 and 200 bales.")
+  tab.click("Undo")
+  expect lengths(tab) == "0 0 0" and least(tab) == no_least and marked_loads(tab) == []
+}
+
+test "the check follows a sounding that's taken in another tab" {
+  set_time_limit(120s)
+  (tab, other) = (open_river(2870), open_river(2870))
+  tab.click("2. Steer")
+  draw(tab, [(70, 80)])
+  expect least(tab) == no_least
+  draw(other, [(58, 62), (58, 107)])
+  expect least(tab) == "Least charted depth: 2.6 ft"
+}
+
+test "allowing for the creep shows a shoal on trip 3, and she grounds either way" {
+  set_time_limit(120s)
+  tab = open_after(four_rows() + [voyage_a(:full), voyage_a(:light)])
+  for label in ["2. Steer", "Last course", "200 bales, needing 9 ft"] { tab.click(label) }
+  expect lengths(tab) == "0 1,184 24" and least(tab) == "Least charted depth: 11.3 ft"
+  expect marked_loads(tab) == []
+
+  tab.click(creep_switch)
+  expect lengths(tab) == "45 1,148 15" and least(tab) == "Least charted depth: 7.1 ft"
+  expect marked_loads(tab) == ["200"] and tab.is_visible("Shoal for 200 bales.")
+  expect reading_at(tab, (70, 98)) == "11 ft, sounded on trip 1, carried 60 yards."
+
+  if each(true, false) { tab.click(creep_switch) }
+  before = lengths(tab)
+  tab.click("Cast off")
+  wait(10s)
+  expect tab.is_visible("Hard aground!") and lengths(tab) == before
+  expect last_bow(tab) == Cell { x: 133, y: 88 }
+}
+
+// Where the last saved voyage ended.
+fn last_bow(tab: BrowserTab) -> Cell? {
+  saved = json.decode<Logbook>(try tab.stored(:local, "logbook"))
+  voyage = try replay(2870, saved.moves_on(2870)).voyages.last()
+  voyage.course.cells[voyage.steps_made()]
+}
