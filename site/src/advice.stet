@@ -5,7 +5,6 @@ import ./rules/steamer { Load }
 import ./words
 
 pub view Advice(check: Check) {
-  live least = check.least()
   live marked = Load.all.filter(load => check.has_shoal(load))
 
   <section class="advice" aria-label="Check of the course">
@@ -20,12 +19,15 @@ pub view Advice(check: Check) {
       </dl>
       <div class="least">
         <p>
-          if @least is some(least) {
+          if game.least is some(least) {
             "Least charted depth: "<b>{words.feet(least.depth)}</b>
           } else {
             "No least depth is charted."
           }
         </p>
+        <button class="small" disabled={game.least is none} on.click={game.show_least()}>
+          "Show me"
+        </button>
       </div>
     </div>
     <p class="shoal-loads">{words.shoal_loads(@marked)}</p>

@@ -1,8 +1,8 @@
 import json
-import test_tabs { BrowserTab, css, wait }
+import test_tabs { BrowserTab, TestColor, css, wait }
 import ./playing {
-  course_a, creep_switch, drag, draw, four_rows, open_after, open_river, reading_at, row_starts,
-  voyage_a,
+  Place, color, course_a, creep_switch, drag, draw, four_rows, open_after, open_river, reading_at,
+  row_starts, voyage_a,
 }
 import ./rules/grid { Cell }
 import ./rules/logbook { Logbook, replay }
@@ -109,4 +109,54 @@ fn last_bow(tab: BrowserTab) -> Cell? {
   saved = json.decode<Logbook>(try tab.stored(:local, "logbook"))
   voyage = try replay(2870, saved.moves_on(2870)).voyages.last()
   voyage.course.cells[voyage.steps_made()]
+}
+
+// The mark is a ring of ink, with a tick to each side.
+fn is_ringed(tab: BrowserTab, place: Place) -> Bool {
+  wait(250ms)
+  [(7, 0), (0, 7), (-7, 0), (0, -7)].all(((dx, dy)) => {
+    color(tab, "traffic", (place.0 + dx, place.1 + dy)) == TestColor { r: 42, g: 33, b: 24, a: 255 }
+  })
+}
+
+test "Show me marks the first step with the least depth, and leaves the course alone" {
+  set_time_limit(120s)
+  tab = open_after(four_rows())
+  tab.click("2. Steer")
+  expect tab.is_disabled("Show me")
+  tap_out_course_a(tab)
+  drawn = tab.stored(:local, "drafts")
+  expect not is_ringed(tab, (46, 89))
+  for label in ["Show me", "200 bales, needing 9 ft"] {
+    tab.click(label)
+    expect is_ringed(tab, (46, 89)) and tab.stored(:local, "drafts") == drawn
+  }
+
+  expect lengths(tab) == "50 751 407" and tab.is_enabled("Cast off")
+  tab.click("Clear")
+  expect not is_ringed(tab, (46, 89))
+  tab.click("Undo")
+  expect not is_ringed(tab, (46, 89))
+}
+
+// How often the ribbon goes from dark to light along one line of pixels, over ten cells.
+fn flickers(tab: BrowserTab, from: Place, pixels_south: F64) -> Int {
+  wait(250ms)
+  (x, y) = playing.pixel_of(tab, from)
+  lights = List
+    .filled_by(38, i => tab.color_at(css("#traffic"), x + F64(i), y + pixels_south))
+    .map(shade => shade.a > 200 and shade.g > 150)
+  List.filled_by(37, i => lights[i + 1] and not lights[i]).count(it => it)
+}
+
+test "the ribbon is dotted where it's unsure, barred where it's shoal, and plain where it's clear" {
+  set_time_limit(120s)
+  tab = open_river(1)
+  playing.row(tab, [(35, 75), (55, 75)])
+  for label in ["2. Steer", "40 bales, needing 3 ft"] { tab.click(label) }
+  draw(tab, [(90, 75)])
+  expect flickers(tab, (75, 75), 0.0) >= 3 and flickers(tab, (75, 75), 7.0) == 0
+  expect flickers(tab, (42, 75), 0.0) == 0 and flickers(tab, (42, 75), 7.0) == 0
+  tab.click("200 bales, needing 9 ft")
+  expect flickers(tab, (42, 75), 7.0) >= 4
 }

@@ -31,6 +31,9 @@ pub var held_back: List<Cell> = []
 // How many steps along its track the moving boat is.
 pub var progress = 0.0
 
+// Whether the place of the check's least depth is marked on the map.
+pub var shows_least = false
+
 pub live phase = @pilot.phase
 pub live course = @pilot.course
 pub live trip = @pilot.trip(career.season)
@@ -53,6 +56,8 @@ pub live line_left = career.season.line_left() - (@stroke?.yards else 0)
 pub live soundings = @pilot.charted_soundings(career.season, @allows_for_creep)
 pub live called_sounding = @pilot.called_sounding(career.season)
 pub live check = @pilot.check(career.season, @allows_for_creep, @stroke)
+pub live stretches = @check?.stretches(@load) else []
+pub live least = @check?.least()
 pub live shows_true_bed = @pilot.shows_true_bed
 pub live is_bed_revealed = @pilot.is_bed_revealed()
 
@@ -159,6 +164,14 @@ pub fn next_trip() {
 
 pub fn review_trip(trip: TripNumber) { @pilot.review_trip(trip) }
 pub fn show_true_bed(is_shown: Bool) { @pilot.show_true_bed(is_shown) }
+
+pub fn show_least() { @shows_least = true }
+
+task drop_the_mark {
+  restart on @least, @trip
+
+  @shows_least = false
+}
 
 task follow_the_season {
   restart on career.times_replaced

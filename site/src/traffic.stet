@@ -34,6 +34,7 @@ pub fn paint(pen: Pen, times: Times) {
     if voyage.outcome is :aground(_, shoal) { effects.paint_cross(pen, shoal) }
   }
 
+  if game.shows_least and game.least is some(least) { effects.paint_sight(pen, least.place) }
   if pencil.is_using_keys and pencil.cursor is some(cell) { effects.paint_cursor(pen, cell) }
 }
 
@@ -68,7 +69,7 @@ fn paint_invitation(pen: Pen, seconds: F64) {
 }
 
 fn paint_plotting(pen: Pen, seconds: F64) {
-  steamboat.paint_course(pen, game.stroke else game.course)
+  steamboat.paint_course(pen, game.stroke else game.course, game.stretches)
   if game.stroke is not none or game.can_cast_off { return }
   end = center_of(game.course.end())
   effects.paint_ring(pen, end, (seconds / 1.4 + 0.5).floor_mod(1.0))
@@ -76,7 +77,7 @@ fn paint_plotting(pen: Pen, seconds: F64) {
 }
 
 fn paint_voyage(pen: Pen, voyage: Voyage, times: Times) {
-  steamboat.paint_course(pen, voyage.course)
+  steamboat.paint_course(pen, voyage.course, game.stretches)
   if game.phase == :steaming {
     effects.paint_wake(pen, voyage.course, game.progress)
     return paint_steamer(pen, voyage.course, game.progress, voyage.load.bales, times.seconds)

@@ -4,7 +4,7 @@ import math { pi, tau }
 import ../rules/banks { Banks }
 import ../rules/grid { Cell, columns }
 import ../rules/track { Track }
-import ./pen { Pen, Point, center_of, disc, ink, outline, paper, placed, red, stroke }
+import ./pen { Pen, Point, center_of, disc, enlargement, ink, outline, paper, placed, red, stroke, yellow }
 import ./route
 import ./steamboat
 
@@ -91,5 +91,21 @@ pub fn paint_cursor(pen: Pen, cell: Cell) {
   pen.begin_path()
   pen.arc(cell.x, cell.y, 2.5, 0, tau)
   stroke(pen, ink, 1.1)
-  stroke(pen, "#ffd75e", 0.55)
+  stroke(pen, yellow, 0.55)
+}
+
+// A ring with four ticks, which leaves the place itself open to view.
+pub fn paint_sight(pen: Pen, cell: Cell) {
+  placed(pen, center_of(cell), 0.0, () => {
+    pen.scale(enlargement(pen), enlargement(pen))
+    pen.begin_path()
+    pen.arc(0, 0, 5.0, 0, tau)
+    for (x, y) in [(1.0, 0.0), (0.0, 1.0), (-1.0, 0.0), (0.0, -1.0)] {
+      pen.move_to(5.0 * x, 5.0 * y)
+      pen.line_to(8.0 * x, 8.0 * y)
+    }
+
+    stroke(pen, paper, 1.7)
+    stroke(pen, ink, 0.9)
+  })
 }

@@ -14,6 +14,7 @@ pub fn center_of(cell: Cell) -> Point { Point { x: F64(cell.x), y: F64(cell.y) }
 pub const ink = "#2a2118"
 pub const paper = "#fbf4e0"
 pub const red = "#b3301c"
+pub const yellow = "#ffd75e"
 
 const serif = "'Iowan Old Style', 'Palatino Linotype', Palatino, 'Liberation Serif', serif"
 

@@ -1,8 +1,9 @@
 // A stern-wheeler, seen from above. The origin is the center of the cells that the rules test, and
 // the hull is drawn around all of those.
 import browser
+import ../rules/check { Stretch }
 import ../rules/track { Track }
-import ./pen { Pen, box, center_of, disc, fill, ink, outline, paper, placed, red, stroke }
+import ./pen { Pen, Point, box, center_of, disc, fill, ink, outline, paper, placed, red, stroke, yellow }
 import ./route { Pose }
 
 const beam = 5.0
@@ -62,12 +63,38 @@ fn paint_cabin(pen: Pen) {
 }
 
 // The ribbon is as wide as the hull, so it shows all the water that she needs.
-pub fn paint_course(pen: Pen, course: Track) {
-  outline(pen, route.points(course))
+pub fn paint_course(pen: Pen, course: Track, stretches: [Stretch]) {
+  points = route.points(course)
+  outline(pen, points)
   stroke(pen, "rgb(30 20 10 / 0.22)", beam)
   stroke(pen, paper, 0.9)
-  stroke(pen, ink, 0.45, dashes: [1.6, 1.4])
+  stroke(pen, ink, 0.45)
+
+  // Shoals come last, so that they show where the course crosses itself.
+  for it in stretches {
+    if it.verdict == :unsure { paint_dots(pen, points[it.from..=it.to]) }
+  }
+
+  for it in stretches {
+    if it.verdict == :shoal { paint_bars(pen, points[it.from..=it.to]) }
+  }
+
   end = center_of(course.end())
   disc(pen, end.x, end.y, 1.2, paper)
   disc(pen, end.x, end.y, 0.8, ink)
+}
+
+fn paint_dots(pen: Pen, points: [Point]) {
+  outline(pen, points)
+  stroke(pen, ink, 2.1, dashes: [0.0, 3.2])
+  stroke(pen, yellow, 1.5, dashes: [0.0, 3.2])
+}
+
+fn paint_bars(pen: Pen, points: [Point]) {
+  outline(pen, points)
+  pen.line_cap = :butt
+  stroke(pen, ink, beam + 0.6)
+  stroke(pen, paper, beam)
+  stroke(pen, red, beam, dashes: [1.0, 0.7])
+  pen.line_cap = :round
 }

@@ -107,6 +107,21 @@ pub fn Check.has_shoal(self, load: Load) -> Bool {
   @steps.any(step => step.verdict(load) == :shoal)
 }
 
+// A run of steps with one verdict. It lies between the course's cells `from` and `to`.
+pub data Stretch { verdict: Verdict, from: Int, to: Int }
+
+pub fn Check.stretches(self, load: Load) -> List<Stretch> {
+  var stretches = List<Stretch>(), from = 0
+  for i, step in @steps {
+    verdict = step.verdict(load)
+    if @steps.get(i + 1)?.verdict(load) == verdict { continue }
+    stretches.push(Stretch { verdict, from, to: i + 1 })
+    from = i + 1
+  }
+
+  stretches
+}
+
 // The least counted depth of a course, and the end of the first step that has it.
 pub data Least { depth: Depth, place: Cell }
 

@@ -24,6 +24,8 @@ test "one cell makes a step shoal, but it takes them all to make it clear" {
   expect lengths(check, :heavy) == [0, 115, 85] and lengths(check, :full) == [125, 75, 0]
   expect check.least() == Least { depth: 70, place: Cell { x: 28, y: 75 } }
   expect Load.all.filter(load => check.has_shoal(load)) == [:full]
+  expect check.stretches(:heavy).map(it => (it.verdict, it.from, it.to))
+    == [(:unsure, 0, 11), (:clear, 11, 28), (:unsure, 28, 40)]
 }
 
 test "a doubtful guess doesn't count, however shallow it is" {
@@ -77,4 +79,6 @@ test "the check agrees with a plain reading of the painted chart" (
   expect lengths(check, load) == expected and expected.sum() == course.yards
   expect check.least() == leasts.sorted_by(it => it.depth).first()
   expect check.has_shoal(load) == (expected[0] > 0)
+  expect check.stretches(load).flat_map(it => List.filled(it.to - it.from, it.verdict))
+    == check.steps.map(step => step.verdict(load))
 }
