@@ -110,7 +110,30 @@ figcaption p { margin: 0 }
 .lengths dd { margin: 0 }
 .lengths b { font-size: 1.2rem }
 .least { display: flex; align-items: center; justify-content: space-between; gap: 0.4rem; font-size: 0.95rem }
-.shoal-loads { font-size: 0.95rem }
+.profile { display: grid; gap: 0.2rem; font-size: 0.95rem }
+
+/* The strip and its key have the ribbon's patterns. */
+.lengths dt span { display: inline-block; width: 1rem; height: 0.7rem; margin-right: 0.3rem; outline: 1px solid var(--faded-ink) }
+.shoal { background: repeating-linear-gradient(90deg, #dc6a52 0 2px, #fff3e6 2px 4px) }
+.unsure { background: radial-gradient(#cfa63e 0.9px, #fdf0c4 1.4px) 0 0 / 6px 6px }
+.clear { background: #d9ecf2 }
+
+.strip { display: grid; grid-template-columns: minmax(0, 1fr) auto; gap: 0.15rem 0.3rem; color: var(--faded-ink); font-size: 0.8rem }
+.plot { position: relative; display: flex; height: 4.2rem; outline: 1px solid var(--faded-ink) }
+.plot span { flex: 0 0 0 }
+.plot .shoal { position: relative; box-shadow: 0 0 0 1px #b3301c }
+.plot svg { position: absolute; inset: 0; width: 100%; height: 100%; overflow: visible }
+.plot path { fill: none; stroke: var(--line); stroke-width: 2.5; stroke-linejoin: round; vector-effect: non-scaling-stroke }
+.plot .draft { stroke-width: 1.5; stroke-dasharray: 5 3 }
+.plot .true { stroke-width: 1.3 }
+.strip .axis { display: grid; align-content: space-between; line-height: 1 }
+.lines { grid-column: 1 / -1; display: flex; gap: 0.6rem; white-space: nowrap }
+.lines span::before { content: ""; display: inline-block; width: 0.9rem; margin-right: 0.2rem; border-top: 3px solid var(--line); vertical-align: middle }
+.lines .draft::before { border-top-style: dashed; border-top-width: 2px }
+.lines .true::before { border-top-width: 1px }
+.charted { --line: var(--ink) }
+.draft { --line: #b3301c }
+.true { --line: #0b5fc4 }
 
 .briefing { margin: 0.3rem 0; padding: 0 0.9rem; border: 0; color: var(--faded-ink) }
 .briefing p { font-size: 1.05rem; font-style: italic }

@@ -2,6 +2,7 @@
 import ./game
 import ./rules/check { Check, Verdict }
 import ./rules/steamer { Load }
+import ./strip { Strip }
 import ./words
 
 pub view Advice(check: Check) {
@@ -11,8 +12,8 @@ pub view Advice(check: Check) {
     <div class="findings">
       <dl class="lengths">
         for verdict in Verdict.all {
-          <div class={verdict.name}>
-            <dt>{verdict.label}</dt>
+          <div>
+            <dt><span class={verdict.name}></span>{verdict.label}</dt>
             <dd><b>{check.yards(verdict, game.load).with_commas()}</b>" yd"</dd>
           </div>
         }
@@ -30,6 +31,12 @@ pub view Advice(check: Check) {
         </button>
       </div>
     </div>
-    <p class="shoal-loads">{words.shoal_loads(@marked)}</p>
+    <div class="profile">
+      <p>{words.shoal_loads(@marked)}</p>
+      <Strip check={check}/>
+      if game.true_depths.min() is some(depth) {
+        <p class="true-least">"Least true depth: "<b>{words.feet(depth)}</b></p>
+      }
+    </div>
   </section>
 }

@@ -6,6 +6,7 @@ import ./playing {
 }
 import ./rules/grid { Cell }
 import ./rules/logbook { Logbook, replay }
+import ./rules/steamer { Load }
 
 with test_tabs
 
@@ -159,4 +160,58 @@ test "the ribbon is dotted where it's unsure, barred where it's shoal, and plain
   expect flickers(tab, (42, 75), 0.0) == 0 and flickers(tab, (42, 75), 7.0) == 0
   tab.click("200 bales, needing 9 ft")
   expect flickers(tab, (42, 75), 7.0) >= 4
+}
+
+// The depth of each step that one of the strip's lines draws.
+fn drawn(tab: BrowserTab, line: Str) -> List<Int> {
+  path = tab.attribute(css(".plot .{line}"), "d") else ""
+  path.replace("V", " ").split(' ').list().filter_map(part => {
+    (depth, length) = part.cut('h')
+    if length is none { none } else { depth.to_int() }
+  })
+}
+
+// The yards of the course that the strip gives to one kind of stretch.
+fn yards_on_strip(tab: BrowserTab, kind: Str) -> F64 {
+  pixels = tab.bounding_boxes(css(".plot .{kind}")).sum(box => box.width)
+  (1208.0 * pixels / tab.bounding_box(css(".plot")).width).round()
+}
+
+test "the strip draws the least depths against the draft, over a pattern for each kind" {
+  set_time_limit(120s)
+  tab = open_after(four_rows())
+  tap_out_course_a(tab)
+  expect drawn(tab, "charted").min() == 65 and tab.count(css(".plot .shoal")) == 0
+  expect tab.attribute(css(".plot .draft"), "d") == "M0 50H1208"
+  tab.press("4")
+  expect tab.attribute(css(".plot .draft"), "d") == "M0 90H1208"
+  expect ["shoal", "unsure", "clear"].map(kind => yards_on_strip(tab, kind)) == [50.0, 751.0, 407.0]
+}
+
+fn gives_true_depths(tab: BrowserTab) -> Bool {
+  tab.count(css(".true, .true-least")) > 0 or tab.has_text(css(".advice"), "true")
+}
+
+test "the review checks each trip by its own chart, and adds the true depths while they're shown" {
+  set_time_limit(120s)
+  voyages = [Load.full, :light, :full, :light, :light].map(load => voyage_a(load))
+  tab = open_after(four_rows() + voyages)
+  for label in [creep_switch, "2. Steer", "Last course", "Cast off"] {
+    tab.click(label)
+    expect label == creep_switch or not gives_true_depths(tab)
+  }
+
+  wait(10s)
+  expect not gives_true_depths(tab)
+  tab.click("See what the river hid")
+  expect least(tab) == "Least charted depth: 6.5 ft" and lengths(tab) == "50 751 407"
+  expect tab.is_visible("Least true depth: 11.6 ft") and drawn(tab, "true").min() == 116
+
+  tab.type("Slide to watch the bars creep", "3")
+  expect tab.is_visible("Least true depth: 4.7 ft") and drawn(tab, "true").min() == 47
+  for is_bed_shown in [true, false] {
+    expect least(tab) == "Least charted depth: 7.1 ft" and lengths(tab) == "45 1,148 15"
+    expect drawn(tab, "charted").min() == 71 and gives_true_depths(tab) == is_bed_shown
+    tab.click("Show the true bed")
+  }
 }

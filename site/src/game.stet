@@ -60,6 +60,7 @@ pub live stretches = @check?.stretches(@load) else []
 pub live least = @check?.least()
 pub live shows_true_bed = @pilot.shows_true_bed
 pub live is_bed_revealed = @pilot.is_bed_revealed()
+pub live true_depths = @pilot.true_depths(career.season)
 
 // The voyage that the season has recorded is the one that the player ordered.
 tested claim if @phase is :steaming | :stopped {

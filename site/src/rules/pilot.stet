@@ -2,11 +2,11 @@
 import ./banks { RiverNumber }
 import ./chart { Sounding }
 import ./check { Check }
-import ./grid { Cell }
+import ./grid { Cell, Depth }
 import ./river { River }
 import ./sand { TripNumber, trips_a_season }
 import ./season { Season, Voyage }
-import ./steamer { Load, is_whole_course }
+import ./steamer { Load, is_whole_course, least_under_hull }
 import ./survey { Survey, charted }
 import ./track { Track }
 
@@ -218,6 +218,19 @@ pub fn Pilot.true_bed(self, season: Season) -> read River? {
   claim if result is not none { identical(result, season.revealed_river(@reviewed_trip)) }
 
   if @is_bed_revealed() { season.revealed_river(@trip(season)) } else { none }
+}
+
+// The least true depth under her hull where each step of the shown voyage's course ends.
+pub fn Pilot.true_depths(self, season: Season) -> List<Depth> {
+  claim if @true_bed(season) is none { result.is_empty() }
+  claim if @true_bed(season) is some(river) {
+    @voyage(season) is some(voyage)
+      and result == voyage.course.cells[1..].map(bow => least_under_hull(river, bow))
+  }
+
+  river = @true_bed(season) else return []
+  voyage = @voyage(season) else panic("the season is over")
+  voyage.course.cells[1..].map(bow => least_under_hull(river, bow))
 }
 
 // What the map is painted from.

@@ -39,6 +39,16 @@ pub fn cells_under_hull(bow: Cell) -> List<Cell> {
   cells
 }
 
+pub fn least_under_hull(river: River, bow: Cell) -> Depth {
+  claim every cell: Cell {
+    if is_under_hull(cell, bow) { result <= river.depth_at(cell) }
+  }
+
+  claim any cell: Cell { is_under_hull(cell, bow) and result == river.depth_at(cell) }
+
+  cells_under_hull(bow).map(cell => river.depth_at(cell)).min() else panic("her bow is under it")
+}
+
 pub spec fn floats(river: River, bow: Cell, load: Load) -> Bool {
   every cell: Cell {
     if is_under_hull(cell, bow) { river.depth_at(cell) >= load.draft }
