@@ -95,7 +95,7 @@ figcaption p { margin: 0 }
 .reading { flex: 1 0 15rem; font-size: 1.05rem; font-style: italic }
 .stamp { display: flex; gap: 0 0.8rem; color: var(--faded-ink); font-size: 0.95rem }
 .stamp b { color: var(--ink) }
-.stamp u { color: #12408f; font-style: italic }
+.stamp u { color: #12408f; font-weight: bold; font-style: italic }
 .stamp sub { color: #6b1d10; font-style: italic }
 .scale { display: flex; font-size: 0.85rem }
 .scale span { width: 1.5rem; line-height: 1.4rem; text-align: center }

@@ -14,7 +14,7 @@ fn has_blue_figure(tab: BrowserTab, place: Place) -> Bool {
   (x, y) = pixel_of(tab, place)
   7.any_below(i => {
     ink = tab.color_at(css("#figures"), x + F64(i - 4), y)
-    ink.a > 100 and ink.b > ink.r + 50
+    ink.a == 255 and ink.b > ink.r + 80
   })
 }
 
@@ -51,6 +51,10 @@ test "a sounding that's carried off the map is left out, but isn't lost" {
     if trip != 4 { continue }
     expect reading_at(tab, (238, 51)) == "13.9 ft, sounded on trip 1, carried 90 yards."
     expect is_marked(tab, "figures", (238, 51)) and not is_marked(tab, "figures", (233, 51))
+
+    // It's whole, and stops short of the map's last pixels.
+    (_, y) = pixel_of(tab, (238, 51))
+    expect tab.color_at(css("#figures"), tab.bounding_box(css(".map")).width - 0.5, y).a < 255
   }
 
   expect reading_at(tab, (230, 50)) == "Unknown water." and not is_marked(tab, "figures", (238, 51))

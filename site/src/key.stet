@@ -1,6 +1,7 @@
 // The strip below the map, which explains its colors and reads out the place under the pointer.
 import ./career
 import ./game
+import ./map
 import ./paint/wash
 import ./pencil
 import ./rules/grid { foot }
@@ -10,7 +11,7 @@ fn reading() -> Text {
   cell = pencil.cursor else return "Point at the water to read the chart."
   if not career.season.banks.is_water(cell) { return "Dry land." }
   if game.true_depth(cell) is some(depth) { return "The true depth was {words.feet(depth)}." }
-  words.reading(game.soundings, cell, game.trip)
+  words.reading(game.soundings, map.written, cell, game.trip)
 }
 
 pub view MapKey() {

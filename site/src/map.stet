@@ -2,7 +2,7 @@
 import browser
 import ./career
 import ./game
-import ./paint/figures
+import ./paint/figures { Lettering }
 import ./paint/pen { clean_pen }
 import ./paint/scenery
 import ./paint/towns
@@ -10,15 +10,23 @@ import ./paint/wash
 import ./pencil
 import ./traffic { Times }
 
+var width = 0
+var height = 0
+live is_turned = @height > @width
+live lettering = Lettering(@width, @height)
+
+// The soundings that have a figure on the map. Older ones would only contradict the true bed.
+pub live written = figures.legible(
+  game.soundings.filter(it => it.trip == game.trip or not game.is_bed_revealed),
+  @lettering,
+)
+
+fn measure(element: HTMLElement) {
+  @width = element.client_width
+  @height = element.client_height
+}
+
 pub view RiverMap() {
-  var width = 0
-  var is_turned = false
-
-  fn measure(element: HTMLElement) {
-    @width = element.client_width
-    @is_turned = element.client_height > @width
-  }
-
   task paint_scenery {
     restart on career.season.number, @width
 
@@ -28,7 +36,12 @@ pub view RiverMap() {
   }
 
   task paint_wash {
-    restart on game.soundings, game.trip, game.load, game.is_bed_revealed, @width
+    restart on career.season.number,
+      game.soundings,
+      game.trip,
+      game.load,
+      game.is_bed_revealed,
+      @width
 
     await next_draw()
     pen = clean_pen(document.element("canvas#wash")) else return
@@ -37,18 +50,15 @@ pub view RiverMap() {
     pen.clip()
     wash.paint(pen, game.shown_survey(), game.load.draft)
     pen.restore()
+    towns.paint_moorings(pen, career.season.banks)
   }
 
   task paint_figures {
-    restart on career.season.number, game.soundings, game.trip, game.is_bed_revealed, @width
+    restart on @written, game.trip, @lettering, @width
 
     await next_draw()
     pen = clean_pen(document.element("canvas#figures")) else return
-    towns.paint_moorings(pen, career.season.banks)
-
-    // Older soundings would only contradict the true bed.
-    shown = game.soundings.filter(it => it.trip == game.trip or not game.is_bed_revealed)
-    figures.paint(pen, shown, game.trip)
+    figures.paint(pen, @written, @lettering, game.trip)
   }
 
   <div
@@ -69,8 +79,9 @@ pub view RiverMap() {
   >
     <canvas id="scenery"></canvas>
     <canvas id="wash"></canvas>
-    <canvas id="figures"></canvas>
     <canvas id="traffic" on.mount={await animate(element)}></canvas>
+    <canvas id="figures"></canvas>
+    <canvas id="signs"></canvas>
   </div>
 }
 
@@ -84,6 +95,7 @@ fn animate(canvas: HTMLCanvasElement) {
     // still.
     is_calm = Window.matches_media("(prefers-reduced-motion: reduce)")
     times = if is_calm { Times {} } else { Times { seconds: now, stopped: now - stopped_at } }
-    traffic.paint(clean_pen(canvas) else return, times)
+    traffic.paint(clean_pen(canvas) else return, times, @lettering.scale)
+    traffic.paint_signs(clean_pen(document.element("canvas#signs")) else return)
   }
 }

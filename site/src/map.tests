@@ -46,7 +46,23 @@ test "a figure has its trip's stamp beside it, in red" {
   row(tab, [(41, 80), (45, 80)])
   (x, y) = pixel_of(tab, (46, 81))
   inks = List.filled_by(7, i => tab.color_at(css("#figures"), x + F64(i - 2), y))
-  expect inks.any(ink => ink.a > 50 and ink.r > 80 and ink.g < 50)
+
+  // Its thin strokes blend with the paper, but neither that nor the ink is nearly so red.
+  expect inks.any(ink => ink.a == 255 and ink.r > ink.g + 50)
+}
+
+test "on trip 6 the oldest figures are still dark on light, and lie over the course" {
+  set_time_limit(120s)
+  tab = playing.open_after(playing.four_rows() + List.filled(5, playing.voyage_a(:light)))
+  for label in ["2. Steer", "Last course"] { tab.click(label) }
+  expect playing.is_marked(tab, "traffic", (102, 101))
+  expect tab.count(css("#wash ~ #traffic ~ #figures")) == 1
+
+  (x, y) = pixel_of(tab, (102, 101))
+  pixels = List.filled_by(15, i => tab.color_at(css("#figures"), x + F64(i - 7), y))
+  expect pixels.all(it => it.a == 255)
+    and pixels.any(it => it.g < 70)
+    and pixels.any(it => it.g > 200)
 }
 
 test "the ribbon is as wide as her hull" {
@@ -95,7 +111,7 @@ test "the leadsman doesn't call out last trip's depth as the rowboat sets off" {
   // Its first cast is four cells along, and his call is on a slip of paper above the boat.
   draw(tab, [(41, 80), (50, 80)])
   wait(50ms)
-  expect color(tab, "traffic", (35, 71)).a < 255
+  expect color(tab, "signs", (35, 71)).a < 255
   wait(150ms)
-  expect color(tab, "traffic", (37, 71)).a == 255
+  expect color(tab, "signs", (37, 71)).a == 255
 }

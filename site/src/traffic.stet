@@ -16,7 +16,7 @@ import ./words
 // the end of her run.
 pub data Times { seconds: F64 = 0.0, stopped: F64 = 0.0 }
 
-pub fn paint(pen: Pen, times: Times) {
+pub fn paint(pen: Pen, times: Times, figure_scale: F64) {
   if not game.is_bed_revealed {
     effects.paint_current(pen, career.season.banks, times.seconds)
   }
@@ -31,10 +31,31 @@ pub fn paint(pen: Pen, times: Times) {
 
   for i, voyage in game.logged {
     if game.phase == :reviewing and i + 1 != game.trip { continue }
-    if voyage.outcome is :aground(_, shoal) { effects.paint_cross(pen, shoal) }
+    if voyage.outcome is :aground(_, shoal) { effects.paint_cross(pen, shoal, figure_scale) }
   }
 
   if game.shows_least and game.least is some(least) { effects.paint_sight(pen, least.place) }
+}
+
+// These go over the figures, which would make them hard to read. Nothing else does.
+pub fn paint_signs(pen: Pen) {
+  if game.phase == :plotting and game.stroke is none and game.course.yards == 0 {
+    sign(pen, "Drag from here", center_of(berth) + Point { x: 10.0, y: 9.0 })
+  }
+
+  if game.phase == :stopped and game.voyage is some(voyage) {
+    news = if voyage.outcome == :arrived { "{voyage.load.bales} bales landed" } else { "Aground!" }
+    bow = voyage.course.cells[voyage.steps_made()]
+    sign(pen, news, center_of(bow) + Point { x: 9.0, y: -10.0 })
+  }
+
+  if game.phase == :rowing
+      and game.called_sounding is some(cast)
+      and career.season.rowed.last() is some(track) {
+    above = route.rowboat_pose(track, game.progress).at + Point { x: -8.0, y: -9.0 }
+    sign(pen, words.leadsmans_call(cast.depth), above)
+  }
+
   if pencil.is_using_keys and pencil.cursor is some(cell) { effects.paint_cursor(pen, cell) }
 }
 
@@ -49,10 +70,6 @@ fn paint_rowing(pen: Pen, seconds: F64) {
   if game.phase != :rowing { return rowboat.paint(pen, track, F64(track.last_step())) }
   rowboat.paint_line(pen, track, from: game.progress)
   rowboat.paint(pen, track, game.progress)
-  if game.called_sounding is some(cast) {
-    above = route.rowboat_pose(track, game.progress).at + Point { x: -8.0, y: -9.0 }
-    sign(pen, words.leadsmans_call(cast.depth), above)
-  }
 }
 
 // Shows a new player what to do, by drawing a line across the river again and again.
@@ -73,7 +90,6 @@ fn paint_plotting(pen: Pen, seconds: F64) {
   if game.stroke is not none or game.can_cast_off { return }
   end = center_of(game.course.end())
   effects.paint_ring(pen, end, (seconds / 1.4 + 0.5).floor_mod(1.0))
-  if game.course.yards == 0 { sign(pen, "Drag from here", end + Point { x: 10.0, y: 9.0 }) }
 }
 
 fn paint_voyage(pen: Pen, voyage: Voyage, times: Times) {
@@ -89,14 +105,6 @@ fn paint_voyage(pen: Pen, voyage: Voyage, times: Times) {
   }
 
   paint_steamer(pen, voyage.course, F64(voyage.steps_made()), voyage.bales_landed(), times.seconds)
-  if game.phase == :stopped {
-    news = if voyage.outcome == :arrived { "{voyage.load.bales} bales landed" } else { "Aground!" }
-    sign(
-      pen,
-      news,
-      center_of(voyage.course.cells[voyage.steps_made()]) + Point { x: 9.0, y: -10.0 },
-    )
-  }
 }
 
 fn paint_steamer(pen: Pen, course: Track, progress: F64, bales: Int, seconds: F64) {

@@ -1,5 +1,4 @@
 // How the page puts depths into words.
-import ./paint/figures { legible }
 import ./rules/chart { Sounding, Trust, fair_trust, guess_at }
 import ./rules/grid { Cell, Depth, foot }
 import ./rules/sand { TripNumber }
@@ -20,9 +19,9 @@ fn beside(soundings: [Sounding], cell: Cell) -> Sounding? {
   soundings.last_where(sounding => sounding.cell.squared_distance(cell) <= 2)
 }
 
-// What the chart has to say about one cell. Pointing at a sounding's figure reads that sounding.
-pub fn reading(soundings: [Sounding], cell: Cell, trip: TripNumber) -> Text {
-  if (beside(legible(soundings), cell) else beside(soundings, cell)) is some(found) {
+// What the chart has to say about one cell. Pointing at a `written` figure reads its sounding.
+pub fn reading(soundings: [Sounding], written: [Sounding], cell: Cell, trip: TripNumber) -> Text {
+  if (beside(written, cell) else beside(soundings, cell)) is some(found) {
     yards = straight_yards * found.columns_carried
     carriage = if yards > 0 { ", carried {yards} yards" } else { "" }
     return "{feet(found.depth)}, sounded on trip {found.trip}{carriage}."

@@ -4,7 +4,9 @@ import math { pi, tau }
 import ../rules/banks { Banks }
 import ../rules/grid { Cell, columns }
 import ../rules/track { Track }
-import ./pen { Pen, Point, center_of, disc, enlargement, ink, outline, paper, placed, red, stroke, yellow }
+import ./pen {
+  Pen, Point, center_of, disc, enlargement, ink, outline, paper, placed, red, stroke, yellow,
+}
 import ./route
 import ./steamboat
 
@@ -75,12 +77,13 @@ pub fn paint_flotsam(pen: Pen, banks: Banks, from: Cell, bales: Int, seconds: F6
   }
 }
 
-pub fn paint_cross(pen: Pen, cell: Cell) {
-  at = center_of(cell)
+// It's enlarged as the figures are, so that its tips show around any that's written over it.
+pub fn paint_cross(pen: Pen, cell: Cell, figure_scale: F64) {
+  (at, arm) = (center_of(cell), 2.3 * figure_scale)
   pen.begin_path()
-  for slant in [-1.5, 1.5] {
-    pen.move_to(at.x - 1.5, at.y - slant)
-    pen.line_to(at.x + 1.5, at.y + slant)
+  for slant in [-arm, arm] {
+    pen.move_to(at.x - arm, at.y - slant)
+    pen.line_to(at.x + arm, at.y + slant)
   }
 
   stroke(pen, paper, 1.5)

@@ -1,30 +1,65 @@
 // The soundings, as they're written on the chart: whole feet, with the trip's number beside them.
 import browser
 import ../rules/chart { Sounding }
-import ../rules/grid { foot }
+import ../rules/grid { Cell, columns, foot }
 import ../rules/sand { TripNumber }
-import ./pen { Pen, box, center_of, ink, upright, write }
+import ./pen { Pen, box, center_of, enlargement, fill, ink, paper, upright, write }
 
-// Two figures whose squared distance is less than this would overlap.
-const crowded = 20
-
+const old_paper = "#e6d5a8"
+const carried_paper = "#dfe9ff"
 const carried_ink = "#12408f"
+const stamp_ink = "#6b1d10"
 
-// Where figures would overlap, the newest is the one that's written.
-pub fn legible(soundings: [Sounding]) -> List<Sounding> {
+// These are in cells, before a figure is enlarged.
+const feet_size = 3.1
+const stamp_size = 2.2
+
+// On a small map, figures are enlarged to about this many pixels, and up to twice their size.
+const readable_pixels = 11.0
+
+// How much figures are enlarged, and how many columns and rows each one then needs to itself.
+pub data Lettering { scale: F64, along: Int, across: Int }
+
+// This is for a map of so many pixels.
+pub fn Lettering.new(width: Int, height: Int) -> Lettering {
+  cell_pixels = F64(max(max(width, height), 1)) / F64(columns)
+  scale = (readable_pixels / (feet_size * cell_pixels)).clamp(1.0, 2.0)
+  (wide, tall) =
+    ((5.0 * scale).ceil().to_int_clamped(5, 10), (4.0 * scale).ceil().to_int_clamped(4, 8))
+  (along, across) = if height > width { (tall, wide) } else { (wide, tall) }
+  Lettering { scale, along, across }
+}
+
+// A figure is moved in from either end of the map, as far as it must be to show whole.
+fn Lettering.place(self, sounding: Sounding) -> Cell {
+  Cell { ..sounding.cell, x: sounding.cell.x.clamp(@along / 2, columns - 1 - @along / 2) }
+}
+
+fn Lettering.are_apart(self, a: Sounding, b: Sounding) -> Bool {
+  (@place(a).x - @place(b).x).abs() >= @along or (a.cell.y - b.cell.y).abs() >= @across
+}
+
+// Where figures would touch, the newest is the one that's written.
+pub fn legible(soundings: [Sounding], lettering: Lettering) -> List<Sounding> {
+  claim every later in 0..result.size {
+    every earlier in 0..later { lettering.are_apart(result[earlier], result[later]) }
+  }
+
   var kept = List<Sounding>()
   for sounding in reverse soundings {
-    if kept.all(other => other.cell.squared_distance(sounding.cell) >= crowded) {
-      kept.push(sounding)
-    }
+    if kept.all(other => lettering.are_apart(other, sounding)) { kept.push(sounding) }
   }
 
   kept
 }
 
-pub fn paint(pen: Pen, soundings: [Sounding], trip: TripNumber) {
-  for sounding in legible(soundings) {
-    upright(pen, center_of(sounding.cell), () => paint_figure(pen, sounding, sounding.trip == trip))
+pub fn paint(pen: Pen, written: [Sounding], lettering: Lettering, trip: TripNumber) {
+  scale = lettering.scale / enlargement(pen)
+  for sounding in written {
+    upright(pen, center_of(lettering.place(sounding)), () => {
+      pen.scale(scale, scale)
+      paint_figure(pen, sounding, sounding.trip == trip)
+    })
   }
 }
 
@@ -33,11 +68,24 @@ fn feet_and_stamp(sounding: Sounding) -> (Text, Text) {
   ("{sounding.depth / foot}", "{sounding.trip}")
 }
 
+// It's on a tag of paper, to set it off from the water, the ribbon or a boat. Each digit is held to
+// half its size in width, so that it keeps to its tag in any typeface.
 fn paint_figure(pen: Pen, sounding: Sounding, is_fresh: Bool) {
   (feet, stamp) = feet_and_stamp(sounding)
-  pen.global_alpha = if is_fresh { 1.0 } else { 0.8 }
-  color = if sounding.columns_carried > 0 { carried_ink } else { ink }
-  if sounding.columns_carried > 0 { box(pen, -1.9, 1.3, 3.0, 0.3, color) }
-  write(pen, feet, -0.4, 0.0, 3.1, color, style: if is_fresh { "bold" } else { "italic" })
-  write(pen, stamp, 0.3 + 0.8 * F64(feet.size), 1.0, 2.0, "#6b1d10", style: "italic")
+  (feet_width, stamp_width) = (F64(feet.size) * feet_size / 2.0, stamp_size / 2.0)
+  width = feet_width + stamp_width
+  is_carried = sounding.columns_carried > 0
+  (tag, color) = if is_carried {
+    (carried_paper, carried_ink)
+  } else {
+    (if is_fresh { paper } else { old_paper }, ink)
+  }
+
+  pen.begin_path()
+  pen.round_rect(-width / 2.0 - 0.2, -1.65, width + 0.4, 3.3, 0.6)
+  fill(pen, tag)
+  style = if is_fresh { "bold" } else { "italic bold" }
+  write(pen, feet, -stamp_width / 2.0, 0.0, feet_size, color, style: style, widest: feet_width)
+  write(pen, stamp, feet_width / 2.0, 0.7, stamp_size, stamp_ink, widest: stamp_width)
+  if is_carried { box(pen, -width / 2.0, 1.1, feet_width, 0.27, color) }
 }

@@ -99,7 +99,16 @@ pub fn box(pen: Pen, x: F64, y: F64, width: F64, height: F64, color: Str) {
 
 // Writes text that's centered on a point. It's set large and scaled down, because browsers space
 // tiny letters badly.
-pub fn write(pen: Pen, text: Str, x: F64, y: F64, size: F64, color: Str, style: Str = "bold") {
+pub fn write(
+  pen: Pen,
+  text: Str,
+  x: F64,
+  y: F64,
+  size: F64,
+  color: Str,
+  style: Str = "bold",
+  widest: F64 = F64(columns),
+) {
   pen.save()
   pen.translate(x, y)
   pen.scale(size / 40.0, size / 40.0)
@@ -107,7 +116,7 @@ pub fn write(pen: Pen, text: Str, x: F64, y: F64, size: F64, color: Str, style: 
   pen.text_align = :center
   pen.text_baseline = :middle
   pen.fill_style = color
-  pen.fill_text(text, 0, 0)
+  pen.fill_text(text, 0, 0, widest * 40.0 / size)
   pen.restore()
 }
 

@@ -3,7 +3,9 @@
 import browser
 import ../rules/check { Stretch }
 import ../rules/track { Track }
-import ./pen { Pen, Point, box, center_of, disc, fill, ink, outline, paper, placed, red, stroke, yellow }
+import ./pen {
+  Pen, Point, box, center_of, disc, fill, ink, outline, paper, placed, red, stroke, yellow,
+}
 import ./route { Pose }
 
 const beam = 5.0

@@ -68,11 +68,9 @@ pub fn Banks.midstream(self, x: Column) -> Row {
 }
 
 spec fn Banks.is_span_of_water(self, x: Column, first: Row, last: Row) -> Bool {
-  @is_water(Cell { x, y: first })
-    and @is_water(Cell { x, y: last })
-    and every y: Row {
-      if @is_water(Cell { x, y }) { first <= y <= last }
-    }
+  @is_water(Cell { x, y: first }) and @is_water(Cell { x, y: last }) and every y: Row {
+    if @is_water(Cell { x, y }) { first <= y <= last }
+  }
 }
 
 // The nearest cell in the same column that's a little way out from the shore. Here too, the first

@@ -196,7 +196,12 @@ pub fn Pilot.called_sounding(self, season: Season) -> Sounding? {
 
 // There's a check from the time that the player steers. `stroke` is the course as it's being drawn.
 pub fn Pilot.check(self, season: Season, allows_for_creep: Bool, stroke: Track?) -> Check? {
-  spec steered = if @phase == :plotting { some(stroke else @course) } else { @voyage(season)?.course }
+  spec steered = if @phase == :plotting {
+    some(stroke else @course)
+  } else {
+    @voyage(season)?.course
+  }
+
   claim (result is none) == (steered is none)
 
   // It goes by the chart, even while the true bed is on show.
