@@ -110,7 +110,8 @@ figcaption p { margin: 0 }
 .lengths dd { margin: 0 }
 .lengths b { font-size: 1.2rem }
 .least { display: flex; align-items: center; justify-content: space-between; gap: 0.4rem; font-size: 0.95rem }
-.profile { display: grid; gap: 0.2rem; font-size: 0.95rem }
+.profile { display: grid; gap: 0.2rem }
+.findings > p, .profile { font-size: 0.95rem }
 
 /* The strip and its key have the ribbon's patterns. */
 .lengths dt span { display: inline-block; width: 1rem; height: 0.7rem; margin-right: 0.3rem; outline: 1px solid var(--faded-ink) }
@@ -153,22 +154,57 @@ figcaption p { margin: 0 }
   main { grid-template-columns: minmax(0, max(26rem, (100dvh - 2rem) * 1.6)) }
   main > header { flex-wrap: wrap; gap: 0.2rem 1rem }
   [role="tabpanel"] > p { min-height: 2lh }
+  aside { display: grid; grid-template: auto 1fr / 1fr 1fr; align-items: start }
+  .orders { grid-row: span 2 }
+  aside > :last-child { grid-column: 1 / -1 }
 }
 
-/* On a phone the river runs down the screen, and the main buttons stay under the thumb. */
+/* On a phone the river runs down the screen with the check beside it, and the main buttons stay under the thumb. */
 @media (width < 40rem) and (orientation: portrait) {
-  main { grid-template-columns: minmax(0, 1fr); gap: 0.7rem; padding: 0.6rem 1rem 7.5rem }
-  main > header { justify-content: space-between; gap: 0 }
-  main > header hgroup { flex: 1 0 100% }
-  h1 { font-size: 1.45rem }
-  .standing { gap: 0.9rem }
+  main {
+    grid-template:
+      "title title" "map standing" "map creep" "map findings" 1fr "key key" "orders orders" "profile profile" "log log"
+      / minmax(0, max(16rem, (100svh - 22rem) / 1.6)) minmax(5rem, 1fr);
+    gap: 0 0.8rem;
+    padding: 0.3rem 0.4rem 7rem 0.7rem;
+  }
+
+  main > header, figure, aside, .advice { display: contents }
+  main > header hgroup { grid-area: title; margin: 0 9rem 0.65rem 0 }
+  main > header hgroup p { font-size: 0.85rem; line-height: 1.2 }
+  h1 { font-size: 1.2rem }
+  .toolbar { grid-area: title; place-self: start end }
+  .toolbar button { width: 2.25rem; min-width: 0 }
+  .standing { grid-area: standing; display: grid; gap: 0.2rem; margin-top: -0.3rem }
   .standing dt { font-size: 0.8rem; line-height: 1.1 }
   .standing dd { font-size: 1.1rem }
 
-  .map { aspect-ratio: 150 / 240; width: min(94%, max(16rem, (100svh - 15.5rem) / 1.6)); margin-inline: auto }
-  figcaption { justify-content: center; margin-block: 0.7rem 0.4rem; text-align: center }
-  .reading { flex-basis: 100% }
-  .scale span { width: 1.25rem }
+  .map { grid-area: map; align-self: start; aspect-ratio: 150 / 240 }
+  .creep { grid-area: creep; display: grid; grid-template-columns: auto; justify-items: start; gap: 0.2rem; margin-block: 0.5rem; padding: 0.5rem 0; border-block: 1px solid var(--rule) }
+  .creep, .findings, .findings > p, .least, .profile { font-size: 0.85rem }
+  .creep, .findings p { line-height: 1.1 }
+  .findings { grid-area: findings; align-content: start; gap: 0.45rem }
+  .lengths { grid-template-columns: auto; gap: 0.3rem; line-height: 1.1 }
+  .lengths dt { font-size: 0.85rem }
+  .lengths b { font-size: 1.1rem }
+  .least { display: grid; justify-content: stretch; gap: 0.25rem }
+  .least b { white-space: nowrap }
+  .least button { padding-inline: 0.2rem }
+
+  figcaption { grid-area: key; display: grid; grid-template-columns: minmax(0, 1fr) auto; gap: 0 0.4rem; margin-block: 0.55rem 0.2rem }
+  .reading { grid-column: 1 / -1; font-size: 0.95rem; line-height: 1.25 }
+  .stamp { order: 1; display: grid; align-content: center; height: 1.8rem; font-size: 0.75rem; line-height: 1.1 }
+  .scale span { flex: 1; width: auto }
+
+  .orders { grid-area: orders; gap: 0.3rem; padding: 0.3rem 0.6rem; font-size: 0.9rem }
+  .orders:has([role="tab"]) { padding-top: 0 }
+  .orders [role="tab"] { height: 2rem; min-height: 0; font-size: 1rem }
+  .orders p { line-height: 1.2 }
+  .orders h2 { font-size: 1.15rem }
+  .report { gap: 0.1rem }
+  .profile { grid-area: profile; margin-top: 0.45rem }
+  .plot { height: 2.35rem }
+  aside > :last-child { grid-area: log; margin-top: 0.9rem }
   .toasts { --toasts-inset: auto 1rem 7.5rem auto }
 
   .helm {
@@ -176,16 +212,18 @@ figcaption p { margin: 0 }
     inset: auto 0 0;
     z-index: 5;
     flex-flow: row wrap;
-    gap: 0.5rem;
-    padding: 0.5rem;
+    gap: 0.35rem 0.5rem;
+    padding: 0.35rem 0.5rem;
+    font-size: 1rem;
     border-top: 1px solid var(--rule);
     background: var(--paper);
   }
 
-  .helm > button { flex: 1 0 8.5rem; height: 3rem; padding-inline: 0.3rem }
+  .helm > button { flex: 1 0 8.5rem; height: 2.8rem; padding-inline: 0.3rem }
   .gauge, .tools { flex: 1 0 100%; height: 2.1rem }
   .tools button { min-height: 0; height: 100% }
   .loads { flex: 9; gap: 0.2rem }
   .loads legend { position: absolute; clip-path: inset(50%) }
   .loads button { padding: 0 }
+  .loads .marked svg { inset: -0.45rem -0.2rem auto auto; width: 0.95rem; height: 0.95rem }
 }

@@ -30,9 +30,9 @@ pub view Advice(check: Check) {
           "Show me"
         </button>
       </div>
+      <p>{words.shoal_loads(@marked)}</p>
     </div>
     <div class="profile">
-      <p>{words.shoal_loads(@marked)}</p>
       <Strip check={check}/>
       if game.true_depths.min() is some(depth) {
         <p class="true-least">"Least true depth: "<b>{words.feet(depth)}</b></p>

@@ -11,13 +11,13 @@ import ./rules/steamer { Load }
 with test_tabs
 
 // The yards that are shoal, unsure and clear.
-pub fn lengths(tab: BrowserTab) -> Text { tab.texts(css(".lengths b")).join(" ") }
+fn lengths(tab: BrowserTab) -> Text { tab.texts(css(".lengths b")).join(" ") }
 
 fn least(tab: BrowserTab) -> Text { tab.texts(css(".least p")).join("") }
 
 fn marked_loads(tab: BrowserTab) -> List<Text> { tab.texts(css(".loads .marked:has(svg) b")) }
 
-pub fn tap_out_course_a(tab: BrowserTab) {
+fn tap_out_course_a(tab: BrowserTab) {
   tab.click("2. Steer")
   for place in course_a { draw(tab, [place]) }
 }

@@ -115,11 +115,15 @@ pub fn voyage_a(load: Load) -> Move {
   :sail(course.cells, load)
 }
 
-pub fn open_after(moves: [Move]) -> BrowserTab {
+pub fn logbook_of(moves: [Move]) -> Text {
   var logbook = Logbook()
   logbook.write(2870, moves)
+  json.encode(logbook)
+}
+
+pub fn open_after(moves: [Move]) -> BrowserTab {
   tab = open_river(2870)
-  tab.store(:local, "logbook", json.encode(logbook))
+  tab.store(:local, "logbook", logbook_of(moves))
   wait(500ms)
   tab
 }

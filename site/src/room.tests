@@ -194,7 +194,9 @@ test "the key that ends a stroke doesn't answer the question, and another press 
 test "a short stroke of a finger doesn't press the button that appears under it" {
   set_time_limit(120s)
   tab = open_with(eight_seasons([]), 9)
-  tab.resize(360, 740)
+
+  // On a phone that's held sideways, the button comes up over the water.
+  tab.resize(740, 360)
   for key in ["shift+right", "space", "shift+right", "space"] { tab.press_in(css(".map"), key) }
   wait(1s)
   (button, map) = (tab.bounding_box("Forget it"), tab.bounding_box(css(".map")))

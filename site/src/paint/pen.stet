@@ -58,7 +58,7 @@ fn is_turned(pen: Pen) -> Bool { pen.canvas.height > pen.canvas.width }
 
 // A turned map is on a small screen, where lettering has to take more of it.
 pub fn enlargement(pen: Pen) -> F64 {
-  if is_turned(pen) { 1.3 } else { 1.0 }
+  if is_turned(pen) { 1.55 } else { 1.0 }
 }
 
 // Draws lettering the right way up, however the map is turned.

@@ -1,0 +1,88 @@
+import test_tabs { BrowserTab, css, open_blank_tab, wait }
+import ./playing { Place, course_a, creep_switch, four_rows, row_starts }
+
+with test_tabs
+
+fn open_phone() -> BrowserTab {
+  tab = open_blank_tab()
+  tab.add_touch_screen()
+  tab.resize(390, 800)
+  tab.store(:local, "logbook", playing.logbook_of(four_rows()))
+  tab.visit("/?river=2870")
+  tab.set_frame_rate(4)
+  wait(500ms)
+  tab
+}
+
+// The map is turned, so that the river runs down the screen.
+fn pixel_of(tab: BrowserTab, place: Place) -> (F64, F64) {
+  cell = tab.bounding_box(css(".map")).height / 240.0
+  ((149.5 - F64(place.1)) * cell, (F64(place.0) + 0.5) * cell)
+}
+
+fn tap_out_course_a(tab: BrowserTab) {
+  for place in course_a {
+    (x, y) = pixel_of(tab, place)
+    tab.finger_down(css(".map"), x, y)
+    tab.finger_up()
+  }
+
+  wait(500ms)
+}
+
+// Those of these parts that are off the screen, under the bottom bar or on top of each other.
+fn out_of_view(tab: BrowserTab, parts: [Str]) -> List<Str> {
+  (bar, boxes) = (tab.bounding_box(css(".helm")), parts.map(part => tab.bounding_box(css(part))))
+  parts.filter(part => {
+    box = tab.bounding_box(css(part))
+    is_inside =
+      box.x >= 0.0 and box.x + box.width <= 390.0 and box.y >= 0.0 and box.y + box.height <= bar.y
+    not is_inside or box.height < 10.0 or boxes.count(other => other.overlaps(box)) != 1
+  })
+}
+
+test "all that's needed to steer is in view at once, and the map keeps still" {
+  set_time_limit(120s)
+  tab = open_phone()
+  always_there: List<Str> = [
+    "header hgroup",
+    ".toolbar",
+    ".map",
+    ".creep",
+    ".reading",
+    ".scale",
+    ".stamp",
+    "[role=tabpanel] > p",
+  ]
+  steering = always_there + [".lengths", ".least", ".plot"]
+  map = tab.bounding_box(css(".map"))
+  expect out_of_view(tab, steering) == []
+
+  tap_out_course_a(tab)
+  tab.tap(creep_switch)
+  expect tab.texts(css(".lengths b")) == ["0", "794", "414"] and out_of_view(tab, steering) == []
+  cast_off = tab.bounding_box("Cast off")
+  expect cast_off.x + cast_off.width <= 390.0 and cast_off.y + cast_off.height <= 800.0
+  expect tab.bounding_box(css(".map")) == map and not tab.overflows_horizontally(css("html"))
+
+  tab.tap("Cast off")
+  wait(10s)
+  tab.tap("Begin trip 2")
+  expect tab.is_visible("900 yards of line") and out_of_view(tab, always_there) == []
+  expect tab.bounding_box(css(".map")) == map
+}
+
+test "no two figures of a row touch, and each is large enough to read" {
+  set_time_limit(120s)
+  tab = open_phone()
+  tap_out_course_a(tab)
+
+  // The second row has two wide figures side by side, where the course crosses it.
+  (column, first_row) = row_starts[1]
+  (left, y) = pixel_of(tab, (column, first_row + 50))
+  is_tag = List.filled_by(100, i => tab.color_at(css("#figures"), left + F64(i), y).a > 0)
+  expect List.filled_by(99, i => is_tag[i + 1] and not is_tag[i]).count(it => it) == 5
+
+  (x, _) = pixel_of(tab, (column, first_row + 35))
+  expect 11.all_below(i => tab.color_at(css("#figures"), x, y + F64(i - 5)).a == 255)
+}
