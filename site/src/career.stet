@@ -3,6 +3,7 @@ import router
 import storage
 import widgets/dialog
 import widgets/toasts
+import ./names
 import ./rules/banks { RiverNumber, river_count }
 import ./rules/drafts { Drafts }
 import ./rules/logbook { Entry, Logbook, Move, Writing, replay, rivers_kept }
@@ -113,6 +114,15 @@ pub fn open_new_river() { open(unplayed_river()) }
 // A reload comes back to this river, whatever has been played in other tabs since.
 task name_the_river {
   restart on @season.number
+
+  if router.query("river") is not none and linked_river() is none {
+    opened = "{names.river(@season.number)}, river no. {@season.number}"
+    toasts.show(
+      "There’s no such river. {opened}, was opened instead.",
+      kind: :warning,
+      duration: 12s,
+    )
+  }
 
   router.replace("?river={@season.number}")
 }

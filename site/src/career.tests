@@ -37,6 +37,20 @@ test "however a river was come to, the address names it" {
   }
 }
 
+test "a link that names no river brings a notice, which names the one that was opened" {
+  set_time_limit(120s)
+  tab = playing.open_at("/?river={each("10000", "abc", "0", "")}")
+  opened = tab.texts(css("hgroup p"))[0]
+  expect tab.is_visible("There’s no such river. {opened}, was opened instead.")
+  tab.click("New river")
+  expect tab.count(css(".toast")) == 1
+  for address in [tab.address(), "/"] {
+    tab.visit(address)
+    wait(500ms)
+    expect tab.count(css(".toast")) == 0
+  }
+}
+
 test "a reload keeps the course that's been drawn, and the load" {
   set_time_limit(120s)
   tab = open_river(1)
