@@ -61,6 +61,7 @@ test "the link names this river, and the guide opens and closes" {
   expect tab.copied()?.ends_with("/?river=42") == true
   tab.press("?")
   expect tab.has_text(css(".help"), "creep 30 yards downstream")
+  expect ["Allow for the creep", "Clear is no promise"].all(it => tab.has_text(css(".help"), it))
   tab.press("escape")
   expect tab.count(css(".help")) == 0
 }

@@ -22,6 +22,29 @@ pub view Help(children: view(), on.close) {
         "shallow, she grounds, and the whole cargo is lost."
       </li>
     </ol>
+    <h3>"Allow for the creep"</h3>
+    <p>
+      "With this switch on, the chart carries each sounding {creep * straight_yards} yards downstream for "
+      "every trip since it was taken, following the river’s bends. A carried figure is blue and "
+      "underlined. One that would land ashore or off the map is left out. Turn it off, and they’re all "
+      "back where you took them."
+    </p>
+    <h3>"The check of your course"</h3>
+    <p>
+      "As you steer, each step is checked against the chart under her hull. Only good and fair guesses "
+      "count, and land counts as no water."
+    </p>
+    <ul>
+      <li><b>"Shoal"</b>" is barred. Some of it is charted as too shallow for the load."</li>
+      <li><b>"Unsure"</b>" is dotted. The chart doesn’t know enough."</li>
+      <li><b>"Clear"</b>" is plain. All of it is charted as deep enough."</li>
+    </ul>
+    <p>
+      "A load that would meet a shoal gets a warning sign, and “Show me” rings the shallowest place. "
+      "The strip draws the depth along the course, against what she needs. "
+      <b>"Clear is no promise:"</b>
+      " the check knows only what the chart knows. You can cast off whatever it says."
+    </p>
     <h3>"What old pilots know"</h3>
     <ul>
       <li>
