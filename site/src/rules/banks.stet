@@ -62,8 +62,18 @@ pub fn Banks.midstream(self, x: Column) -> Row {
   }
 
   var first: Row = 0, last: Row = rows - 1
-  while not @is_water(Cell { x, y: first }) { first += 1 }
-  while not @is_water(Cell { x, y: last }) { last -= 1 }
+  while not @is_water(Cell { x, y: first }) {
+    invariant every y: Row { y >= first or not @is_water(Cell { x, y }) }
+
+    first += 1
+  }
+
+  while not @is_water(Cell { x, y: last }) {
+    invariant every y: Row { y <= last or not @is_water(Cell { x, y }) }
+
+    last -= 1
+  }
+
   (first + last) / 2
 }
 

@@ -69,6 +69,8 @@ pub fn Check.new(course: Track, soundings: [Sounding], banks: Banks, trip: TripN
 
   var steps = List<Step>()
   for i in 1..course.cells.size {
+    invariant steps.sum(step => step.yards) == yards_along(course.cells[..i])
+
     steps.push(judge(course.cells[i - 1], course.cells[i], soundings, banks, trip))
   }
 

@@ -31,7 +31,14 @@ pub fn cells_under_hull(bow: Cell) -> List<Cell> {
 
   var cells = List<Cell>()
   for x in max(bow.x - hull_radius, 0)..min(bow.x + hull_radius + 1, columns) {
+    invariant every seen: Cell { cells.has(seen) == (seen.x < x and is_under_hull(seen, bow)) }
+
     for y in max(bow.y - hull_radius, 0)..min(bow.y + hull_radius + 1, rows) {
+      invariant every seen: Cell {
+        cells.has(seen)
+          == ((seen.x < x or (seen.x == x and seen.y < y)) and is_under_hull(seen, bow))
+      }
+
       if is_under_hull(Cell { x, y }, bow) { cells.push(Cell { x, y }) }
     }
   }
