@@ -4,6 +4,7 @@ import extra/undo
 import widgets/toasts
 import ./audio
 import ./career
+import ./rules/check { Check }
 import ./rules/drawing { longest_course_yards }
 import ./rules/grid { Cell, Depth, berth }
 import ./rules/pilot { Pilot }
@@ -55,12 +56,19 @@ pub live line_left = career.season.line_left() - (@stroke?.yards else 0)
 
 pub live soundings = @pilot.charted_soundings(career.season, @allows_for_creep)
 pub live called_sounding = @pilot.called_sounding(career.season)
-pub live check = @pilot.check(career.season, @allows_for_creep, @stroke)
-pub live stretches = @check?.stretches(@load) else []
-pub live least = @check?.least()
 pub live shows_true_bed = @pilot.shows_true_bed
 pub live is_bed_revealed = @pilot.is_bed_revealed()
 pub live true_depths = @pilot.true_depths(career.season)
+
+// The chart doesn't depend on the stroke, so a drag only looks up guesses that are made already.
+live chart = @pilot.chart(career.season, @allows_for_creep)
+pub live check: Check? = match @pilot.course_to_check(career.season, @stroke) {
+  some(course) => Check(course, @chart, career.season.banks)
+  none => none
+}
+
+pub live stretches = @check?.stretches(@load) else []
+pub live least = @check?.least()
 
 // The voyage that the season has recorded is the one that the player ordered.
 tested claim if @phase is :steaming | :stopped {

@@ -1,9 +1,9 @@
-// What the chart says of a course. Like the chart, this module never sees a river.
+// What the chart says of a course. This module never sees a river.
 import ./banks { Banks }
-import ./chart { Sounding, fair_trust, guess_at, plain_guess }
+import ./chart { fair_trust }
 import ./grid { Cell, Depth }
-import ./sand { TripNumber }
 import ./steamer { Load, cells_under_hull, is_under_hull }
+import ./survey { Survey }
 import ./track { Track, step_yards, yards_along }
 
 pub table Verdict | label: Str {
@@ -21,39 +21,39 @@ pub fn Step.verdict(self, load: Load) -> Verdict {
 }
 
 // Only good and fair guesses count, and land counts as no water at all.
-spec fn counted(soundings: [Sounding], banks: Banks, cell: Cell, trip: TripNumber) -> Depth? {
+spec fn counted(chart: Survey, banks: Banks, cell: Cell) -> Depth? {
   if not banks.is_water(cell) { return 0 }
-  guess = try plain_guess(soundings, cell, trip)
+  guess = try chart.at(cell)
   if guess.trust >= 65 { guess.depth } else { none }
 }
 
-fn counted_depth(soundings: [Sounding], banks: Banks, cell: Cell, trip: TripNumber) -> Depth? {
-  claim result == counted(soundings, banks, cell, trip)
+fn counted_depth(chart: Survey, banks: Banks, cell: Cell) -> Depth? {
+  claim result == counted(chart, banks, cell)
 
   if not banks.is_water(cell) { return 0 }
-  guess = try guess_at(soundings, cell, trip)
+  guess = try chart.at(cell)
   if guess.trust >= fair_trust { guess.depth } else { none }
 }
 
-spec fn Step.is_by_chart(self, soundings: [Sounding], banks: Banks, trip: TripNumber) -> Bool {
+spec fn Step.is_by_chart(self, chart: Survey, banks: Banks) -> Bool {
   @is_all_counted == (every cell: Cell {
-    if is_under_hull(cell, @end) { counted(soundings, banks, cell, trip) is not none }
+    if is_under_hull(cell, @end) { counted(chart, banks, cell) is not none }
   })
     and (every cell: Cell {
-      if is_under_hull(cell, @end) and counted(soundings, banks, cell, trip) is some(depth) {
+      if is_under_hull(cell, @end) and counted(chart, banks, cell) is some(depth) {
         @least is some(least) and least <= depth
       }
     })
     and (@least is none or any cell: Cell {
-      is_under_hull(cell, @end) and counted(soundings, banks, cell, trip) == @least
+      is_under_hull(cell, @end) and counted(chart, banks, cell) == @least
     })
 }
 
-fn judge(from: Cell, end: Cell, soundings: [Sounding], banks: Banks, trip: TripNumber) -> Step {
+fn judge(from: Cell, end: Cell, chart: Survey, banks: Banks) -> Step {
   claim result.end == end and result.yards == step_yards(from, end)
-  claim result.is_by_chart(soundings, banks, trip)
+  claim result.is_by_chart(chart, banks)
 
-  depths = cells_under_hull(end).map(cell => counted_depth(soundings, banks, cell, trip))
+  depths = cells_under_hull(end).map(cell => counted_depth(chart, banks, cell))
   Step {
     end,
     yards: step_yards(from, end),
@@ -64,33 +64,27 @@ fn judge(from: Cell, end: Cell, soundings: [Sounding], banks: Banks, trip: TripN
 
 pub type Check { pub readonly steps: List<Step> }
 
-pub fn Check.new(course: Track, soundings: [Sounding], banks: Banks, trip: TripNumber) -> Check {
-  claim result.is_of(course, soundings, banks, trip)
+pub fn Check.new(course: Track, chart: Survey, banks: Banks) -> Check {
+  claim result.is_of(course, chart, banks)
 
   var steps = List<Step>()
   for i in 1..course.cells.size {
     invariant steps.sum(step => step.yards) == yards_along(course.cells[..i])
 
-    steps.push(judge(course.cells[i - 1], course.cells[i], soundings, banks, trip))
+    steps.push(judge(course.cells[i - 1], course.cells[i], chart, banks))
   }
 
   Check { steps }
 }
 
 // It has each step of this course in order, and each is judged by this chart.
-pub spec fn Check.is_of(
-  self,
-  course: Track,
-  soundings: [Sounding],
-  banks: Banks,
-  trip: TripNumber,
-) -> Bool {
+pub spec fn Check.is_of(self, course: Track, chart: Survey, banks: Banks) -> Bool {
   @steps.size == course.last_step()
     and @steps.sum(step => step.yards) == course.yards
     and every i, step in @steps {
       step.end == course.cells[i + 1]
         and step.yards == step_yards(course.cells[i], step.end)
-        and step.is_by_chart(soundings, banks, trip)
+        and step.is_by_chart(chart, banks)
     }
 }
 
@@ -150,18 +144,12 @@ pub fn Check.least(self) -> Least? {
 }
 
 // The harms are a step that's called clear on poor evidence, and a known shoal that isn't named.
-pub proof fn verdicts_follow_the_chart(
-  step: Step,
-  load: Load,
-  soundings: [Sounding],
-  banks: Banks,
-  trip: TripNumber,
-) {
-  require step.is_by_chart(soundings, banks, trip)
+pub proof fn verdicts_follow_the_chart(step: Step, load: Load, chart: Survey, banks: Banks) {
+  require step.is_by_chart(chart, banks)
   claim (step.verdict(load) == :clear) == every cell: Cell {
     if is_under_hull(cell, step.end) {
       banks.is_water(cell)
-        and plain_guess(soundings, cell, trip) is some(guess)
+        and chart.at(cell) is some(guess)
         and guess.trust >= 65
         and guess.depth >= load.draft
     }
@@ -169,7 +157,7 @@ pub proof fn verdicts_follow_the_chart(
 
   claim (step.verdict(load) == :shoal) == any cell: Cell {
     is_under_hull(cell, step.end)
-      and counted(soundings, banks, cell, trip) is some(depth)
+      and counted(chart, banks, cell) is some(depth)
       and depth < load.draft
   }
 }

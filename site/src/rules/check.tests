@@ -1,6 +1,7 @@
 import ./banks { RiverNumber, straight_banks }
+import ./chart { Sounding, guess_at }
 import ./grid { berth }
-import ./survey { Survey }
+import ./sand { TripNumber }
 
 fn course_through(marks: [(Int, Int)], banks: Banks) -> Track {
   var course = Track(berth)
@@ -8,10 +9,14 @@ fn course_through(marks: [(Int, Int)], banks: Banks) -> Track {
   course
 }
 
+fn check_by(course: Track, soundings: [Sounding], banks: Banks, trip: TripNumber) -> Check {
+  Check(course, Survey.from_soundings(soundings, banks, trip), banks)
+}
+
 fn lengths(check: Check, load: Load) -> List<Int> { Verdict.all.map(it => check.yards(it, load)) }
 
 test "a course with no steps has no lengths, though there's a sounding at the berth" {
-  check = Check(Track(berth), [Sounding(berth, 10, 1)], straight_banks(), 1)
+  check = check_by(Track(berth), [Sounding(berth, 10, 1)], straight_banks(), 1)
   expect lengths(check, :full) == [0, 0, 0] and check.least() is none and not check.has_shoal(:full)
 }
 
@@ -20,7 +25,7 @@ test "a course with no steps has no lengths, though there's a sounding at the be
 test "one cell makes a step shoal, but it takes them all to make it clear" {
   banks = straight_banks()
   check =
-    Check(course_through([(60, 75)], banks), [Sounding(Cell { x: 40, y: 75 }, 70, 1)], banks, 1)
+    check_by(course_through([(60, 75)], banks), [Sounding(Cell { x: 40, y: 75 }, 70, 1)], banks, 1)
   expect lengths(check, :heavy) == [0, 115, 85] and lengths(check, :full) == [125, 75, 0]
   expect check.least() == Least { depth: 70, place: Cell { x: 28, y: 75 } }
   expect Load.all.filter(load => check.has_shoal(load)) == [:full]
@@ -31,13 +36,13 @@ test "one cell makes a step shoal, but it takes them all to make it clear" {
 test "a doubtful guess doesn't count, however shallow it is" {
   banks = straight_banks()
   check =
-    Check(course_through([(60, 75)], banks), [Sounding(Cell { x: 40, y: 75 }, 10, 1)], banks, 4)
+    check_by(course_through([(60, 75)], banks), [Sounding(Cell { x: 40, y: 75 }, 10, 1)], banks, 4)
   expect lengths(check, :full) == [0, 200, 0] and check.least() is none
 }
 
 test "land under her hull counts as no water, with no sounding near" {
   banks = straight_banks()
-  check = Check(course_through([(20, 43)], banks), [], banks, 1)
+  check = check_by(course_through([(20, 43)], banks), [], banks, 1)
   expect lengths(check, :light) == [10, 150, 0]
   expect check.least() == Least { depth: 0, place: Cell { x: 20, y: 44 } }
 }
@@ -47,7 +52,7 @@ type Along = Int where 20 <= it <= 45
 type Across = Int where 35 <= it <= 75
 type Marks = List<(Along, Across)> where it.size <= 4
 
-test "the check agrees with a plain reading of the painted chart" (
+test "the check agrees with a plain reading of the soundings" (
   number: RiverNumber,
   marks: Marks,
   casts: List<(Along, Across, Depth, Bool)>,
@@ -59,15 +64,17 @@ test "the check agrees with a plain reading of the painted chart" (
     Sounding(Cell { x, y }, depth, if is_old { 1 } else { 2 })
   })
 
-  survey = Survey.from_soundings(soundings, banks, 2)
   var expected: List<Int> = [0, 0, 0], leasts = List<Least>()
   for i, bow in course.cells[1..] {
     var depths = List<Depth>()
     for square in 0..25 {
       cell = Cell { x: bow.x - 2 + square % 5, y: bow.y - 2 + square / 5 }
       if square is 0 | 4 | 20 | 24 { continue }
-      if not banks.is_water(cell) { depths.push(0) }
-      if survey.at(cell) is some(guess) and guess.trust >= 65 { depths.push(guess.depth) }
+      if not banks.is_water(cell) {
+        depths.push(0)
+      } else if guess_at(soundings, cell, 2) is some(guess) and guess.trust >= 65 {
+        depths.push(guess.depth)
+      }
     }
 
     kind = if depths.any(it => it < load.draft) { 0 } else if depths.size < 21 { 1 } else { 2 }
@@ -75,7 +82,7 @@ test "the check agrees with a plain reading of the painted chart" (
     for depth in depths { leasts.push(Least { depth, place: bow }) }
   }
 
-  check = Check(course, soundings, banks, 2)
+  check = check_by(course, soundings, banks, 2)
   expect lengths(check, load) == expected and expected.sum() == course.yards
   expect check.least() == leasts.sorted_by(it => it.depth).first()
   expect check.has_shoal(load) == (expected[0] > 0)

@@ -1,7 +1,6 @@
 // Where the player is in a trip, and so what the page may show of the season.
 import ./banks { RiverNumber }
 import ./chart { Sounding }
-import ./check { Check }
 import ./grid { Cell, Depth }
 import ./river { River }
 import ./sand { TripNumber, trips_a_season }
@@ -194,23 +193,17 @@ pub fn Pilot.called_sounding(self, season: Season) -> Sounding? {
   if latest.trip == @trip(season) and track.cells.has(latest.cell) { latest } else { none }
 }
 
-// There's a check from the time that the player steers. `stroke` is the course as it's being drawn.
-pub fn Pilot.check(self, season: Season, allows_for_creep: Bool, stroke: Track?) -> Check? {
-  spec steered = if @phase == :plotting {
-    some(stroke else @course)
-  } else {
-    @voyage(season)?.course
-  }
+// The guesses that a course is checked by, even while the true bed is on show.
+pub fn Pilot.chart(self, season: Season, allows_for_creep: Bool) -> Survey {
+  spec shown = @charted_soundings(season, allows_for_creep)
+  claim every cell: Cell { result.at(cell) == charted(shown, season.banks, cell, @trip(season)) }
 
-  claim (result is none) == (steered is none)
+  Survey.from_soundings(@charted_soundings(season, allows_for_creep), season.banks, @trip(season))
+}
 
-  // It goes by the chart, even while the true bed is on show.
-  claim if result is some(check) and steered is some(course) {
-    check.is_of(course, @charted_soundings(season, allows_for_creep), season.banks, @trip(season))
-  }
-
-  course = if @phase == :plotting { stroke else @course } else { try @voyage(season)?.course }
-  Check(course, @charted_soundings(season, allows_for_creep), season.banks, @trip(season))
+// This is none until the player steers. `stroke` is the course as it's being drawn.
+pub fn Pilot.course_to_check(self, season: Season, take stroke: Track?) -> Track? {
+  if @phase == :plotting { stroke else @course } else { @voyage(season)?.course }
 }
 
 pub fn Pilot.is_bed_revealed(self) -> Bool { @phase == :reviewing and @shows_true_bed }
@@ -249,5 +242,5 @@ pub fn Pilot.survey(self, season: Season, allows_for_creep: Bool) -> Survey {
   }
 
   if @true_bed(season) is some(river) { return Survey.of_true_bed(river) }
-  Survey.from_soundings(@charted_soundings(season, allows_for_creep), season.banks, @trip(season))
+  @chart(season, allows_for_creep)
 }
