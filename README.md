@@ -53,7 +53,7 @@ It stays on show through her voyage. In the review it covers the shown trip's co
 - "One passable channel" means at least one. A light load often finds other ways.
 - A grounding is no measurement, and changes no guess. Its cross has no trip stamp, and never fades.
 - The bars creep 30 yards a trip, and the channel's bends may move unevenly. The beds that rivers are given don't change, since saved seasons are replayed on them.
-- Figures are written over the course and the boats, and only a slip of paper such as the leadsman's call covers one. Of two that would touch, the newer is written. A small map has larger figures, so a phone shows every other one in a row across the river. The rest still count, and a tap reads them.
+- Figures are written over the course and the boats, and only the leadsman's call and the keys' pencil pass over one. Of two that would touch, the newer is written. A small map has larger figures, so a phone shows every other one in a row across the river. The rest still count, and a tap reads them.
 - The keys move two cells at a time, which is enough for the channel. A mouse can steer five yards finer.
 - There's no list of saved rivers. The way back to one is its number.
 - A course on a river with no move yet is kept however many there are. Each takes about 3.5 KB of the browser's 5 MB.

@@ -1,9 +1,16 @@
 // What the chart says of the course. Nothing here stops her from casting off.
+import browser
 import ./game
 import ./rules/check { Check, Verdict }
 import ./rules/steamer { Load }
 import ./strip { Strip }
 import ./words
+
+// In a low window, the map may have been scrolled away to reach the button.
+fn show_least() {
+  game.show_least()
+  document.element("canvas#traffic").scroll_into_view(block: :nearest)
+}
 
 pub view Advice(check: Check) {
   live marked = Load.all.filter(load => check.has_shoal(load))
@@ -26,7 +33,7 @@ pub view Advice(check: Check) {
             "No least depth is charted."
           }
         </p>
-        <button class="small" disabled={game.least is none} on.click={game.show_least()}>
+        <button class="small" disabled={game.least is none} on.click={show_least()}>
           "Show me"
         </button>
       </div>

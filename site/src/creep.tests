@@ -95,3 +95,11 @@ test "the review carries the soundings as far as the trip that's shown" {
   tab.type("Slide to watch the bars creep", "3")
   expect reading_at(tab, (70, 98)) == "11 ft, sounded on trip 1, carried 60 yards."
 }
+
+test "the switch still works when nothing more can be saved" {
+  set_time_limit(120s)
+  tab = open_after(four_rows() + [voyage_a(:full)])
+  tab.set_storage_full(true)
+  tab.click(creep_switch)
+  expect reading_at(tab, (64, 95)) == "11 ft, sounded on trip 1, carried 30 yards."
+}

@@ -62,6 +62,7 @@ pub live true_depths = @pilot.true_depths(career.season)
 
 // The chart doesn't depend on the stroke, so a drag only looks up guesses that are made already.
 live chart = @pilot.chart(career.season, @allows_for_creep)
+
 pub live check: Check? = match @pilot.course_to_check(career.season, @stroke) {
   some(course) => Check(course, @chart, career.season.banks)
   none => none

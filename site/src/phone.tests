@@ -86,3 +86,15 @@ test "no two figures of a row touch, and each is large enough to read" {
   (x, _) = pixel_of(tab, (column, first_row + 35))
   expect 11.all_below(i => tab.color_at(css("#figures"), x, y + F64(i - 5)).a == 255)
 }
+
+test "Show me brings the map back into view on a phone that's held sideways" {
+  set_time_limit(120s)
+  tab = open_phone()
+  tap_out_course_a(tab)
+  tab.resize(740, 360)
+  tab.focus("Show me")
+  expect tab.bounding_box(css(".map")).y < -100.0
+  tab.press("enter")
+  wait(1s)
+  expect tab.bounding_box(css(".map")).y > -1.0
+}

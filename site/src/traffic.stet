@@ -37,18 +37,8 @@ pub fn paint(pen: Pen, times: Times, figure_scale: F64) {
   if game.shows_least and game.least is some(least) { effects.paint_sight(pen, least.place) }
 }
 
-// These go over the figures, which would make them hard to read. Nothing else does.
+// Only these go over the figures, since they soon move on.
 pub fn paint_signs(pen: Pen) {
-  if game.phase == :plotting and game.stroke is none and game.course.yards == 0 {
-    sign(pen, "Drag from here", center_of(berth) + Point { x: 10.0, y: 9.0 })
-  }
-
-  if game.phase == :stopped and game.voyage is some(voyage) {
-    news = if voyage.outcome == :arrived { "{voyage.load.bales} bales landed" } else { "Aground!" }
-    bow = voyage.course.cells[voyage.steps_made()]
-    sign(pen, news, center_of(bow) + Point { x: 9.0, y: -10.0 })
-  }
-
   if game.phase == :rowing
       and game.called_sounding is some(cast)
       and career.season.rowed.last() is some(track) {
@@ -90,6 +80,7 @@ fn paint_plotting(pen: Pen, seconds: F64) {
   if game.stroke is not none or game.can_cast_off { return }
   end = center_of(game.course.end())
   effects.paint_ring(pen, end, (seconds / 1.4 + 0.5).floor_mod(1.0))
+  if game.course.yards == 0 { sign(pen, "Drag from here", end + Point { x: 10.0, y: 9.0 }) }
 }
 
 fn paint_voyage(pen: Pen, voyage: Voyage, times: Times) {
@@ -105,6 +96,14 @@ fn paint_voyage(pen: Pen, voyage: Voyage, times: Times) {
   }
 
   paint_steamer(pen, voyage.course, F64(voyage.steps_made()), voyage.bales_landed(), times.seconds)
+  if game.phase == :stopped {
+    news = if voyage.outcome == :arrived { "{voyage.load.bales} bales landed" } else { "Aground!" }
+    sign(
+      pen,
+      news,
+      center_of(voyage.course.cells[voyage.steps_made()]) + Point { x: 9.0, y: -10.0 },
+    )
+  }
 }
 
 fn paint_steamer(pen: Pen, course: Track, progress: F64, bales: Int, seconds: F64) {

@@ -196,7 +196,9 @@ pub fn Pilot.called_sounding(self, season: Season) -> Sounding? {
 // The guesses that a course is checked by, even while the true bed is on show.
 pub fn Pilot.chart(self, season: Season, allows_for_creep: Bool) -> Survey {
   spec shown = @charted_soundings(season, allows_for_creep)
-  claim every cell: Cell { result.at(cell) == charted(shown, season.banks, cell, @trip(season)) }
+  claim every cell: Cell {
+    result.at(cell) == charted(shown, season.banks, cell, @trip(season))
+  }
 
   Survey.from_soundings(@charted_soundings(season, allows_for_creep), season.banks, @trip(season))
 }
