@@ -3,7 +3,7 @@
 A game for the browser. Brown water hides a river's sandbars, and you have six trips to get cotton past them in a paddle steamer.
 
 1. **Sound.** Drag on the water to send out the rowboat. Each trip gives you 900 yards of line and four launches. The chart fills in around what it measures.
-2. **Steer.** Draw a course to the buoys, choose a load, and cast off. More bales need more water, and if she grounds they're all lost.
+2. **Steer.** Draw a course to the buoys, see what the check says of it, choose a load, and cast off. More bales need more water, and if she grounds they're all lost.
 3. **Go again.** The bars creep downstream, and your old soundings fade. After the last trip, the river shows its true bed under each course that you steered.
 
 It works with a mouse, a finger or the keyboard, and `?` opens the guide. There are 9,999 rivers, and `?river=2870` in the address opens one. The address always names the river that's being played. If it comes with a `?river=` that names no river, a notice says so, and names the one that was opened.
@@ -41,6 +41,8 @@ While you steer, the page checks the course so far against the chart as it's sho
 - **clear** if every cell counts, and none is too shallow;
 - **unsure** otherwise.
 
+A sounding gives a fair guess for only two trips after its own, whether or not it's carried. So water that's known only from older ones is unsure, however shallow its figures.
+
 The check gives the yards of each kind and the least counted depth, and marks each load that would have a shoal step. "Show me" rings the end of the first step with the least depth, until that depth, its place or the trip changes. A strip draws each step's least counted depth against the load's draft. On the strip and on the ribbon, shoal stretches are barred and unsure ones are dotted.
 
 **Clear is no promise.** The check knows only what the chart knows, and a guess can be wrong. It's only advice, so casting off is never refused or questioned for it.
@@ -51,7 +53,7 @@ It stays on show through her voyage. In the review it covers the shown trip's co
 
 - Only her round forward part grounds her, so her stern can be seen to swing across a bar as she sails on.
 - "One passable channel" means at least one. A light load often finds other ways.
-- A grounding is no measurement, and changes no guess. Its cross has no trip stamp, and never fades.
+- A grounding is no measurement, and changes no guess. Its cross has no trip stamp, never fades, and isn't carried.
 - The bars creep 30 yards a trip, and the channel's bends may move unevenly. The beds that rivers are given don't change, since saved seasons are replayed on them.
 - Figures are written over the course and the boats, and only the leadsman's call and the keys' pencil pass over one. Of two that would touch, the newer is written. A small map has larger figures, so a phone shows every other one in a row across the river. The rest still count, and a tap reads them.
 - The keys move two cells at a time, which is enough for the channel. A mouse can steer five yards finer.
@@ -66,10 +68,30 @@ The proofs stop where the canvas and the browser's events begin. They're about c
 - Proved: a season starts with no soundings. Each one is the true depth at its place, in that river's bed on the trip that it's stamped with. Rowing adds one at every fifth cell of the rowboat's path and no others, and sailing adds none. No move changes a bed, an old sounding or a past voyage.
 - Proved: the rowboat goes just when the season isn't over, its path is on the water, and there's the line and any launch that it needs. That never ends a trip.
 - Proved: every cell of water on the chart has the weighted mean of the soundings that bear on it. There's no guess without a sounding within 90 yards, and there's always one that near a fresh sounding. A guess lies between the least and the greatest of its soundings, and is trusted as far as the best of them. A sounding's trust never grows with distance, and falls with each trip until it's gone.
-- Proved: the chart is made from no soundings but the season's, up to the trip that's shown, and from all of those once the rowboat has stopped.
+- Proved: the chart is made from no soundings but the season's, up to the trip that's shown, and from all of those once the rowboat has stopped. With the switch off they're where they were taken. With it on, each is carried or left out by the rules above, with its depth and its stamp.
 - Proved: the sounding that's chosen for the leadsman to call is one of this trip's.
-- Checked by the compiler: nothing but the season makes a sounding.
+- Checked by the compiler: nothing but the season makes a sounding, and nothing but the pilot carries a copy of one.
 - Only tested: that the map's colors, figures, stamps and words match that chart, and are repainted when it changes.
+
+**The switch changes no recorded sounding, no course and no voyage's outcome.**
+- Proved: no sounding that the season holds has been carried, and each voyage is decided by the true bed alone.
+- Checked by the compiler: the rules that are told of the switch can only read the season and the course.
+- Only tested: that pressing it, at each step of a trip, leaves the saved moves, course and load as they were, and that it's remembered.
+
+**The check knows only what the chart knows.**
+- Proved: the guesses that the pilot gives the check are the chart's, even while the true bed is on show. The course is the one that's being drawn, or else the shown voyage's.
+- Proved: the strip is given no true depths unless the true bed is on show. Then each is the least under her hull at that step.
+- Only tested: that the page passes just those to the check and the strip, and keeps them up to date.
+
+**No step is called clear unless the chart has a good or fair guess of enough water under her whole hull.**
+- Proved: a step is clear just when that's so, and shoal just when a counted depth is less than the load needs. The check has every step of the course, and its three lengths add up to the course's.
+- Proved: the least depth is the least that's counted, and its place is the end of the first step that has it. A load has a shoal just when it needs more than that.
+- Only tested, against a plain model: that each step's yards go to the right one of the three lengths, and that the stretches follow the steps.
+- Only tested: the words, the marks, the strip and the ribbon, and that she casts off with no question.
+
+**Every written figure can be read.**
+- Proved: no two figures that are chosen to be written lie within a figure's room of each other.
+- Only tested, on a few: that a figure keeps to that room, stands out, and lies over the course. The phone's layout is tested at 390 by 800.
 
 **The true bed stays hidden until the end.**
 - Proved: the page is given a true bed only in the review of a finished season, and it's the bed of the trip that's shown. No step of a trip opens the review, apart from beginning the next one.
@@ -118,8 +140,8 @@ The controls are only tested too. No test hears the sounds.
 
 ## The code
 
-In site/src, rules/ has the rules and their claims, with no vars or views, and paint/ draws on the canvases. career.stet keeps and saves the season, and saves the trip's plan. game.stet runs the steps of a trip, whose state is in rules/pilot.stet. pencil.stet and strokes.stet turn gestures into tracks, by rules/drawing.stet. Most of the rest are views.
+In site/src, rules/ has the rules and their claims, with no vars or views, and paint/ draws on the canvases. career.stet keeps and saves the season, and saves the trip's plan. game.stet runs the steps of a trip, whose state is in rules/pilot.stet. rules/check.stet checks the course, and advice.stet and strip.stet show what it finds. pencil.stet and strokes.stet turn gestures into tracks, by rules/drawing.stet. Most of the rest are views.
 
 The logbook holds only the player's moves, which are replayed through the rules. So a change to how rivers are made also changes the seasons that people have saved, and a test in rules/logbook.tests pins three beds to catch that.
 
-The page uses Stet's look, icons, data table, undo, tabs, dialog, toasts, tooltips and shortcuts. It leaves out extra/zoomable, which pans on a drag, since here a drag draws.
+The page uses Stet's look, icons, data table, undo, tabs, dialog, toasts, tooltips and shortcuts. It leaves out extra/zoomable, which pans on a drag, since here a drag draws. The strip is plain SVG, as there's no part for charts.

@@ -12,8 +12,10 @@ pub table Verdict | label: Str {
   clear           | "Clear"
 }
 
+type StepYards = Int where 5 <= it <= 7
+
 // What's under her hull where one step of the course ends. `least` is none if no cell counts.
-pub data Step { end: Cell, yards: Int, least: Depth?, is_all_counted: Bool }
+pub data Step { end: Cell, yards: StepYards, least: Depth?, is_all_counted: Bool }
 
 pub fn Step.verdict(self, load: Load) -> Verdict {
   if @least is some(depth) and depth < load.draft { return :shoal }

@@ -205,6 +205,10 @@ pub fn Pilot.chart(self, season: Season, allows_for_creep: Bool) -> Survey {
 
 // This is none until the player steers. `stroke` is the course as it's being drawn.
 pub fn Pilot.course_to_check(self, season: Season, take stroke: Track?) -> Track? {
+  claim if @phase == :plotting { result == (old stroke else @course) }
+  claim if @phase is :steaming | :stopped { result == season.voyages.last()?.course }
+  claim if @phase == :reviewing { result == season.voyages.get(@reviewed_trip - 1)?.course }
+
   if @phase == :plotting { stroke else @course } else { @voyage(season)?.course }
 }
 

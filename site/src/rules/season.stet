@@ -48,6 +48,8 @@ pub type Season {
     sounding.trip <= @voyages.size + 1
       and sounding.depth == @rivers[sounding.trip - 1].depth_at(sounding.cell)
   }
+  // None has been carried from where it was taken.
+  claim every sounding in @soundings { sounding.columns_carried == 0 }
   // Each voyage was decided by the true depths of its own trip.
   claim every i, voyage in @voyages {
     is_whole_course(voyage.course) and voyage.outcome == run(@rivers[i], voyage.course, voyage.load)
@@ -143,6 +145,7 @@ fn sound_along(river: River, track: Track, trip: TripNumber) -> List<Sounding> {
     track.cells.has(sounding.cell)
       and sounding.depth == river.depth_at(sounding.cell)
       and sounding.trip == trip
+      and sounding.columns_carried == 0
   }
 
   claim every step, cell in track.cells {
