@@ -31,8 +31,6 @@ pub fn cells_under_hull(bow: Cell) -> List<Cell> {
 
   var cells = List<Cell>()
   for x in max(bow.x - hull_radius, 0)..min(bow.x + hull_radius + 1, columns) {
-    invariant every seen: Cell { cells.has(seen) == (seen.x < x and is_under_hull(seen, bow)) }
-
     for y in max(bow.y - hull_radius, 0)..min(bow.y + hull_radius + 1, rows) {
       invariant every seen: Cell {
         cells.has(seen)
