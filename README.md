@@ -49,6 +49,16 @@ The check gives the yards of each kind and the least counted depth, and marks ea
 
 It stays on show through her voyage. In the review it covers the shown trip's course and load, by that trip's chart. While the true bed is on show, the strip adds the true depths under her hull, and gives their least. Those run the whole course, even past a grounding.
 
+## The log
+
+Each voyage that has ended has a line, with its outcome and the bales that were loaded and landed. Two more columns say how close it was:
+- **Least water** is the least true depth under her hull along the whole course, on that trip's bed, even past a grounding.
+- **Could carry** is the bales of the heaviest load that would have arrived by that course on that trip, or 0 if none would. Exactly as much water as a load needs is enough.
+
+A sentence under the log adds up the second: "These courses could have landed 410 bales."
+
+Both columns come from the true bed, which stays hidden until the end. So until the review every line has dashes there, and the sentence is left out. In the review every line has its figures, whichever trip is shown and however the two switches are set. They aren't saved, so a season that was saved before the log had them gets them too.
+
 ## Smaller rules and limits
 
 - Only her round forward part grounds her, so her stern can be seen to swing across a bar as she sails on.
@@ -56,6 +66,7 @@ It stays on show through her voyage. In the review it covers the shown trip's co
 - A grounding is no measurement, and changes no guess. Its cross has no trip stamp, never fades, and isn't carried.
 - The bars creep 30 yards a trip, and the channel's bends may move unevenly. The beds that rivers are given don't change, since saved seasons are replayed on them.
 - Figures are written over the course and the boats, and only the leadsman's call and the keys' pencil pass over one. Of two that would touch, the newer is written. A small map has larger figures, so a phone shows every other one in a row across the river. The rest still count, and a tap reads them.
+- A voyage's sign, "Aground!" or the bales landed, moves aside for the figures, the crosses and the steamer. If there's no clear place near her, it goes where it covers least, and the figures there aren't written until it's gone.
 - The keys move two cells at a time, which is enough for the channel. A mouse can steer five yards finer.
 - There's no list of saved rivers. The way back to one is its number.
 - A course on a river with no move yet is kept however many there are. Each takes about 3.5 KB of the browser's 5 MB.
