@@ -112,6 +112,27 @@ pub fn run(river: River, course: Track, load: Load) -> Outcome {
   :arrived
 }
 
+// The least depth under her hull anywhere on a course, whether or not she'd get that far.
+pub fn least_water(river: River, course: Track) -> Depth {
+  claim every bow in course.cells { result <= least_under_hull(river, bow) }
+  claim any bow in course.cells { result == least_under_hull(river, bow) }
+
+  // A load arrives just when it needs no more than this.
+  claim every load: Load {
+    (run(river, course, load) == :arrived) == (load.draft <= result)
+  }
+
+  course.cells.map(bow => least_under_hull(river, bow)).min() else panic("a track has a cell")
+}
+
+// The bales of the heaviest load that floats in this much water, or 0 if none does.
+pub fn most_bales(water: Depth) -> Int {
+  claim result == 0 or any load: Load { load.bales == result }
+  claim every load: Load { (load.draft <= water) == (load.bales <= result) }
+
+  Load.all.filter(load => load.draft <= water).map(load => load.bales).max() else 0
+}
+
 pub spec fn is_mid_channel(river: River, bow: Cell) -> Bool {
   (bow.y - river.channel.row_at(bow.x)).abs() <= 2
 }

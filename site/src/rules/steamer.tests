@@ -41,3 +41,32 @@ test "steering blind down the middle is a gamble when light, and hopeless when f
   expect 25 <= arrivals[Int(Load.light)] <= 75
   expect arrivals[Int(Load.full)] <= 2
 }
+
+test "exactly as much water as a load needs is enough" {
+  expect [0, 29, 30, 49, 50, 69, 70, 89, 90, 180].map(water => most_bales(water))
+    == [0, 0, 40, 40, 80, 80, 130, 130, 200, 200]
+}
+
+type RowsAstray = Int where -12 <= it <= 12
+
+test "a course's least water tells which loads get through" (
+  number: RiverNumber,
+  trip: TripNumber,
+  astray: RowsAstray,
+) {
+  river = River(number, trip)
+  var course = Track(berth)
+  for x in berth.x + 14..=port_column by 12 {
+    course.extend_toward(Cell { x, y: river.channel.row_at(x) + astray }, river.banks, 9999)
+  }
+
+  arrivals = Load.all.filter(load => run(river, course, load) == :arrived)
+  expect most_bales(least_water(river, course)) == (arrivals.last()?.bales else 0)
+}
+
+test "a course that brushes the shore has no water, though she'd ground before that" {
+  river = River(1, 1)
+  var course = Track(berth)
+  course.extend_toward(Cell { x: berth.x, y: 0 }, river.banks, 1000)
+  expect least_water(river, course) == 0
+}
