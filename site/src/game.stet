@@ -7,7 +7,7 @@ import ./career
 import ./rules/check { Check }
 import ./rules/drawing { longest_course_yards }
 import ./rules/grid { Cell, Depth, berth }
-import ./rules/pilot { Pilot }
+import ./rules/pilot { Pilot, hindsight }
 import ./rules/sand { TripNumber }
 import ./rules/season { steps_between_soundings }
 import ./rules/steamer { Load, is_whole_course }
@@ -43,6 +43,7 @@ pub live load: Load = @voyage?.load else @pilot.chosen_load
 
 pub live logged = @pilot.logged(career.season)
 pub live tally = @logged.sum(voyage => voyage.bales_landed())
+pub live hindsights = hindsight(@phase, career.season)
 
 // The player has made something on this river, and hasn't yet seen how the season ends.
 pub live is_midway = @phase != :reviewing

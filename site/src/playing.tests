@@ -105,10 +105,12 @@ pub fn four_rows() -> List<Move> {
   row_starts.map(((x, y)) => Move.row(List.filled_by(46, i => Cell { x, y: y + i })))
 }
 
-pub fn voyage_a(load: Load) -> Move {
+pub fn voyage_a(load: Load) -> Move { voyage_by(course_a, load) }
+
+pub fn voyage_by(taps: [Place], load: Load) -> Move {
   banks = Banks(2870)
   var course = Track(berth)
-  for (x, y) in course_a {
+  for (x, y) in taps {
     course = drawing.begin_leg(course, Cell { x, y }, banks) else panic("it isn't finished")
   }
 

@@ -53,9 +53,10 @@ test "the sixth trip ends the season, with its log and a rank" {
   expect color(tab, "wash", (20, 75)).a == 255
   expect tab.is_visible("Licensed pilot") and tab.is_visible("530 bales. Your best is 530.")
   expect tab.texts(css(".log tbody tr")) == [
-    "1 In port 40 40", "2 In port 130 130", "3 Aground 200 0", "4 In port 200 200",
-    "5 In port 80 80", "6 In port 80 80",
+    "1 In port 40 40 11.9 ft 200", "2 In port 130 130 11.9 ft 200", "3 Aground 200 0 1.4 ft 0",
+    "4 In port 200 200 11.9 ft 200", "5 In port 80 80 12.2 ft 200", "6 In port 80 80 11.9 ft 200",
   ]
+  expect tab.is_visible("These courses could have landed 1,000 bales.")
 }
 
 test "the true bed stays hidden until the last voyage has been seen" {

@@ -5,7 +5,7 @@ import ./grid { Cell, Depth }
 import ./river { River }
 import ./sand { TripNumber, trips_a_season }
 import ./season { Season, Voyage }
-import ./steamer { Load, is_whole_course, least_under_hull }
+import ./steamer { Load, is_whole_course, least_under_hull, least_water, most_bales, run }
 import ./survey { Survey, charted }
 import ./track { Track }
 
@@ -235,6 +235,39 @@ pub fn Pilot.true_depths(self, season: Season) -> List<Depth> {
   river = @true_bed(season) else return []
   voyage = @voyage(season) else panic("the season is over")
   voyage.course.cells[1..].map(bow => least_under_hull(river, bow))
+}
+
+// How close a voyage was. It could have carried so many bales.
+pub data Hindsight { least_water: Depth, could_carry: Int }
+
+// Each voyage's, in order. They tell of the true bed, so there are none until the review. This asks
+// only for the phase, so that it isn't worked out again at each slide from trip to trip.
+pub fn hindsight(phase: Phase, season: Season) -> List<Hindsight> {
+  spec is_told = phase == :reviewing and season.voyages.size == trips_a_season
+  claim result.size == if is_told { season.voyages.size } else { 0 }
+
+  // Each is of its own voyage's course, on its own trip's bed. That load would have arrived, and no
+  // heavier one would.
+  claim every i, line in result {
+    season.revealed_river(i + 1) is some(river)
+      and line.least_water == least_water(river, season.voyages[i].course)
+      and (line.could_carry == 0 or any load: Load { load.bales == line.could_carry })
+      and every load: Load {
+        (run(river, season.voyages[i].course, load) == :arrived) == (load.bales <= line.could_carry)
+      }
+  }
+
+  // No line of the log is at odds with what happened.
+  claim every i, line in result {
+    (season.voyages[i].outcome == :arrived) == (season.voyages[i].load.bales <= line.could_carry)
+  }
+
+  if phase != :reviewing or not season.is_over() { return [] }
+  List.filled_by(trips_a_season, i => {
+    river = season.revealed_river(i + 1) else panic("the season is over")
+    water = least_water(river, season.voyages[i].course)
+    Hindsight { least_water: water, could_carry: most_bales(water) }
+  })
 }
 
 // What the map is painted from.
