@@ -2,6 +2,7 @@
 import ./career
 import ./game
 import ./paint/effects
+import ./paint/news { News }
 import ./paint/pen { Pen, Point, center_of, sign }
 import ./paint/route
 import ./paint/rowboat
@@ -37,8 +38,10 @@ pub fn paint(pen: Pen, times: Times, figure_scale: F64) {
   if game.shows_least and game.least is some(least) { effects.paint_sight(pen, least.place) }
 }
 
-// Only these go over the figures, since they soon move on.
-pub fn paint_signs(pen: Pen) {
+// A voyage's sign has room kept for it. Only the others go over the figures, since they soon move on.
+pub fn paint_signs(pen: Pen, voyage_news: News?) {
+  if voyage_news is some(shown) { shown.paint(pen) }
+
   if game.phase == :rowing
       and game.called_sounding is some(cast)
       and career.season.rowed.last() is some(track) {
@@ -96,14 +99,6 @@ fn paint_voyage(pen: Pen, voyage: Voyage, times: Times) {
   }
 
   paint_steamer(pen, voyage.course, F64(voyage.steps_made()), voyage.bales_landed(), times.seconds)
-  if game.phase == :stopped {
-    news = if voyage.outcome == :arrived { "{voyage.load.bales} bales landed" } else { "Aground!" }
-    sign(
-      pen,
-      news,
-      center_of(voyage.course.cells[voyage.steps_made()]) + Point { x: 9.0, y: -10.0 },
-    )
-  }
 }
 
 fn paint_steamer(pen: Pen, course: Track, progress: F64, bales: Int, seconds: F64) {

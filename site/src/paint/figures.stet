@@ -30,23 +30,38 @@ pub fn Lettering.new(width: Int, height: Int) -> Lettering {
   Lettering { scale, along, across }
 }
 
+// A part of the map that's so many columns along and so many rows across.
+pub data Room { center: Cell, along: Int, across: Int }
+
+pub fn Room.overlaps(self, other: Room) -> Bool {
+  2 * (@center.x - other.center.x).abs() < @along + other.along
+    and 2 * (@center.y - other.center.y).abs() < @across + other.across
+}
+
 // A figure is moved in from either end of the map, as far as it must be to show whole.
-fn Lettering.place(self, sounding: Sounding) -> Cell {
-  Cell { ..sounding.cell, x: sounding.cell.x.clamp(@along / 2, columns - 1 - @along / 2) }
+pub fn Lettering.room_at(self, cell: Cell) -> Room {
+  center = Cell { ..cell, x: cell.x.clamp(@along / 2, columns - 1 - @along / 2) }
+  Room { center, along: @along, across: @across }
 }
 
 fn Lettering.are_apart(self, a: Sounding, b: Sounding) -> Bool {
-  (@place(a).x - @place(b).x).abs() >= @along or (a.cell.y - b.cell.y).abs() >= @across
+  not @room_at(a.cell).overlaps(@room_at(b.cell))
 }
 
-// Where figures would touch, the newest is the one that's written.
-pub fn legible(soundings: [Sounding], lettering: Lettering) -> List<Sounding> {
+// Where figures would touch, the newest is the one that's written. None is written in the room of a
+// voyage's sign.
+pub fn legible(soundings: [Sounding], lettering: Lettering, sign: Room? = none) -> List<Sounding> {
   claim every later in 0..result.size {
     every earlier in 0..later { lettering.are_apart(result[earlier], result[later]) }
   }
 
+  claim if sign is some(room) {
+    every figure in result { not lettering.room_at(figure.cell).overlaps(room) }
+  }
+
   var kept = List<Sounding>()
   for sounding in reverse soundings {
+    if sign is some(room) and lettering.room_at(sounding.cell).overlaps(room) { continue }
     if kept.all(other => lettering.are_apart(other, sounding)) { kept.push(sounding) }
   }
 
@@ -56,7 +71,7 @@ pub fn legible(soundings: [Sounding], lettering: Lettering) -> List<Sounding> {
 pub fn paint(pen: Pen, written: [Sounding], lettering: Lettering, trip: TripNumber) {
   scale = lettering.scale / enlargement(pen)
   for sounding in written {
-    upright(pen, center_of(lettering.place(sounding)), () => {
+    upright(pen, center_of(lettering.room_at(sounding.cell).center), () => {
       pen.scale(scale, scale)
       paint_figure(pen, sounding, sounding.trip == trip)
     })

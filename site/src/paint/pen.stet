@@ -57,8 +57,10 @@ pub fn placed(pen: Pen, at: Point, angle: F64, draw: fn()) {
 fn is_turned(pen: Pen) -> Bool { pen.canvas.height > pen.canvas.width }
 
 // A turned map is on a small screen, where lettering has to take more of it.
+pub const turned_enlargement = 1.55
+
 pub fn enlargement(pen: Pen) -> F64 {
-  if is_turned(pen) { 1.55 } else { 1.0 }
+  if is_turned(pen) { turned_enlargement } else { 1.0 }
 }
 
 // Draws lettering the right way up, however the map is turned.
@@ -120,22 +122,34 @@ pub fn write(
   pen.restore()
 }
 
-// A slip of paper with a few words on it, moved as far as it must be to stay on the map.
-pub fn sign(pen: Pen, text: Str, near: Point) {
+pub const slip_height = 5.4
+pub const slip_margins = 3.5
+
+fn slip_width(pen: Pen, text: Str) -> F64 {
   pen.font = "italic bold 34px {serif}"
-  width = pen.measure_text(text).width / 10.0 + 3.5
-  (long, short) = (enlargement(pen) * width / 2.0 + 1.0, 6.0)
+  pen.measure_text(text).width / 10.0 + slip_margins
+}
+
+// A slip of paper with a few words on it.
+pub fn slip(pen: Pen, text: Str, at: Point, widest: F64 = F64(columns)) {
+  width = min(slip_width(pen, text), widest)
+  upright(pen, at, () => {
+    pen.begin_path()
+    pen.round_rect(-width / 2.0, -slip_height / 2.0, width, slip_height, 1.0)
+    fill(pen, paper)
+    stroke(pen, ink, 0.25)
+    write(pen, text, 0.0, 0.2, 3.4, ink, style: "italic bold", widest: widest - slip_margins)
+  })
+}
+
+// A slip that's moved as far as it must be to stay on the map.
+pub fn sign(pen: Pen, text: Str, near: Point) {
+  (long, short) = (enlargement(pen) * slip_width(pen, text) / 2.0 + 1.0, 6.0)
   (margin_x, margin_y) = if is_turned(pen) { (short, long) } else { (long, short) }
   at = Point {
     x: near.x.clamp(margin_x, F64(columns) - margin_x),
     y: near.y.clamp(margin_y, F64(rows) - margin_y),
   }
 
-  upright(pen, at, () => {
-    pen.begin_path()
-    pen.round_rect(-width / 2.0, -2.7, width, 5.4, 1.0)
-    fill(pen, paper)
-    stroke(pen, ink, 0.25)
-    write(pen, text, 0.0, 0.2, 3.4, ink, style: "italic bold")
-  })
+  slip(pen, text, at)
 }

@@ -1,0 +1,65 @@
+// The sign that says how a voyage ended, and where on the map it goes.
+import ../rules/grid { Cell, columns, rows }
+import ../rules/season { Voyage }
+import ../rules/steamer { hull_radius }
+import ./figures { Lettering, Room }
+import ./pen { Pen, center_of, slip, slip_height, slip_margins, turned_enlargement }
+
+// The sign is held to this many cells a letter, so that it keeps to its room in any typeface.
+const letter_width = 1.8
+
+// Its edge stays within this many cells of her bow.
+const reach = 16
+
+// The steamer covers this many steps of her course, and is this many cells wide.
+const steamer_length = 15
+const beam = 2 * hull_radius + 1
+
+pub data News { text: Text, room: Room }
+
+// Of the places near her bow that cover the fewest marks, it takes the nearest to its usual one.
+// The marks are the figures and the crosses, and the steamer herself.
+pub fn News.new(voyage: Voyage, marks: [Cell], lettering: Lettering, is_turned: Bool) -> News {
+  text = if voyage.outcome == :arrived { "{voyage.load.bales} bales landed" } else { "Aground!" }
+  steps = voyage.steps_made()
+  bow = voyage.course.cells[steps]
+  under_her = voyage.course.cells[max(steps - steamer_length, 0)..=steps]
+  taken = marks.map(cell => lettering.room_at(cell))
+    + under_her.map(center => Room { center, along: beam, across: beam })
+  (along, across) = size_of(text, is_turned)
+  usual = room_near(bow.x + 9, bow.y - 10, along, across)
+
+  var rooms: List<Room> = [usual]
+  (most_x, most_y) = (reach + along / 2, reach + across / 2)
+  for x in bow.x - most_x..=bow.x + most_x by 2 {
+    for y in bow.y - most_y..=bow.y + most_y by 2 { rooms.push(room_near(x, y, along, across)) }
+  }
+
+  best = rooms.min_by(room => {
+    (taken.count(mark => mark.overlaps(room)), room.center.squared_distance(usual.center))
+  })
+
+  News { text, room: best else panic("there's the usual one") }
+}
+
+fn widest(text: Str) -> F64 { letter_width * F64(text.size) + slip_margins }
+
+// The columns and rows that it needs, with a cell to spare on each side.
+fn size_of(text: Str, is_turned: Bool) -> (Int, Int) {
+  scale = if is_turned { turned_enlargement } else { 1.0 }
+  wide = (scale * widest(text)).ceil().to_int_clamped(0) + 2
+  tall = (scale * slip_height).ceil().to_int_clamped(0) + 2
+  if is_turned { (tall, wide) } else { (wide, tall) }
+}
+
+// It's moved in from the map's edges, as far as it must be to show whole.
+fn room_near(x: Int, y: Int, along: Int, across: Int) -> Room {
+  center = Cell {
+    x: x.clamp(along / 2, columns - 1 - along / 2),
+    y: y.clamp(across / 2, rows - 1 - across / 2),
+  }
+
+  Room { center, along, across }
+}
+
+pub fn News.paint(self, pen: Pen) { slip(pen, @text, center_of(@room.center), widest(@text)) }
