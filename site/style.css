@@ -142,9 +142,9 @@ figcaption p { margin: 0 }
 
 .log { --row-background: var(--paper); padding: 0 0.4rem; border: 1px solid var(--rule); border-radius: var(--radius); background: var(--paper) }
 .log .trips { margin: 0; padding: 0 }
-.log :is(th, td) { height: auto; padding: 0.2rem 0.15rem; font-size: 0.95rem }
-.log :is(th, td):first-child { text-align: center }
-.log th { padding-block: 0.35rem; font-size: 0.8rem; line-height: 1.1; vertical-align: bottom; white-space: normal }
+.log :is(th, td) { height: auto; padding: 0.2rem 0.15rem; font-size: 0.9rem }
+.log :is(th, td):first-child { width: 12%; text-align: center }
+.log th { width: 17%; padding-block: 0.35rem; font-size: 0.8rem; line-height: 1.1; vertical-align: bottom; white-space: normal }
 .log > p { padding: 0.4rem 0.15rem; font-size: 0.95rem }
 
 .toolbar { display: flex }
