@@ -62,6 +62,7 @@ test "the link names this river, and the guide opens and closes" {
   tab.press("?")
   expect tab.has_text(css(".help"), "creep 30 yards downstream")
   expect ["Allow for the creep", "Clear is no promise"].all(it => tab.has_text(css(".help"), it))
+  expect ["Least water", "Could carry", "dashes"].all(it => tab.has_text(css(".help"), it))
   tab.press("escape")
   expect tab.count(css(".help")) == 0
 }

@@ -45,6 +45,22 @@ pub view Help(children: view(), on.close) {
       <b>"Clear is no promise:"</b>
       " the check knows only what the chart knows. You can cast off whatever it says."
     </p>
+    <h3>"The log"</h3>
+    <p>
+      "Two columns say how close each voyage was. They show dashes until the season is over and you "
+      "see what the river hid."
+    </p>
+    <ul>
+      <li>
+        <b>"Least water"</b>
+        " is the least true depth under her hull along the whole course, even past a grounding."
+      </li>
+      <li>
+        <b>"Could carry"</b>
+        " is the most bales that would have arrived by that course on that trip, or 0 if no load "
+        "would. Exactly as much water as a load needs is enough. The sentence under the log adds up this column."
+      </li>
+    </ul>
     <h3>"What old pilots know"</h3>
     <ul>
       <li>

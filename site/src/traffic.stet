@@ -38,7 +38,8 @@ pub fn paint(pen: Pen, times: Times, figure_scale: F64) {
   if game.shows_least and game.least is some(least) { effects.paint_sight(pen, least.place) }
 }
 
-// A voyage's sign has room kept for it. Only the others go over the figures, since they soon move on.
+// A voyage's sign has room kept for it. Only the others go over the figures, since they soon move
+// on.
 pub fn paint_signs(pen: Pen, voyage_news: News?) {
   if voyage_news is some(shown) { shown.paint(pen) }
 
