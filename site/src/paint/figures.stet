@@ -1,7 +1,7 @@
 // The soundings, as they're written on the chart: whole feet, with the trip's number beside them.
 import browser
 import ../rules/chart { Sounding }
-import ../rules/grid { Cell, columns, foot }
+import ../rules/grid { Cell, columns, foot, rows }
 import ../rules/sand { TripNumber }
 import ./pen { Pen, box, center_of, enlargement, fill, ink, paper, upright, write }
 
@@ -17,8 +17,11 @@ const stamp_size = 2.2
 // On a small map, figures are enlarged to about this many pixels, and up to twice their size.
 const readable_pixels = 11.0
 
+// A number of columns or rows that fits on the map either way.
+pub type Span = Int where 0 <= it < rows
+
 // How much figures are enlarged, and how many columns and rows each one then needs to itself.
-pub data Lettering { scale: F64, along: Int, across: Int }
+pub data Lettering { scale: F64, along: Span, across: Span }
 
 // This is for a map of so many pixels.
 pub fn Lettering.new(width: Int, height: Int) -> Lettering {
@@ -31,9 +34,20 @@ pub fn Lettering.new(width: Int, height: Int) -> Lettering {
 }
 
 // A part of the map that's so many columns along and so many rows across.
-pub data Room { center: Cell, along: Int, across: Int }
+pub data Room { center: Cell, along: Span, across: Span }
+
+// This point is counted in half cells, since a room's edge may be halfway between two.
+spec fn Room.holds(self, x: Int, y: Int) -> Bool {
+  (x - 2 * @center.x).abs() < @along and (y - 2 * @center.y).abs() < @across
+}
 
 pub fn Room.overlaps(self, other: Room) -> Bool {
+  claim every x: Int {
+    every y: Int {
+      if @holds(x, y) and other.holds(x, y) { result }
+    }
+  }
+
   2 * (@center.x - other.center.x).abs() < @along + other.along
     and 2 * (@center.y - other.center.y).abs() < @across + other.across
 }
@@ -57,6 +71,13 @@ pub fn legible(soundings: [Sounding], lettering: Lettering, sign: Room? = none) 
 
   claim if sign is some(room) {
     every figure in result { not lettering.room_at(figure.cell).overlaps(room) }
+  }
+
+  // None is left out for any other reason.
+  claim every sounding in soundings {
+    result.has(sounding)
+      or (sign is some(room) and lettering.room_at(sounding.cell).overlaps(room))
+      or any figure in result { not lettering.are_apart(figure, sounding) }
   }
 
   var kept = List<Sounding>()

@@ -2,7 +2,7 @@
 import ../rules/grid { Cell, columns, rows }
 import ../rules/season { Voyage }
 import ../rules/steamer { hull_radius }
-import ./figures { Lettering, Room }
+import ./figures { Lettering, Room, Span }
 import ./pen { Pen, center_of, slip, slip_height, slip_margins, turned_enlargement }
 
 // The sign is held to this many cells a letter, so that it keeps to its room in any typeface.
@@ -45,7 +45,7 @@ pub fn News.new(voyage: Voyage, marks: [Cell], lettering: Lettering, is_turned: 
 fn widest(text: Str) -> F64 { letter_width * F64(text.size) + slip_margins }
 
 // The columns and rows that it needs, with a cell to spare on each side.
-fn size_of(text: Str, is_turned: Bool) -> (Int, Int) {
+fn size_of(text: Str, is_turned: Bool) -> (Span, Span) {
   scale = if is_turned { turned_enlargement } else { 1.0 }
   wide = (scale * widest(text)).ceil().to_int_clamped(0) + 2
   tall = (scale * slip_height).ceil().to_int_clamped(0) + 2
@@ -53,7 +53,10 @@ fn size_of(text: Str, is_turned: Bool) -> (Int, Int) {
 }
 
 // It's moved in from the map's edges, as far as it must be to show whole.
-fn room_near(x: Int, y: Int, along: Int, across: Int) -> Room {
+fn room_near(x: Int, y: Int, along: Span, across: Span) -> Room {
+  claim result.along == along and along <= 2 * result.center.x + 1 <= 2 * columns - along
+  claim result.across == across and across <= 2 * result.center.y + 1 <= 2 * rows - across
+
   center = Cell {
     x: x.clamp(along / 2, columns - 1 - along / 2),
     y: y.clamp(across / 2, rows - 1 - across / 2),
