@@ -4,7 +4,7 @@ A game for the browser. Brown water hides a river's sandbars, and you have six t
 
 1. **Sound.** Drag on the water to send out the rowboat. Each trip gives you 900 yards of line and four launches. The chart fills in around what it measures.
 2. **Steer.** Draw a course to the buoys, see what the check says of it, choose a load, and cast off. More bales need more water, and if she grounds they're all lost.
-3. **Go again.** The bars creep downstream, and your old soundings fade. After the last trip, the river shows its true bed under each course that you steered.
+3. **Go again.** The bars creep downstream, and your old soundings fade. After the last trip, the river shows its true bed under each course that you steered, and the log says how close each one was.
 
 It works with a mouse, a finger or the keyboard, and `?` opens the guide. There are 9,999 rivers, and `?river=2870` in the address opens one. The address always names the river that's being played. If it comes with a `?river=` that names no river, a notice says so, and names the one that was opened.
 
@@ -100,12 +100,20 @@ The proofs stop where the canvas and the browser's events begin. They're about c
 - Only tested, against a plain model: that each step's yards go to the right one of the three lengths, and that the stretches follow the steps.
 - Only tested: the words, the marks, the strip and the ribbon, and that she casts off with no question.
 
-**Every written figure can be read.**
-- Proved: no two figures that are chosen to be written lie within a figure's room of each other.
-- Only tested, on a few: that a figure keeps to that room, stands out, and lies over the course. The phone's layout is tested at 390 by 800.
+**"Could carry" agrees with the river.**
+- Proved: in the review of a finished season, each voyage has its two figures, by its own course and its own trip's bed. Its least water is the least under her hull anywhere on that course.
+- Proved: "Could carry" is a load's bales, or 0. A load would have arrived just when it has no more bales than that. So the voyage itself arrived just when it carried no more.
+- Checked by the compiler: working them out can only read the season, so it changes no outcome or move.
+- Only tested: that the log shows each on its own line, the dashes, the sentence and its sum, and that six columns fit at 1280 by 800 and at 390 by 800.
+
+**Every written figure can be read, and so can a voyage's sign.**
+- Proved: no two figures that are chosen to be written lie within a figure's room of each other, and none lies in the room that's kept for the sign. A sounding that's offered for writing is left out only for one of those two reasons.
+- Proved: each place that's tried for the sign is wholly on the map.
+- Only tested, on a few: that a figure and the sign keep to their rooms, that the map keeps the right room for the sign, and which place it takes. So is that a figure stands out, and lies over the course. The phone's layout is tested at 390 by 800.
 
 **The true bed stays hidden until the end.**
 - Proved: the page is given a true bed only in the review of a finished season, and it's the bed of the trip that's shown. No step of a trip opens the review, apart from beginning the next one.
+- Proved: the rule that gives the log its least water and what she could carry gives nothing until the season is finished, and it's told that the review is open. That the page tells it truly is only tested.
 - Only tested: that the page waits for her last voyage to be seen before it takes that step. A reload or a second tab doesn't wait, since the voyage is settled as she casts off.
 - Checked by the compiler, by the limits in package.stet: no view or painter can make sand, a river or a season, play on a copy of the season, or ask it for its bed. Those limits say who may call what, so they trust the modules that they list not to hand a depth on.
 
@@ -151,7 +159,7 @@ The controls are only tested too. No test hears the sounds.
 
 ## The code
 
-In site/src, rules/ has the rules and their claims, with no vars or views, and paint/ draws on the canvases. career.stet keeps and saves the season, and saves the trip's plan. game.stet runs the steps of a trip, whose state is in rules/pilot.stet. rules/check.stet checks the course, and advice.stet and strip.stet show what it finds. pencil.stet and strokes.stet turn gestures into tracks, by rules/drawing.stet. Most of the rest are views.
+In site/src, rules/ has the rules and their claims, with no vars or views, and paint/ draws on the canvases. career.stet keeps and saves the season, and saves the trip's plan. game.stet runs the steps of a trip, whose state is in rules/pilot.stet. rules/check.stet checks the course, and advice.stet and strip.stet show what it finds. log.stet shows the log, and paint/news.stet finds a place for a voyage's sign. pencil.stet and strokes.stet turn gestures into tracks, by rules/drawing.stet. Most of the rest are views.
 
 The logbook holds only the player's moves, which are replayed through the rules. So a change to how rivers are made also changes the seasons that people have saved, and a test in rules/logbook.tests pins three beds to catch that.
 
