@@ -73,61 +73,60 @@ Both columns come from the true bed, which stays hidden until the end. So until 
 
 ## The rules that it keeps
 
-The proofs stop where the canvas and the browser's events begin. They're about calls that return, so that the page never panics is only tested.
+The proofs cover the game's rules, and stop where the page begins. So one gap is shared by every rule below: it's only tested that the page gives the rule the right facts, and shows its latest answer truly. That goes for the map, the check, the strip, the log, the words and the controls. That the page never crashes is only tested too, and no test hears the sounds.
 
 **The chart's guesses use only your soundings, each stamped with its trip.**
 - Proved: a season starts with no soundings. Each one is the true depth at its place, in that river's bed on the trip that it's stamped with. Rowing adds one at every fifth cell of the rowboat's path and no others, and sailing adds none. No move changes a bed, an old sounding or a past voyage.
-- Proved: the rowboat goes just when the season isn't over, its path is on the water, and there's the line and any launch that it needs. That never ends a trip.
-- Proved: every cell of water on the chart has the weighted mean of the soundings that bear on it. There's no guess without a sounding within 90 yards, and there's always one that near a fresh sounding. A guess lies between the least and the greatest of its soundings, and is trusted as far as the best of them. A sounding's trust never grows with distance, and falls with each trip until it's gone.
-- Proved: the chart is made from no soundings but the season's, up to the trip that's shown, and from all of those once the rowboat has stopped. With the switch off they're where they were taken. With it on, each is carried or left out by the rules above, with its depth and its stamp.
+- Proved: the rowboat goes if the season isn't over, its path is on the water, and there's enough line and any launch that it needs. Otherwise it doesn't. Rowing never ends a trip.
+- Proved: each guess is a weighted mean of the soundings near it, so it lies between the least and the greatest of them. Even where a sounding was taken, the guess can differ from it.
+- Proved: water that's 90 yards or more from every sounding has no guess. Water that's nearer than that to one of this trip's always has one.
+- Proved: a guess is trusted as far as its best sounding. A sounding's trust never grows with distance, and falls with each trip until it's gone.
+- Proved: the chart uses only the season's soundings, up to the trip that's shown. Once the rowboat has stopped, it uses all of those. With "Allow for the creep" off, they're where they were taken. With it on, each is carried or left out by the rules above, and keeps its depth and its stamp.
 - Proved: the sounding that's chosen for the leadsman to call is one of this trip's.
-- Checked by the compiler: nothing but the season makes a sounding, and nothing but the pilot carries a copy of one.
-- Only tested: that the map's colors, figures, stamps and words match that chart, and are repainted when it changes.
+- Checked by the compiler: the page can't make up a sounding, or move one. Only the rules can.
 
-**The switch changes no recorded sounding, no course and no voyage's outcome.**
+**"Allow for the creep" changes no recorded sounding, no course and no voyage's outcome.**
 - Proved: no sounding that the season holds has been carried, and each voyage is decided by the true bed alone.
 - Checked by the compiler: the rules that are told of the switch can only read the season and the course.
 - Only tested: that pressing it, at each step of a trip, leaves the saved moves, course and load as they were, and that it's remembered.
 
 **The check knows only what the chart knows.**
-- Proved: the guesses that the pilot gives the check are the chart's, even while the true bed is on show. The course is the one that's being drawn, or else the shown voyage's.
-- Proved: the strip is given no true depths unless the true bed is on show. Then each is the least under her hull at that step.
-- Only tested: that the page passes just those to the check and the strip, and keeps them up to date.
+- Proved: the rules give the check the chart's guesses, even while the true bed is on show. The course that they give it is the one that's being drawn, or else the shown voyage's.
+- Proved: they give the strip no true depths unless the true bed is on show. Then each is the least under her hull at that step.
 
 **No step is called clear unless the chart has a good or fair guess of enough water under her whole hull.**
-- Proved: a step is clear just when that's so, and shoal just when a counted depth is less than the load needs. The check has every step of the course, and its three lengths add up to the course's.
-- Proved: the least depth is the least that's counted, and its place is the end of the first step that has it. A load has a shoal just when it needs more than that.
-- Only tested, against a plain model: that each step's yards go to the right one of the three lengths, and that the stretches follow the steps.
-- Only tested: the words, the marks, the strip and the ribbon, and that she casts off with no question.
+- Proved: a step is clear exactly when the chart has such a guess, and shoal exactly when a counted depth is less than the load needs. The check has every step of the course, and its three lengths add up to the course's.
+- Proved: the least depth is the least that's counted, and its place is the end of the first step that has it. A load has a shoal exactly when it needs more than that.
+- Those are all about the guesses, and not the soundings themselves. So a step can be clear for 5 feet though her hull passes over a fresh sounding of 4.9.
+- Only tested: that each step's yards go to the right one of the three lengths, that the barred and dotted stretches follow the steps, and that she casts off with no question.
 
 **"Could carry" agrees with the river.**
 - Proved: in the review of a finished season, each voyage has its two figures, by its own course and its own trip's bed. Its least water is the least under her hull anywhere on that course.
-- Proved: "Could carry" is a load's bales, or 0. A load would have arrived just when it has no more bales than that. So the voyage itself arrived just when it carried no more.
+- Proved: "Could carry" is a load's bales, or 0. That load and every lighter one would have arrived, and no heavier one would. It agrees with how the voyage really ended.
 - Checked by the compiler: working them out can only read the season, so it changes no outcome or move.
-- Only tested: that the log shows each on its own line, the dashes, the sentence and its sum, and that six columns fit at 1280 by 800 and at 390 by 800.
+- Only tested: the dashes, the sentence's sum, and that six columns fit at 1280 by 800 and at 390 by 800.
 
 **Every written figure can be read, and so can a voyage's sign.**
-- Proved: no two figures that are chosen to be written lie within a figure's room of each other, and none lies in the room that's kept for the sign. A sounding that's offered for writing is left out only for one of those two reasons.
+- Proved: the rule that picks the figures leaves one out only if it's judged too close to another, or to the sign. It never picks two that are judged too close, or one that's too close to the sign.
 - Proved: each place that's tried for the sign is wholly on the map.
-- Only tested, on a few: that a figure and the sign keep to their rooms, that the map keeps the right room for the sign, and which place it takes. So is that a figure stands out, and lies over the course. The phone's layout is tested at 390 by 800.
+- Only tested, on a few cases: that "too close" is judged rightly, so that nothing overlaps on the screen. Also only tested: which place the sign takes, and that a figure stands out over the course. The phone's layout is tested at 390 by 800.
 
 **The true bed stays hidden until the end.**
-- Proved: the page is given a true bed only in the review of a finished season, and it's the bed of the trip that's shown. No step of a trip opens the review, apart from beginning the next one.
-- Proved: the rule that gives the log its least water and what she could carry gives nothing until the season is finished, and it's told that the review is open. That the page tells it truly is only tested.
-- Only tested: that the page waits for her last voyage to be seen before it takes that step. A reload or a second tab doesn't wait, since the voyage is settled as she casts off.
-- Checked by the compiler, by the limits in package.stet: no view or painter can make sand, a river or a season, play on a copy of the season, or ask it for its bed. Those limits say who may call what, so they trust the modules that they list not to hand a depth on.
+- Proved: the page is given a true bed only in the review of a finished season, and it's the bed of the trip that's shown. Only moving on from the last trip opens the review.
+- Proved: "Least water" and "Could carry" have no figures until the season is finished and the page says that the review is open.
+- Only tested: that the review waits until her last voyage has been seen. A reload or a second tab doesn't wait, since the voyage is settled as she casts off.
+- Checked by the compiler: the code that draws the page can't peek, whether by making its own river, playing on a copy of the season or asking for the bed. The few files that may, which package.stet lists, are trusted not to hand a depth on.
 
 **The steamer grounds only where the true depth under her hull is too little.**
 - Proved: she stops at the first step of her course where a cell under her hull is shallower than her draft, and otherwise arrives. Each voyage is judged by its own trip's bed, and its course goes from the berth to the port without skipping a cell.
 - Proved: for the rules, the hull is its round forward part, five cells across. The stern is drawn behind that, and never grounds her when it swings wide in a turn.
 - Proved: however the pencil is pressed or pulled, a course stops at the first cell where it reaches the buoys.
 - Proved: once she has cast off, her course and load can't change until the next trip is begun.
-- Only tested, after each event of the page tests: that the voyage which the season records has the course and load that were chosen.
-- Only tested: that the ribbon on the map touches every cell that can ground her, where she's drawn, and the tally.
+- Only tested: that she sails with the course and load that you chose, that the ribbon touches every cell that can ground her, and the tally.
 
 **Every river keeps a passable channel.**
 - Proved: on every river and every trip, there's a course from the berth to the port on which every load arrives. The channel is at least 10 feet deep, and at least 55 yards from north to south. Any course that keeps within 10 yards north or south of its middle is safe. There may be other ways through.
-- Proved: a pencil that's dragged down its middle, a column at a time, draws such a course, despite the limit on wood, the margin from the shore and the slack.
+- Proved: a pencil that's dragged down its middle, a column at a time, draws such a course. The page's limits on drawing, such as the longest course that she has wood for, never stop it.
 - Only tested: a shaky or uneven drag and legs marked by the keys, on generated rivers, and that a real pointer and keys move the pencil, on a few.
 
 **The bars creep 30 yards downstream between trips.**
@@ -139,23 +138,22 @@ The proofs stop where the canvas and the browser's events begin. They're about c
 - Only tested: taps by finger and mouse, on the course and all over the map, at both steps of a trip.
 
 **A saved move is never taken back.**
-- Proved: the logbook takes a river's moves just when they follow on from those that it has, and there's room or it can make some. It never loses or changes one, except when one of eight rivers makes way for another, and the best tally never falls.
-- Proved: a course that's put among the drafts is found there for the same river and trip. Writing or forgetting one river's course changes no other's, and a forgotten one is gone.
-- Only tested: that the page saves each move, course and load, reads them back, forgets a course with its season, and follows other tabs. If the browser's storage is full, play goes on unsaved. A browser has no lock on that storage, so of two saves within a few milliseconds, one may be lost.
+- Proved: the logbook, which is the list of saved seasons, takes a move exactly when it follows on from that river's saved moves and there's room for the river. It never loses or changes a move, except when one of eight rivers makes way for another. The best tally never falls.
+- Proved: a drawn course that's saved is found again for the same river and trip, until that river's course is next saved or forgotten. That changes no other river's. Nothing keeps two tabs' courses apart, so a reload gets the one that was saved last.
+- Only tested: that the page puts each move, course and load in the browser's storage, reads them back, forgets a course with its season, and follows other tabs.
+- No proof covers that storage. If it's full, play goes on unsaved, and if the logbook there is damaged, every season opens fresh. Neither brings a notice. Of two tabs' saves within a few milliseconds, one may be lost.
 
 **No unfinished season is forgotten unless the player has agreed to lose that very season.**
-- Proved: the logbook forgets a season only when a ninth needs room, and then just one. Unasked, that's the first finished season in its list, and if there's none it names the first of all.
-- Proved: the only unfinished season that it forgets is the one that it's told was given up, and only if that has no move since it was named.
-- Proved: the page only saves a move with a season given up after a yes to the question about that season. That the save passes that same season to the logbook is only tested.
-- Proved: the logbook counts a season's voyages as the season itself does.
-- Only tested, against a plain model: that the list is in order of last move.
+- Proved: the logbook forgets a season only when a ninth needs room, and then just one. Without asking, it forgets only the first finished season in its list. If none is finished, it names the first in its list for the question.
+- Proved: it forgets an unfinished season only when it's told to, and only if that season has had no move since the question named it.
+- Proved: the page gives a season up only after a yes to the question about that season. That it then names the same season to the logbook is only tested.
+- Proved: the logbook and the game agree on which seasons are finished.
+- Only tested: that the list is in order of last move, so that the first is the oldest.
 - Only tested: the question's words, and that no double click, key or short stroke of a finger answers it unseen.
 
 **Saying no costs nothing.**
 - Proved: the logbook is unchanged by a move for which it has no room.
 - Only tested: that the line, the launches, the trip, the course and the load are as they were.
-
-The controls are only tested too. No test hears the sounds.
 
 ## The code
 
