@@ -1,7 +1,8 @@
 import random
 import test_tabs { BrowserTab, css, wait }
 import ./playing {
-  channel, drag, draw, gauge, is_marked, open_river, pixel_of, row, sail, standing,
+  all_but_the_reading, channel, drag, draw, gauge, hold, is_marked, let_go, open_river, pixel_of,
+  row, sail, standing,
 }
 
 with test_tabs
@@ -166,29 +167,6 @@ test "a finger that slips a little leaves a finished course, and a drag redraws 
   expect tab.is_enabled("Cast off") and tab.stored(:local, "drafts") == finished
   tab.click("Undo")
   expect tab.is_disabled("Clear") and tab.is_disabled("Undo")
-}
-
-// All that a press can change, apart from the reading.
-fn all_but_the_reading(tab: BrowserTab) -> (List<Text>, List<Text?>) {
-  (tab.texts(css(".orders, .toasts")), ["drafts", "logbook"].map(key => tab.stored(:local, key)))
-}
-
-// Presses at the first of these pixels and moves through the others, without letting go.
-fn hold(tab: BrowserTab, pixels: [(F64, F64)], is_finger: Bool) {
-  for i, (x, y) in pixels {
-    if is_finger and i == 0 {
-      tab.finger_down(css(".map"), x, y)
-    } else if is_finger {
-      tab.finger_move(css(".map"), x, y)
-    } else {
-      tab.point_at(css(".map"), x, y)
-      if i == 0 { tab.pointer_down() }
-    }
-  }
-}
-
-fn let_go(tab: BrowserTab, is_finger: Bool) {
-  if is_finger { tab.finger_up() } else { tab.pointer_up() }
 }
 
 test "no tap changes anything but the reading, at either step, while the course is finished" {

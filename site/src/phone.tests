@@ -1,34 +1,9 @@
-import test_tabs { BrowserTab, css, open_blank_tab, wait }
-import ./playing { Place, course_a, creep_switch, four_rows, row_starts }
+import test_tabs { BrowserTab, css, wait }
+import ./playing { creep_switch, four_rows, open_sized, pixel_of, row_starts, tap_out_course_a }
 
 with test_tabs
 
-fn open_phone() -> BrowserTab {
-  tab = open_blank_tab()
-  tab.add_touch_screen()
-  tab.resize(390, 800)
-  tab.store(:local, "logbook", playing.logbook_of(four_rows()))
-  tab.visit("/?river=2870")
-  tab.set_frame_rate(4)
-  wait(500ms)
-  tab
-}
-
-// The map is turned, so that the river runs down the screen.
-fn pixel_of(tab: BrowserTab, place: Place) -> (F64, F64) {
-  cell = tab.bounding_box(css(".map")).height / 240.0
-  ((149.5 - F64(place.1)) * cell, (F64(place.0) + 0.5) * cell)
-}
-
-fn tap_out_course_a(tab: BrowserTab) {
-  for place in course_a {
-    (x, y) = pixel_of(tab, place)
-    tab.finger_down(css(".map"), x, y)
-    tab.finger_up()
-  }
-
-  wait(500ms)
-}
+fn open_phone() -> BrowserTab { open_sized(390, 800, moves: four_rows()) }
 
 // Those of these parts that are off the screen, under the bottom bar or on top of each other.
 fn out_of_view(tab: BrowserTab, parts: [Str]) -> List<Str> {

@@ -1,6 +1,6 @@
 // Steps that the page tests share. Places on the map are given in cells.
 import json
-import test_tabs { BrowserTab, TestColor, becomes_true, css, open_tab, wait }
+import test_tabs { BrowserTab, TestColor, becomes_true, css, open_blank_tab, open_tab, wait }
 import ./rules/banks { Banks }
 import ./rules/drawing
 import ./rules/grid { Cell, berth }
@@ -12,6 +12,7 @@ import ./rules/track { Track }
 const one_frame = 250ms
 
 pub type Place = (Int, Int)
+pub type Pixel = (F64, F64)
 
 pub fn open_river(number: Int) -> BrowserTab { open_at("/?river={number}") }
 
@@ -22,9 +23,48 @@ pub fn open_at(address: Str) -> BrowserTab {
   tab
 }
 
-pub fn pixel_of(tab: BrowserTab, place: Place) -> (F64, F64) {
-  scale = tab.bounding_box(css(".map")).width / 240.0
-  ((F64(place.0) + 0.5) * scale, (F64(place.1) + 0.5) * scale)
+// River 2870 after these moves, in a window of this size that has a touch screen.
+pub fn open_sized(width: Int, height: Int, moves: [Move] = []) -> BrowserTab {
+  tab = open_blank_tab()
+  tab.add_touch_screen()
+  tab.resize(width, height)
+  if not moves.is_empty() { tab.store(:local, "logbook", logbook_of(moves)) }
+  tab.visit("/?river=2870")
+  tab.set_frame_rate(4)
+  wait(500ms)
+  tab
+}
+
+// On a phone the map is turned, so that the river runs down the screen.
+pub fn pixel_of(tab: BrowserTab, place: Place) -> Pixel {
+  map = tab.bounding_box(css(".map"))
+  scale = max(map.width, map.height) / 240.0
+  (along, across) = ((F64(place.0) + 0.5) * scale, (F64(place.1) + 0.5) * scale)
+  if map.height > map.width { (150.0 * scale - across, along) } else { (along, across) }
+}
+
+// Presses at the first of these pixels and moves through the others, without letting go.
+pub fn hold(tab: BrowserTab, pixels: [Pixel], is_finger: Bool) {
+  for i, (x, y) in pixels {
+    if is_finger and i == 0 {
+      tab.finger_down(css(".map"), x, y)
+    } else if is_finger {
+      tab.finger_move(css(".map"), x, y)
+    } else {
+      tab.point_at(css(".map"), x, y)
+      if i == 0 { tab.pointer_down() }
+    }
+  }
+}
+
+pub fn let_go(tab: BrowserTab, is_finger: Bool) {
+  if is_finger { tab.finger_up() } else { tab.pointer_up() }
+}
+
+// A finger goes through these places and lifts. With just one, that's a tap.
+pub fn touch(tab: BrowserTab, places: [Place]) {
+  hold(tab, places.map(place => pixel_of(tab, place)), true)
+  tab.finger_up()
 }
 
 pub fn point(tab: BrowserTab, place: Place) {
@@ -68,6 +108,11 @@ pub fn reading_at(tab: BrowserTab, place: Place) -> Text {
   tab.texts(css(".reading")).join("")
 }
 
+// All that a press can change, apart from the reading.
+pub fn all_but_the_reading(tab: BrowserTab) -> (List<Text>, List<Text?>) {
+  (tab.texts(css(".orders, .toasts")), ["drafts", "logbook"].map(key => tab.stored(:local, key)))
+}
+
 // The trip and the tally.
 pub fn standing(tab: BrowserTab) -> List<Text> { tab.texts(css(".standing dd")) }
 
@@ -103,6 +148,11 @@ pub const creep_switch = "Allow for the creep"
 
 pub fn four_rows() -> List<Move> {
   row_starts.map(((x, y)) => Move.row(List.filled_by(46, i => Cell { x, y: y + i })))
+}
+
+pub fn tap_out_course_a(tab: BrowserTab) {
+  for place in course_a { touch(tab, [place]) }
+  wait(500ms)
 }
 
 pub fn voyage_a(load: Load) -> Move { voyage_by(course_a, load) }
