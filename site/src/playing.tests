@@ -144,6 +144,9 @@ pub const course_a: List<Place> = [
   (30, 76), (50, 92), (60, 101), (70, 106), (90, 107), (130, 90), (190, 51), (226, 50),
 ]
 
+// This leaves 675 yards of line and 3 launches.
+pub const the_row: List<Place> = [(58, 62), (58, 107)]
+
 pub const creep_switch = "Allow for the creep"
 
 pub fn four_rows() -> List<Move> {
