@@ -189,14 +189,7 @@ test "no tap changes anything but the reading, at either step, while the course 
       (5 + rng.below(230), 5 + rng.below(140))
     }
 
-    (x, y) = pixel_of(tab, place)
-    var pixels: List<(F64, F64)> = [(x, y)]
-    for _ in 0..rng.below(4) {
-      angle = 6.283 * rng.float()
-      pixels.push((x + 9.9 * angle.cos(), y + 9.9 * angle.sin()))
-    }
-
-    hold(tab, pixels, is_finger)
+    hold(tab, playing.shaky_tap(pixel_of(tab, place), edit rng), is_finger)
     expect job == "1. Sound" or is_marked(tab, "traffic", course[20])
     let_go(tab, is_finger)
     expect all_but_the_reading(tab) == before

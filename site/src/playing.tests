@@ -1,5 +1,6 @@
 // Steps that the page tests share. Places on the map are given in cells.
 import json
+import random
 import test_tabs { BrowserTab, TestColor, becomes_true, css, open_blank_tab, open_tab, wait }
 import ./rules/banks { Banks }
 import ./rules/drawing
@@ -55,6 +56,17 @@ pub fn hold(tab: BrowserTab, pixels: [Pixel], is_finger: Bool) {
       if i == 0 { tab.pointer_down() }
     }
   }
+}
+
+// A press at this pixel that strays to the very edge of a tap, up to three times.
+pub fn shaky_tap(start: Pixel, edit rng: random.Rng) -> List<Pixel> {
+  var pixels: List<Pixel> = [start]
+  for _ in 0..rng.below(4) {
+    angle = 6.283 * rng.float()
+    pixels.push((start.0 + 9.9 * angle.cos(), start.1 + 9.9 * angle.sin()))
+  }
+
+  pixels
 }
 
 pub fn let_go(tab: BrowserTab, is_finger: Bool) {

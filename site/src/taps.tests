@@ -1,6 +1,10 @@
 // While sounding, a tap only reads the chart.
+import random
 import test_tabs { BrowserTab, css, wait }
-import ./playing { gauge, hold, open_sized, pixel_of, the_row, touch }
+import ./playing {
+  all_but_the_reading, four_rows, gauge, hold, let_go, open_sized, pixel_of, shaky_tap, the_row,
+  touch,
+}
 
 with test_tabs
 
@@ -46,5 +50,66 @@ test "on a small phone, no notice comes to cover a tapped figure's reading" {
     touch(tab, [(58, y)])
     expect reading(tab) == expected and tab.count(css(".toast")) == 0
     wait(1s)
+  }
+}
+
+type Setting = boat_under_way | boat_stopped | no_launch_left | course_begun | later_trip
+
+// Each has some soundings, and its rowboat lies at the end of the row.
+fn open_sounding(setting: Setting, is_phone: Bool) -> BrowserTab {
+  moves = if setting == :later_trip { four_rows() + [playing.voyage_a(:fair)] } else { [] }
+  tab = if is_phone {
+    open_sized(390, 800, moves: moves)
+  } else {
+    open_sized(1280, 800, moves: moves)
+  }
+
+  if setting == :course_begun {
+    tab.click("2. Steer")
+    touch(tab, [(50, 92)])
+    tab.click("1. Sound")
+  }
+
+  if setting == :no_launch_left {
+    for x in [25, 35, 45] { touch(tab, [(x, 65), (x, 75)]) }
+  }
+
+  touch(tab, the_row)
+  if setting != :boat_under_way { wait(3s) }
+  tab
+}
+
+test "no tap while sounding changes anything but the reading" {
+  set_time_limit(120s)
+  (setting, is_finger) = (Setting.all[each(0..Setting.all.size)], each(true, false))
+  tab = open_sounding(setting, is_finger)
+  before = all_but_the_reading(tab)
+
+  var rng = random.new(2 * Int(setting) + if is_finger { 1 } else { 0 })
+  for i in 0..6 {
+    // They go by turns near the rowboat, on open water and anywhere.
+    place = match i % 3 {
+      0 => (53 + rng.below(11), 102 + rng.below(6))
+      1 => (70 + rng.below(60), 85 + rng.below(15))
+      else => (5 + rng.below(230), 5 + rng.below(140))
+    }
+
+    hold(tab, shaky_tap(pixel_of(tab, place), edit rng), is_finger)
+    expect all_but_the_reading(tab) == before
+    let_go(tab, is_finger)
+    expect all_but_the_reading(tab) == before
+  }
+}
+
+test "before the first sounding, a tap spends nothing and brings no notice but the hint" {
+  set_time_limit(120s)
+  tab = open_sized(390, 800)
+  var rng = random.new(1)
+  for place in [(58, 20), (58, 80), (235, 50)] {
+    hold(tab, shaky_tap(pixel_of(tab, place), edit rng), true)
+    tab.finger_up()
+    expect gauge(tab) == ["900 yards of line", "4 launches"]
+    expect tab.texts(css(".toast")) == ["Press and drag to draw the rowboat’s path. ×"]
+    wait(6s)
   }
 }
