@@ -8,7 +8,20 @@ A game for the browser. Brown water hides a river's sandbars, and you have six t
 
 It works with a mouse, a finger or the keyboard, and `?` opens the guide. There are 9,999 rivers, and `?river=2870` in the address opens one. The address always names the river that's being played. If it comes with a `?river=` that names no river, a notice says so, and names the one that was opened.
 
-While the course is finished, a tap on the map only reads the chart, at either step of the trip. A tap is a press, by finger or mouse, that never gets more than 10 pixels from where it went down. To change the course, drag from any point on it.
+It's written in Stet, whose pages are experimental. It has only been tried in Chromium.
+
+    stet run --watch    # serves it, and needs Node 22.15 or later
+    stet test           # the page tests need Chromium
+    stet prove
+    stet release        # writes the site to site/dist
+
+## Touching the map
+
+A tap is a press, by finger or mouse, that never gets more than 10 pixels from where it went down. Any other press is a drag, and draws from where it went down.
+- While sounding, a tap only reads the chart. It brings no notice, except for a hint to drag while the season has no sounding and the course is unfinished.
+- While steering, a tap adds a leg to an unfinished course. Once the course is finished, a tap only reads the chart. To change the course, drag from any point on it.
+
+## Saving
 
 Eight rivers are saved in the browser, and so are the course that you're drawing and your load. Undo doesn't outlast a reload. Tabs on one river share its season, and each has its own course. If a tab has missed another's move, its own next move is refused, and it catches up and says so.
 
@@ -18,13 +31,6 @@ Opening a ninth river, or drawing a course on it, drops nothing. It needs room a
 - Agreeing covers only that season as it was named. If another tab has played on it meanwhile, room is sought afresh. So it stays, unless that play finished it and it's now the oldest finished season.
 - A river keeps its drawn course until it's forgotten, and then opens fresh. The best tally stays.
 - A tab that's still open on a forgotten river goes on showing it. Its next move saves that season again, and needs room as a ninth river's does.
-
-It's written in Stet, whose pages are experimental. It has only been tried in Chromium.
-
-    stet run --watch    # serves it, and needs Node 22.15 or later
-    stet test           # the page tests need Chromium
-    stet prove
-    stet release        # writes the site to site/dist
 
 ## Allowing for the creep
 
@@ -134,8 +140,8 @@ The proofs cover the game's rules, and stop where the page begins. So one gap is
 - Only tested: that on the bed itself, the bars in open water move 30 yards, and that between straight banks the channel would too.
 - Only tested: that the channel's bends follow. The banks stay put, and the channel can only turn so fast, so a river's bends move from 0 to 55 yards a trip, measured from its middle, and 27 on average.
 
-**Reading the chart never changes a finished course.**
-- Only tested: taps by finger and mouse, on the course and all over the map, at both steps of a trip.
+**No tap spends line or a launch, or changes a finished course.**
+- Only tested: taps by finger and mouse, on the course, by the rowboat and all over the map, at both steps of a trip.
 
 **A saved move is never taken back.**
 - Proved: the logbook, which is the list of saved seasons, takes a move exactly when it follows on from that river's saved moves and there's room for the river. It never loses or changes a move, except when one of eight rivers makes way for another. The best tally never falls.

@@ -115,13 +115,12 @@ pub fn cancel_stroke() {
   @held_back.clear()
 }
 
+pub fn show_how_to_row() { toasts.show("Press and drag to draw the rowboat’s path.") }
+
 action row(track: Track) {
   skip if running
 
-  if track.yards == 0 {
-    return toasts.show("Press and drag to draw the rowboat’s path.")
-  }
-
+  if track.yards == 0 { return show_how_to_row() }
   known = career.season.soundings.size
   if not await career.make_move(:row(track.cells)) { return }
   change_phase(it => it.watch_rowboat(career.season.soundings.size - known))

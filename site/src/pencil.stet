@@ -1,4 +1,5 @@
 // Turns what the pointer and the keys do on the map into strokes.
+import ./career
 import ./game
 import ./rules/grid { Cell, berth, columns, rows }
 import ./strokes
@@ -46,9 +47,11 @@ pub fn press(event: PointerEvent) {
   @held_by = event.id
   @pressed_at = (event.client_x, event.client_y)
   @cursor = cell_under(event)
-  if not game.is_course_finished { return strokes.begin(cell_under(event)) }
+  if game.phase == :plotting and not game.is_course_finished {
+    return strokes.begin(cell_under(event))
+  }
 
-  // A tap only reads the chart now, so nothing is drawn until this is known to be a drag.
+  // Any other tap only reads the chart, so nothing is drawn until this is known to be a drag.
   game.cancel_stroke()
   game.hold_back(cell_under(event))
 }
@@ -66,7 +69,13 @@ pub fn lift(event: PointerEvent) {
   if @held_by != event.id { return }
   @held_by = none
   if is_too_far_for_a_tap(event) { strokes.draw_held_back() }
+  if not game.held_back.is_empty() and needs_a_hint() { game.show_how_to_row() }
   game.finish_stroke()
+}
+
+// Once there's something on the chart to read, a notice could cover the reading.
+fn needs_a_hint() -> Bool {
+  game.phase == :sounding and career.season.soundings.is_empty() and not game.is_course_finished
 }
 
 pub fn cancel(event: PointerEvent) {

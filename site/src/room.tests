@@ -203,9 +203,10 @@ test "a short stroke of a finger doesn't press the button that appears under it"
   tab.click("Keep it")
   wait(1s)
 
+  // Twelve pixels are a drag to the map, but the browser still makes a click of them.
   (x, y) = (button.x + 4.0 - map.x, button.y + button.height / 2.0 - map.y)
-  tab.finger_down(css(".map"), x, y - 4.0)
-  tab.finger_move(css(".map"), x, y + 4.0)
+  tab.finger_down(css(".map"), x, y - 6.0)
+  tab.finger_move(css(".map"), x, y + 6.0)
   tab.finger_up()
   wait(1s)
   expect kept_rivers(tab) == [1, 2, 3, 4, 5, 6, 7, 8] and is_asking_about(tab, 1, 6)
