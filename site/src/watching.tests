@@ -1,0 +1,60 @@
+// The player can watch her run, whatever the size of the window.
+import test_tabs { BoundingBox, BrowserTab, becomes_true, css, wait }
+import ./playing { course_a, draw, open_sized, standing }
+
+with test_tabs
+
+fn map_box(tab: BrowserTab) -> BoundingBox { tab.bounding_box(css(".map")) }
+
+fn is_whole(map: BoundingBox, window_height: Int) -> Bool {
+  map.y >= 0.0 and map.y + map.height <= F64(window_height)
+}
+
+// The course is drawn in a window that has room for it.
+fn open_with_course_a(width: Int, height: Int) -> BrowserTab {
+  tab = open_sized(1280, 800)
+  tab.click("2. Steer")
+  draw(tab, course_a)
+  tab.resize(width, height)
+  wait(500ms)
+  tab
+}
+
+fn wait_until_she_has_stopped(tab: BrowserTab) {
+  expect tab.is_visible("Under way")
+  expect becomes_true(15s, () => not tab.is_visible("Under way"))
+  wait(2s)
+}
+
+fn has_sign_near_port(tab: BrowserTab) -> Bool {
+  [200, 215, 230].any(x => 15.any_below(i => playing.color(tab, "signs", (x, 20 + 4 * i)).a > 0))
+}
+
+test "in a low window, casting off brings the map into view, and it stays as she stops" {
+  set_time_limit(120s)
+  (width, height) = each((844, 390), (740, 360), (900, 600))
+  tab = open_with_course_a(width, height)
+  tab.focus("Cast off")
+  expect not is_whole(map_box(tab), height)
+  tab.click("Cast off")
+  wait(1s)
+  map = map_box(tab)
+  expect is_whole(map, height)
+
+  wait_until_she_has_stopped(tab)
+  expect map_box(tab) == map and has_sign_near_port(tab)
+  tab.press("enter")
+  expect standing(tab) == ["2 of 6", "80"]
+}
+
+test "where the map is in view already, it doesn't move at all" {
+  set_time_limit(120s)
+  (width, height) = each((1280, 800), (390, 800))
+  tab = open_with_course_a(width, height)
+  map = map_box(tab)
+  tab.click("Cast off")
+  wait(1s)
+  expect map_box(tab) == map
+  wait_until_she_has_stopped(tab)
+  expect map_box(tab) == map
+}
