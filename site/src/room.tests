@@ -212,6 +212,20 @@ test "a short stroke of a finger doesn't press the button that appears under it"
   expect kept_rivers(tab) == [1, 2, 3, 4, 5, 6, 7, 8] and is_asking_about(tab, 1, 6)
 }
 
+test "the map is brought into view when she casts off after the question, too" {
+  set_time_limit(120s)
+  tab = open_with(eight_seasons([]), 9)
+  tab.click("Plot the course")
+  draw(tab, channel(9, 1))
+  tab.resize(740, 360)
+  tab.click("Cast off")
+  wait(1s)
+  expect tab.bounding_box(css(".map")).y < -100.0
+  tab.click("Forget it")
+  wait(1s)
+  expect tab.is_visible("Under way") and tab.bounding_box(css(".map")).y >= 0.0
+}
+
 test "with the storage full, one yes is enough to play on, and what's saved stays whole" {
   set_time_limit(120s)
   tab = open_with(eight_seasons([]), 1)

@@ -1,6 +1,7 @@
 // The player can watch her run, whatever the size of the window.
 import test_tabs { BoundingBox, BrowserTab, becomes_true, css, wait }
 import ./playing { course_a, draw, open_sized, standing }
+import ./rules/logbook { Move }
 
 with test_tabs
 
@@ -11,8 +12,8 @@ fn is_whole(map: BoundingBox, window_height: Int) -> Bool {
 }
 
 // The course is drawn in a window that has room for it.
-fn open_with_course_a(width: Int, height: Int) -> BrowserTab {
-  tab = open_sized(1280, 800)
+fn open_with_course_a(width: Int, height: Int, moves: [Move] = []) -> BrowserTab {
+  tab = open_sized(1280, 800, moves: moves)
   tab.click("2. Steer")
   draw(tab, course_a)
   tab.resize(width, height)
@@ -57,4 +58,38 @@ test "where the map is in view already, it doesn't move at all" {
   expect map_box(tab) == map
   wait_until_she_has_stopped(tab)
   expect map_box(tab) == map
+}
+
+// There are windows for each of the three layouts. The map fits in all of them, some only just.
+const windows: List<(Int, Int)> = [
+  (568, 264), (844, 390), (900, 600), (932, 345), (1280, 500), (768, 1024), (375, 500), (360, 640),
+]
+
+fn scroll(tab: BrowserTab, down: F64) {
+  tab.scroll_by(css("main"), 0.0, down)
+  wait(500ms)
+}
+
+test "in any window, casting off shows the whole map, and then only the player scrolls" {
+  set_time_limit(120s)
+  (i, scrolled) = (each(0..windows.size), each(0.0, 2000.0))
+  (width, height) = windows[i]
+
+  // She arrives or grounds, on the first trip or the last, from either end of the page.
+  earlier = List.filled(if i % 3 == 2 { 5 } else { 0 }, playing.voyage_a(:full))
+  tab = open_with_course_a(width, height, moves: earlier)
+  tab.press(if i % 2 == 0 { "1" } else { "4" })
+  tab.focus("Cast off")
+  scroll(tab, if scrolled == 0.0 { -2000.0 } else { 2000.0 })
+  tab.press("enter")
+  wait(250ms)
+  expect is_whole(map_box(tab), height)
+
+  scroll(tab, scrolled)
+  map = map_box(tab)
+  wait_until_she_has_stopped(tab)
+  expect map_box(tab) == map
+  if width < height and scrolled == 0.0 { expect not map.overlaps(tab.bounding_box(css(".helm"))) }
+  tab.press("enter")
+  expect tab.is_visible(if earlier.is_empty() { "900 yards of line" } else { "Try a new river" })
 }
