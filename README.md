@@ -21,6 +21,10 @@ A tap is a press, by finger or mouse, that never gets more than 10 pixels from w
 - While sounding, a tap only reads the chart. It brings no notice, except for a hint to drag while the season has no sounding and the course is unfinished.
 - While steering, a tap adds a leg to an unfinished course. Once the course is finished, a tap only reads the chart. To change the course, drag from any point on it.
 
+## Watching her run
+
+Casting off brings the whole map into view, wherever it fits. After that only the player scrolls the page, until the next trip or the review is begun. Once she has stopped, Enter goes on, even if its button is off the screen.
+
 ## Saving
 
 Eight rivers are saved in the browser, and so are the course that you're drawing and your load. Undo doesn't outlast a reload. Tabs on one river share its season, and each has its own course. If a tab has missed another's move, its own next move is refused, and it catches up and says so.
@@ -143,6 +147,9 @@ The proofs cover the game's rules, and stop where the page begins. So one gap is
 **No tap spends line or a launch, or changes a finished course.**
 - Only tested: taps by finger and mouse, on the course, by the rowboat and all over the map, at both steps of a trip.
 
+**The page never scrolls her out of view, from casting off until the player goes on.**
+- Only tested: in windows from 568 by 264 to 1280 by 800, with the page scrolled to either end.
+
 **A saved move is never taken back.**
 - Proved: the logbook, which is the list of saved seasons, takes a move exactly when it follows on from that river's saved moves and there's room for the river. It never loses or changes a move, except when one of eight rivers makes way for another. The best tally never falls.
 - Proved: a drawn course that's saved is found again for the same river and trip, until that river's course is next saved or forgotten. That changes no other river's. Nothing keeps two tabs' courses apart, so a reload gets the one that was saved last.
@@ -163,7 +170,7 @@ The proofs cover the game's rules, and stop where the page begins. So one gap is
 
 ## The code
 
-In site/src, rules/ has the rules and their claims, with no vars or views, and paint/ draws on the canvases. career.stet keeps and saves the season, and saves the trip's plan. game.stet runs the steps of a trip, whose state is in rules/pilot.stet. rules/check.stet checks the course, and advice.stet and strip.stet show what it finds. log.stet shows the log, and paint/news.stet finds a place for a voyage's sign. pencil.stet and strokes.stet turn gestures into tracks, by rules/drawing.stet. Most of the rest are views.
+In site/src, rules/ has the rules and their claims, with no vars or views, and paint/ draws on the canvases. career.stet keeps and saves the season, and saves the trip's plan. game.stet runs the steps of a trip, whose state is in rules/pilot.stet. rules/check.stet checks the course, and advice.stet and strip.stet show what it finds. log.stet shows the log, and paint/news.stet finds a place for a voyage's sign. watch.stet keeps the voyage in view. pencil.stet and strokes.stet turn gestures into tracks, by rules/drawing.stet. Most of the rest are views.
 
 The logbook holds only the player's moves, which are replayed through the rules. So a change to how rivers are made also changes the seasons that people have saved, and a test in rules/logbook.tests pins three beds to catch that.
 

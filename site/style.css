@@ -39,6 +39,7 @@ hgroup { flex: 1 }
 h1 { font-size: 1.9rem; line-height: 1.1; font-variant: small-caps; letter-spacing: 0.02em }
 hgroup p { margin: 0; color: var(--faded-ink); font-style: italic }
 figure { margin: 0 }
+.strut { position: absolute; inset: 0 auto auto 0; width: 1px; visibility: hidden }
 
 .standing { display: flex; gap: 1.6rem; margin: 0; white-space: nowrap }
 .standing dt { color: var(--faded-ink); font-size: 0.9rem; font-style: italic }
@@ -47,6 +48,7 @@ figure { margin: 0 }
 .map {
   position: relative;
   aspect-ratio: 240 / 150;
+  scroll-margin: 1px; /* The page scrolls by whole pixels, which could leave an edge cut off. */
   cursor: crosshair;
   touch-action: none;
   user-select: none;
@@ -183,7 +185,7 @@ figcaption p { margin: 0 }
   .standing dt { font-size: 0.8rem; line-height: 1.1 }
   .standing dd { font-size: 1.1rem }
 
-  .map { grid-area: map; align-self: start; aspect-ratio: 150 / 240 }
+  .map { grid-area: map; align-self: start; aspect-ratio: 150 / 240; scroll-margin-bottom: 3.7rem /* for the bar */ }
   .creep { grid-area: creep; display: grid; grid-template-columns: auto; justify-items: start; gap: 0.2rem; margin-block: 0.5rem; padding: 0.5rem 0; border-block: 1px solid var(--rule) }
   .creep, .findings, .findings > p, .least, .profile { font-size: 0.85rem }
   .creep, .findings p { line-height: 1.1 }

@@ -12,6 +12,7 @@ import ./names
 import ./orders { Orders }
 import ./rules/logbook { Logbook }
 import ./rules/sand { trips_a_season }
+import ./watch { Watch }
 
 // A move is only played to be saved, or to read back one that was.
 claim never uses logbook.play except [career.make_move, career.saved_season]
@@ -46,6 +47,7 @@ view Page() {
       if game.check is some(check) { <Advice check={check}/> }
       if game.logged.is_empty() { <Briefing/> } else { <TripLog/> }
     </aside>
+    if game.phase is :steaming | :stopped { <Watch/> }
     <toasts.ToastList/>
     <tooltips.Tooltips/>
     <dialog.ConfirmDialog/>

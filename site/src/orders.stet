@@ -1,4 +1,5 @@
 // The panel that says what to do next, and has the buttons for it.
+import browser
 import icons { Icon }
 import widgets/tabs
 import ./career
@@ -121,7 +122,8 @@ view Onward() {
     }
   </p>
   <div class="helm">
-    <button class="primary" autofocus on.click={game.next_trip()}>
+    // Enter goes on. With autofocus, the page would also scroll here, and so away from her.
+    <button class="primary" on.mount={element.focus(prevent_scroll: true)} on.click={game.next_trip()}>
       if @is_over { "See what the river hid" } else { "Begin trip {game.trip + 1}" }
     </button>
   </div>

@@ -93,3 +93,19 @@ test "in any window, casting off shows the whole map, and then only the player s
   tab.press("enter")
   expect tab.is_visible(if earlier.is_empty() { "900 yards of line" } else { "Try a new river" })
 }
+
+test "closing the guide doesn't scroll her away, while she runs or once she has stopped" {
+  set_time_limit(120s)
+  tab = open_with_course_a(844, 390)
+  tab.click("Cast off")
+  wait(250ms)
+  map = map_box(tab)
+  for heading in ["Under way", "Safe in port"] {
+    for key in ["?", "escape"] { tab.press(key) }
+    expect tab.is_visible(heading) and map_box(tab) == map
+    wait(10s)
+  }
+
+  tab.press("enter")
+  expect standing(tab) == ["2 of 6", "80"]
+}
