@@ -3,6 +3,7 @@ import json
 import random
 import test_tabs { BrowserTab, TestColor, becomes_true, css, open_blank_tab, open_tab, wait }
 import ./rules/banks { Banks }
+import ./rules/drafts { Drafts }
 import ./rules/drawing
 import ./rules/grid { Cell, berth }
 import ./rules/logbook { Logbook, Move }
@@ -123,6 +124,11 @@ pub fn reading_at(tab: BrowserTab, place: Place) -> Text {
 // All that a press can change, apart from the reading.
 pub fn all_but_the_reading(tab: BrowserTab) -> (List<Text>, List<Text?>) {
   (tab.texts(css(".orders, .toasts")), ["drafts", "logbook"].map(key => tab.stored(:local, key)))
+}
+
+// The course that's been drawn for the first trip on river 2870.
+pub fn saved_course(tab: BrowserTab) -> Track {
+  json.decode<Drafts>(tab.stored(:local, "drafts") else panic("none is saved")).course_for(2870, 1)
 }
 
 // The trip and the tally.
