@@ -1,6 +1,10 @@
 // A pinch draws nothing, and a finger that comes late for one is ignored.
+import random
 import test_tabs { BrowserTab, css }
-import ./playing { Place, gauge, hold, open_sized, pixel_of, saved_course, the_row, touch }
+import ./playing {
+  Place, all_but_the_reading, course_a, gauge, hold, open_sized, pixel_of, saved_course, shaky_tap,
+  the_row, touch,
+}
 
 with test_tabs
 
@@ -45,4 +49,75 @@ test "a second finger that lands after a drag has begun doesn't stop the row" {
   put_down(tab, 2, (110, 100))
   for finger in [first_to_lift, 3 - first_to_lift] { tab.finger_up(finger: finger) }
   expect gauge(tab) == ["675 yards of line", "3 launches"]
+}
+
+type Setting = sounding | course_begun | course_finished
+
+fn open_in(setting: Setting) -> BrowserTab {
+  tab = open_sized(390, 800)
+  if setting != :sounding { tab.tap("2. Steer") }
+  if setting == :course_begun { touch(tab, course_a[..4]) }
+  if setting == :course_finished { touch(tab, course_a) }
+  tab
+}
+
+// Half are on course A, and the rest are anywhere.
+fn any_place(edit rng: random.Rng) -> Place {
+  if rng.below(2) == 0 { return course_a[rng.below(course_a.size)] }
+  (10 + rng.below(220), 10 + rng.below(130))
+}
+
+test "once two fingers are down, nothing is drawn or said until the last of any has lifted" {
+  set_time_limit(120s)
+  (setting, seed) = (Setting.all[each(0..Setting.all.size)], each(1, 2))
+  tab = open_in(setting)
+  before = (all_but_the_reading(tab), tab.texts(css(".lengths b")))
+
+  var rng = random.new(10 * Int(setting) + seed)
+  for _ in 0..3 {
+    hold(tab, shaky_tap(pixel_of(tab, any_place(edit rng)), edit rng), true)
+    put_down(tab, 2, any_place(edit rng))
+    var down: List<Int> = [1, 2]
+    for _ in 0..8 {
+      finger = 1 + rng.below(3)
+      if not down.has(finger) {
+        put_down(tab, finger, any_place(edit rng))
+        down.push(finger)
+      } else if down.size > 1 and rng.below(2) == 0 {
+        tab.finger_up(finger: finger)
+        down.retain(other => other != finger)
+      } else {
+        slide(tab, finger, any_place(edit rng))
+      }
+
+      expect (all_but_the_reading(tab), tab.texts(css(".lengths b"))) == before
+    }
+
+    if rng.below(3) == 0 {
+      tab.cancel_touch()
+    } else {
+      for finger in down { tab.finger_up(finger: finger) }
+    }
+
+    expect (all_but_the_reading(tab), tab.texts(css(".lengths b"))) == before
+  }
+
+  // The next finger draws as usual.
+  touch(tab, [(50, 92), (58, 70)])
+  expect all_but_the_reading(tab).1 != before.0.1
+}
+
+test "a second finger is ignored after a drag that has come back, or one that was refused" {
+  set_time_limit(120s)
+  tab = open_sized(390, 800)
+  hold(tab, [(58, 20), (58, 30)].map(place => pixel_of(tab, place)), true)
+  put_down(tab, 2, (110, 80))
+  slide(tab, 2, (110, 100))
+  for finger in [2, 1] { tab.finger_up(finger: finger) }
+  expect gauge(tab) == ["900 yards of line", "4 launches"]
+
+  hold(tab, [(58, 62), (58, 82), (58, 62)].map(place => pixel_of(tab, place)), true)
+  put_down(tab, 2, (110, 100))
+  for finger in [2, 1] { tab.finger_up(finger: finger) }
+  expect gauge(tab)[1] == "3 launches"
 }
