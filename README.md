@@ -20,6 +20,7 @@ It's written in Stet, whose pages are experimental. It has only been tried in Ch
 A tap is a press, by finger or mouse, that never gets more than 10 pixels from where it went down. Any other press is a drag, and draws from where it went down.
 - While sounding, a tap only reads the chart. It brings no notice, except for a hint to drag while the season has no sounding and the course is unfinished.
 - While steering, a tap adds a leg to an unfinished course. Once the course is finished, a tap only reads the chart. To change the course, drag from any point on it.
+- If a second finger lands on the map while the first could still be a tap, that's a pinch. Nothing is drawn or spent until every finger has lifted, and nothing zooms. A finger that lands after a drag has begun is ignored.
 
 ## Watching her run
 
@@ -144,8 +145,8 @@ The proofs cover the game's rules, and stop where the page begins. So one gap is
 - Only tested: that on the bed itself, the bars in open water move 30 yards, and that between straight banks the channel would too.
 - Only tested: that the channel's bends follow. The banks stay put, and the channel can only turn so fast, so a river's bends move from 0 to 55 yards a trip, measured from its middle, and 27 on average.
 
-**No tap spends line or a launch, or changes a finished course.**
-- Only tested: taps by finger and mouse, on the course, by the rowboat and all over the map, at both steps of a trip.
+**No tap and no pinch spends line or a launch, or changes a finished course.**
+- Only tested: taps by finger and mouse, on the course, by the rowboat and all over the map, and pinches of two or three fingers, at both steps of a trip. The fingers are emulated.
 
 **The page never scrolls her out of view, from casting off until the player goes on.**
 - Only tested: in windows from 568 by 264 to 1280 by 800, with the page scrolled to either end.

@@ -13,9 +13,11 @@ const tap_pixels = 10.0
 // The cell that the player is pointing at.
 pub var cursor: Cell? = none
 
-// Only the pointer that began a stroke can go on with it, so a second finger does no harm.
+// Of the pointers that are down on the map, only one that came down alone can draw.
+var pointers_down = Set<Int>()
 var held_by: Int? = none
 var pressed_at = (0.0, 0.0)
+var may_be_a_tap = false
 
 pub var is_using_keys = false
 
@@ -33,7 +35,7 @@ fn cell_under(event: PointerEvent) -> Cell {
 }
 
 fn is_from_another_pointer(event: PointerEvent) -> Bool {
-  (game.stroke is not none or not game.held_back.is_empty()) and @held_by != event.id
+  (game.stroke is not none or not @pointers_down.is_empty()) and @held_by != event.id
 }
 
 fn is_too_far_for_a_tap(event: PointerEvent) -> Bool {
@@ -43,9 +45,17 @@ fn is_too_far_for_a_tap(event: PointerEvent) -> Bool {
 
 pub fn press(event: PointerEvent) {
   put_keys_away()
-  if event.button != 0 or is_from_another_pointer(event) { return }
+  if event.button != 0 { return }
+  @pointers_down.add(event.id)
+  if @pointers_down.size > 1 {
+    // This is a pinch, unless the first finger is dragging already.
+    if @may_be_a_tap { game.cancel_stroke() }
+    return
+  }
+
   @held_by = event.id
   @pressed_at = (event.client_x, event.client_y)
+  @may_be_a_tap = true
   @cursor = cell_under(event)
   if game.phase == :plotting and not game.is_course_finished {
     return strokes.begin(cell_under(event))
@@ -60,12 +70,14 @@ pub fn move(event: PointerEvent) {
   if is_from_another_pointer(event) { return }
   @is_using_keys = false
   @cursor = cell_under(event)
+  if is_too_far_for_a_tap(event) { @may_be_a_tap = false }
   if game.held_back.is_empty() { return strokes.pull(cell_under(event)) }
   game.hold_back(cell_under(event))
-  if is_too_far_for_a_tap(event) { strokes.draw_held_back() }
+  if not @may_be_a_tap { strokes.draw_held_back() }
 }
 
 pub fn lift(event: PointerEvent) {
+  _ = @pointers_down.swap_remove(event.id)
   if @held_by != event.id { return }
   @held_by = none
   if is_too_far_for_a_tap(event) { strokes.draw_held_back() }
@@ -79,6 +91,7 @@ fn needs_a_hint() -> Bool {
 }
 
 pub fn cancel(event: PointerEvent) {
+  _ = @pointers_down.swap_remove(event.id)
   if @held_by != event.id { return }
   @held_by = none
   game.cancel_stroke()

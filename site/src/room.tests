@@ -212,6 +212,22 @@ test "a short stroke of a finger doesn't press the button that appears under it"
   expect kept_rivers(tab) == [1, 2, 3, 4, 5, 6, 7, 8] and is_asking_about(tab, 1, 6)
 }
 
+test "a finger that lifts behind the question isn't taken to be still on the map" {
+  set_time_limit(120s)
+  tab = open_with(eight_seasons([]), 9)
+  pixels = stroke.map(place => playing.pixel_of(tab, place))
+  playing.hold(tab, pixels, true)
+  tab.finger_down(css(".map"), 400.0, 300.0, finger: 2)
+  tab.finger_up()
+  wait(1s)
+  tab.finger_up(finger: 2)
+  tab.click("Keep it")
+  wait(1s)
+  expect not is_asking(tab)
+  playing.touch(tab, stroke)
+  expect is_asking(tab)
+}
+
 test "the map is brought into view when she casts off after the question, too" {
   set_time_limit(120s)
   tab = open_with(eight_seasons([]), 9)
