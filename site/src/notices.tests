@@ -1,5 +1,6 @@
+import random
 import test_tabs { BrowserTab, css, wait }
-import ./playing { open_sized, the_row, touch }
+import ./playing { course_a, draw, open_sized, the_row, touch }
 
 with test_tabs
 
@@ -18,5 +19,43 @@ test "two drags from the land, a second apart, leave one notice on show" {
     touch(tab, [(58, 20), (58, 40)])
     wait(1s)
     expect on_show(tab) == [dry_land]
+  }
+}
+
+table Cause      | notice: Str {
+  drag_from_land | dry_land
+  empty_path     | "Press and drag to draw the rowboat’s path."
+  missed_course  | "The course is complete. To change it, drag from any point on it."
+  copied_link    | "Copied. Whoever opens it gets this river, with a blank chart."
+}
+
+fn bring_about(tab: BrowserTab, cause: Cause) {
+  tab.click(if cause == :missed_course { "2. Steer" } else { "1. Sound" })
+  match cause {
+    :drag_from_land | :missed_course => draw(tab, [(58, 20), (58, 40)])
+    :empty_path => {
+      playing.point(tab, (58, 80))
+      for _ in 0..2 { tab.press_in(css(".map"), "space") }
+    }
+    :copied_link => tab.click("Copy a link to this river")
+  }
+}
+
+test "whatever came before, each notice shows just once, and stays long enough to be read" {
+  set_time_limit(120s)
+  var rng = random.new(each(1, 2))
+  tab = open_sized(1280, 800)
+  tab.click("2. Steer")
+  draw(tab, course_a)
+  for _ in 0..12 {
+    cause = Cause.all[rng.below(Cause.all.size)]
+    for _ in 0..=rng.below(2) {
+      bring_about(tab, cause)
+      for pause in [0s, [0s, 1s, 4500ms][rng.below(3)]] {
+        wait(pause)
+        shown = on_show(tab)
+        expect shown.has(cause.notice) and Set.of(shown).size == shown.size
+      }
+    }
   }
 }
