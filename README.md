@@ -21,6 +21,7 @@ A tap is a press, by finger or mouse, that never gets more than 10 pixels from w
 - While sounding, a tap only reads the chart. It brings no notice, except for a hint to drag while the season has no sounding and the course is unfinished.
 - While steering, a tap adds a leg to an unfinished course. Once the course is finished, a tap only reads the chart. To change the course, drag from any point on it.
 - If a second finger lands on the map while the first could still be a tap, that's a pinch. Nothing is drawn or spent until every finger has lifted, and nothing zooms. A finger that lands after a drag has begun is ignored.
+- A drag that's refused says why. No notice shows twice at once: one that comes again takes the old one's place.
 
 ## Watching her run
 
@@ -171,7 +172,7 @@ The proofs cover the game's rules, and stop where the page begins. So one gap is
 
 ## The code
 
-In site/src, rules/ has the rules and their claims, with no vars or views, and paint/ draws on the canvases. career.stet keeps and saves the season, and saves the trip's plan. game.stet runs the steps of a trip, whose state is in rules/pilot.stet. rules/check.stet checks the course, and advice.stet and strip.stet show what it finds. log.stet shows the log, and paint/news.stet finds a place for a voyage's sign. watch.stet keeps the voyage in view. pencil.stet and strokes.stet turn gestures into tracks, by rules/drawing.stet. Most of the rest are views.
+In site/src, rules/ has the rules and their claims, with no vars or views, and paint/ draws on the canvases. career.stet keeps and saves the season, and saves the trip's plan. game.stet runs the steps of a trip, whose state is in rules/pilot.stet. rules/check.stet checks the course, and advice.stet and strip.stet show what it finds. log.stet shows the log, and paint/news.stet finds a place for a voyage's sign. watch.stet keeps the voyage in view, and notices.stet shows the notices. pencil.stet and strokes.stet turn gestures into tracks, by rules/drawing.stet. Most of the rest are views.
 
 The logbook holds only the player's moves, which are replayed through the rules. So a change to how rivers are made also changes the seasons that people have saved, and a test in rules/logbook.tests pins three beds to catch that.
 

@@ -24,4 +24,7 @@ limits site
   only site/src/rules/pilot may use site/src/rules/season.Season.revealed_river
   only site/src/rules/pilot may use site/src/rules/survey.stet except site/src/rules/survey.Survey.at
 
+  // Nothing can put up a second copy of a notice.
+  only site/src/notices may use widgets/toasts.show
+
 ui site/

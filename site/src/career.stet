@@ -2,8 +2,8 @@
 import router
 import storage
 import widgets/dialog
-import widgets/toasts
 import ./names
+import ./notices
 import ./rules/banks { RiverNumber, river_count }
 import ./rules/drafts { Drafts }
 import ./rules/logbook { Entry, Logbook, Move, Writing, replay, rivers_kept }
@@ -60,7 +60,7 @@ pub fn make_move(move: Move) -> Bool {
 
   :written(forgotten) = writing else {
     catch_up()
-    toasts.show("Another tab has played on, so that move wasn’t made. The map is up to date now.")
+    notices.show("Another tab has played on, so that move wasn’t made. The map is up to date now.")
     return false
   }
 
@@ -117,7 +117,7 @@ task name_the_river {
 
   if router.query("river") is not none and linked_river() is none {
     opened = "{names.river(@season.number)}, river no. {@season.number}"
-    toasts.show(
+    notices.show(
       "There’s no such river. {opened}, was opened instead.",
       kind: :warning,
       duration: 12s,

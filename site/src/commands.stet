@@ -3,11 +3,11 @@ import browser
 import icons { Icon }
 import widgets/dialog
 import widgets/shortcuts { Command }
-import widgets/toasts
 import ./audio
 import ./career
 import ./game
 import ./help { Help }
+import ./notices
 import ./rules/steamer { Load }
 
 type Shortcut = carry(Load) | undo | drop_stroke | help
@@ -57,9 +57,9 @@ action copy_link() {
 
   link = "{window.location.origin}{window.location.pathname}?river={career.season.number}"
   if await Clipboard.write(link) {
-    toasts.show("Copied. Whoever opens it gets this river, with a blank chart.", kind: :success)
+    notices.show("Copied. Whoever opens it gets this river, with a blank chart.", kind: :success)
   } else {
-    toasts.show("This browser wouldn’t copy it. The link is {link}", kind: :warning)
+    notices.show("This browser wouldn’t copy it. The link is {link}", kind: :warning)
   }
 }
 

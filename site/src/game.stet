@@ -1,9 +1,9 @@
 // What the player is doing on this trip.
 import storage
 import extra/undo
-import widgets/toasts
 import ./audio
 import ./career
+import ./notices
 import ./rules/check { Check }
 import ./rules/drawing { longest_course_yards }
 import ./rules/grid { Cell, Depth, berth }
@@ -115,7 +115,7 @@ pub fn cancel_stroke() {
   @held_back.clear()
 }
 
-pub fn show_how_to_row() { toasts.show("Press and drag to draw the rowboat’s path.") }
+pub fn show_how_to_row() { notices.show("Press and drag to draw the rowboat’s path.") }
 
 action row(track: Track) {
   skip if running

@@ -59,3 +59,17 @@ test "whatever came before, each notice shows just once, and stays long enough t
     }
   }
 }
+
+test "two moves that another tab has got ahead of leave one notice on show" {
+  set_time_limit(120s)
+  tab = open_sized(1280, 800)
+  for trips in 1..=2 {
+    tab.click("2. Steer")
+    draw(tab, course_a)
+    ahead = playing.logbook_of(List.filled(trips, playing.voyage_a(:light)))
+    tab.store(:local, "logbook", ahead, is_heard: false)
+    tab.click("Cast off")
+    wait(1s)
+    expect on_show(tab).size == 1 and on_show(tab)[0].starts_with("Another tab has played on")
+  }
+}

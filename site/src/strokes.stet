@@ -1,7 +1,7 @@
 // Where a stroke starts from, and how it follows the pencil.
-import widgets/toasts
 import ./career
 import ./game
+import ./notices
 import ./rules/drawing { grip }
 import ./rules/grid { Cell }
 import ./rules/track { Track }
@@ -17,18 +17,18 @@ fn begin_rowing_line(cell: Cell) {
   if career.season.rowboat() is some(boat) and boat.squared_distance(cell) <= grip * grip {
     game.set_stroke(Track(boat))
   } else if career.season.launches_left == 0 {
-    toasts.show("No launches are left. Drag from the rowboat to carry on.")
+    notices.show("No launches are left. Drag from the rowboat to carry on.")
   } else if career.season.banks.is_water(cell) {
     game.set_stroke(Track(drawing.on_the_water(cell, career.season.banks)))
   } else {
-    toasts.show("That’s dry land. Start on the water.")
+    notices.show("That’s dry land. Start on the water.")
   }
 }
 
 fn begin_course_leg(cell: Cell) {
   match drawing.begin_leg(game.course, cell, career.season.banks) {
     some(leg) => game.set_stroke(leg)
-    none => toasts.show("The course is complete. To change it, drag from any point on it.")
+    none => notices.show("The course is complete. To change it, drag from any point on it.")
   }
 }
 
