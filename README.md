@@ -19,7 +19,7 @@ It's written in Stet, whose pages are experimental. It has only been tried in Ch
 
 A tap is a press, by finger or mouse, that never gets more than 10 pixels from where it went down. Any other press is a drag, and draws from where it went down.
 - While sounding, a tap only reads the chart. It brings no notice, except for a hint to drag while the season has no sounding and the course is unfinished.
-- While steering, a tap adds a leg to an unfinished course. Once the course is finished, a tap only reads the chart. To change the course, drag from any point on it.
+- While steering, a tap adds a leg to an unfinished course. Once the course is finished, a tap only reads the chart. To change the course, drag from any point on it. A drag from its end, on either side of the buoys, redraws it from the step before the end.
 - If a second finger lands on the map while the first could still be a tap, that's a pinch. Nothing is drawn or spent until every finger has lifted, and nothing zooms. A finger that lands after a drag has begun is ignored.
 - A drag that's refused says why. No notice shows twice at once: one that comes again takes the old one's place.
 

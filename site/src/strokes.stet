@@ -4,9 +4,16 @@ import ./game
 import ./notices
 import ./rules/drawing { grip }
 import ./rules/grid { Cell }
+import ./rules/steamer { is_whole_course }
 import ./rules/track { Track }
 
+// A drag that holds the end of the course is drawn afresh from this at each move, until it has left
+// the buoys. Otherwise its first move among them would finish the course again, and end the drag.
+var loose_end: Track? = none
+
 pub fn begin(cell: Cell) {
+  @loose_end = none
+
   // Nobody has to wait for the rowboat before drawing its next path.
   if game.phase == :rowing { game.start_sounding() }
   if game.phase == :sounding { begin_rowing_line(cell) }
@@ -38,6 +45,10 @@ pub fn draw_held_back() {
   first = cells.first() else return
   game.cancel_stroke()
   begin(first)
+  if game.phase == :plotting and game.stroke is some(leg) {
+    @loose_end = drawing.loose_end(game.course, leg)
+  }
+
   for cell in cells[1..] { pull(cell) }
 }
 
@@ -46,6 +57,8 @@ pub fn pull(cell: Cell) {
   if game.phase == :sounding {
     game.set_stroke(drawing.pull_line(track, cell, career.season.banks, career.season.line_left()))
   } else {
-    game.set_stroke(drawing.pull_course(track, cell, career.season.banks))
+    pulled = drawing.pull_course(@loose_end else track, cell, career.season.banks)
+    if pulled != @loose_end and not is_whole_course(pulled) { @loose_end = none }
+    game.set_stroke(pulled)
   }
 }

@@ -64,6 +64,19 @@ pub fn begin_leg(course: Track, pencil: Cell, banks: Banks) -> Track? {
   pull_course(if is_on_steamer(pencil) { Track(berth) } else { course }, pencil, banks)
 }
 
+// A finished course can't be pulled any further. So if a drag's `leg` has kept it as far as its
+// last step, the drag draws on from this, which is the course without that step.
+pub fn loose_end(course: Track, leg: Track) -> Track? {
+  claim if is_whole_course(course) and leg == course { result is not none }
+  claim if course.start() == berth and result is some(rest) {
+    stops_at_buoys(rest) and not is_whole_course(rest) and course.cells.starts_with(rest.cells)
+  }
+
+  arrival = try course.cells.find_where(cell => cell.x >= port_column)
+  if leg.cells.size < arrival { return none }
+  Track.through(course.cells[..arrival])
+}
+
 // She's painted from near the map's edge to four cells past the berth.
 fn is_on_steamer(cell: Cell) -> Bool {
   cell.x <= berth.x + 4 and (cell.y - berth.y).abs() <= hull_radius + close_grip
