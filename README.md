@@ -83,6 +83,18 @@ Both columns come from the true bed, which stays hidden until the end. So until 
 - There's no list of saved rivers. The way back to one is its number.
 - A course on a river with no move yet is kept however many there are. Each takes about 3.5 KB of the browser's 5 MB.
 
+These are known, and left as they are. REVIEWS.md has the steps for each.
+- A second tab on a river can erase or replace the first tab's saved course, even by Ctrl+Z with nothing to undo.
+- All rivers share one saved load.
+- The check goes by the guesses, so a step can be clear over a sounding that's too shallow.
+- A damaged logbook brings no notice. The notice of a failed save covers a phone's bottom bar, comes back after it's dismissed, and has a button that's hard to read.
+- If the browser restarts its graphics, the map is blank but for the boats until a reload.
+- With no course drawn, the strip's draft line is a smear.
+- A figure can cover "Drag from here".
+- One arrow key and then Space adds no leg, and says nothing.
+- On a phone that's held sideways, the header can take most of the first screen.
+- In high contrast, the key and the strip lose their colors and patterns.
+
 ## The rules that it keeps
 
 The proofs cover the game's rules, and stop where the page begins. So one gap is shared by every rule below: it's only tested that the page gives the rule the right facts, and shows its latest answer truly. That goes for the map, the check, the strip, the log, the words and the controls. That the page never crashes is only tested too, and no test hears the sounds.
@@ -132,7 +144,7 @@ The proofs cover the game's rules, and stop where the page begins. So one gap is
 **The steamer grounds only where the true depth under her hull is too little.**
 - Proved: she stops at the first step of her course where a cell under her hull is shallower than her draft, and otherwise arrives. Each voyage is judged by its own trip's bed, and its course goes from the berth to the port without skipping a cell.
 - Proved: for the rules, the hull is its round forward part, five cells across. The stern is drawn behind that, and never grounds her when it swings wide in a turn.
-- Proved: however the pencil is pressed or pulled, a course stops at the first cell where it reaches the buoys.
+- Proved: however the pencil is pressed or pulled, a course stops at the first cell where it reaches the buoys. That its end can be dragged off them again is only tested.
 - Proved: once she has cast off, her course and load can't change until the next trip is begun.
 - Only tested: that she sails with the course and load that you chose, that the ribbon touches every cell that can ground her, and the tally.
 
@@ -156,7 +168,7 @@ The proofs cover the game's rules, and stop where the page begins. So one gap is
 - Proved: the logbook, which is the list of saved seasons, takes a move exactly when it follows on from that river's saved moves and there's room for the river. It never loses or changes a move, except when one of eight rivers makes way for another. The best tally never falls.
 - Proved: a drawn course that's saved is found again for the same river and trip, until that river's course is next saved or forgotten. That changes no other river's. Nothing keeps two tabs' courses apart, so a reload gets the one that was saved last.
 - Only tested: that the page puts each move, course and load in the browser's storage, reads them back, forgets a course with its season, and follows other tabs.
-- No proof covers that storage. If it's full, play goes on unsaved, and if the logbook there is damaged, every season opens fresh. Neither brings a notice. Of two tabs' saves within a few milliseconds, one may be lost.
+- No proof covers that storage. If it's full or blocked, a notice says so, and play goes on unsaved. If the logbook there is damaged, every season opens fresh, with no notice. Of two tabs' saves within a few milliseconds, one may be lost.
 
 **No unfinished season is forgotten unless the player has agreed to lose that very season.**
 - Proved: the logbook forgets a season only when a ninth needs room, and then just one. Without asking, it forgets only the first finished season in its list. If none is finished, it names the first in its list for the question.
