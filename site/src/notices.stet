@@ -11,5 +11,7 @@ pub action show(text: Text, kind: toasts.Kind = :info, duration: Duration = 5s) 
   }
 
   toasts.show(text, kind: kind, duration: duration)
+
+  // The next notice in the queue has to be able to find this one.
   await next_draw()
 }

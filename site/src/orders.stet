@@ -123,7 +123,11 @@ view Onward() {
   </p>
   <div class="helm">
     // Enter goes on. With autofocus, the page would also scroll here, and so away from her.
-    <button class="primary" on.mount={element.focus(prevent_scroll: true)} on.click={game.next_trip()}>
+    <button
+      class="primary"
+      on.mount={element.focus(prevent_scroll: true)}
+      on.click={game.next_trip()}
+    >
       if @is_over { "See what the river hid" } else { "Begin trip {game.trip + 1}" }
     </button>
   </div>
