@@ -83,17 +83,19 @@ Both columns come from the true bed, which stays hidden until the end. So until 
 - There's no list of saved rivers. The way back to one is its number.
 - A course on a river with no move yet is kept however many there are. Each takes about 3.5 KB of the browser's 5 MB.
 
-These are known, and left as they are. REVIEWS.md has the steps for each.
-- A second tab on a river can erase or replace the first tab's saved course, even by Ctrl+Z with nothing to undo.
-- All rivers share one saved load.
-- The check goes by the guesses, so a step can be clear over a sounding that's too shallow.
-- A damaged logbook brings no notice. The notice of a failed save covers a phone's bottom bar, comes back after it's dismissed, and has a button that's hard to read.
-- If the browser restarts its graphics, the map is blank but for the boats until a reload.
-- With no course drawn, the strip's draft line is a smear.
-- A figure can cover "Drag from here".
-- One arrow key and then Space adds no leg, and says nothing.
+These faults are known, and left as they are.
+- A river has only one saved course. So a second tab on that river replaces it by drawing, or erases it by Ctrl+Z with nothing to undo, and the first tab loses its course at its next reload.
+- All rivers share one saved load. If you choose 200 bales on one river, a tab on another has 200 after a reload.
+- The check goes by the guesses, each of which is a mean of the soundings near it. So a step can be clear for 5 feet though her hull passes over a fresh sounding of 4.9.
+- If the saved seasons are damaged, every river opens fresh, with no notice.
+- The notice of a failed save covers a phone's loads and "Cast off", and comes back at the next save. Its "Dismiss" is white on cream, and hard to read.
+- If the browser restarts its graphics, the map is blank but for the boats. A reload brings it back.
+- Until a course is drawn, the strip's dashed line for her draft is a red smear that runs out of its panel.
+- A figure near the berth can cover the words "Drag from here".
+- While you steer, one arrow key and then Space adds no leg, and says nothing. The shortest straight leg takes two presses.
+- If the guide is open as she stops, Enter doesn't go on after it's closed. The button still does.
 - On a phone that's held sideways, the header can take most of the first screen.
-- In high contrast, the key and the strip lose their colors and patterns.
+- In the system's high contrast mode, the key under the map loses its colors, and the strip loses its patterns.
 
 ## The rules that it keeps
 
