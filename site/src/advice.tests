@@ -1,11 +1,10 @@
-import json
 import test_tabs { BrowserTab, TestColor, css, wait }
 import ./playing {
-  Place, color, course_a, creep_switch, drag, draw, four_rows, open_after, open_river, reading_at,
-  row_starts, voyage_a,
+  Place, color, course_a, creep_switch, drag, draw, four_rows, open_river, pixel_of, reading_at,
+  row, row_starts, stored_logbook, voyage_a,
 }
 import ./rules/grid { Cell }
-import ./rules/logbook { Logbook, replay }
+import ./rules/logbook { replay }
 import ./rules/steamer { Load }
 
 with test_tabs
@@ -37,7 +36,7 @@ test "with no soundings, the whole course is unsure" {
 test "the check follows the load, doesn't stop her casting off, and stays through her voyage" {
   set_time_limit(120s)
   tab = open_river(2870)
-  for (x, y) in row_starts { playing.row(tab, [(x, y), (x, y + 45)]) }
+  for (x, y) in row_starts { row(tab, [(x, y), (x, y + 45)]) }
   tap_out_course_a(tab)
   for _ in 0..2 {
     for (key, expected) in [("2", "0 794 414"), ("3", "19 775 414"), ("4", "50 751 407")] {
@@ -59,7 +58,7 @@ test "the check follows the load, doesn't stop her casting off, and stays throug
 
 test "an unfinished course is checked as it's drawn, dropped and undone" {
   set_time_limit(120s)
-  tab = open_after(four_rows())
+  tab = open_river(2870, after: four_rows())
   for label in ["2. Steer", "40 bales, needing 3 ft"] { tab.click(label) }
   drag(tab, [(70, 80)])
   expect lengths(tab) == "42 171 47"
@@ -87,7 +86,7 @@ test "the check follows a sounding that's taken in another tab" {
 
 test "allowing for the creep shows a shoal on trip 3, and she grounds either way" {
   set_time_limit(120s)
-  tab = open_after(four_rows() + [voyage_a(:full), voyage_a(:light)])
+  tab = open_river(2870, after: four_rows() + [voyage_a(:full), voyage_a(:light)])
   for label in ["2. Steer", "Last course", "200 bales, needing 9 ft"] { tab.click(label) }
   expect lengths(tab) == "0 1,184 24" and least(tab) == "Least charted depth: 11.3 ft"
   expect marked_loads(tab) == []
@@ -107,8 +106,7 @@ test "allowing for the creep shows a shoal on trip 3, and she grounds either way
 
 // Where the last saved voyage ended.
 fn last_bow(tab: BrowserTab) -> Cell? {
-  saved = json.decode<Logbook>(try tab.stored(:local, "logbook"))
-  voyage = try replay(2870, saved.moves_on(2870)).voyages.last()
+  voyage = try replay(2870, stored_logbook(tab).moves_on(2870)).voyages.last()
   voyage.course.cells[voyage.steps_made()]
 }
 
@@ -122,7 +120,7 @@ fn is_ringed(tab: BrowserTab, place: Place) -> Bool {
 
 test "Show me marks the first step with the least depth, and leaves the course alone" {
   set_time_limit(120s)
-  tab = open_after(four_rows())
+  tab = open_river(2870, after: four_rows())
   tab.click("2. Steer")
   expect tab.is_disabled("Show me")
   tap_out_course_a(tab)
@@ -143,7 +141,7 @@ test "Show me marks the first step with the least depth, and leaves the course a
 // How often the ribbon goes from dark to light along one line of pixels, over ten cells.
 fn flickers(tab: BrowserTab, from: Place, pixels_south: F64) -> Int {
   wait(250ms)
-  (x, y) = playing.pixel_of(tab, from)
+  (x, y) = pixel_of(tab, from)
   lights = List
     .filled_by(38, i => tab.color_at(css("#traffic"), x + F64(i), y + pixels_south))
     .map(shade => shade.a > 200 and shade.g > 150)
@@ -153,7 +151,7 @@ fn flickers(tab: BrowserTab, from: Place, pixels_south: F64) -> Int {
 test "the ribbon is dotted where it's unsure, barred where it's shoal, and plain where it's clear" {
   set_time_limit(120s)
   tab = open_river(1)
-  playing.row(tab, [(35, 75), (55, 75)])
+  row(tab, [(35, 75), (55, 75)])
   for label in ["2. Steer", "40 bales, needing 3 ft"] { tab.click(label) }
   draw(tab, [(90, 75)])
   expect flickers(tab, (75, 75), 0.0) >= 3 and flickers(tab, (75, 75), 7.0) == 0
@@ -179,7 +177,7 @@ fn yards_on_strip(tab: BrowserTab, kind: Str) -> F64 {
 
 test "the strip draws the least depths against the draft, over a pattern for each kind" {
   set_time_limit(120s)
-  tab = open_after(four_rows())
+  tab = open_river(2870, after: four_rows())
   tap_out_course_a(tab)
   expect drawn(tab, "charted").min() == 65 and tab.count(css(".plot .shoal")) == 0
   expect tab.attribute(css(".plot .draft"), "d") == "M0 50H1208"
@@ -195,7 +193,7 @@ fn gives_true_depths(tab: BrowserTab) -> Bool {
 test "the review checks each trip by its own chart, and adds the true depths while they're shown" {
   set_time_limit(120s)
   voyages = [Load.full, :light, :full, :light, :light].map(load => voyage_a(load))
-  tab = open_after(four_rows() + voyages)
+  tab = open_river(2870, after: four_rows() + voyages)
   for label in [creep_switch, "2. Steer", "Last course", "Cast off"] {
     tab.click(label)
     expect label == creep_switch or not gives_true_depths(tab)

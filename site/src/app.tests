@@ -1,5 +1,5 @@
 import test_tabs { css, open_tab, wait }
-import ./playing
+import ./playing { open_river }
 
 test "the page opens on brown water between green banks" with test_tabs {
   set_time_limit(120s)
@@ -14,7 +14,7 @@ test "the page opens on brown water between green banks" with test_tabs {
 
 test "on a phone the river runs downward, and is sounded where the finger goes" with test_tabs {
   set_time_limit(120s)
-  tab = playing.open_river(1)
+  tab = open_river(1)
   tab.resize(360, 740)
   wait(500ms)
   expect not tab.overflows_horizontally(css("html"))
@@ -40,5 +40,5 @@ test "on a phone the river runs downward, and is sounded where the finger goes" 
 
 test "clicking and typing at random breaks nothing" with test_tabs {
   set_time_limit(120s)
-  playing.open_river(1).run_random_steps(40)
+  open_river(1).run_random_steps(40)
 }

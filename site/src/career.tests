@@ -1,6 +1,8 @@
-import json
 import test_tabs { BrowserTab, css, open_blank_tab, wait }
-import ./playing { channel, drag, draw, gauge, open_river, reading_at, row, standing }
+import ./playing {
+  channel, down_the_channel, drag, draw, four_rows, gauge, is_marked, logbook_of, open_page,
+  open_river, reading_at, row, sail, standing, store, voyage_a,
+}
 import ./rules/grid { Cell }
 
 with test_tabs
@@ -17,7 +19,7 @@ test "coming back finds the same river, chart and line" {
 
 test "a reload stays on its river, though another has been played since" {
   set_time_limit(120s)
-  tab = playing.open_at("/")
+  tab = open_page("/")
   heading = tab.texts(css("hgroup"))
   draw(tab, [(25, 70), (25, 80)])
   other = open_river(7)
@@ -29,7 +31,7 @@ test "a reload stays on its river, though another has been played since" {
 
 test "however a river was come to, the address names it" {
   set_time_limit(120s)
-  tab = playing.open_at(each("/", "/?river=7", "/?river=10000", "/?river=catfish"))
+  tab = open_page(each("/", "/?river=7", "/?river=10000", "/?river=catfish"))
   for _ in 0..2 {
     number = tab.address().strip_prefix("/?river=") else ""
     expect tab.texts(css("hgroup p"))[0].ends_with("river no. {number}")
@@ -39,7 +41,7 @@ test "however a river was come to, the address names it" {
 
 test "a link that names no river brings a notice, which names the one that was opened" {
   set_time_limit(120s)
-  tab = playing.open_at("/?river={each("10000", "abc", "0", "")}")
+  tab = open_page("/?river={each("10000", "abc", "0", "")}")
   opened = tab.texts(css("hgroup p"))[0]
   expect tab.is_visible("There’s no such river. {opened}, was opened instead.")
   tab.click("New river")
@@ -73,16 +75,12 @@ test "a sounding in one tab leaves the course in another, with its undo" {
   expect first.is_enabled("Clear") and first.is_enabled("Undo")
 }
 
-fn logbook_with_a_sounding() -> Text {
-  var rowed = Logbook()
-  rowed.write(1, [:row([Cell { x: 44, y: 80 }, Cell { x: 45, y: 80 }])])
-  json.encode(rowed)
-}
+const one_sounding = Move.row([Cell { x: 44, y: 80 }, Cell { x: 45, y: 80 }])
 
 // What the player has made for this trip: which of two legs are drawn, and the load.
 fn plan(tab: BrowserTab) -> (List<Bool>, List<Text>) {
   tab.click("2. Steer")
-  legs = [(35, 75), (50, 85)].map(place => playing.is_marked(tab, "traffic", place))
+  legs = [(35, 75), (50, 85)].map(place => is_marked(tab, "traffic", place))
   (legs, tab.texts(css(".loads [aria-pressed=true] b")))
 }
 
@@ -94,7 +92,7 @@ test "no interruption loses the plan, whatever was done to it last" {
   tab.click(each("130 bales, needing 7 ft", "Undo", "Clear", "1. Sound"))
   before = plan(tab)
 
-  tab.store(:local, "logbook", logbook_with_a_sounding())
+  store(tab, logbook_of(1, [one_sounding]))
   expect plan(tab) == before
 
   for address in [tab.address(), "/?river=2", "/?river=1"] {
@@ -157,7 +155,7 @@ test "two tabs that draw at once can't spend the same line twice" {
 test "a tab that has missed another's trips doesn't erase them" {
   set_time_limit(120s)
   tab = open_river(1)
-  tab.store(:local, "logbook", playing.logbook_after(3), is_heard: false)
+  store(tab, logbook_of(1, down_the_channel(1, 3, :full)), is_heard: false)
   row(tab, [(41, 80), (45, 80)])
   expect tab.has_text(css(".toasts"), "Another tab has played on")
   expect standing(tab) == ["4 of 6", "600"] and reading_at(tab, (45, 80)) == "Unknown water."
@@ -170,7 +168,7 @@ test "a tab that has missed a sounding keeps its course, and casts off at the se
   tab = open_river(1)
   tab.click("Plot the course")
   draw(tab, channel(1, 1))
-  tab.store(:local, "logbook", logbook_with_a_sounding(), is_heard: false)
+  store(tab, logbook_of(1, [one_sounding]), is_heard: false)
   tab.click("Cast off")
   expect not tab.is_visible("Under way")
   expect reading_at(tab, (45, 80)) == "6.2 ft, sounded on trip 1."
@@ -183,8 +181,19 @@ test "of two moves that are saved at once, the one that's kept is the one that's
   set_time_limit(120s)
   tab = open_river(1)
   row(tab, [(41, 80), (45, 80)])
-  tab.store(:local, "logbook", playing.logbook_after(1))
+  store(tab, logbook_of(1, down_the_channel(1, 1, :full)))
   expect standing(tab) == ["2 of 6", "200"] and reading_at(tab, (45, 80)) == "Unknown water."
+}
+
+test "a tab follows another to a later trip, and into the review" {
+  set_time_limit(120s)
+  tab = open_river(2870)
+  store(tab, logbook_of(2870, four_rows() + [voyage_a(:full)]))
+  expect standing(tab) == ["2 of 6", "200"]
+  expect reading_at(tab, (58, 92)) == "11 ft, sounded on trip 1."
+  store(tab, logbook_of(2870, four_rows() + List.filled(6, voyage_a(:full))))
+  expect tab.is_visible("Try a new river")
+    and reading_at(tab, (58, 92)) == "The true depth was 11 ft."
 }
 
 test "a bad link and a damaged logbook still give a river to play" {
@@ -202,6 +211,6 @@ test "play goes on when nothing more can be saved" {
   row(tab, [(41, 80), (45, 80)])
   row(tab, [(30, 55), (30, 65)])
   expect gauge(tab) == ["830 yards of line", "2 launches"]
-  playing.sail(tab, channel(1, 1))
+  sail(tab, channel(1, 1))
   expect standing(tab) == ["1 of 6", "80"]
 }

@@ -1,5 +1,5 @@
 import test_tabs { BrowserTab, css, wait }
-import ./playing { channel, draw, gauge, open_river }
+import ./playing { channel, down_the_channel, draw, gauge, logbook_of, open_river, store }
 
 with test_tabs
 
@@ -18,7 +18,7 @@ test "leaving a season that's under way is asked about first" {
 test "leaving is asked about while she's on her last voyage" {
   set_time_limit(120s)
   tab = open_river(1)
-  tab.store(:local, "logbook", playing.logbook_after(5))
+  store(tab, logbook_of(1, down_the_channel(1, 5, :full)))
   tab.click("2. Steer")
   draw(tab, channel(1, 6))
   tab.click("Cast off")
@@ -39,7 +39,7 @@ test "leaving is asked about at each step from the first stroke until the review
   tab = open_river(2)
   expect not is_asked_before_leaving(tab)
 
-  tab.store(:local, "logbook", playing.logbook_after(trips_made))
+  store(tab, logbook_of(1, down_the_channel(1, trips_made, :full)))
   tab.visit("/?river=1")
   tab.click("2. Steer")
   draw(tab, channel(1, trips_made + 1))

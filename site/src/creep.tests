@@ -1,7 +1,7 @@
 import test_tabs { BrowserTab, css, wait }
 import ./playing {
-  Place, color, creep_switch, draw, four_rows, is_marked, open_after, open_river, pixel_of,
-  reading_at, voyage_a,
+  Place, channel, color, creep_switch, draw, four_rows, is_marked, open_river, pixel_of, reading_at,
+  row, sail, voyage_a,
 }
 
 with test_tabs
@@ -20,7 +20,7 @@ fn has_blue_figure(tab: BrowserTab, place: Place) -> Bool {
 
 test "the readings, figures and colors follow the switch, which outlasts a reload" {
   set_time_limit(120s)
-  tab = open_after(four_rows() + [voyage_a(:full)])
+  tab = open_river(2870, after: four_rows() + [voyage_a(:full)])
   as_sounded: List<Text> = ["11 ft, sounded on trip 1.", "Unknown water."]
   expect not tab.is_checked(creep_switch) and readings(tab, [(58, 92), (76, 96)]) == as_sounded
   expect is_marked(tab, "figures", (58, 92)) and not has_blue_figure(tab, (58, 92))
@@ -43,10 +43,10 @@ test "the readings, figures and colors follow the switch, which outlasts a reloa
 test "a sounding that's carried off the map is left out, but isn't lost" {
   set_time_limit(120s)
   tab = open_river(2870)
-  playing.row(tab, [(220, 50), (225, 50)])
+  row(tab, [(220, 50), (225, 50)])
   tab.click(creep_switch)
   for trip in 2..=5 {
-    playing.sail(tab, [(20, 75), (50, 92), (100, 80), (190, 51), (226, 50)])
+    sail(tab, [(20, 75), (50, 92), (100, 80), (190, 51), (226, 50)])
     tab.click("Begin trip {trip}")
     if trip != 4 { continue }
     expect reading_at(tab, (238, 51)) == "13.9 ft, sounded on trip 1, carried 90 yards."
@@ -72,12 +72,12 @@ test "the switch is the same in other tabs and on other rivers" {
 
 test "the switch works at every step, and changes nothing that's recorded" {
   set_time_limit(120s)
-  tab = open_after(four_rows() + [voyage_a(:full)])
+  tab = open_river(2870, after: four_rows() + [voyage_a(:full)])
   as_sounded = reading_at(tab, (64, 95))
   keys = ["logbook", "drafts", "load"]
   for step in ["1. Sound", "2. Steer", "Cast off", "Safe in port"] {
     if step == "Safe in port" { wait(10s) } else { tab.click(step) }
-    if step == "2. Steer" { draw(tab, playing.channel(2870, 2)) }
+    if step == "2. Steer" { draw(tab, channel(2870, 2)) }
     saved = keys.map(key => tab.stored(:local, key))
     for reading in ["11 ft, sounded on trip 1, carried 30 yards.", as_sounded] {
       tab.click(creep_switch)
@@ -89,7 +89,7 @@ test "the switch works at every step, and changes nothing that's recorded" {
 
 test "the review carries the soundings as far as the trip that's shown" {
   set_time_limit(120s)
-  tab = open_after(four_rows() + List.filled(6, voyage_a(:light)))
+  tab = open_river(2870, after: four_rows() + List.filled(6, voyage_a(:light)))
   for label in [creep_switch, "Show the true bed"] { tab.click(label) }
   expect reading_at(tab, (58, 92)) == "11 ft, sounded on trip 1."
   tab.type("Slide to watch the bars creep", "3")
@@ -98,7 +98,7 @@ test "the review carries the soundings as far as the trip that's shown" {
 
 test "the switch still works when nothing more can be saved" {
   set_time_limit(120s)
-  tab = open_after(four_rows() + [voyage_a(:full)])
+  tab = open_river(2870, after: four_rows() + [voyage_a(:full)])
   tab.set_storage_full(true)
   tab.click(creep_switch)
   expect reading_at(tab, (64, 95)) == "11 ft, sounded on trip 1, carried 30 yards."

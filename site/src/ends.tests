@@ -1,13 +1,13 @@
 // A finished course can be dragged by its end.
 import random
 import test_tabs { BrowserTab, css }
-import ./playing { Place, hold, let_go, open_sized, pixel_of, saved_course, tap_out_course_a }
+import ./playing { Place, hold, let_go, open_river, pixel_of, saved_course, tap_out_course_a }
 import ./rules/grid { Cell }
 
 with test_tabs
 
 fn open_with_course_a(width: Int) -> BrowserTab {
-  tab = open_sized(width, 800)
+  tab = open_river(2870, touch_screen: (width, 800))
   tab.click("2. Steer")
   tap_out_course_a(tab)
   tab

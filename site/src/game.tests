@@ -1,5 +1,7 @@
 import test_tabs { css, wait }
-import ./playing { channel, color, draw, gauge, is_marked, open_river, reading_at, sail, standing }
+import ./playing {
+  channel, color, draw, gauge, is_marked, open_river, reading_at, row, sail, standing,
+}
 
 with test_tabs
 
@@ -23,7 +25,7 @@ test "a trip down the channel lands its cargo, but not before she's seen to arri
 test "a sounding of 6.2 feet stops a steamer that needs 7, and is fainter on the next trip" {
   set_time_limit(120s)
   tab = open_river(1)
-  playing.row(tab, [(41, 80), (45, 80)])
+  row(tab, [(41, 80), (45, 80)])
   tab.click("130 bales, needing 7 ft")
   sail(tab, [(20, 75), (45, 80)] + channel(1, 1)[4..])
   expect tab.is_visible(

@@ -1,5 +1,5 @@
 import test_tabs { BrowserTab, css, wait }
-import ./playing { course_a, creep_switch, draw, open_after, standing, voyage_a, voyage_by }
+import ./playing { course_a, creep_switch, draw, open_river, standing, voyage_a, voyage_by }
 import ./rules/steamer { Load }
 
 with test_tabs
@@ -24,12 +24,12 @@ fn dashes(lines: Int) -> List<Text> { List.filled(2, List.filled(lines, "–").j
 // A saved season on course A, but with its sixth tap in this row.
 fn open_season(row: Int, load: Load) -> BrowserTab {
   taps = course_a.map(place => if place == (130, 90) { (130, row) } else { place })
-  open_after(List.filled(6, voyage_by(taps, load)))
+  open_river(2870, after: List.filled(6, voyage_by(taps, load)))
 }
 
 test "the log has dashes all season, and says how close it was only in the review" {
   set_time_limit(120s)
-  tab = playing.open_river(2870)
+  tab = open_river(2870)
   for label in ["40 bales, needing 3 ft", "2. Steer"] { tab.click(label) }
   for place in course_a { draw(tab, [place]) }
   for trip in 1..=6 {
@@ -92,7 +92,7 @@ test "the slider, the switches and a reload change neither the log nor the saved
 
 test "a reload tells nothing of an unfinished season" {
   set_time_limit(120s)
-  tab = open_after(List.filled(5, voyage_a(:light)))
+  tab = open_river(2870, after: List.filled(5, voyage_a(:light)))
   tab.reload()
   expect how_close(tab) == dashes(5)
 }

@@ -1,5 +1,7 @@
 import test_tabs { TestColor, css, wait }
-import ./playing { channel, color, draw, open_river, pixel_of, reading_at, row }
+import ./playing {
+  channel, color, draw, four_rows, is_marked, open_river, pixel_of, reading_at, row, sail, voyage_a,
+}
 import ./rules/grid { Cell, berth }
 import ./rules/river { River }
 import ./rules/steamer
@@ -53,9 +55,9 @@ test "a figure has its trip's stamp beside it, in red" {
 
 test "on trip 6 the oldest figures are still dark on light, and lie over the course" {
   set_time_limit(120s)
-  tab = playing.open_after(playing.four_rows() + List.filled(5, playing.voyage_a(:light)))
+  tab = open_river(2870, after: four_rows() + List.filled(5, voyage_a(:light)))
   for label in ["2. Steer", "Last course"] { tab.click(label) }
-  expect playing.is_marked(tab, "traffic", (102, 101))
+  expect is_marked(tab, "traffic", (102, 101))
   expect tab.count(css("#wash ~ #traffic ~ #figures")) == 1
 
   (x, y) = pixel_of(tab, (102, 101))
@@ -103,7 +105,7 @@ test "the leadsman doesn't call out last trip's depth as the rowboat sets off" {
   set_time_limit(120s)
   tab = open_river(1)
   row(tab, [(41, 80), (45, 80)])
-  playing.sail(tab, channel(1, 1))
+  sail(tab, channel(1, 1))
   tab.click("Begin trip 2")
   tab.set_frame_rate(60)
   wait(500ms)

@@ -1,6 +1,6 @@
 import random
 import test_tabs { BrowserTab, css, wait }
-import ./playing { course_a, draw, open_sized, the_row, touch }
+import ./playing { course_a, draw, logbook_of, open_river, point, store, the_row, touch, voyage_a }
 
 with test_tabs
 
@@ -12,7 +12,7 @@ fn on_show(tab: BrowserTab) -> List<Text> {
 
 test "two drags from the land, a second apart, leave one notice on show" {
   set_time_limit(120s)
-  tab = open_sized(360, 640)
+  tab = open_river(2870, touch_screen: (360, 640))
   touch(tab, the_row)
   wait(3s)
   for _ in 0..2 {
@@ -34,7 +34,7 @@ fn bring_about(tab: BrowserTab, cause: Cause) {
   match cause {
     :drag_from_land | :missed_course => draw(tab, [(58, 20), (58, 40)])
     :empty_path => {
-      playing.point(tab, (58, 80))
+      point(tab, (58, 80))
       for _ in 0..2 { tab.press_in(css(".map"), "space") }
     }
     :copied_link => tab.click("Copy a link to this river")
@@ -44,7 +44,7 @@ fn bring_about(tab: BrowserTab, cause: Cause) {
 test "whatever came before, each notice shows just once, and stays long enough to be read" {
   set_time_limit(120s)
   var rng = random.new(each(1, 2))
-  tab = open_sized(1280, 800)
+  tab = open_river(2870, touch_screen: (1280, 800))
   tab.click("2. Steer")
   draw(tab, course_a)
   for _ in 0..12 {
@@ -62,12 +62,11 @@ test "whatever came before, each notice shows just once, and stays long enough t
 
 test "two moves that another tab has got ahead of leave one notice on show" {
   set_time_limit(120s)
-  tab = open_sized(1280, 800)
+  tab = open_river(2870, touch_screen: (1280, 800))
   for trips in 1..=2 {
     tab.click("2. Steer")
     draw(tab, course_a)
-    ahead = playing.logbook_of(List.filled(trips, playing.voyage_a(:light)))
-    tab.store(:local, "logbook", ahead, is_heard: false)
+    store(tab, logbook_of(2870, List.filled(trips, voyage_a(:light))), is_heard: false)
     tab.click("Cast off")
     wait(1s)
     expect on_show(tab).size == 1 and on_show(tab)[0].starts_with("Another tab has played on")

@@ -2,7 +2,7 @@ import random
 import test_tabs { BrowserTab, css, wait }
 import ./playing {
   all_but_the_reading, channel, drag, draw, gauge, hold, is_marked, let_go, open_river, pixel_of,
-  row, sail, standing,
+  point, row, sail, shaky_tap, standing,
 }
 
 with test_tabs
@@ -189,7 +189,7 @@ test "no tap changes anything but the reading, at either step, while the course 
       (5 + rng.below(230), 5 + rng.below(140))
     }
 
-    hold(tab, playing.shaky_tap(pixel_of(tab, place), edit rng), is_finger)
+    hold(tab, shaky_tap(pixel_of(tab, place), edit rng), is_finger)
     expect job == "1. Sound" or is_marked(tab, "traffic", course[20])
     let_go(tab, is_finger)
     expect all_but_the_reading(tab) == before
@@ -246,7 +246,7 @@ test "with a finished course, a drag still rows from where it went down, though 
 
   drag(tab, [(40, 70)])
   wait(1s)
-  playing.point(tab, (40, 80))
+  point(tab, (40, 80))
   tab.pointer_up()
   expect gauge(tab) == ["800 yards of line", "2 launches"]
 }

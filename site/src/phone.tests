@@ -1,9 +1,11 @@
 import test_tabs { BrowserTab, css, wait }
-import ./playing { creep_switch, four_rows, open_sized, pixel_of, row_starts, tap_out_course_a }
+import ./playing { creep_switch, four_rows, open_river, pixel_of, row_starts, tap_out_course_a }
 
 with test_tabs
 
-fn open_phone() -> BrowserTab { open_sized(390, 800, moves: four_rows()) }
+fn open_phone() -> BrowserTab {
+  open_river(2870, after: four_rows(), touch_screen: (390, 800))
+}
 
 // Those of these parts that are off the screen, under the bottom bar or on top of each other.
 fn out_of_view(tab: BrowserTab, parts: [Str]) -> List<Str> {

@@ -2,7 +2,7 @@
 import random
 import test_tabs { BrowserTab, css }
 import ./playing {
-  Place, all_but_the_reading, course_a, gauge, hold, open_sized, pixel_of, saved_course, shaky_tap,
+  Place, all_but_the_reading, course_a, gauge, hold, open_river, pixel_of, saved_course, shaky_tap,
   the_row, touch,
 }
 
@@ -29,7 +29,7 @@ fn pinch(tab: BrowserTab, first_to_lift: Int) {
 test "a pinch spends no line, and adds no leg" {
   set_time_limit(120s)
   first_to_lift = each(1, 2)
-  tab = open_sized(390, 800)
+  tab = open_river(2870, touch_screen: (390, 800))
   pinch(tab, first_to_lift)
   expect gauge(tab) == ["900 yards of line", "4 launches"]
 
@@ -44,7 +44,7 @@ test "a pinch spends no line, and adds no leg" {
 test "a second finger that lands after a drag has begun doesn't stop the row" {
   set_time_limit(120s)
   first_to_lift = each(1, 2)
-  tab = open_sized(390, 800)
+  tab = open_river(2870, touch_screen: (390, 800))
   hold(tab, the_row.map(place => pixel_of(tab, place)), true)
   put_down(tab, 2, (110, 100))
   for finger in [first_to_lift, 3 - first_to_lift] { tab.finger_up(finger: finger) }
@@ -54,7 +54,7 @@ test "a second finger that lands after a drag has begun doesn't stop the row" {
 type Setting = sounding | course_begun | course_finished
 
 fn open_in(setting: Setting) -> BrowserTab {
-  tab = open_sized(390, 800)
+  tab = open_river(2870, touch_screen: (390, 800))
   if setting != :sounding { tab.tap("2. Steer") }
   if setting == :course_begun { touch(tab, course_a[..4]) }
   if setting == :course_finished { touch(tab, course_a) }
@@ -109,7 +109,7 @@ test "once two fingers are down, nothing is drawn or said until the last of any 
 
 test "a second finger is ignored after a drag that has come back, or one that was refused" {
   set_time_limit(120s)
-  tab = open_sized(390, 800)
+  tab = open_river(2870, touch_screen: (390, 800))
   hold(tab, [(58, 20), (58, 30)].map(place => pixel_of(tab, place)), true)
   put_down(tab, 2, (110, 80))
   slide(tab, 2, (110, 100))

@@ -1,7 +1,7 @@
 // Steps that the page tests share. Places on the map are given in cells.
 import json
 import random
-import test_tabs { BrowserTab, TestColor, becomes_true, css, open_blank_tab, open_tab, wait }
+import test_tabs { BrowserTab, TestColor, becomes_true, css, open_blank_tab, wait }
 import ./rules/banks { Banks }
 import ./rules/drafts { Drafts }
 import ./rules/drawing
@@ -16,25 +16,49 @@ const one_frame = 250ms
 pub type Place = (Int, Int)
 pub type Pixel = (F64, F64)
 
-pub fn open_river(number: Int) -> BrowserTab { open_at("/?river={number}") }
+// The page finds `saved` in its storage. It has a window of 1280 by 800 with no touch screen,
+// unless it's given the width and height of one.
+pub fn open_page(
+  address: Str,
+  saved: Logbook? = none,
+  touch_screen: (Int, Int)? = none,
+) -> BrowserTab {
+  tab = open_blank_tab()
+  if touch_screen is some((width, height)) {
+    tab.add_touch_screen()
+    tab.resize(width, height)
+  }
 
-pub fn open_at(address: Str) -> BrowserTab {
-  tab = open_tab(address)
-  tab.set_frame_rate(4)
-  wait(500ms)
+  if saved is some(logbook) { store(tab, logbook) }
+  visit(tab, address)
   tab
 }
 
-// River 2870 after these moves, in a window of this size that has a touch screen.
-pub fn open_sized(width: Int, height: Int, moves: [Move] = []) -> BrowserTab {
-  tab = open_blank_tab()
-  tab.add_touch_screen()
-  tab.resize(width, height)
-  if not moves.is_empty() { tab.store(:local, "logbook", logbook_of(moves)) }
-  tab.visit("/?river=2870")
+// The page, on a river where these moves have been made.
+pub fn open_river(number: Int, after: [Move] = [], touch_screen: (Int, Int)? = none) -> BrowserTab {
+  saved = if after.is_empty() { none } else { some(logbook_of(number, after)) }
+  open_page("/?river={number}", saved: saved, touch_screen: touch_screen)
+}
+
+pub fn visit(tab: BrowserTab, address: Str) {
+  tab.visit(address)
   tab.set_frame_rate(4)
   wait(500ms)
-  tab
+}
+
+pub fn logbook_of(number: Int, moves: [Move]) -> Logbook {
+  var logbook = Logbook()
+  logbook.write(number, moves)
+  logbook
+}
+
+// Saves a logbook as another tab would.
+pub fn store(tab: BrowserTab, logbook: Logbook, is_heard: Bool = true) {
+  tab.store(:local, "logbook", json.encode(logbook), is_heard: is_heard)
+}
+
+pub fn stored_logbook(tab: BrowserTab) -> Logbook {
+  json.decode<Logbook>(tab.stored(:local, "logbook") else panic("none is saved"))
 }
 
 // On a phone the map is turned, so that the river runs down the screen.
@@ -147,15 +171,17 @@ pub fn sail(tab: BrowserTab, course: [Place]) {
   expect becomes_true(15s, () => not tab.is_visible("Under way"))
 }
 
-// What's saved once this many full loads have been landed on river 1.
-pub fn logbook_after(trips: Int) -> Text {
-  moves = List.filled_by(trips, i => Move.sail(channel_course(River(1, i + 1)).cells, :full))
-  var logbook = Logbook()
-  logbook.write(1, moves)
-  json.encode(logbook)
+pub fn channel_voyage(number: Int, trip: Int, load: Load) -> Move {
+  :sail(channel_course(River(number, trip)).cells, load)
 }
 
-// The tests of the creep and the check are on river 2870, with four rows and one course.
+// The moves of a season in which every trip so far has landed this load.
+pub fn down_the_channel(number: Int, trips: Int, load: Load) -> List<Move> {
+  List.filled_by(trips, i => channel_voyage(number, i + 1, load))
+}
+
+// The rest is for river 2870, which most tests that need a known chart or course are played on.
+
 pub const row_starts: List<Place> = [(58, 62), (102, 71), (146, 67), (190, 43)]
 
 pub const course_a: List<Place> = [
@@ -186,17 +212,4 @@ pub fn voyage_by(taps: [Place], load: Load) -> Move {
   }
 
   :sail(course.cells, load)
-}
-
-pub fn logbook_of(moves: [Move]) -> Text {
-  var logbook = Logbook()
-  logbook.write(2870, moves)
-  json.encode(logbook)
-}
-
-pub fn open_after(moves: [Move]) -> BrowserTab {
-  tab = open_river(2870)
-  tab.store(:local, "logbook", logbook_of(moves))
-  wait(500ms)
-  tab
 }

@@ -1,20 +1,17 @@
-import json
-import test_tabs { BrowserTab, css, wait }
-import ./playing { channel, color, draw, is_marked, open_river, reading_at, sail, standing }
+import test_tabs { css, wait }
+import ./playing {
+  channel, channel_voyage, color, draw, is_marked, open_river, reading_at, sail, standing,
+}
 import ./rules/grid { Cell, berth, port_column }
-import ./rules/logbook { Logbook, Move }
+import ./rules/logbook { Move }
 import ./rules/river { River }
-import ./rules/steamer { Load, channel_course }
+import ./rules/steamer { Load }
 import ./rules/track { Track }
 
 with test_tabs
 
 // On river 1, this place is 6.2 feet deep on the first trip, and 4.6 on the fifth.
 const spot = Cell { x: 45, y: 80 }
-
-fn down_the_channel(trip: Int, load: Load) -> Move {
-  :sail(channel_course(River(1, trip)).cells, load)
-}
 
 fn over_the_spot(load: Load) -> Move {
   banks = River(1, 1).banks
@@ -27,25 +24,21 @@ fn over_the_spot(load: Load) -> Move {
   :sail(course.cells, load)
 }
 
-fn open_after_five_trips(then: [Move]) -> BrowserTab {
-  moves = [
-    down_the_channel(1, :light),
+// A season on river 1, but for its last trip.
+fn five_trips() -> List<Move> {
+  [
+    channel_voyage(1, 1, :light),
     Move.row([Cell { x: 44, y: 80 }, spot]),
-    down_the_channel(2, :heavy),
+    channel_voyage(1, 2, :heavy),
     over_the_spot(:full),
-    down_the_channel(4, :full),
-    down_the_channel(5, :fair),
+    channel_voyage(1, 4, :full),
+    channel_voyage(1, 5, :fair),
   ]
-  var logbook = Logbook()
-  logbook.write(1, moves + then)
-  tab = open_river(1)
-  tab.store(:local, "logbook", json.encode(logbook))
-  tab
 }
 
 test "the sixth trip ends the season, with its log and a rank" {
   set_time_limit(120s)
-  tab = open_after_five_trips([])
+  tab = open_river(1, after: five_trips())
   expect standing(tab) == ["6 of 6", "450"]
   sail(tab, channel(1, 6))
   expect color(tab, "wash", (20, 75)).a == 0
@@ -61,7 +54,7 @@ test "the sixth trip ends the season, with its log and a rank" {
 
 test "the true bed stays hidden until the last voyage has been seen" {
   set_time_limit(120s)
-  tab = open_after_five_trips([])
+  tab = open_river(1, after: five_trips())
   tab.click("2. Steer")
   draw(tab, channel(1, 6))
   tab.click("Cast off")
@@ -78,7 +71,7 @@ test "the true bed stays hidden until the last voyage has been seen" {
 
 test "the review shows each trip's true bed, or the chart as it was then" {
   set_time_limit(120s)
-  tab = open_after_five_trips([down_the_channel(6, :fair)])
+  tab = open_river(1, after: five_trips() + [channel_voyage(1, 6, :fair)])
   expect reading_at(tab, (45, 80)) == "The true depth was 6.2 ft."
   expect color(tab, "wash", (45, 80)).b > 200
   tab.type("Slide to watch the bars creep", "5")
@@ -95,7 +88,7 @@ test "the review shows each trip's true bed, or the chart as it was then" {
 
 test "a new river is hidden again, and is still there after a reload" {
   set_time_limit(120s)
-  tab = open_after_five_trips([down_the_channel(6, :fair)])
+  tab = open_river(1, after: five_trips() + [channel_voyage(1, 6, :fair)])
   tab.click("Try a new river")
   expect standing(tab) == ["1 of 6", "0"] and color(tab, "wash", (20, 75)).a == 0
   heading = tab.texts(css("hgroup"))

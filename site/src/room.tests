@@ -1,28 +1,25 @@
 // How the page makes room for a ninth river.
-import json
-import test_tabs { BrowserTab, css, open_blank_tab, wait }
-import ./playing { channel, draw, gauge, open_river, reading_at, standing }
+import test_tabs { BrowserTab, css, wait }
+import ./playing {
+  Place, channel, down_the_channel, draw, gauge, hold, logbook_of, open_page, open_river, pixel_of,
+  reading_at, standing, store, stored_logbook, touch, visit,
+}
 import ./rules/grid { Cell }
 import ./rules/logbook { Logbook, Move }
-import ./rules/river { River }
-import ./rules/steamer { channel_course }
 
 with test_tabs
 
-const stroke: List<playing.Place> = [(25, 70), (25, 80)]
+const stroke: List<Place> = [(25, 70), (25, 80)]
 const short_row = Move.row([Cell { x: 25, y: 74 }, Cell { x: 25, y: 75 }])
 
 // River 1 has five trips made and 1,000 bales, and rivers 2 to 8 were played after it, in order.
 // Each of those has one stroke, unless it's finished.
 fn eight_seasons(finished: [Int]) -> Logbook {
-  var logbook = json.decode<Logbook>(playing.logbook_after(5))
+  var logbook = logbook_of(1, down_the_channel(1, 5, :full))
   for number in 2..=8 {
     var moves: List<Move> = [short_row]
     if finished.has(number) {
-      for trip in 1..=6 {
-        moves.push(:sail(channel_course(River(number, trip)).cells, :fair))
-      }
-
+      moves += down_the_channel(number, 6, :fair)
       logbook.note_tally(480)
     }
 
@@ -32,23 +29,8 @@ fn eight_seasons(finished: [Int]) -> Logbook {
   logbook
 }
 
-fn visit(tab: BrowserTab, number: Int) {
-  tab.visit("/?river={number}")
-  tab.set_frame_rate(4)
-  wait(500ms)
-}
-
-fn open_with(logbook: Logbook, number: Int) -> BrowserTab {
-  tab = open_blank_tab()
-  tab.store(:local, "logbook", json.encode(logbook))
-  visit(tab, number)
-  tab
-}
-
-fn saved(tab: BrowserTab) -> Logbook { json.decode<Logbook>(tab.stored(:local, "logbook") else "") }
-
 fn kept_rivers(tab: BrowserTab) -> List<Int> {
-  logbook = saved(tab)
+  logbook = stored_logbook(tab)
   List.filled_by(20, i => i + 1).filter(number => not logbook.moves_on(number).is_empty())
 }
 
@@ -64,33 +46,33 @@ fn is_asking_about(tab: BrowserTab, number: Int, trip: Int) -> Bool {
 
 test "the oldest finished season makes way for a ninth, with no question" {
   set_time_limit(120s)
-  tab = open_with(eight_seasons([3, 5]), 9)
+  tab = open_page("/?river=9", saved: eight_seasons([3, 5]))
   expect kept_rivers(tab) == [1, 2, 3, 4, 5, 6, 7, 8]
   draw(tab, stroke)
   expect not is_asking(tab) and kept_rivers(tab) == [1, 2, 4, 5, 6, 7, 8, 9]
 
-  visit(tab, 3)
+  visit(tab, "/?river=3")
   expect standing(tab) == ["1 of 6", "0"] and reading_at(tab, (25, 75)) == "Unknown water."
-  visit(tab, 5)
+  visit(tab, "/?river=5")
   expect tab.is_visible("480 bales. Your best is 480.")
-  visit(tab, 1)
+  visit(tab, "/?river=1")
   expect standing(tab) == ["6 of 6", "1,000"]
 }
 
 test "declining to forget an unfinished season drops nothing and spends nothing" {
   set_time_limit(120s)
-  tab = open_with(eight_seasons([]), 9)
+  tab = open_page("/?river=9", saved: eight_seasons([]))
   draw(tab, stroke)
   expect is_asking_about(tab, 1, 6)
   tab.click("Keep it")
   expect not is_asking(tab) and gauge(tab) == ["900 yards of line", "4 launches"]
-  expect reading_at(tab, (25, 80)) == "Unknown water." and saved(tab) == eight_seasons([])
+  expect reading_at(tab, (25, 80)) == "Unknown water." and stored_logbook(tab) == eight_seasons([])
 }
 
 test "agreeing forgets that season alone, and makes the move" {
   set_time_limit(120s)
   before = eight_seasons([])
-  tab = open_with(before, 9)
+  tab = open_page("/?river=9", saved: before)
   draw(tab, stroke)
   tab.click("Forget it")
   expect gauge(tab) == ["850 yards of line", "3 launches"]
@@ -99,15 +81,15 @@ test "agreeing forgets that season alone, and makes the move" {
   draw(tab, [(40, 70), (40, 80)])
   expect not is_asking(tab) and gauge(tab) == ["800 yards of line", "2 launches"]
 
-  visit(tab, 1)
+  visit(tab, "/?river=1")
   expect standing(tab) == ["1 of 6", "0"]
-  after = saved(tab)
+  after = stored_logbook(tab)
   for number in 2..=8 { expect after.moves_on(number) == before.moves_on(number) }
 }
 
 test "Escape leaves her at her berth with her course and her load, and agreeing sends her off" {
   set_time_limit(120s)
-  tab = open_with(eight_seasons([]), 9)
+  tab = open_page("/?river=9", saved: eight_seasons([]))
   for button in ["200 bales, needing 9 ft", "Plot the course"] { tab.click(button) }
   draw(tab, channel(9, 1))
   tab.click("Cast off")
@@ -115,7 +97,7 @@ test "Escape leaves her at her berth with her course and her load, and agreeing 
   tab.press("escape")
   expect not is_asking(tab) and standing(tab) == ["1 of 6", "0"] and tab.is_enabled("Cast off")
   expect tab.texts(css(".loads [aria-pressed=true] b")) == ["200"]
-  expect saved(tab) == eight_seasons([])
+  expect stored_logbook(tab) == eight_seasons([])
 
   wait(1s)
   for button in ["Cast off", "Forget it"] { tab.click(button) }
@@ -125,7 +107,7 @@ test "Escape leaves her at her berth with her course and her load, and agreeing 
 
 test "a season that's played on while the question is open stays, and the next is asked about" {
   set_time_limit(120s)
-  tab = open_with(eight_seasons([]), 9)
+  tab = open_page("/?river=9", saved: eight_seasons([]))
   other = open_river(1)
   draw(tab, stroke)
   expect is_asking_about(tab, 1, 6)
@@ -145,33 +127,33 @@ test "a season that's played on while the question is open stays, and the next i
 test "a tab that never heard of the other's move doesn't forget that season either" {
   set_time_limit(120s)
   var logbook = eight_seasons([])
-  tab = open_with(logbook, 9)
+  tab = open_page("/?river=9", saved: logbook)
   draw(tab, stroke)
   logbook.write(1, logbook.moves_on(1) + [short_row])
-  tab.store(:local, "logbook", json.encode(logbook), is_heard: false)
+  store(tab, logbook, is_heard: false)
 
   // The second half of a double click doesn't answer the next question.
   tab.double_click("Forget it")
-  expect is_asking_about(tab, 2, 1) and saved(tab) == logbook
+  expect is_asking_about(tab, 2, 1) and stored_logbook(tab) == logbook
 }
 
 test "if another tab sails this trip while the question is open, agreeing doesn't sail the next" {
   set_time_limit(120s)
-  tab = open_with(eight_seasons([]), 9)
+  tab = open_page("/?river=9", saved: eight_seasons([]))
   tab.click("Plot the course")
   draw(tab, channel(9, 1))
   other = open_river(9)
   tab.click("Cast off")
   for button in ["Cast off", "Forget it"] { other.click(button) }
-  before = saved(other)
+  before = stored_logbook(other)
   tab.click("Forget it")
   expect tab.has_text(css(".toasts"), "Another tab has played on")
-  expect standing(tab)[0] == "2 of 6" and saved(tab) == before
+  expect standing(tab)[0] == "2 of 6" and stored_logbook(tab) == before
 }
 
 test "no key changes the course or the load behind the question" {
   set_time_limit(120s)
-  tab = open_with(eight_seasons([]), 9)
+  tab = open_page("/?river=9", saved: eight_seasons([]))
   tab.click("Plot the course")
   draw(tab, channel(9, 1))
   tab.click("Cast off")
@@ -183,17 +165,17 @@ test "no key changes the course or the load behind the question" {
 test "the key that ends a stroke doesn't answer the question, and another press of it declines" {
   set_time_limit(120s)
   mark = each("space", "enter")
-  tab = open_with(eight_seasons([]), 9)
+  tab = open_page("/?river=9", saved: eight_seasons([]))
   for key in ["shift+right", mark, "shift+right", mark] { tab.press_in(css(".map"), key) }
   expect is_asking_about(tab, 1, 6)
   wait(1s)
   tab.press(mark)
-  expect not is_asking(tab) and saved(tab) == eight_seasons([])
+  expect not is_asking(tab) and stored_logbook(tab) == eight_seasons([])
 }
 
 test "a short stroke of a finger doesn't press the button that appears under it" {
   set_time_limit(120s)
-  tab = open_with(eight_seasons([]), 9)
+  tab = open_page("/?river=9", saved: eight_seasons([]))
 
   // On a phone that's held sideways, the button comes up over the water.
   tab.resize(740, 360)
@@ -214,9 +196,9 @@ test "a short stroke of a finger doesn't press the button that appears under it"
 
 test "a finger that lifts behind the question isn't taken to be still on the map" {
   set_time_limit(120s)
-  tab = open_with(eight_seasons([]), 9)
-  pixels = stroke.map(place => playing.pixel_of(tab, place))
-  playing.hold(tab, pixels, true)
+  tab = open_page("/?river=9", saved: eight_seasons([]))
+  pixels = stroke.map(place => pixel_of(tab, place))
+  hold(tab, pixels, true)
   tab.finger_down(css(".map"), 400.0, 300.0, finger: 2)
   tab.finger_up()
   wait(1s)
@@ -224,13 +206,13 @@ test "a finger that lifts behind the question isn't taken to be still on the map
   tab.click("Keep it")
   wait(1s)
   expect not is_asking(tab)
-  playing.touch(tab, stroke)
+  touch(tab, stroke)
   expect is_asking(tab)
 }
 
 test "the map is brought into view when she casts off after the question, too" {
   set_time_limit(120s)
-  tab = open_with(eight_seasons([]), 9)
+  tab = open_page("/?river=9", saved: eight_seasons([]))
   tab.click("Plot the course")
   draw(tab, channel(9, 1))
   tab.resize(740, 360)
@@ -244,9 +226,9 @@ test "the map is brought into view when she casts off after the question, too" {
 
 test "with the storage full, one yes is enough to play on, and what's saved stays whole" {
   set_time_limit(120s)
-  tab = open_with(eight_seasons([]), 1)
+  tab = open_page("/?river=1", saved: eight_seasons([]))
   draw_a_leg(tab, 1)
-  visit(tab, 9)
+  visit(tab, "/?river=9")
   tab.set_storage_full(true)
   draw(tab, stroke)
   tab.click("Forget it")
@@ -257,25 +239,25 @@ test "with the storage full, one yes is enough to play on, and what's saved stay
 }
 
 fn draw_a_leg(tab: BrowserTab, number: Int) {
-  visit(tab, number)
+  visit(tab, "/?river={number}")
   tab.click("2. Steer")
   draw(tab, [(40, 75)])
 }
 
 fn has_course(tab: BrowserTab, number: Int) -> Bool {
-  visit(tab, number)
+  visit(tab, "/?river={number}")
   tab.click("2. Steer")
   tab.is_enabled("Clear")
 }
 
 test "a season keeps its course while nine other rivers are drawn on, and one is played" {
   set_time_limit(120s)
-  tab = open_with(eight_seasons([3, 5]), 1)
+  tab = open_page("/?river=1", saved: eight_seasons([3, 5]))
   draw_a_leg(tab, 1)
   for number in 9..=17 { draw_a_leg(tab, number) }
-  expect saved(tab) == eight_seasons([3, 5])
+  expect stored_logbook(tab) == eight_seasons([3, 5])
 
-  visit(tab, 9)
+  visit(tab, "/?river=9")
   tab.click("1. Sound")
   draw(tab, stroke)
   expect not is_asking(tab) and kept_rivers(tab) == [1, 2, 4, 5, 6, 7, 8, 9]
@@ -287,14 +269,14 @@ test "a river that's forgotten on its first trip opens with no course" {
   set_time_limit(120s)
   var logbook = eight_seasons([])
   logbook.write(1, logbook.moves_on(1) + [short_row])
-  tab = open_with(logbook, 2)
+  tab = open_page("/?river=2", saved: logbook)
   for number in [2, 3] { draw_a_leg(tab, number) }
-  visit(tab, 9)
+  visit(tab, "/?river=9")
   draw(tab, stroke)
   tab.click("Keep it")
   expect has_course(tab, 2)
 
-  visit(tab, 9)
+  visit(tab, "/?river=9")
   draw(tab, stroke)
   tab.click("Forget it")
   expect not has_course(tab, 2) and has_course(tab, 3)
@@ -302,7 +284,7 @@ test "a river that's forgotten on its first trip opens with no course" {
 
 test "a tab that's still open on a forgotten river asks for room, and brings it back whole" {
   set_time_limit(120s)
-  tab = open_with(eight_seasons([]), 1)
+  tab = open_page("/?river=1", saved: eight_seasons([]))
   draw_a_leg(tab, 1)
   other = open_river(9)
   draw(other, stroke)
@@ -317,10 +299,10 @@ test "a tab that's still open on a forgotten river asks for room, and brings it 
 
 test "a finished season that the tab hasn't heard of makes way, and she's seen to sail" {
   set_time_limit(120s)
-  tab = open_with(eight_seasons([]), 9)
+  tab = open_page("/?river=9", saved: eight_seasons([]))
   tab.click("Plot the course")
   draw(tab, channel(9, 1))
-  tab.store(:local, "logbook", json.encode(eight_seasons([4])), is_heard: false)
+  store(tab, eight_seasons([4]), is_heard: false)
   tab.click("Cast off")
   wait(1s)
   expect tab.is_visible("Under way") and kept_rivers(tab) == [1, 2, 3, 5, 6, 7, 8, 9]

@@ -1,5 +1,5 @@
 import test_tabs { BrowserTab, css, wait }
-import ./playing { four_rows, is_marked, open_after, voyage_a }
+import ./playing { course_a, draw, four_rows, is_marked, open_river, voyage_a }
 import ./rules/grid { Cell }
 import ./rules/logbook { Move }
 
@@ -52,9 +52,9 @@ fn expect_clear_sign(tab: BrowserTab, bow: Cell) {
 }
 
 fn sail_course_a(moves: [Move]) -> BrowserTab {
-  tab = open_after(moves)
+  tab = open_river(2870, after: moves)
   tab.click("2. Steer")
-  for place in playing.course_a { playing.draw(tab, [place]) }
+  for place in course_a { draw(tab, [place]) }
   for label in ["200 bales, needing 9 ft", "Cast off"] { tab.click(label) }
   wait(10s)
   tab

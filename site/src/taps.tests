@@ -2,8 +2,8 @@
 import random
 import test_tabs { BrowserTab, css, wait }
 import ./playing {
-  all_but_the_reading, four_rows, gauge, hold, let_go, open_sized, pixel_of, shaky_tap, the_row,
-  touch,
+  all_but_the_reading, four_rows, gauge, hold, let_go, open_river, pixel_of, row, shaky_tap,
+  the_row, touch, voyage_a,
 }
 
 with test_tabs
@@ -12,7 +12,7 @@ fn reading(tab: BrowserTab) -> Text { tab.texts(css(".reading")).join("") }
 
 test "a finger that slips six pixels spends nothing, and twenty row from where it went down" {
   set_time_limit(120s)
-  tab = open_sized(390, 800)
+  tab = open_river(2870, touch_screen: (390, 800))
   (x, y) = pixel_of(tab, (58, 80))
   hold(tab, [(x, y), (x + 6.0, y)], true)
   tab.finger_up()
@@ -27,8 +27,8 @@ test "a finger that slips six pixels spends nothing, and twenty row from where i
 
 test "a click near the rowboat that moves a pixel only reads the chart" {
   set_time_limit(120s)
-  tab = open_sized(1280, 800)
-  playing.row(tab, the_row)
+  tab = open_river(2870, touch_screen: (1280, 800))
+  row(tab, the_row)
   (x, y) = pixel_of(tab, (58, 102))
   hold(tab, [(x, y), (x + 1.0, y)], false)
   tab.pointer_up()
@@ -38,7 +38,7 @@ test "a click near the rowboat that moves a pixel only reads the chart" {
 
 test "on a small phone, no notice comes to cover a tapped figure's reading" {
   set_time_limit(120s)
-  tab = open_sized(360, 640)
+  tab = open_river(2870, touch_screen: (360, 640))
   touch(tab, the_row)
   wait(3s)
   for (y, expected) in [
@@ -57,13 +57,8 @@ type Setting = boat_under_way | boat_stopped | no_launch_left | course_begun | l
 
 // Each has some soundings, and its rowboat lies at the end of the row.
 fn open_sounding(setting: Setting, is_phone: Bool) -> BrowserTab {
-  moves = if setting == :later_trip { four_rows() + [playing.voyage_a(:fair)] } else { [] }
-  tab = if is_phone {
-    open_sized(390, 800, moves: moves)
-  } else {
-    open_sized(1280, 800, moves: moves)
-  }
-
+  moves = if setting == :later_trip { four_rows() + [voyage_a(:fair)] } else { [] }
+  tab = open_river(2870, after: moves, touch_screen: (if is_phone { 390 } else { 1280 }, 800))
   if setting == :course_begun {
     tab.click("2. Steer")
     touch(tab, [(50, 92)])
@@ -103,7 +98,7 @@ test "no tap while sounding changes anything but the reading" {
 
 test "before the first sounding, a tap spends nothing and brings no notice but the hint" {
   set_time_limit(120s)
-  tab = open_sized(390, 800)
+  tab = open_river(2870, touch_screen: (390, 800))
   var rng = random.new(1)
   for place in [(58, 20), (58, 80), (235, 50)] {
     hold(tab, shaky_tap(pixel_of(tab, place), edit rng), true)

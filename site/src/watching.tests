@@ -1,6 +1,6 @@
 // The player can watch her run, whatever the size of the window.
 import test_tabs { BoundingBox, BrowserTab, becomes_true, css, wait }
-import ./playing { course_a, draw, open_sized, standing }
+import ./playing { color, course_a, draw, open_river, standing, voyage_a }
 import ./rules/logbook { Move }
 
 with test_tabs
@@ -13,7 +13,7 @@ fn is_whole(map: BoundingBox, window_height: Int) -> Bool {
 
 // The course is drawn in a window that has room for it.
 fn open_with_course_a(width: Int, height: Int, moves: [Move] = []) -> BrowserTab {
-  tab = open_sized(1280, 800, moves: moves)
+  tab = open_river(2870, after: moves, touch_screen: (1280, 800))
   tab.click("2. Steer")
   draw(tab, course_a)
   tab.resize(width, height)
@@ -28,7 +28,7 @@ fn wait_until_she_has_stopped(tab: BrowserTab) {
 }
 
 fn has_sign_near_port(tab: BrowserTab) -> Bool {
-  [200, 215, 230].any(x => 15.any_below(i => playing.color(tab, "signs", (x, 20 + 4 * i)).a > 0))
+  [200, 215, 230].any(x => 15.any_below(i => color(tab, "signs", (x, 20 + 4 * i)).a > 0))
 }
 
 test "in a low window, casting off brings the map into view, and it stays as she stops" {
@@ -76,7 +76,7 @@ test "in any window, casting off shows the whole map, and then only the player s
   (width, height) = windows[i]
 
   // She arrives or grounds, on the first trip or the last, from either end of the page.
-  earlier = List.filled(if i % 3 == 2 { 5 } else { 0 }, playing.voyage_a(:full))
+  earlier = List.filled(if i % 3 == 2 { 5 } else { 0 }, voyage_a(:full))
   tab = open_with_course_a(width, height, moves: earlier)
   tab.press(if i % 2 == 0 { "1" } else { "4" })
   tab.focus("Cast off")
