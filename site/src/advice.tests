@@ -1,7 +1,7 @@
 import test_tabs { BrowserTab, TestColor, css, wait }
 import ./playing {
-  Place, color, course_a, creep_switch, drag, draw, four_rows, open_river, pixel_of, reading_at,
-  row, row_starts, stored_logbook, voyage_a,
+  Place, color, creep_switch, draw, four_rows, hold, lengths, open_river, pixel_of, pixels_of,
+  reading_at, row, row_starts, stored_logbook, tap_out_course_a, voyage_a,
 }
 import ./rules/grid { Cell }
 import ./rules/logbook { replay }
@@ -9,17 +9,9 @@ import ./rules/steamer { Load }
 
 with test_tabs
 
-// The yards that are shoal, unsure and clear.
-fn lengths(tab: BrowserTab) -> Text { tab.texts(css(".lengths b")).join(" ") }
-
 fn least(tab: BrowserTab) -> Text { tab.texts(css(".least p")).join("") }
 
 fn marked_loads(tab: BrowserTab) -> List<Text> { tab.texts(css(".loads .marked:has(svg) b")) }
-
-fn tap_out_course_a(tab: BrowserTab) {
-  tab.click("2. Steer")
-  for place in course_a { draw(tab, [place]) }
-}
 
 const no_least = "No least depth is charted."
 
@@ -60,7 +52,7 @@ test "an unfinished course is checked as it's drawn, dropped and undone" {
   set_time_limit(120s)
   tab = open_river(2870, after: four_rows())
   for label in ["2. Steer", "40 bales, needing 3 ft"] { tab.click(label) }
-  drag(tab, [(70, 80)])
+  hold(tab, pixels_of(tab, [(70, 80)]))
   expect lengths(tab) == "42 171 47"
   tab.press("escape")
   tab.pointer_up()

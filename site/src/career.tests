@@ -1,7 +1,7 @@
 import test_tabs { BrowserTab, css, open_blank_tab, wait }
 import ./playing {
-  channel, down_the_channel, drag, draw, four_rows, gauge, is_marked, logbook_of, open_page,
-  open_river, reading_at, row, sail, standing, store, voyage_a,
+  channel, down_the_channel, draw, four_rows, gauge, hold, is_marked, logbook_of, open_page,
+  open_river, pixels_of, reading_at, row, sail, standing, store, voyage_a,
 }
 import ./rules/grid { Cell }
 
@@ -146,7 +146,10 @@ test "two tabs that are both ready to cast off can't sail one trip twice" {
 test "two tabs that draw at once can't spend the same line twice" {
   set_time_limit(120s)
   (first, second) = (open_river(1), open_river(1))
-  for tab in [first, second] { drag(tab, [(30, 55), (30, 95), (30, 55), (30, 95)]) }
+  for tab in [first, second] {
+    hold(tab, pixels_of(tab, [(30, 55), (30, 95), (30, 55), (30, 95)]))
+  }
+
   for tab in [first, second] { tab.pointer_up() }
   expect gauge(first) == ["300 yards of line", "3 launches"] and gauge(second) == gauge(first)
 }

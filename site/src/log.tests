@@ -1,5 +1,7 @@
 import test_tabs { BrowserTab, css, wait }
-import ./playing { course_a, creep_switch, draw, open_river, standing, voyage_a, voyage_by }
+import ./playing {
+  course_a, creep_switch, open_river, standing, tap_out_course_a, voyage_a, voyage_by,
+}
 import ./rules/steamer { Load }
 
 with test_tabs
@@ -30,8 +32,8 @@ fn open_season(row: Int, load: Load) -> BrowserTab {
 test "the log has dashes all season, and says how close it was only in the review" {
   set_time_limit(120s)
   tab = open_river(2870)
-  for label in ["40 bales, needing 3 ft", "2. Steer"] { tab.click(label) }
-  for place in course_a { draw(tab, [place]) }
+  tab.click("40 bales, needing 3 ft")
+  tap_out_course_a(tab)
   for trip in 1..=6 {
     tab.click("Cast off")
     expect tab.is_visible("Under way") and how_close(tab) == dashes(trip - 1)

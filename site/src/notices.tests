@@ -1,6 +1,6 @@
 import random
 import test_tabs { BrowserTab, css, wait }
-import ./playing { course_a, draw, logbook_of, open_river, point, store, the_row, touch, voyage_a }
+import ./playing { course_a, draw, logbook_of, open_river, point, store, the_row, voyage_a }
 
 with test_tabs
 
@@ -13,10 +13,10 @@ fn on_show(tab: BrowserTab) -> List<Text> {
 test "two drags from the land, a second apart, leave one notice on show" {
   set_time_limit(120s)
   tab = open_river(2870, touch_screen: (360, 640))
-  touch(tab, the_row)
+  draw(tab, the_row, using: :finger)
   wait(3s)
   for _ in 0..2 {
-    touch(tab, [(58, 20), (58, 40)])
+    draw(tab, [(58, 20), (58, 40)], using: :finger)
     wait(1s)
     expect on_show(tab) == [dry_land]
   }

@@ -1,8 +1,8 @@
 import random
 import test_tabs { BrowserTab, css, wait }
 import ./playing {
-  all_but_the_reading, channel, drag, draw, gauge, hold, is_marked, let_go, open_river, pixel_of,
-  point, row, sail, shaky_tap, standing,
+  Pointer, all_but_the_reading, channel, draw, gauge, hold, is_marked, let_go, open_river, pixel_of,
+  pixels_of, point, reading, row, sail, shaky_tap, standing,
 }
 
 with test_tabs
@@ -10,7 +10,7 @@ with test_tabs
 test "the line is counted as it's drawn, and the boat sounds as it goes" {
   set_time_limit(120s)
   tab = open_river(1)
-  drag(tab, [(30, 55), (30, 95)])
+  hold(tab, pixels_of(tab, [(30, 55), (30, 95)]))
   expect gauge(tab) == ["700 yards of line", "4 launches"]
   expect not is_marked(tab, "figures", (30, 55))
 
@@ -77,7 +77,7 @@ test "the keys alone can sound the river and plot a course" {
 test "Escape drops a path that's half drawn, and so does leaving the map" {
   set_time_limit(120s)
   tab = open_river(1)
-  drag(tab, [(30, 55), (30, 95)])
+  hold(tab, pixels_of(tab, [(30, 55), (30, 95)]))
   tab.press("escape")
   tab.pointer_up()
   expect gauge(tab) == ["900 yards of line", "4 launches"]
@@ -134,7 +134,7 @@ test "a tap beside a finished course reads the chart, and she still sails it aft
   set_time_limit(120s)
   tab = open_with_finished_course()
   draw(tab, [(50, 99)])
-  expect tab.texts(css(".reading")) == ["A good guess: 13.1 ft."] and tab.is_enabled("Cast off")
+  expect reading(tab) == "A good guess: 13.1 ft." and tab.is_enabled("Cast off")
   tab.reload()
   for button in ["200 bales, needing 9 ft", "Cast off"] { tab.click(button) }
   wait(12s)
@@ -146,7 +146,7 @@ test "far from a finished course, a tap brings no notice, and a drag does" {
   tab = open_with_finished_course()
   finished = tab.stored(:local, "drafts")
   draw(tab, [(120, 62)])
-  expect tab.texts(css(".reading")) == ["Unknown water."] and not tab.is_visible(course_is_complete)
+  expect reading(tab) == "Unknown water." and not tab.is_visible(course_is_complete)
   draw(tab, [(120, 62), (140, 62)])
   expect tab.is_visible(course_is_complete) and tab.stored(:local, "drafts") == finished
 }
@@ -171,7 +171,7 @@ test "a finger that slips a little leaves a finished course, and a drag redraws 
 
 test "no tap changes anything but the reading, at either step, while the course is finished" {
   set_time_limit(120s)
-  (job, is_finger) = (each("1. Sound", "2. Steer"), each(true, false))
+  (job, pointer) = (each("1. Sound", "2. Steer"), each(Pointer.finger, Pointer.mouse))
   tab = open_river(1)
   tab.click("Plot the course")
   course = channel(1, 1)
@@ -179,7 +179,7 @@ test "no tap changes anything but the reading, at either step, while the course 
   tab.click(job)
   before = all_but_the_reading(tab)
 
-  var rng = random.new(if is_finger { 1 } else { 2 })
+  var rng = random.new(if pointer == :finger { 1 } else { 2 })
   for i in 0..12 {
     // Every other tap is on the course or beside it, and the rest are anywhere.
     mark = course[rng.below(course.size)]
@@ -189,9 +189,9 @@ test "no tap changes anything but the reading, at either step, while the course 
       (5 + rng.below(230), 5 + rng.below(140))
     }
 
-    hold(tab, shaky_tap(pixel_of(tab, place), edit rng), is_finger)
+    hold(tab, shaky_tap(pixel_of(tab, place), edit rng), using: pointer)
     expect job == "1. Sound" or is_marked(tab, "traffic", course[20])
-    let_go(tab, is_finger)
+    let_go(tab, pointer)
     expect all_but_the_reading(tab) == before
   }
 
@@ -202,14 +202,14 @@ test "no tap changes anything but the reading, at either step, while the course 
 
 test "ten pixels is still a tap, and eleven is a drag even if it comes back" {
   set_time_limit(120s)
-  is_finger = each(true, false)
+  pointer = each(Pointer.finger, Pointer.mouse)
   tab = open_river(1)
   tab.click("Plot the course")
   draw(tab, channel(1, 1))
   (x, y) = pixel_of(tab, channel(1, 1)[10])
   for (down, is_tap) in [(8.0, true), (9.0, false)] {
-    hold(tab, [(x, y), (x + 6.0, y + down), (x, y)], is_finger)
-    let_go(tab, is_finger)
+    hold(tab, [(x, y), (x + 6.0, y + down), (x, y)], using: pointer)
+    let_go(tab, pointer)
     expect tab.is_enabled("Cast off") == is_tap
   }
 }
@@ -222,13 +222,13 @@ test "a press that may yet be a tap is dropped by Escape, and isn't taken over b
   before = all_but_the_reading(tab)
   (x, y) = pixel_of(tab, channel(1, 1)[10])
 
-  hold(tab, [(x, y)], false)
+  hold(tab, [(x, y)])
   tab.press("escape")
   tab.point_at(css(".map"), x + 40.0, y)
   tab.pointer_up()
   expect all_but_the_reading(tab) == before
 
-  hold(tab, [(x, y)], true)
+  hold(tab, [(x, y)], using: :finger)
   tab.finger_down(css(".map"), x + 50.0, y, finger: 2)
   tab.finger_move(css(".map"), x + 90.0, y, finger: 2)
   for finger in [2, 1] { tab.finger_up(finger: finger) }
@@ -244,7 +244,7 @@ test "with a finished course, a drag still rows from where it went down, though 
   draw(tab, [(25, 70), (25, 71), (25, 80)])
   expect gauge(tab) == ["850 yards of line", "3 launches"]
 
-  drag(tab, [(40, 70)])
+  hold(tab, pixels_of(tab, [(40, 70)]))
   wait(1s)
   point(tab, (40, 80))
   tab.pointer_up()

@@ -1,5 +1,7 @@
 import test_tabs { BrowserTab, css, wait }
-import ./playing { creep_switch, four_rows, open_river, pixel_of, row_starts, tap_out_course_a }
+import ./playing {
+  creep_switch, four_rows, lengths, open_river, pixel_of, row_starts, tap_out_course_a,
+}
 
 with test_tabs
 
@@ -35,9 +37,9 @@ test "all that's needed to steer is in view at once, and the map keeps still" {
   map = tab.bounding_box(css(".map"))
   expect out_of_view(tab, steering) == []
 
-  tap_out_course_a(tab)
+  tap_out_course_a(tab, using: :finger)
   tab.tap(creep_switch)
-  expect tab.texts(css(".lengths b")) == ["0", "794", "414"] and out_of_view(tab, steering) == []
+  expect lengths(tab) == "0 794 414" and out_of_view(tab, steering) == []
   cast_off = tab.bounding_box("Cast off")
   expect cast_off.x + cast_off.width <= 390.0 and cast_off.y + cast_off.height <= 800.0
   expect tab.bounding_box(css(".map")) == map and not tab.overflows_horizontally(css("html"))
@@ -52,7 +54,7 @@ test "all that's needed to steer is in view at once, and the map keeps still" {
 test "no two figures of a row touch, and each is large enough to read" {
   set_time_limit(120s)
   tab = open_phone()
-  tap_out_course_a(tab)
+  tap_out_course_a(tab, using: :finger)
 
   // The second row has two wide figures side by side, where the course crosses it.
   (column, first_row) = row_starts[1]
@@ -67,7 +69,7 @@ test "no two figures of a row touch, and each is large enough to read" {
 test "Show me brings the map back into view on a phone that's held sideways" {
   set_time_limit(120s)
   tab = open_phone()
-  tap_out_course_a(tab)
+  tap_out_course_a(tab, using: :finger)
   tab.resize(740, 360)
   tab.focus("Show me")
   expect tab.bounding_box(css(".map")).y < -100.0

@@ -2,8 +2,8 @@
 import random
 import test_tabs { BrowserTab, css }
 import ./playing {
-  Place, all_but_the_reading, course_a, gauge, hold, open_river, pixel_of, saved_course, shaky_tap,
-  the_row, touch,
+  Place, all_but_the_reading, course_a, draw, gauge, hold, lengths, open_river, pixel_of, pixels_of,
+  saved_course, shaky_tap, the_row,
 }
 
 with test_tabs
@@ -34,9 +34,9 @@ test "a pinch spends no line, and adds no leg" {
   expect gauge(tab) == ["900 yards of line", "4 launches"]
 
   tab.tap("2. Steer")
-  for place in [(30, 76), (50, 92)] { touch(tab, [place]) }
+  for place in [(30, 76), (50, 92)] { draw(tab, [place], using: :finger) }
   pinch(tab, first_to_lift)
-  expect saved_course(tab).yards == 184 and tab.texts(css(".lengths b")) == ["0", "184", "0"]
+  expect saved_course(tab).yards == 184 and lengths(tab) == "0 184 0"
   tab.tap("Undo")
   expect (saved_course(tab).end().x, saved_course(tab).end().y) == (30, 76)
 }
@@ -45,7 +45,7 @@ test "a second finger that lands after a drag has begun doesn't stop the row" {
   set_time_limit(120s)
   first_to_lift = each(1, 2)
   tab = open_river(2870, touch_screen: (390, 800))
-  hold(tab, the_row.map(place => pixel_of(tab, place)), true)
+  hold(tab, pixels_of(tab, the_row), using: :finger)
   put_down(tab, 2, (110, 100))
   for finger in [first_to_lift, 3 - first_to_lift] { tab.finger_up(finger: finger) }
   expect gauge(tab) == ["675 yards of line", "3 launches"]
@@ -56,8 +56,8 @@ type Setting = sounding | course_begun | course_finished
 fn open_in(setting: Setting) -> BrowserTab {
   tab = open_river(2870, touch_screen: (390, 800))
   if setting != :sounding { tab.tap("2. Steer") }
-  if setting == :course_begun { touch(tab, course_a[..4]) }
-  if setting == :course_finished { touch(tab, course_a) }
+  if setting == :course_begun { draw(tab, course_a[..4], using: :finger) }
+  if setting == :course_finished { draw(tab, course_a, using: :finger) }
   tab
 }
 
@@ -71,11 +71,11 @@ test "once two fingers are down, nothing is drawn or said until the last of any 
   set_time_limit(120s)
   (setting, seed) = (Setting.all[each(0..Setting.all.size)], each(1, 2))
   tab = open_in(setting)
-  before = (all_but_the_reading(tab), tab.texts(css(".lengths b")))
+  before = (all_but_the_reading(tab), lengths(tab))
 
   var rng = random.new(10 * Int(setting) + seed)
   for _ in 0..3 {
-    hold(tab, shaky_tap(pixel_of(tab, any_place(edit rng)), edit rng), true)
+    hold(tab, shaky_tap(pixel_of(tab, any_place(edit rng)), edit rng), using: :finger)
     put_down(tab, 2, any_place(edit rng))
     var down: List<Int> = [1, 2]
     for _ in 0..8 {
@@ -90,7 +90,7 @@ test "once two fingers are down, nothing is drawn or said until the last of any 
         slide(tab, finger, any_place(edit rng))
       }
 
-      expect (all_but_the_reading(tab), tab.texts(css(".lengths b"))) == before
+      expect (all_but_the_reading(tab), lengths(tab)) == before
     }
 
     if rng.below(3) == 0 {
@@ -99,24 +99,24 @@ test "once two fingers are down, nothing is drawn or said until the last of any 
       for finger in down { tab.finger_up(finger: finger) }
     }
 
-    expect (all_but_the_reading(tab), tab.texts(css(".lengths b"))) == before
+    expect (all_but_the_reading(tab), lengths(tab)) == before
   }
 
   // The next finger draws as usual.
-  touch(tab, [(50, 92), (58, 70)])
+  draw(tab, [(50, 92), (58, 70)], using: :finger)
   expect all_but_the_reading(tab).1 != before.0.1
 }
 
 test "a second finger is ignored after a drag that has come back, or one that was refused" {
   set_time_limit(120s)
   tab = open_river(2870, touch_screen: (390, 800))
-  hold(tab, [(58, 20), (58, 30)].map(place => pixel_of(tab, place)), true)
+  hold(tab, pixels_of(tab, [(58, 20), (58, 30)]), using: :finger)
   put_down(tab, 2, (110, 80))
   slide(tab, 2, (110, 100))
   for finger in [2, 1] { tab.finger_up(finger: finger) }
   expect gauge(tab) == ["900 yards of line", "4 launches"]
 
-  hold(tab, [(58, 62), (58, 82), (58, 62)].map(place => pixel_of(tab, place)), true)
+  hold(tab, pixels_of(tab, [(58, 62), (58, 82), (58, 62)]), using: :finger)
   put_down(tab, 2, (110, 100))
   for finger in [2, 1] { tab.finger_up(finger: finger) }
   expect gauge(tab)[1] == "3 launches"

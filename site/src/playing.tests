@@ -15,6 +15,7 @@ const one_frame = 250ms
 
 pub type Place = (Int, Int)
 pub type Pixel = (F64, F64)
+pub type Pointer = mouse | finger
 
 // The page finds `saved` in its storage. It has a window of 1280 by 800 with no touch screen,
 // unless it's given the width and height of one.
@@ -69,18 +70,32 @@ pub fn pixel_of(tab: BrowserTab, place: Place) -> Pixel {
   if map.height > map.width { (150.0 * scale - across, along) } else { (along, across) }
 }
 
+pub fn pixels_of(tab: BrowserTab, places: [Place]) -> List<Pixel> {
+  places.map(place => pixel_of(tab, place))
+}
+
 // Presses at the first of these pixels and moves through the others, without letting go.
-pub fn hold(tab: BrowserTab, pixels: [Pixel], is_finger: Bool) {
+pub fn hold(tab: BrowserTab, pixels: [Pixel], using: Pointer = :mouse) {
   for i, (x, y) in pixels {
-    if is_finger and i == 0 {
-      tab.finger_down(css(".map"), x, y)
-    } else if is_finger {
-      tab.finger_move(css(".map"), x, y)
-    } else {
+    if using == :mouse {
       tab.point_at(css(".map"), x, y)
       if i == 0 { tab.pointer_down() }
+    } else if i == 0 {
+      tab.finger_down(css(".map"), x, y)
+    } else {
+      tab.finger_move(css(".map"), x, y)
     }
   }
+}
+
+pub fn let_go(tab: BrowserTab, using: Pointer) {
+  if using == :finger { tab.finger_up() } else { tab.pointer_up() }
+}
+
+// Goes through these places and lets go. With just one, that's a tap.
+pub fn draw(tab: BrowserTab, places: [Place], using: Pointer = :mouse) {
+  hold(tab, pixels_of(tab, places), using: using)
+  let_go(tab, using)
 }
 
 // A press at this pixel that strays to the very edge of a tap, up to three times.
@@ -94,31 +109,9 @@ pub fn shaky_tap(start: Pixel, edit rng: random.Rng) -> List<Pixel> {
   pixels
 }
 
-pub fn let_go(tab: BrowserTab, is_finger: Bool) {
-  if is_finger { tab.finger_up() } else { tab.pointer_up() }
-}
-
-// A finger goes through these places and lifts. With just one, that's a tap.
-pub fn touch(tab: BrowserTab, places: [Place]) {
-  hold(tab, places.map(place => pixel_of(tab, place)), true)
-  tab.finger_up()
-}
-
 pub fn point(tab: BrowserTab, place: Place) {
   (x, y) = pixel_of(tab, place)
   tab.point_at(css(".map"), x, y)
-}
-
-// Presses at the first place and drags through the others, without letting go.
-pub fn drag(tab: BrowserTab, places: [Place]) {
-  point(tab, places[0])
-  tab.pointer_down()
-  for place in places[1..] { point(tab, place) }
-}
-
-pub fn draw(tab: BrowserTab, places: [Place]) {
-  drag(tab, places)
-  tab.pointer_up()
 }
 
 pub fn row(tab: BrowserTab, places: [Place]) {
@@ -140,10 +133,15 @@ pub fn is_marked(tab: BrowserTab, canvas: Str, place: Place) -> Bool {
 
 pub fn gauge(tab: BrowserTab) -> List<Text> { tab.texts(css(".gauge span")) }
 
+pub fn reading(tab: BrowserTab) -> Text { tab.texts(css(".reading")).join("") }
+
 pub fn reading_at(tab: BrowserTab, place: Place) -> Text {
   point(tab, place)
-  tab.texts(css(".reading")).join("")
+  reading(tab)
 }
+
+// The check's yards that are shoal, unsure and clear.
+pub fn lengths(tab: BrowserTab) -> Text { tab.texts(css(".lengths b")).join(" ") }
 
 // All that a press can change, apart from the reading.
 pub fn all_but_the_reading(tab: BrowserTab) -> (List<Text>, List<Text?>) {
@@ -197,9 +195,20 @@ pub fn four_rows() -> List<Move> {
   row_starts.map(((x, y)) => Move.row(List.filled_by(46, i => Cell { x, y: y + i })))
 }
 
-pub fn tap_out_course_a(tab: BrowserTab) {
-  for place in course_a { touch(tab, [place]) }
+pub fn tap_out_course_a(tab: BrowserTab, using: Pointer = :mouse) {
+  tab.click("2. Steer")
+  for place in course_a { draw(tab, [place], using: using) }
   wait(500ms)
+}
+
+// She's ready to cast off, in a window of this size. The course is made in one that has room for
+// it.
+pub fn open_with_course_a(width: Int, height: Int, after: [Move] = []) -> BrowserTab {
+  tab = open_river(2870, after: after, touch_screen: (1280, 800))
+  tap_out_course_a(tab)
+  tab.resize(width, height)
+  wait(500ms)
+  tab
 }
 
 pub fn voyage_a(load: Load) -> Move { voyage_by(course_a, load) }

@@ -1,8 +1,8 @@
 // How the page makes room for a ninth river.
 import test_tabs { BrowserTab, css, wait }
 import ./playing {
-  Place, channel, down_the_channel, draw, gauge, hold, logbook_of, open_page, open_river, pixel_of,
-  reading_at, standing, store, stored_logbook, touch, visit,
+  Place, channel, down_the_channel, draw, gauge, hold, logbook_of, open_page, open_river, pixels_of,
+  reading_at, standing, store, stored_logbook, visit,
 }
 import ./rules/grid { Cell }
 import ./rules/logbook { Logbook, Move }
@@ -197,8 +197,7 @@ test "a short stroke of a finger doesn't press the button that appears under it"
 test "a finger that lifts behind the question isn't taken to be still on the map" {
   set_time_limit(120s)
   tab = open_page("/?river=9", saved: eight_seasons([]))
-  pixels = stroke.map(place => pixel_of(tab, place))
-  hold(tab, pixels, true)
+  hold(tab, pixels_of(tab, stroke), using: :finger)
   tab.finger_down(css(".map"), 400.0, 300.0, finger: 2)
   tab.finger_up()
   wait(1s)
@@ -206,7 +205,7 @@ test "a finger that lifts behind the question isn't taken to be still on the map
   tab.click("Keep it")
   wait(1s)
   expect not is_asking(tab)
-  touch(tab, stroke)
+  draw(tab, stroke, using: :finger)
   expect is_asking(tab)
 }
 

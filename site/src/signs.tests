@@ -1,5 +1,5 @@
 import test_tabs { BrowserTab, css, wait }
-import ./playing { course_a, draw, four_rows, is_marked, open_river, voyage_a }
+import ./playing { Place, four_rows, is_marked, open_river, pixel_of, tap_out_course_a, voyage_a }
 import ./rules/grid { Cell }
 import ./rules/logbook { Move }
 
@@ -9,15 +9,12 @@ fn is_inked(tab: BrowserTab, canvas: Str, x: Int, y: Int) -> Bool {
   tab.color_at(css("#{canvas}"), F64(x), F64(y)).a > 0
 }
 
-// The pixels that the sign spans, as left, top, right and bottom. It's sought around this cell.
-fn sign_near(tab: BrowserTab, cell: Cell) -> (Int, Int, Int, Int) {
-  map = tab.bounding_box(css(".map"))
-  scale = max(map.width, map.height) / 240.0
-  (along, across) =
-    ((F64(cell.x) * scale).to_int_clamped(0), (F64(cell.y) * scale).to_int_clamped(0))
-  width = map.width.to_int_clamped(0)
-  (x, y) = if map.height > map.width { (width - across, along) } else { (along, across) }
-  reach = (36.0 * scale).to_int_clamped(0)
+// The pixels that the sign spans, as left, top, right and bottom. It's sought around this place.
+fn sign_near(tab: BrowserTab, place: Place) -> (Int, Int, Int, Int) {
+  (middle, further) = (pixel_of(tab, place), pixel_of(tab, (place.0 + 36, place.1)))
+  (x, y) = (middle.0.to_int_clamped(0), middle.1.to_int_clamped(0))
+  reach = (further.0 - middle.0).hypot(further.1 - middle.1).to_int_clamped(0)
+  width = tab.bounding_box(css(".map")).width.to_int_clamped(0)
   for top in y - reach..=y + reach by 12 {
     for left in x - reach..=min(x + reach, width - 1) by 24 {
       if is_inked(tab, "signs", left, top) { return spread(tab, left, top) }
@@ -37,7 +34,7 @@ fn spread(tab: BrowserTab, x: Int, y: Int) -> (Int, Int, Int, Int) {
 }
 
 // At each size, the sign is whole on the map, and shares no place with a figure.
-fn expect_clear_sign(tab: BrowserTab, bow: Cell) {
+fn expect_clear_sign(tab: BrowserTab, bow: Place) {
   for width in [390, 1280] {
     tab.resize(width, 800)
     wait(500ms)
@@ -53,8 +50,7 @@ fn expect_clear_sign(tab: BrowserTab, bow: Cell) {
 
 fn sail_course_a(moves: [Move]) -> BrowserTab {
   tab = open_river(2870, after: moves)
-  tab.click("2. Steer")
-  for place in course_a { draw(tab, [place]) }
+  tap_out_course_a(tab)
   for label in ["200 bales, needing 9 ft", "Cast off"] { tab.click(label) }
   wait(10s)
   tab
@@ -69,7 +65,7 @@ test "the Aground sign stands clear of a row of figures, which are all still wri
   set_time_limit(120s)
   tab = sail_course_a(four_rows() + List.filled(2, voyage_a(:light)))
   expect tab.is_visible("Hard aground!")
-  expect_clear_sign(tab, Cell { x: 133, y: 88 })
+  expect_clear_sign(tab, (133, 88))
   expect 10.all_below(i => is_marked(tab, "figures", (146, 67 + 5 * i)))
 }
 
@@ -77,7 +73,7 @@ test "so does the sign for the bales landed, at the end of the map" {
   set_time_limit(120s)
   tab = sail_course_a(rows_from(218, 28))
   expect tab.is_visible("Safe in port")
-  expect_clear_sign(tab, Cell { x: 226, y: 50 })
+  expect_clear_sign(tab, (226, 50))
 }
 
 test "with no clear place, the figures under the sign make way until the next trip" {
@@ -87,8 +83,8 @@ test "with no clear place, the figures under the sign make way until the next tr
     rows_from(100, 66) + voyage + rows_from(124, 66) + voyage + rows_from(148, 62)
   )
   expect tab.is_visible("Hard aground!")
-  expect_clear_sign(tab, Cell { x: 133, y: 88 })
-  (left, top, right, bottom) = sign_near(tab, Cell { x: 133, y: 88 })
+  expect_clear_sign(tab, (133, 88))
+  (left, top, right, bottom) = sign_near(tab, (133, 88))
   tab.click("Begin trip 4")
   wait(500ms)
   middle = (left + right) / 2

@@ -1,7 +1,6 @@
 // The player can watch her run, whatever the size of the window.
 import test_tabs { BoundingBox, BrowserTab, becomes_true, css, wait }
-import ./playing { color, course_a, draw, open_river, standing, voyage_a }
-import ./rules/logbook { Move }
+import ./playing { color, open_with_course_a, standing, voyage_a }
 
 with test_tabs
 
@@ -9,16 +8,6 @@ fn map_box(tab: BrowserTab) -> BoundingBox { tab.bounding_box(css(".map")) }
 
 fn is_whole(map: BoundingBox, window_height: Int) -> Bool {
   map.y >= 0.0 and map.y + map.height <= F64(window_height)
-}
-
-// The course is drawn in a window that has room for it.
-fn open_with_course_a(width: Int, height: Int, moves: [Move] = []) -> BrowserTab {
-  tab = open_river(2870, after: moves, touch_screen: (1280, 800))
-  tab.click("2. Steer")
-  draw(tab, course_a)
-  tab.resize(width, height)
-  wait(500ms)
-  tab
 }
 
 fn wait_until_she_has_stopped(tab: BrowserTab) {
@@ -77,7 +66,7 @@ test "in any window, casting off shows the whole map, and then only the player s
 
   // She arrives or grounds, on the first trip or the last, from either end of the page.
   earlier = List.filled(if i % 3 == 2 { 5 } else { 0 }, voyage_a(:full))
-  tab = open_with_course_a(width, height, moves: earlier)
+  tab = open_with_course_a(width, height, after: earlier)
   tab.press(if i % 2 == 0 { "1" } else { "4" })
   tab.focus("Cast off")
   scroll(tab, if scrolled == 0.0 { -2000.0 } else { 2000.0 })
