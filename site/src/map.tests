@@ -2,10 +2,10 @@ import test_tabs { TestColor, css, wait }
 import ./playing {
   channel, color, draw, four_rows, is_marked, open_river, pixel_of, reading_at, row, sail, voyage_a,
 }
-import ./rules/grid { Cell, berth }
+import ./rules/grid { Cell }
+import ./rules/marks { course_through }
 import ./rules/river { River }
 import ./rules/steamer
-import ./rules/track { Track }
 
 with test_tabs
 
@@ -80,8 +80,7 @@ test "the ribbon is as wide as her hull" {
 test "a cross marks where she struck, but not before she does" {
   set_time_limit(120s)
   river = River(1, 1)
-  var course = Track(berth)
-  course.extend_toward(Cell { x: 45, y: 80 }, river.banks, 1000)
+  course = course_through([(45, 80)], river.banks)
   :aground(step, shoal) = steamer.run(river, course, :heavy) else panic("she needs 7 feet")
 
   tab = open_river(1)

@@ -2,35 +2,25 @@ import test_tabs { css, wait }
 import ./playing {
   channel, channel_voyage, color, draw, is_marked, open_river, reading_at, sail, standing,
 }
-import ./rules/grid { Cell, berth, port_column }
+import ./rules/banks { Banks }
+import ./rules/grid { Cell }
 import ./rules/logbook { Move }
-import ./rules/river { River }
-import ./rules/steamer { Load }
-import ./rules/track { Track }
+import ./rules/marks { course_through, down_the_middle }
 
 with test_tabs
 
 // On river 1, this place is 6.2 feet deep on the first trip, and 4.6 on the fifth.
 const spot = Cell { x: 45, y: 80 }
 
-fn over_the_spot(load: Load) -> Move {
-  banks = River(1, 1).banks
-  var course = Track(berth)
-  course.extend_toward(spot, banks, 9999)
-  for x in 50..=port_column {
-    course.extend_toward(Cell { x, y: banks.middle.row_at(x) }, banks, 9999)
-  }
-
-  :sail(course.cells, load)
-}
-
 // A season on river 1, but for its last trip.
 fn five_trips() -> List<Move> {
+  banks = Banks(1)
+  over_the_spot = course_through([(spot.x, spot.y)] + down_the_middle(50, banks), banks)
   [
     channel_voyage(1, 1, :light),
     Move.row([Cell { x: 44, y: 80 }, spot]),
     channel_voyage(1, 2, :heavy),
-    over_the_spot(:full),
+    Move.sail(over_the_spot.cells, :full),
     channel_voyage(1, 4, :full),
     channel_voyage(1, 5, :fair),
   ]

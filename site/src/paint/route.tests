@@ -1,20 +1,12 @@
 import ../rules/banks { Banks }
 import ../rules/grid { Cell, berth }
+import ../rules/marks { course_through }
 import ../rules/steamer { is_under_hull }
 
-type Offset = Int where -9 <= it <= 9
-type Marks = List<(Offset, Offset)> where it.size <= 8
-
-// The marks are counted from the berth.
-fn course_by(marks: [(Offset, Offset)]) -> Track {
-  banks = Banks(1)
-  var course = Track(berth)
-  for (dx, dy) in marks {
-    course.extend_toward(Cell { x: berth.x + dx, y: berth.y + dy }, banks, 9999)
-  }
-
-  course
-}
+// These keep the marks near the berth, so that the course turns sharply.
+type Along = Int where berth.x - 9 <= it <= berth.x + 9
+type Across = Int where berth.y - 9 <= it <= berth.y + 9
+type Marks = List<(Along, Across)> where it.size <= 8
 
 // The ribbon reaches two and a half cells from each of its points, and a cell half of one from its
 // center.
@@ -32,16 +24,16 @@ fn unseen_dangers(course: Track) -> List<Cell> {
 }
 
 test "the ribbon doesn't cut a sharp corner that her hull goes around" {
-  expect unseen_dangers(course_by([(8, 8), (0, 0)])) == []
-  expect unseen_dangers(course_by([(4, 4), (8, 0)])) == []
+  expect unseen_dangers(course_through([(28, 83), (20, 75)], Banks(1))) == []
+  expect unseen_dangers(course_through([(24, 79), (28, 75)], Banks(1))) == []
 }
 
 test "the ribbon touches every cell that can ground her" (marks: Marks) {
-  expect unseen_dangers(course_by(marks)) == []
+  expect unseen_dangers(course_through(marks.map(((x, y)) => (x, y)), Banks(1))) == []
 }
 
 test "she's drawn within a cell of where the rules have her" (marks: Marks) {
-  course = course_by(marks)
+  course = course_through(marks.map(((x, y)) => (x, y)), Banks(1))
   for step, bow in course.cells {
     gap = steamer_pose(course, F64(step)).at - center_of(bow)
     expect gap.x.hypot(gap.y) < 1.0

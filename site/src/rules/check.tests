@@ -1,13 +1,8 @@
 import ./banks { RiverNumber, straight_banks }
 import ./chart { Sounding, guess_at }
 import ./grid { berth }
+import ./marks { course_through }
 import ./sand { TripNumber }
-
-fn course_through(marks: [(Int, Int)], banks: Banks) -> Track {
-  var course = Track(berth)
-  for (x, y) in marks { course.extend_toward(Cell { x, y }, banks, 9999) }
-  course
-}
 
 fn check_by(course: Track, soundings: [Sounding], banks: Banks, trip: TripNumber) -> Check {
   Check(course, Survey.from_soundings(soundings, banks, trip), banks)

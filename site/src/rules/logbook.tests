@@ -1,4 +1,5 @@
-import ./grid { berth, columns, port_column, rows }
+import ./grid { berth, columns, rows }
+import ./marks { course_through, down_the_middle }
 import ./river { River }
 import ./steamer { channel_course }
 
@@ -104,13 +105,9 @@ fn Plan.to_move(self, season: Season) -> Move {
       :row(line.cells)
     }
     :sail_by(mark, load) => {
-      var course = Track(berth)
-      course.extend_toward(mark, banks, 9999)
-      for x in course.end().x..=port_column {
-        course.extend_toward(Cell { x, y: banks.middle.row_at(x) }, banks, 9999)
-      }
-
-      :sail(course.cells, load)
+      reached = course_through([(mark.x, mark.y)], banks).end()
+      marks = [(mark.x, mark.y)] + down_the_middle(reached.x, banks)
+      :sail(course_through(marks, banks).cells, load)
     }
     :sail_the_channel(load) =>
       :sail(channel_course(River(season.number, season.trip())).cells, load)

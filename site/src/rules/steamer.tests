@@ -1,11 +1,6 @@
 import ./banks { RiverNumber }
+import ./marks { course_through, down_the_middle }
 import ./sand { TripNumber }
-
-fn course_along_the_middle(river: River) -> Track {
-  var course = Track(berth)
-  for x in berth.x + 1..=port_column { course.step_to(Cell { x, y: river.banks.middle.row_at(x) }) }
-  course
-}
 
 test "the hull covers five cells each way, without the corners" {
   bow = Cell { x: 10, y: 10 }
@@ -25,8 +20,7 @@ test "a full load gets down the channel" (number: RiverNumber, trip: TripNumber)
 
 test "steering for the shore grounds a heavy load before a light one" {
   river = River(1, 1)
-  var course = Track(berth)
-  course.extend_toward(Cell { x: berth.x, y: 0 }, river.banks, 1000)
+  course = course_through([(berth.x, 0)], river.banks)
   :aground(light_step, _) = run(river, course, :light) else panic("she should ground")
   :aground(full_step, _) = run(river, course, :full) else panic("she should ground")
   expect 0 < full_step < light_step
@@ -35,7 +29,10 @@ test "steering for the shore grounds a heavy load before a light one" {
 test "steering blind down the middle is a gamble when light, and hopeless when full" {
   rivers = List.filled_by(100, i => River(i + 1, 1))
   arrivals = Load.all.map(load => {
-    rivers.count(river => run(river, course_along_the_middle(river), load) == :arrived)
+    rivers.count(river => {
+      course = course_through(down_the_middle(berth.x, river.banks), river.banks)
+      run(river, course, load) == :arrived
+    })
   })
 
   expect 25 <= arrivals[Int(Load.light)] <= 75
@@ -55,18 +52,15 @@ test "a course's least water tells which loads get through" (
   astray: RowsAstray,
 ) {
   river = River(number, trip)
-  var course = Track(berth)
-  for x in berth.x + 14..=port_column by 12 {
-    course.extend_toward(Cell { x, y: river.channel.row_at(x) + astray }, river.banks, 9999)
-  }
-
+  var marks = List<(Int, Int)>()
+  for x in berth.x + 14..=port_column by 12 { marks.push((x, river.channel.row_at(x) + astray)) }
+  course = course_through(marks, river.banks)
   arrivals = Load.all.filter(load => run(river, course, load) == :arrived)
   expect most_bales(least_water(river, course)) == (arrivals.last()?.bales else 0)
 }
 
 test "a course that brushes the shore has no water, though she'd ground before that" {
   river = River(1, 1)
-  var course = Track(berth)
-  course.extend_toward(Cell { x: berth.x, y: 0 }, river.banks, 1000)
+  course = course_through([(berth.x, 0)], river.banks)
   expect least_water(river, course) == 0
 }
