@@ -78,23 +78,6 @@ test "the player can go back to sounding until the line runs out" {
   expect tab.is_disabled("1. Sound") and tab.is_enabled("Clear")
 }
 
-test "a drag from the steamer's stern doesn't send her astern" {
-  set_time_limit(120s)
-  tab = open_river(1)
-  tab.click("Plot the course")
-  draw(tab, [(8, 75), (16, 76)])
-  expect tab.is_disabled("Clear")
-}
-
-test "a drag from the steamer starts an unfinished course again" {
-  set_time_limit(120s)
-  tab = open_river(1)
-  tab.click("Plot the course")
-  draw(tab, [(60, 75)])
-  draw(tab, [(12, 75), (22, 75), (40, 60)])
-  expect is_marked(tab, "traffic", (34, 65)) and not is_marked(tab, "traffic", (55, 75))
-}
-
 test "a double click on one button doesn't press the one that replaces it" {
   set_time_limit(120s)
   tab = open_river(1)

@@ -1,9 +1,10 @@
-// A pinch draws nothing, and a finger that comes late for one is ignored.
+// What a second finger does. A pinch draws nothing, and a finger that comes late for one is
+// ignored.
 import random
 import test_tabs { BrowserTab, css }
 import ./playing {
-  Place, all_but_the_reading, course_a, draw, gauge, hold, lengths, open_river, pixel_of, pixels_of,
-  saved_course, shaky_tap, the_row,
+  Place, all_but_the_reading, channel, course_a, draw, gauge, hold, lengths, open_river, pixel_of,
+  pixels_of, saved_course, shaky_tap, the_row,
 }
 
 with test_tabs
@@ -120,4 +121,39 @@ test "a second finger is ignored after a drag that has come back, or one that wa
   put_down(tab, 2, (110, 100))
   for finger in [2, 1] { tab.finger_up(finger: finger) }
   expect gauge(tab)[1] == "3 launches"
+}
+
+test "a second finger is ignored, and an interrupted touch spends nothing" {
+  set_time_limit(120s)
+  tab = open_river(1)
+  ((x, top), (_, bottom)) = (pixel_of(tab, (30, 60)), pixel_of(tab, (30, 92)))
+  tab.finger_down(css(".map"), x, top)
+  tab.finger_move(css(".map"), x, bottom)
+  tab.finger_down(css(".map"), x + 50.0, top, finger: 2)
+  tab.finger_move(css(".map"), x + 90.0, top, finger: 2)
+  tab.finger_up(finger: 2)
+  expect gauge(tab) == ["740 yards of line", "4 launches"]
+  tab.cancel_touch()
+  expect gauge(tab) == ["900 yards of line", "4 launches"]
+}
+
+test "a press that may yet be a tap is dropped by Escape, and isn't taken over by a second finger" {
+  set_time_limit(120s)
+  tab = open_river(1)
+  tab.click("Plot the course")
+  draw(tab, channel(1, 1))
+  before = all_but_the_reading(tab)
+  (x, y) = pixel_of(tab, channel(1, 1)[10])
+
+  hold(tab, [(x, y)])
+  tab.press("escape")
+  tab.point_at(css(".map"), x + 40.0, y)
+  tab.pointer_up()
+  expect all_but_the_reading(tab) == before
+
+  hold(tab, [(x, y)], using: :finger)
+  tab.finger_down(css(".map"), x + 50.0, y, finger: 2)
+  tab.finger_move(css(".map"), x + 90.0, y, finger: 2)
+  for finger in [2, 1] { tab.finger_up(finger: finger) }
+  expect all_but_the_reading(tab) == before
 }

@@ -1,9 +1,9 @@
-// While sounding, a tap only reads the chart.
+// What a tap does, and where a tap ends and a drag begins.
 import random
 import test_tabs { BrowserTab, css, wait }
 import ./playing {
-  Pointer, all_but_the_reading, draw, four_rows, gauge, hold, let_go, open_river, pixel_of, reading,
-  row, shaky_tap, the_row, voyage_a,
+  Pointer, all_but_the_reading, channel, draw, four_rows, gauge, hold, is_marked, let_go,
+  open_river, pixel_of, reading, row, shaky_tap, standing, the_row, voyage_a,
 }
 
 with test_tabs
@@ -104,5 +104,109 @@ test "before the first sounding, a tap spends nothing and brings no notice but t
     expect gauge(tab) == ["900 yards of line", "4 launches"]
     expect tab.texts(css(".toast")) == ["Press and drag to draw the rowboat’s path. ×"]
     wait(6s)
+  }
+}
+
+test "a click, or a drag from the land, costs nothing and says what to do" {
+  set_time_limit(120s)
+  tab = open_river(1)
+  draw(tab, [(30, 70), (31, 70)])
+  expect tab.is_visible("Press and drag to draw the rowboat’s path.")
+  draw(tab, [(30, 5), (30, 70)])
+  expect tab.is_visible("That’s dry land. Start on the water.")
+  expect gauge(tab) == ["900 yards of line", "4 launches"]
+}
+
+const course_is_complete = "The course is complete. To change it, drag from any point on it."
+
+fn open_with_finished_course() -> BrowserTab {
+  tab = open_river(2870)
+  row(tab, [(55, 52), (55, 98)])
+  tab.click("Plot the course")
+  draw(tab, channel(2870, 1))
+  tab
+}
+
+test "a tap beside a finished course reads the chart, and she still sails it after a reload" {
+  set_time_limit(120s)
+  tab = open_with_finished_course()
+  draw(tab, [(50, 99)])
+  expect reading(tab) == "A good guess: 13.1 ft." and tab.is_enabled("Cast off")
+  tab.reload()
+  for button in ["200 bales, needing 9 ft", "Cast off"] { tab.click(button) }
+  wait(12s)
+  expect tab.is_visible("Safe in port") and standing(tab) == ["1 of 6", "200"]
+}
+
+test "far from a finished course, a tap brings no notice, and a drag does" {
+  set_time_limit(120s)
+  tab = open_with_finished_course()
+  finished = tab.stored(:local, "drafts")
+  draw(tab, [(120, 62)])
+  expect reading(tab) == "Unknown water." and not tab.is_visible(course_is_complete)
+  draw(tab, [(120, 62), (140, 62)])
+  expect tab.is_visible(course_is_complete) and tab.stored(:local, "drafts") == finished
+}
+
+test "a finger that slips a little leaves a finished course, and a drag redraws it in one step" {
+  set_time_limit(120s)
+  tab = open_with_finished_course()
+  finished = tab.stored(:local, "drafts")
+  (x, y) = pixel_of(tab, (80, 108))
+  tab.finger_down(css(".map"), x, y)
+  tab.finger_move(css(".map"), x + 6.0, y)
+  tab.finger_up()
+  expect tab.is_enabled("Cast off") and tab.stored(:local, "drafts") == finished
+
+  draw(tab, [(80, 108), (100, 100)])
+  expect tab.is_disabled("Cast off") and is_marked(tab, "traffic", (95, 102))
+  tab.click("Undo")
+  expect tab.is_enabled("Cast off") and tab.stored(:local, "drafts") == finished
+  tab.click("Undo")
+  expect tab.is_disabled("Clear") and tab.is_disabled("Undo")
+}
+
+test "no tap changes anything but the reading, at either step, while the course is finished" {
+  set_time_limit(120s)
+  (job, pointer) = (each("1. Sound", "2. Steer"), each(Pointer.finger, Pointer.mouse))
+  tab = open_river(1)
+  tab.click("Plot the course")
+  course = channel(1, 1)
+  draw(tab, course)
+  tab.click(job)
+  before = all_but_the_reading(tab)
+
+  var rng = random.new(if pointer == :finger { 1 } else { 2 })
+  for i in 0..12 {
+    // Every other tap is on the course or beside it, and the rest are anywhere.
+    mark = course[rng.below(course.size)]
+    place = if i % 2 == 0 {
+      (mark.0, mark.1 - 8 + rng.below(17))
+    } else {
+      (5 + rng.below(230), 5 + rng.below(140))
+    }
+
+    hold(tab, shaky_tap(pixel_of(tab, place), edit rng), using: pointer)
+    expect job == "1. Sound" or is_marked(tab, "traffic", course[20])
+    let_go(tab, pointer)
+    expect all_but_the_reading(tab) == before
+  }
+
+  tab.click("2. Steer")
+  tab.click("Undo")
+  expect tab.is_disabled("Clear") and tab.is_disabled("Undo")
+}
+
+test "ten pixels is still a tap, and eleven is a drag even if it comes back" {
+  set_time_limit(120s)
+  pointer = each(Pointer.finger, Pointer.mouse)
+  tab = open_river(1)
+  tab.click("Plot the course")
+  draw(tab, channel(1, 1))
+  (x, y) = pixel_of(tab, channel(1, 1)[10])
+  for (down, is_tap) in [(8.0, true), (9.0, false)] {
+    hold(tab, [(x, y), (x + 6.0, y + down), (x, y)], using: pointer)
+    let_go(tab, pointer)
+    expect tab.is_enabled("Cast off") == is_tap
   }
 }
