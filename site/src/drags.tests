@@ -1,11 +1,12 @@
 // What a drag draws, by a mouse or a finger.
 import random
-import test_tabs { wait }
+import test_tabs { BrowserTab, css, wait }
 import ./playing {
-  Place, Pointer, channel, draw, gauge, hold, is_marked, open_river, open_with_course_a, pixels_of,
-  point, row, sail, saved_course, standing,
+  Place, Pointer, channel, draw, gauge, hold, is_marked, lengths, open_river, open_with_course_a,
+  pixels_of, point, reading_at, row, sail, saved_course, standing, stored_logbook,
 }
 import ./rules/grid { Cell }
+import ./rules/logbook { replay }
 
 with test_tabs
 
@@ -130,4 +131,40 @@ test "a drag from the steamer starts an unfinished course again" {
   draw(tab, [(60, 75)])
   draw(tab, [(12, 75), (22, 75), (40, 60)])
   expect is_marked(tab, "traffic", (34, 65)) and not is_marked(tab, "traffic", (55, 75))
+}
+
+test "a drag past the end of the course leaves it as it was, and so does one that's dropped" {
+  set_time_limit(120s)
+  tab = open_with_course_a(1280, 800)
+  finished = saved_course(tab)
+  if each(true, false) {
+    draw(tab, [(226, 50), (231, 50)])
+  } else {
+    hold(tab, pixels_of(tab, [(226, 50), (220, 45), (210, 35)]))
+    tab.press("escape")
+    point(tab, (200, 40))
+    tab.pointer_up()
+  }
+
+  expect saved_course(tab) == finished and lengths(tab) == "0 1,208 0"
+  tab.click("Undo")
+  expect saved_course(tab).yards == 1026 and saved_course(tab).end() == Cell { x: 190, y: 51 }
+}
+
+fn rowboat(tab: BrowserTab) -> Cell? { replay(2870, stored_logbook(tab).moves_on(2870)).rowboat() }
+
+test "the rowboat stops at the buoys" {
+  set_time_limit(120s)
+  tab = open_river(2870)
+  row(tab, [(215, 50), (238, 50)])
+  expect rowboat(tab) == Cell { x: 226, y: 50 } and gauge(tab)[0] == "845 yards of line"
+  expect reading_at(tab, (226, 50)) == "14.4 ft, sounded on trip 1."
+}
+
+test "the rowboat stops short of the shore, with no notice" {
+  set_time_limit(120s)
+  tab = open_river(2870)
+  row(tab, [(58, 80), (58, 140)])
+  expect rowboat(tab) == Cell { x: 58, y: 114 } and tab.count(css(".toast")) == 0
+  expect gauge(tab) == ["730 yards of line", "3 launches"]
 }

@@ -1,8 +1,10 @@
 // The keys can do on the map all that a pointer can.
-import test_tabs { css, wait }
+import test_tabs { BrowserTab, css, wait }
 import ./playing {
-  channel, gauge, hold, open_river, open_with_course_a, pixels_of, saved_course, standing,
+  channel, draw, gauge, hold, open_river, open_with_course_a, pixels_of, row, saved_course,
+  standing, the_row,
 }
+import ./rules/grid { Cell }
 
 with test_tabs
 
@@ -65,4 +67,34 @@ test "Escape drops a path that's half drawn, and so does leaving the map" {
   expect gauge(tab) == ["850 yards of line", "4 launches"]
   tab.press("tab")
   expect gauge(tab) == ["900 yards of line", "4 launches"]
+}
+
+test "a click drops the keys' path" {
+  set_time_limit(120s)
+  tab = open_river(2870)
+  row(tab, the_row)
+  for key in ["space", "shift+right"] { tab.press_in(css(".map"), key) }
+  expect gauge(tab)[0] == "625 yards of line"
+  draw(tab, [(120, 90)])
+  expect gauge(tab) == ["675 yards of line", "3 launches"]
+}
+
+// The course's end and its yards, once these keys have been pressed to steer.
+fn steer_by(tab: BrowserTab, keys: [Str]) -> (Cell, Int) {
+  tab.click("2. Steer")
+  for key in keys { tab.press_in(css(".map"), key) }
+  (saved_course(tab).end(), saved_course(tab).yards)
+}
+
+test "an arrow with Alt or Ctrl doesn't move the pencil" {
+  set_time_limit(120s)
+  expect steer_by(open_river(2870), ["shift+right", "alt+right", "ctrl+right", "space"])
+    == (Cell { x: 30, y: 75 }, 50)
+}
+
+test "on the turned map, the arrows go the way that they point on the screen" {
+  set_time_limit(120s)
+  tab = open_river(2870, touch_screen: (390, 800))
+  expect steer_by(tab, ["shift+down", "shift+down", "shift+left", "space"])
+    == (Cell { x: 40, y: 85 }, 120)
 }

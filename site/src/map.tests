@@ -1,6 +1,7 @@
-import test_tabs { TestColor, css, wait }
+import test_tabs { BrowserTab, TestColor, css, wait }
 import ./playing {
-  channel, color, draw, four_rows, is_marked, open_river, pixel_of, reading_at, row, sail, voyage_a,
+  channel, color, draw, four_rows, is_marked, open_river, pixel_of, reading_at, row, sail, standing,
+  tap_out_course_a, voyage_a,
 }
 import ./rules/grid { Cell }
 import ./rules/marks { course_through }
@@ -115,4 +116,27 @@ test "the leadsman doesn't call out last trip's depth as the rowboat sets off" {
   expect color(tab, "signs", (35, 71)).a < 255
   wait(150ms)
   expect color(tab, "signs", (37, 71)).a == 255
+}
+
+fn is_smoke_moving(tab: BrowserTab) -> Bool {
+  around = List.filled_by(9, i => (12 + i % 3, 69 + i / 3))
+  before = around.map(place => color(tab, "traffic", place))
+  wait(1s)
+  around.map(place => color(tab, "traffic", place)) != before
+}
+
+test "for someone who asks for less motion, the smoke keeps still but she runs her course" {
+  set_time_limit(120s)
+  tab = open_river(2870)
+  expect is_smoke_moving(tab)
+  tab.set_reduced_motion(true)
+  wait(500ms)
+  expect not is_smoke_moving(tab)
+
+  tap_out_course_a(tab)
+  tab.click("Cast off")
+  wait(2s)
+  expect tab.is_visible("Under way")
+  wait(10s)
+  expect tab.is_visible("Safe in port") and standing(tab) == ["1 of 6", "80"]
 }

@@ -1,11 +1,12 @@
 import test_tabs { css, wait }
 import ./playing {
-  channel, channel_voyage, color, draw, is_marked, open_river, reading_at, sail, standing,
+  channel, channel_voyage, color, draw, is_marked, open_river, reading_at, sail, standing, voyage_a,
 }
 import ./rules/banks { Banks }
 import ./rules/grid { Cell }
 import ./rules/logbook { Move }
 import ./rules/marks { course_through, down_the_middle }
+import ./rules/steamer { Load }
 
 with test_tabs
 
@@ -84,4 +85,16 @@ test "a new river is hidden again, and is still there after a reload" {
   heading = tab.texts(css("hgroup"))
   tab.reload()
   expect tab.texts(css("hgroup")) == heading and tab.address() != "/?river=1"
+}
+
+test "the rank goes by the bales that were landed" {
+  set_time_limit(120s)
+  (loads, rank, tally) = each(
+    ([Load.light, :light, :full, :full, :full, :full], "Mud clerk", 80),
+    ([Load.light, :light, :light, :full, :full, :full], "Cub pilot", 120),
+    ([Load.full, :heavy, :full, :full, :full, :full], "Steersman", 330),
+  )
+
+  tab = open_river(2870, after: loads.map(load => voyage_a(load)))
+  expect tab.is_visible(rank) and standing(tab)[1] == "{tally}"
 }

@@ -3,8 +3,10 @@ import random
 import test_tabs { BrowserTab, css, wait }
 import ./playing {
   Pointer, all_but_the_reading, channel, draw, four_rows, gauge, hold, is_marked, let_go,
-  open_river, pixel_of, reading, row, shaky_tap, standing, the_row, voyage_a,
+  open_river, pixel_of, point, reading, reading_at, row, saved_course, shaky_tap, standing, the_row,
+  voyage_a,
 }
+import ./rules/grid { Cell }
 
 with test_tabs
 
@@ -209,4 +211,32 @@ test "ten pixels is still a tap, and eleven is a drag even if it comes back" {
     let_go(tab, pointer)
     expect tab.is_enabled("Cast off") == is_tap
   }
+}
+
+test "a mouse's reading goes as it leaves the map, and a finger's stays" {
+  set_time_limit(120s)
+  tab = open_river(2870)
+  row(tab, the_row)
+  expect reading_at(tab, (58, 102)) == "13.1 ft, sounded on trip 1."
+  tab.hover(css("h1"))
+  expect reading(tab) == "Point at the water to read the chart."
+  draw(tab, [(58, 102)], using: :finger)
+  wait(6s)
+  expect reading(tab) == "13.1 ft, sounded on trip 1."
+}
+
+test "a right click adds no leg, and a tap on an unfinished course cuts it back to there" {
+  set_time_limit(120s)
+  tab = open_river(2870)
+  tab.click("2. Steer")
+  point(tab, (50, 92))
+  tab.right_click(css(".map"))
+  expect tab.is_disabled("Clear")
+
+  for place in [(30, 76), (50, 92)] { draw(tab, [place]) }
+  expect saved_course(tab).yards == 184
+  draw(tab, [(30, 76)])
+  expect saved_course(tab).yards == 52 and saved_course(tab).end() == Cell { x: 30, y: 76 }
+  tab.click("Undo")
+  expect saved_course(tab).yards == 184
 }
