@@ -1,4 +1,5 @@
 import ./banks { RiverNumber }
+import ./grid { Row }
 import ./marks { course_through, down_the_middle }
 import ./sand { TripNumber }
 
@@ -63,4 +64,21 @@ test "a course that brushes the shore has no water, though she'd ground before t
   river = River(1, 1)
   course = course_through([(berth.x, 0)], river.banks)
   expect least_water(river, course) == 0
+}
+
+type Downstream = Int where berth.x <= it <= port_column
+
+// The cross and the flotsam are drawn there, in saved seasons too.
+test "she strikes the shoal cell that's furthest upstream, and then furthest north" (
+  number: RiverNumber,
+  load: Load,
+  mark: (Downstream, Row),
+) {
+  river = River(number, 1)
+  course = course_through([(mark.0, mark.1)], river.banks)
+  :aground(step, shoal) = run(river, course, load) else return
+  bow = course.cells[step]
+  around = List.filled_by(25, i => Cell { x: bow.x - 2 + i % 5, y: bow.y - 2 + i / 5 })
+  too_shallow = around.filter(it => is_under_hull(it, bow) and river.depth_at(it) < load.draft)
+  expect too_shallow.min_by(it => (it.x, it.y)) == shoal
 }
