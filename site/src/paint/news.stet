@@ -1,7 +1,7 @@
 // The sign that says how a voyage ended, and where on the map it goes.
 import ../rules/grid { Cell, columns, rows }
 import ../rules/season { Voyage }
-import ../rules/steamer { hull_radius }
+import ../rules/steamer { beam }
 import ./figures { Lettering, Room, Span }
 import ./pen { Pen, center_of, slip, slip_height, slip_margins, turned_enlargement }
 
@@ -11,9 +11,8 @@ const letter_width = 1.8
 // Its edge stays within this many cells of her bow.
 const reach = 16
 
-// The steamer covers this many steps of her course, and is this many cells wide.
+// The steamer covers this many steps of her course.
 const steamer_length = 15
-const beam = 2 * hull_radius + 1
 
 pub data News { text: Text, room: Room }
 

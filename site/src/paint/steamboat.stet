@@ -2,13 +2,12 @@
 // the hull is drawn around all of those.
 import browser
 import ../rules/check { Stretch }
+import ../rules/steamer { beam }
 import ../rules/track { Track }
 import ./pen {
   Pen, Point, box, center_of, disc, fill, ink, outline, paper, placed, red, stroke, yellow,
 }
 import ./route { Pose }
-
-const beam = 5.0
 
 pub fn paint(pen: Pen, pose: Pose, bales: Int, wheel_turn: F64) {
   placed(pen, pose.at, pose.heading, () => {
@@ -23,7 +22,7 @@ pub fn paint(pen: Pen, pose: Pose, bales: Int, wheel_turn: F64) {
 }
 
 fn outline_hull(pen: Pen) {
-  side = beam / 2.0
+  side = F64(beam) / 2.0
   pen.begin_path()
   pen.move_to(-12.4, -side)
   pen.line_to(0.5, -side)
@@ -68,7 +67,7 @@ fn paint_cabin(pen: Pen) {
 pub fn paint_course(pen: Pen, course: Track, stretches: [Stretch]) {
   points = route.points(course)
   outline(pen, points)
-  stroke(pen, "rgb(30 20 10 / 0.22)", beam)
+  stroke(pen, "rgb(30 20 10 / 0.22)", F64(beam))
   stroke(pen, paper, 0.9)
   stroke(pen, ink, 0.45)
 
@@ -95,8 +94,8 @@ fn paint_dots(pen: Pen, points: [Point]) {
 fn paint_bars(pen: Pen, points: [Point]) {
   outline(pen, points)
   pen.line_cap = :butt
-  stroke(pen, ink, beam + 0.6)
-  stroke(pen, paper, beam)
-  stroke(pen, red, beam, dashes: [1.0, 0.7])
+  stroke(pen, ink, F64(beam) + 0.6)
+  stroke(pen, paper, F64(beam))
+  stroke(pen, red, F64(beam), dashes: [1.0, 0.7])
   pen.line_cap = :round
 }

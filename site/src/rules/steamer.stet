@@ -14,9 +14,11 @@ pub table Load | draft: Depth | bales: Int {
 
 pub Load is Json
 
-// The hull is five cells wide. Its round forward part meets the bottom first, and the rest follows
-// in the same track.
+// Her round forward part meets the bottom first, and the rest follows in the same track.
 pub const hull_radius = 2
+
+// She's five cells wide.
+pub const beam = 2 * hull_radius + 1
 
 pub fn is_under_hull(cell: Cell, bow: Cell) -> Bool {
   // Those are the cells whose centers are within two and a half cells of the bow's.
@@ -26,6 +28,7 @@ pub fn is_under_hull(cell: Cell, bow: Cell) -> Bool {
   dx <= hull_radius and dy <= hull_radius and dx + dy < 2 * hull_radius
 }
 
+// They go column by column from upstream, and from north to south in each.
 pub fn cells_under_hull(bow: Cell) -> List<Cell> {
   claim every cell: Cell { result.has(cell) == is_under_hull(cell, bow) }
 
@@ -60,33 +63,14 @@ pub spec fn floats(river: River, bow: Cell, load: Load) -> Bool {
   }
 }
 
-fn strikes(river: River, bow: Cell, load: Load, cell: Cell) -> Bool {
-  is_under_hull(cell, bow) and river.depth_at(cell) < load.draft
-}
-
-// A cell under the hull that's too shallow for this load, if there is one.
+// The first cell under the hull that's too shallow for this load, if there is one.
 fn find_shoal(river: River, bow: Cell, load: Load) -> Cell? {
   claim match result {
     some(cell) => is_under_hull(cell, bow) and river.depth_at(cell) < load.draft
     none => floats(river, bow, load)
   }
 
-  for x in max(bow.x - hull_radius, 0)..min(bow.x + hull_radius + 1, columns) {
-    invariant every seen: Cell {
-      if seen.x < x { not strikes(river, bow, load, seen) }
-    }
-
-    for y in max(bow.y - hull_radius, 0)..min(bow.y + hull_radius + 1, rows) {
-      invariant every seen: Cell {
-        if seen.x == x and seen.y < y { not strikes(river, bow, load, seen) }
-      }
-
-      cell = Cell { x, y }
-      if strikes(river, bow, load, cell) { return cell }
-    }
-  }
-
-  none
+  cells_under_hull(bow).first_where(cell => river.depth_at(cell) < load.draft)
 }
 
 // `step` is how far along her course she got, and `shoal` is where she struck.
