@@ -11,7 +11,7 @@ import ./map { RiverMap }
 import ./names
 import ./orders { Orders }
 import ./rules/logbook { Logbook }
-import ./rules/sand { trips_a_season }
+import ./rules/trips { trips_a_season }
 import ./watch { Watch }
 
 // A move is only played to be saved, or to read back one that was.

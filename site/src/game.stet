@@ -8,11 +8,11 @@ import ./rules/check { Check }
 import ./rules/drawing { longest_course_yards }
 import ./rules/grid { Cell, Depth, berth }
 import ./rules/pilot { Pilot, hindsight }
-import ./rules/sand { TripNumber }
 import ./rules/season { steps_between_soundings }
 import ./rules/steamer { Load, is_whole_course }
 import ./rules/survey { Survey }
 import ./rules/track { Track, diagonal_yards }
+import ./rules/trips { TripNumber }
 
 const rowboat_steps_a_second = 28.0
 const steamer_steps_a_second = 26.0

@@ -1,8 +1,8 @@
 import widgets/dialog
 import ./rules/river { channel_depth }
-import ./rules/sand { creep, trips_a_season }
 import ./rules/season { launches_a_trip, line_yards }
 import ./rules/track { straight_yards }
+import ./rules/trips { creep, trips_a_season }
 import ./words
 
 // Its children list the shortcuts.

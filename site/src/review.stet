@@ -1,7 +1,7 @@
 // The end of the season, when the river shows what it was hiding.
 import ./career
 import ./game
-import ./rules/sand { trips_a_season }
+import ./rules/trips { trips_a_season }
 
 table rank(tally: Int) -> Str {
   0..=119   => "Mud clerk"

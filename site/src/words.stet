@@ -1,9 +1,9 @@
 // How the page puts depths into words.
 import ./rules/chart { Sounding, Trust, fair_trust, guess_at }
 import ./rules/grid { Cell, Depth, foot }
-import ./rules/sand { TripNumber }
 import ./rules/steamer { Load }
 import ./rules/track { straight_yards }
+import ./rules/trips { TripNumber }
 
 pub fn feet(depth: Depth) -> Text {
   if depth % foot == 0 { "{depth / foot} ft" } else { "{depth / foot}.{depth % foot} ft" }

@@ -2,7 +2,7 @@
 import browser
 import ../rules/chart { Sounding }
 import ../rules/grid { Cell, columns, foot, rows }
-import ../rules/sand { TripNumber }
+import ../rules/trips { TripNumber }
 import ./pen { Pen, box, center_of, enlargement, fill, ink, paper, upright, write }
 
 const old_paper = "#e6d5a8"

@@ -1,7 +1,7 @@
 // The chart guesses at depths from the soundings alone. This module never sees a river.
 import ./banks { Banks }
 import ./grid { Cell, Column, Depth, Row, columns, greatest_depth, rows }
-import ./sand { TripNumber, creep }
+import ./trips { TripNumber, creep }
 
 // Only the season may make one, and only the pilot may carry a copy of one downstream, as
 // package.stet says. Nobody can change one.

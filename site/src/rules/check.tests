@@ -2,7 +2,7 @@ import ./banks { RiverNumber, straight_banks }
 import ./chart { Sounding, guess_at }
 import ./grid { berth }
 import ./marks { course_through }
-import ./sand { TripNumber }
+import ./trips { TripNumber }
 
 fn check_by(course: Track, soundings: [Sounding], banks: Banks, trip: TripNumber) -> Check {
   Check(course, Survey.from_soundings(soundings, banks, trip), banks)

@@ -2,8 +2,8 @@
 import json { Json }
 import ./banks { RiverNumber }
 import ./grid { Cell, berth }
-import ./sand { TripNumber }
 import ./track { Track }
+import ./trips { TripNumber }
 
 data Draft { number: RiverNumber, trip: TripNumber, cells: List<Cell> }
 

@@ -1,7 +1,7 @@
 import ./banks { RiverNumber }
 import ./grid { Row, columns }
-import ./sand { TripNumber }
 import ./steamer { channel_course }
+import ./trips { TripNumber }
 
 type Stride = Int where 1 <= it <= 6
 type Shake = Int where -1 <= it <= 1

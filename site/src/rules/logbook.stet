@@ -3,10 +3,10 @@
 import json { Json }
 import ./banks { RiverNumber }
 import ./grid { Cell }
-import ./sand { TripNumber, trips_a_season }
 import ./season { Season }
 import ./steamer { Load, is_whole_course }
 import ./track { Track }
+import ./trips { TripNumber, trips_a_season }
 
 pub const rivers_kept = 8
 

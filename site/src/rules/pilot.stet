@@ -3,11 +3,11 @@ import ./banks { RiverNumber }
 import ./chart { Sounding }
 import ./grid { Cell, Depth }
 import ./river { River }
-import ./sand { TripNumber, trips_a_season }
 import ./season { Season, Voyage }
 import ./steamer { Load, is_whole_course, least_under_hull, least_water, most_bales, run }
 import ./survey { Survey, charted }
 import ./track { Track }
+import ./trips { TripNumber, trips_a_season }
 
 // The player draws while sounding and plotting, and watches while rowing and steaming.
 pub type Phase = sounding | rowing | plotting | steaming | stopped | reviewing

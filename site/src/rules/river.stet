@@ -3,7 +3,8 @@ import ./banks { Banks, RiverNumber, least_half_width }
 import ./curves { blend, ease }
 import ./grid { Cell, Column, Depth, berth, columns, foot, greatest_depth, port_column }
 import ./lane { Lane }
-import ./sand { Sand, TripNumber }
+import ./sand { Sand }
+import ./trips { TripNumber }
 
 // The channel is at least this deep, for this many rows on each side of its lane.
 pub const channel_depth = 10 * foot

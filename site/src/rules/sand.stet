@@ -4,12 +4,7 @@ import random
 import ./banks { RiverNumber }
 import ./curves { Wave, blend, ease, uniform }
 import ./grid { Column, columns }
-
-pub const trips_a_season = 6
-pub type TripNumber = Int where 1 <= it <= trips_a_season
-
-// How many columns the sand moves between one trip and the next.
-pub const creep = 6
+import ./trips { TripNumber, creep, trips_a_season }
 
 const bar_spacing = 15
 

@@ -4,9 +4,9 @@ import ./banks { Banks, RiverNumber }
 import ./chart { Sounding }
 import ./grid { Cell }
 import ./river { River }
-import ./sand { TripNumber, trips_a_season }
 import ./steamer { Load, Outcome, is_whole_course, run }
 import ./track { Track, diagonal_yards }
+import ./trips { TripNumber, trips_a_season }
 
 // On each trip the rowboat can go this far, and be put in the water at this many places.
 pub const line_yards = 900

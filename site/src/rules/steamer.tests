@@ -1,7 +1,7 @@
 import ./banks { RiverNumber }
 import ./grid { Row }
 import ./marks { course_through, down_the_middle }
-import ./sand { TripNumber }
+import ./trips { TripNumber }
 
 test "the hull covers five cells each way, without the corners" {
   bow = Cell { x: 10, y: 10 }

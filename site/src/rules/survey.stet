@@ -2,7 +2,7 @@ import ./banks { Banks }
 import ./chart { Guess, Sounding, guess_at, near_column, plain_guess }
 import ./grid { Cell, columns, rows }
 import ./river { River }
-import ./sand { TripNumber }
+import ./trips { TripNumber }
 
 // What's shown of the depth in every cell of the map.
 pub type Survey { guesses: List<Guess?> }
