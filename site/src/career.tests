@@ -1,7 +1,8 @@
 import test_tabs { BrowserTab, css, open_blank_tab, wait }
 import ./playing {
-  channel, down_the_channel, draw, four_rows, gauge, hold, is_marked, logbook_of, open_page,
-  open_river, pixels_of, reading_at, row, sail, standing, store, voyage_a,
+  channel, creep_switch, down_the_channel, draw, four_rows, gauge, hold, is_marked, lengths,
+  logbook_of, open_page, open_river, pixels_of, reading_at, row, sail, standing, store, visit,
+  voyage_a,
 }
 import ./rules/grid { Cell }
 
@@ -197,6 +198,26 @@ test "a tab follows another to a later trip, and into the review" {
   store(tab, logbook_of(2870, four_rows() + List.filled(6, voyage_a(:full))))
   expect tab.is_visible("Try a new river")
     and reading_at(tab, (58, 92)) == "The true depth was 11 ft."
+}
+
+// People have text like this in their browsers, whatever the code comes to call its parts.
+test "a season, a course and the settings open as they were saved before" {
+  set_time_limit(120s)
+  tab = open_blank_tab()
+  for (key, text) in [
+    ("logbook", `{"entries":[{"number":1,"moves":[{"row":[{"x":44,"y":80},{"x":45,"y":80}]}]}]}`),
+    ("drafts", `{"drafts":[{"number":1,"trip":1,"cells":[{"x":20,"y":75},{"x":21,"y":76}]}]}`),
+    ("load", `"heavy"`),
+    ("allows_for_creep", "true"),
+    ("is_muted", "true"),
+  ] {
+    tab.store(:local, key, text)
+  }
+
+  visit(tab, "/")
+  expect reading_at(tab, (45, 80)) == "6.2 ft, sounded on trip 1." and lengths(tab) == "0 7 0"
+  expect tab.texts(css(".loads [aria-pressed=true] b")) == ["130"]
+  expect tab.is_checked(creep_switch) and tab.is_visible("Unmute")
 }
 
 test "a bad link and a damaged logbook still give a river to play" {
