@@ -1,7 +1,7 @@
 import test_tabs { BrowserTab, TestColor, css, wait }
 import ./playing {
   Place, color, creep_switch, draw, four_rows, hold, lengths, open_river, pixel_of, pixels_of,
-  reading_at, row, row_starts, stored_logbook, tap_out_course_a, voyage_a,
+  reading_at, row, row_starts, stored_courses, stored_logbook, tap_out_course_a, voyage_a,
 }
 import ./rules/grid { Cell }
 import ./rules/logbook { replay }
@@ -116,11 +116,11 @@ test "Show me marks the first step with the least depth, and leaves the course a
   tab.click("2. Steer")
   expect tab.is_disabled("Show me")
   tap_out_course_a(tab)
-  drawn = tab.stored(:local, "drafts")
+  drawn = stored_courses(tab)
   expect not is_ringed(tab, (46, 89))
   for label in ["Show me", "200 bales, needing 9 ft"] {
     tab.click(label)
-    expect is_ringed(tab, (46, 89)) and tab.stored(:local, "drafts") == drawn
+    expect is_ringed(tab, (46, 89)) and stored_courses(tab) == drawn
   }
 
   expect lengths(tab) == "50 751 407" and tab.is_enabled("Cast off")

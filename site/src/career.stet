@@ -5,16 +5,17 @@ import widgets/dialog
 import ./names
 import ./notices
 import ./rules/banks { RiverNumber, river_count }
-import ./rules/drafts { Drafts }
 import ./rules/logbook { Entry, Logbook, Move, Writing, replay, rivers_kept }
+import ./rules/saved_courses { SavedCourses }
 import ./rules/season { Season }
 import ./rules/steamer { Load }
 import ./rules/track { Track }
 
 live saved = storage.slot("logbook", Logbook(), on.outside_change: catch_up())
 
-// What's planned for the trip is saved too, but each open tab goes on with a plan of its own.
-live drafts = storage.slot("drafts", Drafts())
+// What's planned for the trip is saved too, but each open tab goes on with a plan of its own. The
+// courses keep the key that browsers already hold them under.
+live courses = storage.slot("drafts", SavedCourses())
 live last_load = storage.slot("load", Load.fair)
 
 pub live best_tally = @saved.value.best_tally
@@ -65,7 +66,10 @@ pub fn make_move(move: Move) -> Bool {
   }
 
   // If the save failed, that season is still in the browser, and so needs its course.
-  if forgotten is some(number) and not @saved.has_failed { @drafts.change(it => it.forget(number)) }
+  if forgotten is some(number) and not @saved.has_failed {
+    @courses.change(it => it.forget(number))
+  }
+
   @season = played
   @moves = moves_made
   true
@@ -99,11 +103,11 @@ fn save(played: Season, moves_made: [Move], given_up: Entry?) -> Writing {
   })
 }
 
-pub fn saved_course() -> Track { @drafts.value.course_for(@season.number, @season.trip()) }
+pub fn saved_course() -> Track { @courses.value.course_for(@season.number, @season.trip()) }
 
 pub fn save_course(course: Track) {
   (number, trip) = (@season.number, @season.trip())
-  @drafts.change(it => it.write(number, trip, course))
+  @courses.change(it => it.write(number, trip, course))
 }
 
 pub fn saved_load() -> Load { @last_load.value }

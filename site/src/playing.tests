@@ -3,11 +3,11 @@ import json
 import random
 import test_tabs { BrowserTab, TestColor, becomes_true, css, open_blank_tab, wait }
 import ./rules/banks { Banks }
-import ./rules/drafts { Drafts }
 import ./rules/drawing
 import ./rules/grid { Cell, berth }
 import ./rules/logbook { Logbook, Move }
 import ./rules/river { River }
+import ./rules/saved_courses { SavedCourses }
 import ./rules/steamer { Load, channel_course }
 import ./rules/track { Track }
 
@@ -145,12 +145,15 @@ pub fn lengths(tab: BrowserTab) -> Text { tab.texts(css(".lengths b")).join(" ")
 
 // All that a press can change, apart from the reading.
 pub fn all_but_the_reading(tab: BrowserTab) -> (List<Text>, List<Text?>) {
-  (tab.texts(css(".orders, .toasts")), ["drafts", "logbook"].map(key => tab.stored(:local, key)))
+  (tab.texts(css(".orders, .toasts")), [stored_courses(tab), tab.stored(:local, "logbook")])
 }
+
+// The text that the courses of all rivers are saved as.
+pub fn stored_courses(tab: BrowserTab) -> Text? { tab.stored(:local, "drafts") }
 
 // The course that's been drawn for the first trip on river 2870.
 pub fn saved_course(tab: BrowserTab) -> Track {
-  json.decode<Drafts>(tab.stored(:local, "drafts") else panic("none is saved")).course_for(2870, 1)
+  json.decode<SavedCourses>(stored_courses(tab) else panic("none is saved")).course_for(2870, 1)
 }
 
 // The trip and the tally.

@@ -3,8 +3,8 @@ import random
 import test_tabs { BrowserTab, css, wait }
 import ./playing {
   Pointer, all_but_the_reading, channel, draw, four_rows, gauge, hold, is_marked, let_go,
-  open_river, pixel_of, point, reading, reading_at, row, saved_course, shaky_tap, standing, the_row,
-  voyage_a,
+  open_river, pixel_of, point, reading, reading_at, row, saved_course, shaky_tap, standing,
+  stored_courses, the_row, voyage_a,
 }
 import ./rules/grid { Cell }
 
@@ -143,27 +143,27 @@ test "a tap beside a finished course reads the chart, and she still sails it aft
 test "far from a finished course, a tap brings no notice, and a drag does" {
   set_time_limit(120s)
   tab = open_with_finished_course()
-  finished = tab.stored(:local, "drafts")
+  finished = stored_courses(tab)
   draw(tab, [(120, 62)])
   expect reading(tab) == "Unknown water." and not tab.is_visible(course_is_complete)
   draw(tab, [(120, 62), (140, 62)])
-  expect tab.is_visible(course_is_complete) and tab.stored(:local, "drafts") == finished
+  expect tab.is_visible(course_is_complete) and stored_courses(tab) == finished
 }
 
 test "a finger that slips a little leaves a finished course, and a drag redraws it in one step" {
   set_time_limit(120s)
   tab = open_with_finished_course()
-  finished = tab.stored(:local, "drafts")
+  finished = stored_courses(tab)
   (x, y) = pixel_of(tab, (80, 108))
   tab.finger_down(css(".map"), x, y)
   tab.finger_move(css(".map"), x + 6.0, y)
   tab.finger_up()
-  expect tab.is_enabled("Cast off") and tab.stored(:local, "drafts") == finished
+  expect tab.is_enabled("Cast off") and stored_courses(tab) == finished
 
   draw(tab, [(80, 108), (100, 100)])
   expect tab.is_disabled("Cast off") and is_marked(tab, "traffic", (95, 102))
   tab.click("Undo")
-  expect tab.is_enabled("Cast off") and tab.stored(:local, "drafts") == finished
+  expect tab.is_enabled("Cast off") and stored_courses(tab) == finished
   tab.click("Undo")
   expect tab.is_disabled("Clear") and tab.is_disabled("Undo")
 }
