@@ -3,10 +3,10 @@ import browser
 import ./career
 import ./game
 import ./paint/figures { Lettering }
-import ./paint/news { News }
 import ./paint/pen { clean_pen }
 import ./paint/scenery
 import ./paint/towns
+import ./paint/voyage_sign { VoyageSign }
 import ./paint/wash
 import ./pencil
 import ./traffic { Times }
@@ -19,17 +19,17 @@ live lettering = Lettering(@width, @height)
 // Older soundings would only contradict the true bed.
 live to_write = game.soundings.filter(it => it.trip == game.trip or not game.is_bed_revealed)
 
-live voyage_news: News? = if game.phase == :stopped and game.voyage is some(voyage) {
+live sign: VoyageSign? = if game.phase == :stopped and game.voyage is some(voyage) {
   figure_cells = figures.legible(@to_write, @lettering).map(it => it.cell)
   crosses =
     game.logged.filter_map(it => if it.outcome is :aground(_, shoal) { shoal } else { none })
-  News(voyage, figure_cells + crosses, @lettering, @is_turned)
+  VoyageSign(voyage, figure_cells + crosses, @lettering, @is_turned)
 } else {
   none
 }
 
 // The soundings that have a figure on the map.
-pub live written = figures.legible(@to_write, @lettering, sign: @voyage_news?.room)
+pub live written = figures.legible(@to_write, @lettering, sign: @sign?.footprint)
 
 fn measure(element: HTMLElement) {
   @width = element.client_width
@@ -106,6 +106,6 @@ fn animate(canvas: HTMLCanvasElement) {
     is_calm = Window.matches_media("(prefers-reduced-motion: reduce)")
     times = if is_calm { Times {} } else { Times { seconds: now, stopped: now - stopped_at } }
     traffic.paint(clean_pen(canvas) else return, times, @lettering.scale)
-    traffic.paint_signs(clean_pen(document.element("canvas#signs")) else return, @voyage_news)
+    traffic.paint_top_layer(clean_pen(document.element("canvas#signs")) else return, @sign)
   }
 }

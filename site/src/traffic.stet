@@ -2,11 +2,11 @@
 import ./career
 import ./game
 import ./paint/effects
-import ./paint/news { News }
-import ./paint/pen { Pen, Point, center_of, sign }
+import ./paint/pen { Pen, Point, center_of, slip_near }
 import ./paint/route
 import ./paint/rowboat
 import ./paint/steamboat
+import ./paint/voyage_sign { VoyageSign }
 import ./pencil
 import ./rules/grid { berth }
 import ./rules/season { Voyage }
@@ -38,16 +38,16 @@ pub fn paint(pen: Pen, times: Times, figure_scale: F64) {
   if game.shows_least and game.least is some(least) { effects.paint_sight(pen, least.place) }
 }
 
-// A voyage's sign has room kept for it. Only the others go over the figures, since they soon move
-// on.
-pub fn paint_signs(pen: Pen, voyage_news: News?) {
-  if voyage_news is some(shown) { shown.paint(pen) }
+// The voyage's sign has a place kept for it. The leadsman's call and the keys' pencil may cover a
+// figure, since they soon move on.
+pub fn paint_top_layer(pen: Pen, sign: VoyageSign?) {
+  if sign is some(shown) { shown.paint(pen) }
 
   if game.phase == :rowing
       and game.called_sounding is some(cast)
       and career.season.rowed.last() is some(track) {
     above = route.rowboat_pose(track, game.progress).at + Point { x: -8.0, y: -9.0 }
-    sign(pen, words.leadsmans_call(cast.depth), above)
+    slip_near(pen, words.leadsmans_call(cast.depth), above)
   }
 
   if pencil.is_using_keys and pencil.cursor is some(cell) { effects.paint_cursor(pen, cell) }
@@ -73,7 +73,7 @@ fn paint_invitation(pen: Pen, seconds: F64) {
   to = from + Point { x: 14.0, y: 40.0 } * min((seconds / 2.0 + 1.0).floor_mod(1.6), 1.0)
   rowboat.paint_dashes(pen, [from, to])
   effects.paint_ring(pen, to, 0.1)
-  sign(pen, "Drag across the river to sound it", Point {
+  slip_near(pen, "Drag across the river to sound it", Point {
     x: 104.0,
     y: career.season.banks.center(104),
   })
@@ -84,7 +84,9 @@ fn paint_plotting(pen: Pen, seconds: F64) {
   if game.stroke is not none or game.can_cast_off { return }
   end = center_of(game.course.end())
   effects.paint_ring(pen, end, (seconds / 1.4 + 0.5).floor_mod(1.0))
-  if game.course.yards == 0 { sign(pen, "Drag from here", end + Point { x: 10.0, y: 9.0 }) }
+  if game.course.yards == 0 {
+    slip_near(pen, "Drag from here", end + Point { x: 10.0, y: 9.0 })
+  }
 }
 
 fn paint_voyage(pen: Pen, voyage: Voyage, times: Times) {

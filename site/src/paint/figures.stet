@@ -33,15 +33,16 @@ pub fn Lettering.new(width: Int, height: Int) -> Lettering {
   Lettering { scale, along, across }
 }
 
-// A part of the map that's so many columns along and so many rows across.
-pub data Room { center: Cell, along: Span, across: Span }
+// The part of the map that something covers, which is so many columns along and so many rows
+// across.
+pub data Footprint { center: Cell, along: Span, across: Span }
 
-// This point is counted in half cells, since a room's edge may be halfway between two.
-spec fn Room.holds(self, x: Int, y: Int) -> Bool {
+// This point is counted in half cells, since a footprint's edge may be halfway between two.
+spec fn Footprint.holds(self, x: Int, y: Int) -> Bool {
   (x - 2 * @center.x).abs() < @along and (y - 2 * @center.y).abs() < @across
 }
 
-pub fn Room.overlaps(self, other: Room) -> Bool {
+pub fn Footprint.overlaps(self, other: Footprint) -> Bool {
   claim every x: Int {
     every y: Int {
       if @holds(x, y) and other.holds(x, y) { result }
@@ -53,36 +54,43 @@ pub fn Room.overlaps(self, other: Room) -> Bool {
 }
 
 // A figure is moved in from either end of the map, as far as it must be to show whole.
-pub fn Lettering.room_at(self, cell: Cell) -> Room {
+pub fn Lettering.footprint_at(self, cell: Cell) -> Footprint {
   center = Cell { ..cell, x: cell.x.clamp(@along / 2, columns - 1 - @along / 2) }
-  Room { center, along: @along, across: @across }
+  Footprint { center, along: @along, across: @across }
 }
 
 fn Lettering.are_apart(self, a: Sounding, b: Sounding) -> Bool {
-  not @room_at(a.cell).overlaps(@room_at(b.cell))
+  not @footprint_at(a.cell).overlaps(@footprint_at(b.cell))
 }
 
-// Where figures would touch, the newest is the one that's written. None is written in the room of a
+// Where figures would touch, the newest is the one that's written. None is written under a
 // voyage's sign.
-pub fn legible(soundings: [Sounding], lettering: Lettering, sign: Room? = none) -> List<Sounding> {
+pub fn legible(
+  soundings: [Sounding],
+  lettering: Lettering,
+  sign: Footprint? = none,
+) -> List<Sounding> {
   claim every later in 0..result.size {
     every earlier in 0..later { lettering.are_apart(result[earlier], result[later]) }
   }
 
-  claim if sign is some(room) {
-    every figure in result { not lettering.room_at(figure.cell).overlaps(room) }
+  claim if sign is some(footprint) {
+    every figure in result { not lettering.footprint_at(figure.cell).overlaps(footprint) }
   }
 
   // None is left out for any other reason.
   claim every sounding in soundings {
     result.has(sounding)
-      or (sign is some(room) and lettering.room_at(sounding.cell).overlaps(room))
+      or (sign is some(footprint) and lettering.footprint_at(sounding.cell).overlaps(footprint))
       or any figure in result { not lettering.are_apart(figure, sounding) }
   }
 
   var kept = List<Sounding>()
   for sounding in reverse soundings {
-    if sign is some(room) and lettering.room_at(sounding.cell).overlaps(room) { continue }
+    if sign is some(footprint) and lettering.footprint_at(sounding.cell).overlaps(footprint) {
+      continue
+    }
+
     if kept.all(other => lettering.are_apart(other, sounding)) { kept.push(sounding) }
   }
 
@@ -92,7 +100,7 @@ pub fn legible(soundings: [Sounding], lettering: Lettering, sign: Room? = none) 
 pub fn paint(pen: Pen, written: [Sounding], lettering: Lettering, trip: TripNumber) {
   scale = lettering.scale / enlargement(pen)
   for sounding in written {
-    upright(pen, center_of(lettering.room_at(sounding.cell).center), () => {
+    upright(pen, center_of(lettering.footprint_at(sounding.cell).center), () => {
       pen.scale(scale, scale)
       paint_figure(pen, sounding, sounding.trip == trip)
     })

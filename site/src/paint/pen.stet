@@ -143,7 +143,7 @@ pub fn slip(pen: Pen, text: Str, at: Point, widest: F64 = F64(columns)) {
 }
 
 // A slip that's moved as far as it must be to stay on the map.
-pub fn sign(pen: Pen, text: Str, near: Point) {
+pub fn slip_near(pen: Pen, text: Str, near: Point) {
   (long, short) = (enlargement(pen) * slip_width(pen, text) / 2.0 + 1.0, 6.0)
   (margin_x, margin_y) = if is_turned(pen) { (short, long) } else { (long, short) }
   at = Point {

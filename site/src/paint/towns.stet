@@ -5,7 +5,9 @@ import ../names
 import ../rules/banks { Banks, RiverNumber }
 import ../rules/curves { uniform }
 import ../rules/grid { Cell, Column, berth, port_column }
-import ./pen { Pen, Point, box, disc, enlargement, ink, outline, paper, placed, red, sign, stroke }
+import ./pen {
+  Pen, Point, box, disc, enlargement, ink, outline, paper, placed, red, slip_near, stroke,
+}
 
 const roofs: List<Text> = ["#a8503a", "#7b6a5c", "#c9b79a", "#8e4433", "#66727a"]
 const shadow = "rgb(30 20 10 / 0.3)"
@@ -28,8 +30,8 @@ pub fn paint(pen: Pen, number: RiverNumber, banks: Banks, edit rng: Rng) {
   }
 
   behind_houses = 21.0 * enlargement(pen)
-  sign(pen, names.landing(number), Point { x: 18.0, y: banks.north[18] - behind_houses })
-  sign(pen, names.port(number), Point { x: 222.0, y: banks.south[222] + behind_houses })
+  slip_near(pen, names.landing(number), Point { x: 18.0, y: banks.north[18] - behind_houses })
+  slip_near(pen, names.port(number), Point { x: 222.0, y: banks.south[222] + behind_houses })
 }
 
 fn paint_jetty(pen: Pen, banks: Banks) {

@@ -2,10 +2,10 @@
 import ../rules/grid { Cell, columns, rows }
 import ../rules/season { Voyage }
 import ../rules/steamer { beam }
-import ./figures { Lettering, Room, Span }
+import ./figures { Lettering, Footprint, Span }
 import ./pen { Pen, center_of, slip, slip_height, slip_margins, turned_enlargement }
 
-// The sign is held to this many cells a letter, so that it keeps to its room in any typeface.
+// The sign is held to this many cells a letter, so that it keeps to its footprint in any typeface.
 const letter_width = 1.8
 
 // Its edge stays within this many cells of her bow.
@@ -14,31 +14,38 @@ const reach = 16
 // The steamer covers this many steps of her course.
 const steamer_length = 15
 
-pub data News { text: Text, room: Room }
+pub data VoyageSign { text: Text, footprint: Footprint }
 
 // Of the places near her bow that cover the fewest marks, it takes the nearest to its usual one.
 // The marks are the figures and the crosses, and the steamer herself.
-pub fn News.new(voyage: Voyage, marks: [Cell], lettering: Lettering, is_turned: Bool) -> News {
+pub fn VoyageSign.new(
+  voyage: Voyage,
+  marks: [Cell],
+  lettering: Lettering,
+  is_turned: Bool,
+) -> VoyageSign {
   text = if voyage.outcome == :arrived { "{voyage.load.bales} bales landed" } else { "Aground!" }
   steps = voyage.steps_made()
   bow = voyage.course.cells[steps]
   under_her = voyage.course.cells[max(steps - steamer_length, 0)..=steps]
-  taken = marks.map(cell => lettering.room_at(cell))
-    + under_her.map(center => Room { center, along: beam, across: beam })
+  taken = marks.map(cell => lettering.footprint_at(cell))
+    + under_her.map(center => Footprint { center, along: beam, across: beam })
   (along, across) = size_of(text, is_turned)
-  usual = room_near(bow.x + 9, bow.y - 10, along, across)
+  usual = footprint_near(bow.x + 9, bow.y - 10, along, across)
 
-  var rooms: List<Room> = [usual]
+  var footprints: List<Footprint> = [usual]
   (most_x, most_y) = (reach + along / 2, reach + across / 2)
   for x in bow.x - most_x..=bow.x + most_x by 2 {
-    for y in bow.y - most_y..=bow.y + most_y by 2 { rooms.push(room_near(x, y, along, across)) }
+    for y in bow.y - most_y..=bow.y + most_y by 2 {
+      footprints.push(footprint_near(x, y, along, across))
+    }
   }
 
-  best = rooms.min_by(room => {
-    (taken.count(mark => mark.overlaps(room)), room.center.squared_distance(usual.center))
+  best = footprints.min_by(footprint => {
+    (taken.count(mark => mark.overlaps(footprint)), footprint.center.squared_distance(usual.center))
   })
 
-  News { text, room: best else panic("there's the usual one") }
+  VoyageSign { text, footprint: best else panic("there's the usual one") }
 }
 
 fn widest(text: Str) -> F64 { letter_width * F64(text.size) + slip_margins }
@@ -52,7 +59,7 @@ fn size_of(text: Str, is_turned: Bool) -> (Span, Span) {
 }
 
 // It's moved in from the map's edges, as far as it must be to show whole.
-fn room_near(x: Int, y: Int, along: Span, across: Span) -> Room {
+fn footprint_near(x: Int, y: Int, along: Span, across: Span) -> Footprint {
   claim result.along == along and along <= 2 * result.center.x + 1 <= 2 * columns - along
   claim result.across == across and across <= 2 * result.center.y + 1 <= 2 * rows - across
 
@@ -61,7 +68,9 @@ fn room_near(x: Int, y: Int, along: Span, across: Span) -> Room {
     y: y.clamp(across / 2, rows - 1 - across / 2),
   }
 
-  Room { center, along, across }
+  Footprint { center, along, across }
 }
 
-pub fn News.paint(self, pen: Pen) { slip(pen, @text, center_of(@room.center), widest(@text)) }
+pub fn VoyageSign.paint(self, pen: Pen) {
+  slip(pen, @text, center_of(@footprint.center), widest(@text))
+}
