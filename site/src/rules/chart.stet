@@ -20,6 +20,8 @@ pub fn Sounding.new(cell: Cell, depth: Depth, trip: TripNumber) -> Sounding {
 // The sounding as it's charted on a later trip, once the creep is allowed for. This is none if it
 // would land off the map or ashore.
 pub fn Sounding.carried(self, banks: Banks, trip: TripNumber) -> Sounding? {
+  // The 6 columns are the 30 yards that README.md promises. They're spelled out, so that a change
+  // to `creep` fails the proof.
   spec column = @cell.x + 6 * (trip - @trip)
   spec offset = @cell.y - banks.midstream(@cell.x)
   claim (result is not none)

@@ -22,7 +22,8 @@ pub fn Step.verdict(self, load: Load) -> Verdict {
   if @is_all_counted { :clear } else { :unsure }
 }
 
-// Only good and fair guesses count, and land counts as no water at all.
+// Only good and fair guesses count, and land counts as no water at all. This spells out 65, and is
+// kept apart from counted_depth, so that a slip there or in `fair_trust` fails the proof.
 spec fn counted(chart: Survey, banks: Banks, cell: Cell) -> Depth? {
   if not banks.is_water(cell) { return 0 }
   guess = try chart.at(cell)
@@ -146,6 +147,7 @@ pub fn Check.least(self) -> Least? {
 }
 
 // The harms are a step that's called clear on poor evidence, and a known shoal that isn't named.
+// The 65 is spelled out again, so that what's called clear doesn't rest on `counted` either.
 pub proof fn verdicts_follow_the_chart(step: Step, load: Load, chart: Survey, banks: Banks) {
   require step.is_by_chart(chart, banks)
   claim (step.verdict(load) == :clear) == every cell: Cell {

@@ -47,6 +47,8 @@ type Along = Int where 20 <= it <= 45
 type Across = Int where 35 <= it <= 75
 type Marks = List<(Along, Across)> where it.size <= 4
 
+// It spells out the 65 of a fair guess and the 21 cells of her hull, so as to share neither with
+// the code.
 test "the check agrees with a plain reading of the soundings" (
   number: RiverNumber,
   marks: Marks,

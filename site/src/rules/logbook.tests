@@ -33,7 +33,7 @@ type Voyages = Int where 0 <= it <= 6
 type Turn = take_turn(FewRivers, Voyages) | agree
 type Turns = List<Turn> where it.size <= 40
 
-// Seasons as the ticket tells of them. `last_move` counts turns.
+// A plain model of a saved season, by README.md's rules for making room. `last_move` counts turns.
 data Kept { number: RiverNumber, voyages: Int, last_move: Int }
 
 // What has to go for a new river, and whether the player has to be asked first.
