@@ -13,7 +13,6 @@ import ./traffic { Times }
 
 var width = 0
 var height = 0
-live is_turned = @height > @width
 live lettering = Lettering(@width, @height)
 
 // Older soundings would only contradict the true bed.
@@ -23,7 +22,7 @@ live sign: VoyageSign? = if game.phase == :stopped and game.voyage is some(voyag
   figure_cells = figures.legible(@to_write, @lettering).map(it => it.cell)
   crosses =
     game.logged.filter_map(it => if it.outcome is :aground(_, shoal) { shoal } else { none })
-  VoyageSign(voyage, figure_cells + crosses, @lettering, @is_turned)
+  VoyageSign(voyage, figure_cells + crosses, @lettering)
 } else {
   none
 }
@@ -76,7 +75,7 @@ pub view RiverMap() {
     role="application"
     aria-label="The river. The arrow keys move the pencil, and Space marks a point."
     tabindex="0"
-    on.keydown={pencil.press_key(event, @is_turned)}
+    on.keydown={pencil.press_key(event, @lettering.orientation)}
     on.blur={pencil.put_keys_away()}
     on.mount={ResizeObserver(_ => measure(element)).observe(element)}
     on.pointerdown={pencil.press(event)}
@@ -105,7 +104,7 @@ fn animate(canvas: HTMLCanvasElement) {
     // still.
     is_calm = Window.matches_media("(prefers-reduced-motion: reduce)")
     times = if is_calm { Times {} } else { Times { seconds: now, stopped: now - stopped_at } }
-    traffic.paint(clean_pen(canvas) else return, times, @lettering.scale)
+    traffic.paint(clean_pen(canvas) else return, times, @lettering.figure_scale)
     traffic.paint_top_layer(clean_pen(document.element("canvas#signs")) else return, @sign)
   }
 }

@@ -1,6 +1,7 @@
 // Turns what the pointer and the keys do on the map into strokes.
 import ./career
 import ./game
+import ./paint/orientation { Orientation, cell_at }
 import ./rules/grid { Cell, berth, columns, rows }
 import ./strokes
 
@@ -24,15 +25,7 @@ pub var is_using_keys = false
 // Where the rowboat's path starts, while it's being drawn with the keys.
 var anchor = berth
 
-// A map that's taller than it's wide has been turned a quarter turn clockwise.
-fn cell_under(event: PointerEvent) -> Cell {
-  (right, down) = (event.x / event.width, event.y / event.height)
-  (along, across) = if event.height > event.width { (down, 1.0 - right) } else { (right, down) }
-  Cell {
-    x: (along * F64(columns)).to_int_clamped(0, columns - 1),
-    y: (across * F64(rows)).to_int_clamped(0, rows - 1),
-  }
-}
+fn cell_under(event: PointerEvent) -> Cell { cell_at(event.x, event.y, event.width, event.height) }
 
 fn is_from_another_pointer(event: PointerEvent) -> Bool {
   (game.stroke is not none or not @pointers_down.is_empty()) and @held_by != event.id
@@ -102,14 +95,14 @@ pub fn leave(event: PointerEvent) {
   if game.stroke is none and not event.touch and not @is_using_keys { @cursor = none }
 }
 
-pub fn press_key(event: KeyEvent, is_turned: Bool) {
+pub fn press_key(event: KeyEvent, orientation: Orientation) {
   if @held_by is not none or event.alt or event.ctrl or event.meta { return }
   step = if event.shift { cells_with_shift } else { cells_a_key }
   match event.key {
-    "ArrowLeft" => nudge(-step, 0, is_turned)
-    "ArrowRight" => nudge(step, 0, is_turned)
-    "ArrowUp" => nudge(0, -step, is_turned)
-    "ArrowDown" => nudge(0, step, is_turned)
+    "ArrowLeft" => nudge(-step, 0, orientation)
+    "ArrowRight" => nudge(step, 0, orientation)
+    "ArrowUp" => nudge(0, -step, orientation)
+    "ArrowDown" => nudge(0, step, orientation)
     " " | "Enter" => if not event.repeat { mark() }
     else => return
   }
@@ -118,8 +111,8 @@ pub fn press_key(event: KeyEvent, is_turned: Bool) {
   event.prevent_default()
 }
 
-fn nudge(right: Int, down: Int, is_turned: Bool) {
-  (along, across) = if is_turned { (down, -right) } else { (right, down) }
+fn nudge(right: Int, down: Int, orientation: Orientation) {
+  (along, across) = orientation.move_on_map(right, down)
   from = @cursor else game.course.end()
   to = Cell { x: (from.x + along).clamp(0, columns - 1), y: (from.y + across).clamp(0, rows - 1) }
   @cursor = to

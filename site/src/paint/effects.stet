@@ -5,7 +5,7 @@ import ../rules/banks { Banks }
 import ../rules/grid { Cell, columns }
 import ../rules/track { Track }
 import ./pen {
-  Pen, Point, center_of, disc, enlargement, ink, outline, paper, placed, red, stroke, yellow,
+  Pen, Point, center_of, disc, ink, orientation_of, outline, paper, placed, red, stroke, yellow,
 }
 import ./route
 import ./steamboat
@@ -97,10 +97,12 @@ pub fn paint_cursor(pen: Pen, cell: Cell) {
   stroke(pen, yellow, 0.55)
 }
 
-// A ring with four ticks, which leaves the place itself open to view.
+// A ring with four ticks, which leaves the place itself open to view. It's enlarged as the slips
+// are.
 pub fn paint_sight(pen: Pen, cell: Cell) {
+  scale = orientation_of(pen).slip_scale
   placed(pen, center_of(cell), 0.0, () => {
-    pen.scale(enlargement(pen), enlargement(pen))
+    pen.scale(scale, scale)
     pen.begin_path()
     pen.arc(0, 0, 5.0, 0, tau)
     for (x, y) in [(1.0, 0.0), (0.0, 1.0), (-1.0, 0.0), (0.0, -1.0)] {

@@ -3,7 +3,8 @@ import browser
 import ../rules/chart { Sounding }
 import ../rules/grid { Cell, columns, foot, rows }
 import ../rules/trips { TripNumber }
-import ./pen { Pen, box, center_of, enlargement, fill, ink, paper, upright, write }
+import ./orientation { Orientation }
+import ./pen { Pen, box, center_of, fill, ink, paper, upright, write }
 
 const old_paper = "#e6d5a8"
 const carried_paper = "#dfe9ff"
@@ -21,7 +22,7 @@ const readable_pixels = 11.0
 pub type Span = Int where 0 <= it < rows
 
 // How much figures are enlarged, and how many columns and rows each one then needs to itself.
-pub data Lettering { scale: F64, along: Span, across: Span }
+pub data Lettering { orientation: Orientation, figure_scale: F64, along: Span, across: Span }
 
 // This is for a map of so many pixels.
 pub fn Lettering.new(width: Int, height: Int) -> Lettering {
@@ -29,8 +30,9 @@ pub fn Lettering.new(width: Int, height: Int) -> Lettering {
   scale = (readable_pixels / (feet_size * cell_pixels)).clamp(1.0, 2.0)
   (wide, tall) =
     ((5.0 * scale).ceil().to_int_clamped(5, 10), (4.0 * scale).ceil().to_int_clamped(4, 8))
-  (along, across) = if height > width { (tall, wide) } else { (wide, tall) }
-  Lettering { scale, along, across }
+  orientation = Orientation(F64(width), F64(height))
+  (along, across) = orientation.size_on_map(wide, tall)
+  Lettering { orientation, figure_scale: scale, along, across }
 }
 
 // The part of the map that something covers, which is so many columns along and so many rows
@@ -98,12 +100,10 @@ pub fn legible(
 }
 
 pub fn paint(pen: Pen, written: [Sounding], lettering: Lettering, trip: TripNumber) {
-  scale = lettering.scale / enlargement(pen)
   for sounding in written {
-    upright(pen, center_of(lettering.footprint_at(sounding.cell).center), () => {
-      pen.scale(scale, scale)
-      paint_figure(pen, sounding, sounding.trip == trip)
-    })
+    at = center_of(lettering.footprint_at(sounding.cell).center)
+    is_fresh = sounding.trip == trip
+    upright(pen, at, lettering.figure_scale, () => paint_figure(pen, sounding, is_fresh))
   }
 }
 

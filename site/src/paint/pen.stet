@@ -1,8 +1,9 @@
 // What every picture on the map is drawn with. A pen counts in cells, with each cell's center at
-// whole numbers. On a screen that's taller than it's wide, the map is turned to flow downward.
+// whole numbers, whichever way the map is turned.
 import browser
 import math { tau }
 import ../rules/grid { Cell, columns, rows }
+import ./orientation { Orientation }
 
 pub type Pen = CanvasRenderingContext2D
 
@@ -28,9 +29,9 @@ pub fn clean_pen(canvas: HTMLCanvasElement) -> Pen? {
   pen = try canvas.get_context("2d")
   pen.reset_transform()
   pen.clear_rect(0, 0, width, height)
-  if height > width {
+  if orientation_of(pen) == :turned {
     pen.translate(width, 0)
-    pen.rotate(tau / 4.0)
+    pen.rotate(Orientation.turned.angle)
   }
 
   scale = F64(max(width, height)) / F64(columns)
@@ -54,19 +55,14 @@ pub fn placed(pen: Pen, at: Point, angle: F64, draw: fn()) {
   pen.restore()
 }
 
-fn is_turned(pen: Pen) -> Bool { pen.canvas.height > pen.canvas.width }
-
-// A turned map is on a small screen, where lettering has to take more of it.
-pub const turned_enlargement = 1.55
-
-pub fn enlargement(pen: Pen) -> F64 {
-  if is_turned(pen) { turned_enlargement } else { 1.0 }
+pub fn orientation_of(pen: Pen) -> Orientation {
+  Orientation(F64(pen.canvas.width), F64(pen.canvas.height))
 }
 
-// Draws lettering the right way up, however the map is turned.
-pub fn upright(pen: Pen, at: Point, draw: fn()) {
-  placed(pen, at, if is_turned(pen) { -tau / 4.0 } else { 0.0 }, () => {
-    pen.scale(enlargement(pen), enlargement(pen))
+// Draws lettering so many times its size, and the right way up, however the map is turned.
+pub fn upright(pen: Pen, at: Point, scale: F64, draw: fn()) {
+  placed(pen, at, -orientation_of(pen).angle, () => {
+    pen.scale(scale, scale)
     draw()
   })
 }
@@ -133,7 +129,7 @@ fn slip_width(pen: Pen, text: Str) -> F64 {
 // A slip of paper with a few words on it.
 pub fn slip(pen: Pen, text: Str, at: Point, widest: F64 = F64(columns)) {
   width = min(slip_width(pen, text), widest)
-  upright(pen, at, () => {
+  upright(pen, at, orientation_of(pen).slip_scale, () => {
     pen.begin_path()
     pen.round_rect(-width / 2.0, -slip_height / 2.0, width, slip_height, 1.0)
     fill(pen, paper)
@@ -144,8 +140,9 @@ pub fn slip(pen: Pen, text: Str, at: Point, widest: F64 = F64(columns)) {
 
 // A slip that's moved as far as it must be to stay on the map.
 pub fn slip_near(pen: Pen, text: Str, near: Point) {
-  (long, short) = (enlargement(pen) * slip_width(pen, text) / 2.0 + 1.0, 6.0)
-  (margin_x, margin_y) = if is_turned(pen) { (short, long) } else { (long, short) }
+  orientation = orientation_of(pen)
+  half_width = orientation.slip_scale * slip_width(pen, text) / 2.0
+  (margin_x, margin_y) = orientation.size_on_map(half_width + 1.0, 6.0)
   at = Point {
     x: near.x.clamp(margin_x, F64(columns) - margin_x),
     y: near.y.clamp(margin_y, F64(rows) - margin_y),

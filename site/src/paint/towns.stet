@@ -6,7 +6,7 @@ import ../rules/banks { Banks, RiverNumber }
 import ../rules/curves { uniform }
 import ../rules/grid { Cell, Column, berth, port_column }
 import ./pen {
-  Pen, Point, box, disc, enlargement, ink, outline, paper, placed, red, slip_near, stroke,
+  Pen, Point, box, disc, ink, orientation_of, outline, paper, placed, red, slip_near, stroke,
 }
 
 const roofs: List<Text> = ["#a8503a", "#7b6a5c", "#c9b79a", "#8e4433", "#66727a"]
@@ -29,7 +29,7 @@ pub fn paint(pen: Pen, number: RiverNumber, banks: Banks, edit rng: Rng) {
     for x in 204..240 by 7 { paint_house(pen, x, banks.south[x] + inland, edit rng) }
   }
 
-  behind_houses = 21.0 * enlargement(pen)
+  behind_houses = 21.0 * orientation_of(pen).slip_scale
   slip_near(pen, names.landing(number), Point { x: 18.0, y: banks.north[18] - behind_houses })
   slip_near(pen, names.port(number), Point { x: 222.0, y: banks.south[222] + behind_houses })
 }

@@ -3,7 +3,8 @@ import ../rules/grid { Cell, columns, rows }
 import ../rules/season { Voyage }
 import ../rules/steamer { beam }
 import ./figures { Lettering, Footprint, Span }
-import ./pen { Pen, center_of, slip, slip_height, slip_margins, turned_enlargement }
+import ./orientation { Orientation }
+import ./pen { Pen, center_of, slip, slip_height, slip_margins }
 
 // The sign is held to this many cells a letter, so that it keeps to its footprint in any typeface.
 const letter_width = 1.8
@@ -18,19 +19,14 @@ pub data VoyageSign { text: Text, footprint: Footprint }
 
 // Of the places near her bow that cover the fewest marks, it takes the nearest to its usual one.
 // The marks are the figures and the crosses, and the steamer herself.
-pub fn VoyageSign.new(
-  voyage: Voyage,
-  marks: [Cell],
-  lettering: Lettering,
-  is_turned: Bool,
-) -> VoyageSign {
+pub fn VoyageSign.new(voyage: Voyage, marks: [Cell], lettering: Lettering) -> VoyageSign {
   text = if voyage.outcome == :arrived { "{voyage.load.bales} bales landed" } else { "Aground!" }
   steps = voyage.steps_made()
   bow = voyage.course.cells[steps]
   under_her = voyage.course.cells[max(steps - steamer_length, 0)..=steps]
   taken = marks.map(cell => lettering.footprint_at(cell))
     + under_her.map(center => Footprint { center, along: beam, across: beam })
-  (along, across) = size_of(text, is_turned)
+  (along, across) = size_of(text, lettering.orientation)
   usual = footprint_near(bow.x + 9, bow.y - 10, along, across)
 
   var footprints: List<Footprint> = [usual]
@@ -51,11 +47,11 @@ pub fn VoyageSign.new(
 fn widest(text: Str) -> F64 { letter_width * F64(text.size) + slip_margins }
 
 // The columns and rows that it needs, with a cell to spare on each side.
-fn size_of(text: Str, is_turned: Bool) -> (Span, Span) {
-  scale = if is_turned { turned_enlargement } else { 1.0 }
+fn size_of(text: Str, orientation: Orientation) -> (Span, Span) {
+  scale = orientation.slip_scale
   wide = (scale * widest(text)).ceil().to_int_clamped(0) + 2
   tall = (scale * slip_height).ceil().to_int_clamped(0) + 2
-  if is_turned { (tall, wide) } else { (wide, tall) }
+  orientation.size_on_map(wide, tall)
 }
 
 // It's moved in from the map's edges, as far as it must be to show whole.

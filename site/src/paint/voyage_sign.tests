@@ -13,15 +13,15 @@ fn aground_at(bow: Cell) -> Voyage {
 
 test "the sign stands above and ahead of her bow, unless something is there" {
   voyage = aground_at(Cell { x: 100, y: 75 })
-  expect VoyageSign(voyage, [], desktop, false).footprint.center == Cell { x: 109, y: 65 }
-  expect VoyageSign(voyage, [Cell { x: 109, y: 66 }], desktop, false).footprint.center
+  expect VoyageSign(voyage, [], desktop).footprint.center == Cell { x: 109, y: 65 }
+  expect VoyageSign(voyage, [Cell { x: 109, y: 66 }], desktop).footprint.center
     == Cell { x: 108, y: 59 }
 }
 
 test "in a thicket of figures, only those under the sign are left out" {
   thicket =
     List.filled_by(400, i => Sounding(Cell { x: 55 + 5 * (i / 20), y: 30 + 5 * (i % 20) }, 50, 1))
-  shown = VoyageSign(aground_at(Cell { x: 100, y: 75 }), thicket.map(it => it.cell), desktop, false)
+  shown = VoyageSign(aground_at(Cell { x: 100, y: 75 }), thicket.map(it => it.cell), desktop)
   expect figures.legible(thicket, desktop).size == 400
   expect figures.legible(thicket, desktop, sign: shown.footprint).size == 390
 }
@@ -35,7 +35,7 @@ test "wherever she stops, the sign is whole on the map and off her bow" (
   var voyage = aground_at(bow)
   if has_arrived { voyage.outcome = :arrived }
   lettering = if is_turned { Lettering(280, 448) } else { desktop }
-  Footprint { center, along, across } = VoyageSign(voyage, [], lettering, is_turned).footprint
+  Footprint { center, along, across } = VoyageSign(voyage, [], lettering).footprint
   expect along <= 2 * center.x + 1 <= 2 * columns - along
   expect across <= 2 * center.y + 1 <= 2 * rows - across
   expect not Footprint { center: bow, along: 5, across: 5 }.overlaps(Footprint {
