@@ -1,8 +1,9 @@
 // The soundings, as they're written on the chart: whole feet, with the trip's number beside them.
 import browser
 import ../rules/chart { Sounding }
-import ../rules/grid { Cell, columns, foot, rows }
+import ../rules/grid { Cell, columns, foot }
 import ../rules/trips { TripNumber }
+import ./footprint { Footprint, Span }
 import ./orientation { Orientation }
 import ./pen { Pen, box, center_of, fill, ink, paper, upright, write }
 
@@ -18,9 +19,6 @@ const stamp_size = 2.2
 // On a small map, figures are enlarged to about this many pixels, and up to twice their size.
 const readable_pixels = 11.0
 
-// A number of columns or rows that fits on the map either way.
-pub type Span = Int where 0 <= it < rows
-
 // How much figures are enlarged, and how many columns and rows each one then needs to itself.
 pub data Lettering { orientation: Orientation, figure_scale: F64, along: Span, across: Span }
 
@@ -35,33 +33,11 @@ pub fn Lettering.new(width: Int, height: Int) -> Lettering {
   Lettering { orientation, figure_scale: scale, along, across }
 }
 
-// The part of the map that something covers, which is so many columns along and so many rows
-// across.
-pub data Footprint { center: Cell, along: Span, across: Span }
-
-// This point is counted in half cells, since a footprint's edge may be halfway between two.
-spec fn Footprint.holds(self, x: Int, y: Int) -> Bool {
-  (x - 2 * @center.x).abs() < @along and (y - 2 * @center.y).abs() < @across
-}
-
-pub fn Footprint.overlaps(self, other: Footprint) -> Bool {
-  claim every x: Int {
-    every y: Int {
-      if @holds(x, y) and other.holds(x, y) { result }
-    }
-  }
-
-  2 * (@center.x - other.center.x).abs() < @along + other.along
-    and 2 * (@center.y - other.center.y).abs() < @across + other.across
-}
-
-// A figure is moved in from either end of the map, as far as it must be to show whole.
 pub fn Lettering.footprint_at(self, cell: Cell) -> Footprint {
-  center = Cell { ..cell, x: cell.x.clamp(@along / 2, columns - 1 - @along / 2) }
-  Footprint { center, along: @along, across: @across }
+  Footprint.near(cell.x, cell.y, @along, @across)
 }
 
-fn Lettering.are_apart(self, a: Sounding, b: Sounding) -> Bool {
+spec fn Lettering.are_apart(self, a: Sounding, b: Sounding) -> Bool {
   not @footprint_at(a.cell).overlaps(@footprint_at(b.cell))
 }
 
@@ -89,11 +65,10 @@ pub fn legible(
 
   var kept = List<Sounding>()
   for sounding in reverse soundings {
-    if sign is some(footprint) and lettering.footprint_at(sounding.cell).overlaps(footprint) {
-      continue
-    }
-
-    if kept.all(other => lettering.are_apart(other, sounding)) { kept.push(sounding) }
+    wanted = lettering.footprint_at(sounding.cell)
+    if sign is some(footprint) and wanted.overlaps(footprint) { continue }
+    if kept.any(other => lettering.footprint_at(other.cell).overlaps(wanted)) { continue }
+    kept.push(sounding)
   }
 
   kept

@@ -3,6 +3,7 @@
 import browser
 import math { tau }
 import ../rules/grid { Cell, columns, rows }
+import ./footprint { moved_in }
 import ./orientation { Orientation }
 
 pub type Pen = CanvasRenderingContext2D
@@ -138,14 +139,15 @@ pub fn slip(pen: Pen, text: Str, at: Point, widest: F64 = F64(columns)) {
   })
 }
 
-// A slip that's moved as far as it must be to stay on the map.
+// A slip that's moved as far as it must be to stay on the map. It has no Footprint, since it may
+// follow a boat between two cells, and nothing makes way for it.
 pub fn slip_near(pen: Pen, text: Str, near: Point) {
   orientation = orientation_of(pen)
   half_width = orientation.slip_scale * slip_width(pen, text) / 2.0
   (margin_x, margin_y) = orientation.size_on_map(half_width + 1.0, 6.0)
   at = Point {
-    x: near.x.clamp(margin_x, F64(columns) - margin_x),
-    y: near.y.clamp(margin_y, F64(rows) - margin_y),
+    x: moved_in(near.x, margin_x, F64(columns)),
+    y: moved_in(near.y, margin_y, F64(rows)),
   }
 
   slip(pen, text, at)

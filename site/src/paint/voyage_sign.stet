@@ -1,8 +1,9 @@
 // The sign that says how a voyage ended, and where on the map it goes.
-import ../rules/grid { Cell, columns, rows }
+import ../rules/grid { Cell }
 import ../rules/season { Voyage }
 import ../rules/steamer { beam }
-import ./figures { Lettering, Footprint, Span }
+import ./figures { Lettering }
+import ./footprint { Footprint, Span }
 import ./orientation { Orientation }
 import ./pen { Pen, center_of, slip, slip_height, slip_margins }
 
@@ -27,13 +28,13 @@ pub fn VoyageSign.new(voyage: Voyage, marks: [Cell], lettering: Lettering) -> Vo
   taken = marks.map(cell => lettering.footprint_at(cell))
     + under_her.map(center => Footprint { center, along: beam, across: beam })
   (along, across) = size_of(text, lettering.orientation)
-  usual = footprint_near(bow.x + 9, bow.y - 10, along, across)
+  usual = Footprint.near(bow.x + 9, bow.y - 10, along, across)
 
   var footprints: List<Footprint> = [usual]
   (most_x, most_y) = (reach + along / 2, reach + across / 2)
   for x in bow.x - most_x..=bow.x + most_x by 2 {
     for y in bow.y - most_y..=bow.y + most_y by 2 {
-      footprints.push(footprint_near(x, y, along, across))
+      footprints.push(Footprint.near(x, y, along, across))
     }
   }
 
@@ -52,19 +53,6 @@ fn size_of(text: Str, orientation: Orientation) -> (Span, Span) {
   wide = (scale * widest(text)).ceil().to_int_clamped(0) + 2
   tall = (scale * slip_height).ceil().to_int_clamped(0) + 2
   orientation.size_on_map(wide, tall)
-}
-
-// It's moved in from the map's edges, as far as it must be to show whole.
-fn footprint_near(x: Int, y: Int, along: Span, across: Span) -> Footprint {
-  claim result.along == along and along <= 2 * result.center.x + 1 <= 2 * columns - along
-  claim result.across == across and across <= 2 * result.center.y + 1 <= 2 * rows - across
-
-  center = Cell {
-    x: x.clamp(along / 2, columns - 1 - along / 2),
-    y: y.clamp(across / 2, rows - 1 - across / 2),
-  }
-
-  Footprint { center, along, across }
 }
 
 pub fn VoyageSign.paint(self, pen: Pen) {

@@ -1,5 +1,5 @@
 import ../rules/chart { Sounding }
-import ../rules/grid { berth }
+import ../rules/grid { berth, columns, rows }
 import ../rules/track { Track }
 
 const desktop = Lettering(960, 600)
