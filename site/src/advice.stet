@@ -1,5 +1,6 @@
 // What the chart says of the course. Nothing here stops her from casting off.
 import browser
+import ./findings
 import ./game
 import ./rules/check { Check, Verdict }
 import ./rules/steamer { Load }
@@ -8,7 +9,7 @@ import ./words
 
 // In a low window, the map may have been scrolled away to reach the button.
 fn show_least() {
-  game.show_least()
+  findings.show_least()
   document.element("canvas#traffic").scroll_into_view(block: :nearest)
 }
 
@@ -27,13 +28,13 @@ pub view Advice(check: Check) {
       </dl>
       <div class="least">
         <p>
-          if game.least is some(least) {
+          if findings.least is some(least) {
             "Least charted depth: "<b>{words.feet(least.depth)}</b>
           } else {
             "No least depth is charted."
           }
         </p>
-        <button class="small" disabled={game.least is none} on.click={show_least()}>
+        <button class="small" disabled={findings.least is none} on.click={show_least()}>
           "Show me"
         </button>
       </div>

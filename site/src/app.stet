@@ -4,8 +4,10 @@ import widgets/tooltips
 import ./advice { Advice }
 import ./career
 import ./commands
+import ./creep { CreepSwitch }
+import ./findings
 import ./game
-import ./key { CreepSwitch, MapKey }
+import ./key { MapKey }
 import ./log { Briefing, TripLog }
 import ./map { RiverMap }
 import ./names
@@ -44,7 +46,7 @@ view Page() {
     <aside>
       <Orders/>
       <CreepSwitch/>
-      if game.check is some(check) { <Advice check={check}/> }
+      if findings.check is some(check) { <Advice check={check}/> }
       if game.logged.is_empty() { <Briefing/> } else { <TripLog/> }
     </aside>
     if game.phase is :steaming | :stopped { <Watch/> }

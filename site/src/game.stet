@@ -1,10 +1,9 @@
 // What the player is doing on this trip.
-import storage
 import extra/undo
 import ./audio
 import ./career
+import ./creep
 import ./notices
-import ./rules/check { Check }
 import ./rules/drawing { longest_course_yards }
 import ./rules/grid { Cell, Depth, berth }
 import ./rules/pilot { Pilot, hindsight }
@@ -20,9 +19,6 @@ const steamer_steps_a_second = 26.0
 var pilot = Pilot(career.season, career.saved_load(), career.saved_course())
 pub var course_history = undo.History<Track>.new()
 
-live creep_setting = storage.slot("allows_for_creep", false)
-pub live allows_for_creep = @creep_setting.value
-
 // The line that's being drawn, while the pointer is down.
 pub var stroke: Track? = none
 
@@ -31,9 +27,6 @@ pub var held_back: List<Cell> = []
 
 // How many steps along its track the moving boat is.
 pub var progress = 0.0
-
-// Whether the place of the check's least depth is marked on the map.
-pub var shows_least = false
 
 pub live phase = @pilot.phase
 pub live course = @pilot.course
@@ -55,29 +48,23 @@ pub live is_asking_to_row = row.running
 pub live is_out_of_wood = @course.yards + diagonal_yards > longest_course_yards
 pub live line_left = career.season.line_left() - (@stroke?.yards else 0)
 
-pub live soundings = @pilot.charted_soundings(career.season, @allows_for_creep)
+pub live soundings = @pilot.charted_soundings(career.season, creep.is_allowed_for)
 pub live called_sounding = @pilot.called_sounding(career.season)
 pub live shows_true_bed = @pilot.shows_true_bed
 pub live is_bed_revealed = @pilot.is_bed_revealed()
 pub live true_depths = @pilot.true_depths(career.season)
 
 // The chart doesn't depend on the stroke, so a drag only looks up guesses that are made already.
-live chart = @pilot.chart(career.season, @allows_for_creep)
-
-pub live check: Check? = match @pilot.course_to_check(career.season, @stroke) {
-  some(course) => Check(course, @chart, career.season.banks)
-  none => none
-}
-
-pub live stretches = @check?.stretches(@load) else []
-pub live least = @check?.least()
+pub live chart = @pilot.chart(career.season, creep.is_allowed_for)
 
 // The voyage that the season has recorded is the one that the player ordered.
 tested claim if @phase is :steaming | :stopped {
   @voyage?.course == @course and @voyage?.load == @pilot.chosen_load
 }
 
-pub fn shown_survey() -> Survey { @pilot.survey(career.season, @allows_for_creep) }
+pub fn shown_survey() -> Survey { @pilot.survey(career.season, creep.is_allowed_for) }
+
+pub fn course_to_check(stroke: Track?) -> Track? { @pilot.course_to_check(career.season, stroke) }
 
 // This is none unless the true bed is on show.
 pub fn true_depth(cell: Cell) -> Depth? { @pilot.true_bed(career.season)?.depth_at(cell) }
@@ -97,8 +84,6 @@ pub fn choose_load(load: Load) {
   @pilot.choose_load(load)
   career.save_load(@pilot.chosen_load)
 }
-
-pub fn allow_for_creep(is_allowed: Bool) { @creep_setting.set(is_allowed) }
 
 pub fn set_stroke(track: Track) { @stroke = track }
 
@@ -174,14 +159,6 @@ pub fn next_trip() {
 
 pub fn review_trip(trip: TripNumber) { @pilot.review_trip(trip) }
 pub fn show_true_bed(is_shown: Bool) { @pilot.show_true_bed(is_shown) }
-
-pub fn show_least() { @shows_least = true }
-
-task drop_the_mark {
-  restart on @least, @trip
-
-  @shows_least = false
-}
 
 task follow_the_season {
   restart on career.times_replaced

@@ -1,5 +1,6 @@
 // The strip below the map, which explains its colors and reads out the place under the pointer.
 import ./career
+import ./creep
 import ./game
 import ./map
 import ./paint/wash
@@ -19,7 +20,7 @@ pub view MapKey() {
     <p class="reading" role="status">{reading()}</p>
     <p class="stamp">
       <span><b>"8"</b><sub>"2"</sub>" is 8 ft, on trip 2"</span>
-      if game.allows_for_creep { <span><u>"8"</u><sub>"2"</sub>" is carried"</span> }
+      if creep.is_allowed_for { <span><u>"8"</u><sub>"2"</sub>" is carried"</span> }
     </p>
     <p class="scale" role="img" aria-label="Under {words.feet(game.load.draft)} is hatched in red">
       for feet in 1..=13 {
@@ -34,16 +35,4 @@ pub view MapKey() {
       <span>"ft"</span>
     </p>
   </figcaption>
-}
-
-pub view CreepSwitch() {
-  <label class="creep">
-    <input
-      type="checkbox"
-      role="switch"
-      checked={game.allows_for_creep}
-      on.change={game.allow_for_creep(checked)}
-    />
-    "Allow for the creep"
-  </label>
 }

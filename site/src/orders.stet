@@ -3,6 +3,7 @@ import browser
 import icons { Icon }
 import widgets/tabs
 import ./career
+import ./findings
 import ./game
 import ./names
 import ./review { Review }
@@ -137,7 +138,7 @@ view Loads() {
   <fieldset class="loads">
     <legend>"Bales to carry, and the water they need"</legend>
     for load in Load.all {
-      is_marked = game.check?.has_shoal(load) == true
+      is_marked = findings.check?.has_shoal(load) == true
       <button
         class.marked={is_marked}
         aria-label="{load.bales} bales, needing {words.feet(load.draft)}"

@@ -1,4 +1,5 @@
 // The depths along the course, from the berth on the left, with the surface at the top.
+import ./findings
 import ./game
 import ./rules/check { Check, Step }
 import ./rules/grid { Depth, greatest_depth }
@@ -30,7 +31,7 @@ pub view Strip(check: Check) {
       role="img"
       aria-label="The depths along {@yards.with_commas()} yards of course, against the {@needed} that she needs"
     >
-      for i, stretch in game.stretches key i {
+      for i, stretch in findings.stretches key i {
         <span
           class={stretch.verdict.name}
           style.flex-grow={check.steps[stretch.from..stretch.to].sum(step => step.yards)}

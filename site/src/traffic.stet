@@ -1,5 +1,6 @@
 // Paints whatever moves on the map, from the state of play. It runs for every frame.
 import ./career
+import ./findings
 import ./game
 import ./paint/effects
 import ./paint/pen { Pen, Point, center_of, slip_near }
@@ -35,7 +36,9 @@ pub fn paint(pen: Pen, times: Times, figure_scale: F64) {
     if voyage.outcome is :aground(_, shoal) { effects.paint_cross(pen, shoal, figure_scale) }
   }
 
-  if game.shows_least and game.least is some(least) { effects.paint_sight(pen, least.place) }
+  if findings.shows_least and findings.least is some(least) {
+    effects.paint_sight(pen, least.place)
+  }
 }
 
 // The voyage's sign has a place kept for it. The leadsman's call and the keys' pencil may cover a
@@ -80,7 +83,7 @@ fn paint_invitation(pen: Pen, seconds: F64) {
 }
 
 fn paint_plotting(pen: Pen, seconds: F64) {
-  steamboat.paint_course(pen, game.stroke else game.course, game.stretches)
+  steamboat.paint_course(pen, game.stroke else game.course, findings.stretches)
   if game.stroke is not none or game.can_cast_off { return }
   end = center_of(game.course.end())
   effects.paint_ring(pen, end, (seconds / 1.4 + 0.5).floor_mod(1.0))
@@ -90,7 +93,7 @@ fn paint_plotting(pen: Pen, seconds: F64) {
 }
 
 fn paint_voyage(pen: Pen, voyage: Voyage, times: Times) {
-  steamboat.paint_course(pen, voyage.course, game.stretches)
+  steamboat.paint_course(pen, voyage.course, findings.stretches)
   if game.phase == :steaming {
     effects.paint_wake(pen, voyage.course, game.progress)
     return paint_steamer(pen, voyage.course, game.progress, voyage.load.bales, times.seconds)
