@@ -1,20 +1,17 @@
 // What the player is doing on this trip.
 import extra/undo
-import ./audio
+import ./boats
 import ./career
 import ./creep
 import ./notices
 import ./rules/drawing { longest_course_yards }
 import ./rules/grid { Cell, Depth, berth }
 import ./rules/pilot { Pilot, hindsight }
-import ./rules/season { steps_between_soundings }
+import ./rules/season
 import ./rules/steamer { Load, is_whole_course }
 import ./rules/survey { Survey }
 import ./rules/track { Track, diagonal_yards }
 import ./rules/trips { TripNumber }
-
-const rowboat_steps_a_second = 28.0
-const steamer_steps_a_second = 26.0
 
 var pilot = Pilot(career.season, career.saved_load(), career.saved_course())
 pub var course_history = undo.History<Track>.new()
@@ -24,9 +21,6 @@ pub var stroke: Track? = none
 
 // Where the pointer has been in a press that may yet be a tap, and so hasn't begun a stroke.
 pub var held_back: List<Cell> = []
-
-// How many steps along its track the moving boat is.
-pub var progress = 0.0
 
 pub live phase = @pilot.phase
 pub live course = @pilot.course
@@ -49,6 +43,7 @@ pub live is_out_of_wood = @course.yards + diagonal_yards > longest_course_yards
 pub live line_left = career.season.line_left() - (@stroke?.yards else 0)
 
 pub live soundings = @pilot.charted_soundings(career.season, creep.is_allowed_for)
+pub live unreached = @pilot.unreached
 pub live called_sounding = @pilot.called_sounding(career.season)
 pub live shows_true_bed = @pilot.shows_true_bed
 pub live is_bed_revealed = @pilot.is_bed_revealed()
@@ -74,7 +69,7 @@ fn change_phase(change: fn(edit Pilot)) {
   before = @phase
   change(edit @pilot)
   if @phase == before { return }
-  @progress = 0.0
+  boats.begin_phase()
 
   // A press that was made as the rowboat finished may still become its next path.
   if before != :rowing or @phase != :sounding { cancel_stroke() }
@@ -108,12 +103,16 @@ action row(track: Track) {
   if track.yards == 0 { return show_how_to_row() }
   known = career.season.soundings.size
   if not await career.make_move(:row(track.cells)) { return }
-  change_phase(it => it.watch_rowboat(career.season.soundings.size - known))
-  audio.launch()
+  watch_rowboat(career.season.soundings.size - known)
 
   // If another tab had forgotten this river, that move brought it back without its course.
   if @course.yards > 0 and career.saved_course().yards == 0 { career.save_course(@course) }
 }
+
+// The rowboat is on its way, and has this many soundings still to take.
+pub fn watch_rowboat(unreached: Size) { change_phase(it => it.watch_rowboat(unreached)) }
+
+pub fn see_boat_stop() { change_phase(it => it.see_boat_stop(career.season)) }
 
 pub fn start_sounding() { change_phase(it => it.start_sounding(career.season)) }
 
@@ -148,7 +147,6 @@ pub action cast_off() {
   if not @can_cast_off { return }
   if not await career.make_move(:sail(@course.cells, @pilot.chosen_load)) { return }
   change_phase(it => it.cast_off())
-  audio.whistle()
 }
 
 pub fn next_trip() {
@@ -169,41 +167,4 @@ task follow_the_season {
   if @phase == :plotting { return }
   cancel_stroke()
   if career.season.can_row() { start_sounding() } else { start_plotting() }
-}
-
-task move_boats {
-  run while @phase is :rowing | :steaming
-
-  var last_frame = await Window.next_frame()
-  loop {
-    now = await Window.next_frame()
-
-    // A hidden tab gets no frames, so a long gap counts as a short one.
-    seconds = min(now - last_frame, 250.0) / 1000.0
-    if @phase == :rowing { move_rowboat(seconds) }
-    if @phase == :steaming { move_steamer(seconds) }
-    last_frame = now
-  }
-}
-
-fn move_rowboat(seconds: F64) {
-  track = career.season.rowed.last() else return
-  @progress += rowboat_steps_a_second * seconds
-  steps_left = (F64(track.last_step()) - @progress).ceil().to_int_clamped(0)
-  unreached = steps_left.ceil_div(steps_between_soundings)
-  if unreached < @pilot.unreached {
-    @pilot.watch_rowboat(unreached)
-    if @soundings.last() is some(cast) { audio.splash(cast.depth) }
-  }
-
-  if steps_left == 0 { change_phase(it => it.see_boat_stop(career.season)) }
-}
-
-fn move_steamer(seconds: F64) {
-  last_step = @voyage?.steps_made() else return
-  gathering_way = min(0.3 + @progress / 12.0, 1.0)
-  @progress += steamer_steps_a_second * gathering_way * seconds
-  if @progress < F64(last_step) { return }
-  change_phase(it => it.see_boat_stop(career.season))
-  if @voyage?.outcome == :arrived { audio.bell() } else { audio.crunch() }
 }

@@ -1,4 +1,5 @@
 // Paints whatever moves on the map, from the state of play. It runs for every frame.
+import ./boats
 import ./career
 import ./findings
 import ./game
@@ -49,7 +50,7 @@ pub fn paint_top_layer(pen: Pen, sign: VoyageSign?) {
   if game.phase == :rowing
       and game.called_sounding is some(cast)
       and career.season.rowed.last() is some(track) {
-    above = route.rowboat_pose(track, game.progress).at + Point { x: -8.0, y: -9.0 }
+    above = route.rowboat_pose(track, boats.progress).at + Point { x: -8.0, y: -9.0 }
     slip_near(pen, words.leadsmans_call(cast.depth), above)
   }
 
@@ -65,8 +66,8 @@ fn paint_rowing(pen: Pen, seconds: F64) {
 
   track = career.season.rowed.last() else return
   if game.phase != :rowing { return rowboat.paint(pen, track, F64(track.last_step())) }
-  rowboat.paint_line(pen, track, from: game.progress)
-  rowboat.paint(pen, track, game.progress)
+  rowboat.paint_line(pen, track, from: boats.progress)
+  rowboat.paint(pen, track, boats.progress)
 }
 
 // Shows a new player what to do, by drawing a line across the river again and again.
@@ -95,8 +96,8 @@ fn paint_plotting(pen: Pen, seconds: F64) {
 fn paint_voyage(pen: Pen, voyage: Voyage, times: Times) {
   steamboat.paint_course(pen, voyage.course, findings.stretches)
   if game.phase == :steaming {
-    effects.paint_wake(pen, voyage.course, game.progress)
-    return paint_steamer(pen, voyage.course, game.progress, voyage.load.bales, times.seconds)
+    effects.paint_wake(pen, voyage.course, boats.progress)
+    return paint_steamer(pen, voyage.course, boats.progress, voyage.load.bales, times.seconds)
   }
 
   if voyage.outcome is :aground(_, shoal) {
