@@ -24,6 +24,9 @@ limits site
   only site/src/rules/pilot may use site/src/rules/season.Season.revealed_river
   only site/src/rules/pilot may use site/src/rules/survey.stet except site/src/rules/survey.Survey.at
 
+  // No change to the course goes unsaved.
+  only site/src/plotting may use site/src/game.set_course
+
   // Only a boat's own motion can say how far it has got, or that it has stopped.
   only site/src/boats may use site/src/game.watch_rowboat, site/src/game.see_boat_stop
 

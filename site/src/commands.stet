@@ -8,6 +8,7 @@ import ./career
 import ./game
 import ./help { Help }
 import ./notices
+import ./plotting
 import ./rules/steamer { Load }
 
 type Shortcut = carry(Load) | undo | drop_stroke | help
@@ -29,7 +30,7 @@ var shows_help = false
 pub fn hear(event: KeyEvent) {
   match @listener.press(event, @commands) else return {
     :carry(load) => game.choose_load(load)
-    :undo => if game.phase == :plotting { game.undo_course() }
+    :undo => if game.phase == :plotting { plotting.undo_change() }
     :drop_stroke => game.cancel_stroke()
     :help => @shows_help = true
   }

@@ -1,20 +1,18 @@
 // What the player is doing on this trip.
-import extra/undo
 import ./boats
 import ./career
 import ./creep
 import ./notices
-import ./rules/drawing { longest_course_yards }
-import ./rules/grid { Cell, Depth, berth }
+import ./plotting
+import ./rules/grid { Cell, Depth }
 import ./rules/pilot { Pilot, hindsight }
 import ./rules/season
 import ./rules/steamer { Load, is_whole_course }
 import ./rules/survey { Survey }
-import ./rules/track { Track, diagonal_yards }
+import ./rules/track { Track }
 import ./rules/trips { TripNumber }
 
 var pilot = Pilot(career.season, career.saved_load(), career.saved_course())
-pub var course_history = undo.History<Track>.new()
 
 // The line that's being drawn, while the pointer is down.
 pub var stroke: Track? = none
@@ -39,7 +37,6 @@ pub live is_midway = @phase != :reviewing
 pub live is_course_finished = is_whole_course(@course)
 pub live can_cast_off = @pilot.can_cast_off()
 pub live is_asking_to_row = row.running
-pub live is_out_of_wood = @course.yards + diagonal_yards > longest_course_yards
 pub live line_left = career.season.line_left() - (@stroke?.yards else 0)
 
 pub live soundings = @pilot.charted_soundings(career.season, creep.is_allowed_for)
@@ -87,7 +84,7 @@ pub fn hold_back(cell: Cell) { @held_back.push(cell) }
 pub fn finish_stroke() {
   @held_back.clear()
   track = @stroke.take() else return
-  if @phase == :plotting { set_course(track) } else { row(track) }
+  if @phase == :plotting { plotting.change_course(track) } else { row(track) }
 }
 
 pub fn cancel_stroke() {
@@ -118,28 +115,7 @@ pub fn start_sounding() { change_phase(it => it.start_sounding(career.season)) }
 
 pub fn start_plotting() { change_phase(it => it.start_plotting()) }
 
-fn set_course(track: Track) {
-  if track != @course { @course_history.record(@course) }
-  keep_course(track)
-}
-
-fn keep_course(take track: Track) {
-  cancel_stroke()
-  @pilot.set_course(track)
-  career.save_course(@course)
-}
-
-pub fn clear_course() { set_course(Track(berth)) }
-
-pub fn reuse_last_course() {
-  if career.season.voyages.last() is some(voyage) { set_course(voyage.course) }
-}
-
-pub fn undo_course() {
-  var earlier = @course
-  @course_history.undo(edit earlier)
-  keep_course(earlier)
-}
+pub fn set_course(take course: Track) { @pilot.set_course(course) }
 
 pub action cast_off() {
   skip if running
@@ -150,7 +126,7 @@ pub action cast_off() {
 }
 
 pub fn next_trip() {
-  @course_history.clear()
+  plotting.forget_history()
   cancel_stroke()
   change_phase(it => it.begin_trip(career.season, career.saved_course()))
 }

@@ -6,6 +6,7 @@ import ./career
 import ./findings
 import ./game
 import ./names
+import ./plotting
 import ./review { Review }
 import ./rules/season { Voyage, line_yards }
 import ./rules/steamer { Load }
@@ -72,7 +73,7 @@ view Steering() {
   <p>
     if game.can_cast_off {
       "Once she casts off, there’s no turning her. To change the course, drag from any point on it."
-    } else if game.is_out_of_wood {
+    } else if plotting.is_out_of_wood {
       "She hasn’t the wood for so long a course. Undo it, or clear it."
     } else {
       "Drag from the steamer’s bow to the buoys at {names.port(career.season.number)}. Keep her clear of the red."
@@ -80,11 +81,11 @@ view Steering() {
   </p>
   <div class="helm">
     <div class="tools">
-      <button disabled={not game.course_history.can_undo()} on.click={game.undo_course()}>
-        "Undo"
+      <button disabled={not plotting.can_undo} on.click={plotting.undo_change()}>"Undo"</button>
+      <button disabled={game.course.yards == 0} on.click={plotting.clear_course()}>"Clear"</button>
+      <button disabled={game.trip == 1} on.click={plotting.reuse_last_course()}>
+        "Last course"
       </button>
-      <button disabled={game.course.yards == 0} on.click={game.clear_course()}>"Clear"</button>
-      <button disabled={game.trip == 1} on.click={game.reuse_last_course()}>"Last course"</button>
     </div>
     <Loads/>
     <button class="primary" disabled={not game.can_cast_off} on.click={game.cast_off()}>
