@@ -42,8 +42,9 @@ fn unplayed_river() -> RiverNumber {
 fn linked_river() -> RiverNumber? { RiverNumber.of(try router.query("river")?.to_int()) }
 
 // Returns false if the rules refuse the move, if the player won't make room for it, or if another
-// tab has moved first. The season doesn't change until the move is saved.
-pub fn make_move(move: Move) -> Bool {
+// tab has moved first. The season doesn't change until the move is saved. If the move leaves the
+// trip's course `unsailed`, that's kept with the season.
+pub fn make_move(move: Move, unsailed: Track? = none) -> Bool {
   claim if result { save returned :written(_) }
 
   var played = copy @season
@@ -65,14 +66,23 @@ pub fn make_move(move: Move) -> Bool {
     return false
   }
 
+  @season = played
+  @moves = moves_made
+  keep_courses_in_step(forgotten, unsailed)
+  true
+}
+
+// A river's course goes when its season is forgotten, and comes back when a tab that was still open
+// on it saves that season again.
+fn keep_courses_in_step(forgotten: RiverNumber?, unsailed: Track?) {
   // If the save failed, that season is still in the browser, and so needs its course.
   if forgotten is some(number) and not @saved.has_failed {
     @courses.change(it => it.forget(number))
   }
 
-  @season = played
-  @moves = moves_made
-  true
+  if unsailed is some(course) and course.yards > 0 and saved_course().yards == 0 {
+    save_course(course)
+  }
 }
 
 fn agrees_to_forget(oldest: Entry) -> Bool {

@@ -99,11 +99,8 @@ action row(track: Track) {
 
   if track.yards == 0 { return show_how_to_row() }
   known = career.season.soundings.size
-  if not await career.make_move(:row(track.cells)) { return }
+  if not await career.make_move(:row(track.cells), unsailed: @course) { return }
   watch_rowboat(career.season.soundings.size - known)
-
-  // If another tab had forgotten this river, that move brought it back without its course.
-  if @course.yards > 0 and career.saved_course().yards == 0 { career.save_course(@course) }
 }
 
 // The rowboat is on its way, and has this many soundings still to take.
