@@ -7,7 +7,7 @@ import ./notices
 import ./rules/banks { RiverNumber, river_count }
 import ./rules/logbook { Entry, Logbook, Move, Writing, replay, rivers_kept }
 import ./rules/saved_courses { SavedCourses }
-import ./rules/season { Season }
+import ./rules/season { Season, tally_of }
 import ./rules/steamer { Load }
 import ./rules/track { Track }
 
@@ -101,7 +101,7 @@ fn agrees_to_forget(oldest: Entry) -> Bool {
 
 fn save(played: Season, moves_made: [Move], given_up: Entry?) -> Writing {
   number = played.number
-  final_tally = if played.is_over() { played.voyages.sum(it => it.bales_landed()) } else { 0 }
+  final_tally = if played.is_over() { tally_of(played.voyages) } else { 0 }
   @saved.change(it => {
     writing = match given_up {
       some(entry) => it.write_in_place_of(entry, number, moves_made)

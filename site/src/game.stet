@@ -7,6 +7,7 @@ import ./plotting
 import ./rules/grid { Cell, Depth }
 import ./rules/pilot { Pilot, hindsight }
 import ./rules/season
+import ./rules/season { tally_of }
 import ./rules/steamer { Load, is_whole_course }
 import ./rules/survey { Survey }
 import ./rules/track { Track }
@@ -27,7 +28,7 @@ pub live voyage = @pilot.voyage(career.season)
 pub live load: Load = @voyage?.load else @pilot.chosen_load
 
 pub live logged = @pilot.logged(career.season)
-pub live tally = @logged.sum(voyage => voyage.bales_landed())
+pub live tally = tally_of(@logged)
 pub live hindsights = hindsight(@phase, career.season)
 
 // The player has made something on this river, and hasn't yet seen how the season ends.

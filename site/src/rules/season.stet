@@ -20,6 +20,8 @@ pub fn Voyage.bales_landed(self) -> Int {
   if @outcome == :arrived { @load.bales } else { 0 }
 }
 
+pub fn tally_of(voyages: [Voyage]) -> Int { voyages.sum(voyage => voyage.bales_landed()) }
+
 // How many steps of her course she made.
 pub fn Voyage.steps_made(self) -> Int {
   match @outcome {
