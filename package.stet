@@ -24,7 +24,8 @@ limits site
   only site/src/rules/pilot may use site/src/rules/season.Season.revealed_river
   only site/src/rules/pilot may use site/src/rules/survey.stet except site/src/rules/survey.Survey.at
 
-  // No change to the course goes unsaved.
+  // Only a finished press sends out the rowboat, and no change to the course goes unsaved.
+  only site/src/press may use site/src/game.row
   only site/src/plotting may use site/src/game.set_course
 
   // Only a boat's own motion can say how far it has got, or that it has stopped.

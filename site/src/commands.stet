@@ -9,6 +9,7 @@ import ./game
 import ./help { Help }
 import ./notices
 import ./plotting
+import ./press
 import ./rules/steamer { Load }
 
 type Shortcut = carry(Load) | undo | drop_stroke | help
@@ -31,16 +32,20 @@ pub fn hear(event: KeyEvent) {
   match @listener.press(event, @commands) else return {
     :carry(load) => game.choose_load(load)
     :undo => if game.phase == :plotting { plotting.undo_change() }
-    :drop_stroke => game.cancel_stroke()
+    :drop_stroke => press.drop()
     :help => @shows_help = true
   }
 }
+
+// The player has made something on this river, and hasn't yet seen how the season ends.
+live is_midway = game.phase != :reviewing
+  and career.season.soundings.size + career.season.voyages.size + game.course.yards > 0
 
 action ask_for_new_river() {
   skip if running
 
   detail = "The season here isn’t finished. To come back, put ?river={career.season.number} in the address."
-  if game.is_midway
+  if @is_midway
       and not await dialog.confirm(
         "Leave this river?",
         detail: detail,

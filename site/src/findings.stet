@@ -1,9 +1,10 @@
 // What the check finds in the course that's on show, and the mark that "Show me" puts on the map.
 import ./career
 import ./game
+import ./press
 import ./rules/check { Check }
 
-pub live check: Check? = match game.course_to_check(game.stroke) {
+pub live check: Check? = match game.course_to_check(press.stroke) {
   some(course) => Check(course, game.chart, career.season.banks)
   none => none
 }

@@ -2,8 +2,8 @@
 import ./boats
 import ./career
 import ./creep
-import ./notices
 import ./plotting
+import ./press
 import ./rules/grid { Cell, Depth }
 import ./rules/pilot { Pilot, hindsight }
 import ./rules/season
@@ -15,12 +15,6 @@ import ./rules/trips { TripNumber }
 
 var pilot = Pilot(career.season, career.saved_load(), career.saved_course())
 
-// The line that's being drawn, while the pointer is down.
-pub var stroke: Track? = none
-
-// Where the pointer has been in a press that may yet be a tap, and so hasn't begun a stroke.
-pub var held_back: List<Cell> = []
-
 pub live phase = @pilot.phase
 pub live course = @pilot.course
 pub live trip = @pilot.trip(career.season)
@@ -31,14 +25,9 @@ pub live logged = @pilot.logged(career.season)
 pub live tally = tally_of(@logged)
 pub live hindsights = hindsight(@phase, career.season)
 
-// The player has made something on this river, and hasn't yet seen how the season ends.
-pub live is_midway = @phase != :reviewing
-  and career.season.soundings.size + career.season.voyages.size + @course.yards > 0
-
 pub live is_course_finished = is_whole_course(@course)
 pub live can_cast_off = @pilot.can_cast_off()
 pub live is_asking_to_row = row.running
-pub live line_left = career.season.line_left() - (@stroke?.yards else 0)
 
 pub live soundings = @pilot.charted_soundings(career.season, creep.is_allowed_for)
 pub live unreached = @pilot.unreached
@@ -62,7 +51,7 @@ pub fn course_to_check(stroke: Track?) -> Track? { @pilot.course_to_check(career
 // This is none unless the true bed is on show.
 pub fn true_depth(cell: Cell) -> Depth? { @pilot.true_bed(career.season)?.depth_at(cell) }
 
-// A stroke belongs to the phase that it began in, and so does a boat's progress.
+// A press belongs to the phase that it began in, and so does a boat's progress.
 fn change_phase(change: fn(edit Pilot)) {
   before = @phase
   change(edit @pilot)
@@ -70,7 +59,7 @@ fn change_phase(change: fn(edit Pilot)) {
   boats.begin_phase()
 
   // A press that was made as the rowboat finished may still become its next path.
-  if before != :rowing or @phase != :sounding { cancel_stroke() }
+  if before != :rowing or @phase != :sounding { press.drop() }
 }
 
 pub fn choose_load(load: Load) {
@@ -78,27 +67,9 @@ pub fn choose_load(load: Load) {
   career.save_load(@pilot.chosen_load)
 }
 
-pub fn set_stroke(track: Track) { @stroke = track }
-
-pub fn hold_back(cell: Cell) { @held_back.push(cell) }
-
-pub fn finish_stroke() {
-  @held_back.clear()
-  track = @stroke.take() else return
-  if @phase == :plotting { plotting.change_course(track) } else { row(track) }
-}
-
-pub fn cancel_stroke() {
-  @stroke = none
-  @held_back.clear()
-}
-
-pub fn show_how_to_row() { notices.show("Press and drag to draw the rowboat’s path.") }
-
-action row(track: Track) {
+pub action row(track: Track) {
   skip if running
 
-  if track.yards == 0 { return show_how_to_row() }
   known = career.season.soundings.size
   if not await career.make_move(:row(track.cells), unsailed: @course) { return }
   watch_rowboat(career.season.soundings.size - known)
@@ -125,7 +96,7 @@ pub action cast_off() {
 
 pub fn next_trip() {
   plotting.forget_history()
-  cancel_stroke()
+  press.drop()
   change_phase(it => it.begin_trip(career.season, career.saved_course()))
 }
 
@@ -139,6 +110,6 @@ task follow_the_season {
 
   // Another tab has only rowed. That leaves the course alone, but has used some of the line.
   if @phase == :plotting { return }
-  cancel_stroke()
+  press.drop()
   if career.season.can_row() { start_sounding() } else { start_plotting() }
 }

@@ -78,7 +78,7 @@ pub view RiverMap() {
     on.keydown={pencil.press_key(event, @lettering.orientation)}
     on.blur={pencil.put_keys_away()}
     on.mount={ResizeObserver(_ => measure(element)).observe(element)}
-    on.pointerdown={pencil.press(event)}
+    on.pointerdown={pencil.put_down(event)}
     on.pointermove={pencil.move(event)}
     on.pointerup={pencil.lift(event)}
     on.pointercancel={pencil.cancel(event)}

@@ -7,6 +7,7 @@ import ./findings
 import ./game
 import ./names
 import ./plotting
+import ./press
 import ./review { Review }
 import ./rules/season { Voyage, line_yards }
 import ./rules/steamer { Load }
@@ -53,14 +54,16 @@ view Planning() {
 }
 
 view Sounding() {
+  live line_left = career.season.line_left() - (press.stroke?.yards else 0)
+
   <p>"Drag on the water to send out the rowboat. It measures the depth only where it goes."</p>
   <div class="helm">
     <div class="gauge">
       <p>
-        <span>"{game.line_left} yards of line"</span>
+        <span>"{@line_left} yards of line"</span>
         <span>{career.season.launches_left.with_noun("launch", "launches")}</span>
       </p>
-      <progress aria-label="Line left" max={line_yards} value={game.line_left}></progress>
+      <progress aria-label="Line left" max={line_yards} value={@line_left}></progress>
     </div>
     <Loads/>
     <button class.primary={not career.season.rowed.is_empty()} on.click={game.start_plotting()}>

@@ -2,6 +2,7 @@
 import extra/undo
 import ./career
 import ./game
+import ./press
 import ./rules/drawing { longest_course_yards }
 import ./rules/grid { berth }
 import ./rules/track { Track, diagonal_yards }
@@ -32,7 +33,7 @@ pub fn forget_history() { @history.clear() }
 
 // A stroke that's still being drawn was begun on the old course, so it's dropped.
 fn change_without_history(take course: Track) {
-  game.cancel_stroke()
+  press.drop()
   game.set_course(course)
   career.save_course(game.course)
 }

@@ -10,6 +10,7 @@ import ./paint/rowboat
 import ./paint/steamboat
 import ./paint/voyage_sign { VoyageSign }
 import ./pencil
+import ./press
 import ./rules/grid { berth }
 import ./rules/season { Voyage }
 import ./rules/track { Track }
@@ -58,7 +59,7 @@ pub fn paint_top_layer(pen: Pen, sign: VoyageSign?) {
 }
 
 fn paint_rowing(pen: Pen, seconds: F64) {
-  if game.stroke is some(line) {
+  if press.stroke is some(line) {
     rowboat.paint_line(pen, line)
   } else if career.season.soundings.is_empty() {
     paint_invitation(pen, seconds)
@@ -84,8 +85,8 @@ fn paint_invitation(pen: Pen, seconds: F64) {
 }
 
 fn paint_plotting(pen: Pen, seconds: F64) {
-  steamboat.paint_course(pen, game.stroke else game.course, findings.stretches)
-  if game.stroke is not none or game.can_cast_off { return }
+  steamboat.paint_course(pen, press.stroke else game.course, findings.stretches)
+  if press.stroke is not none or game.can_cast_off { return }
   end = center_of(game.course.end())
   effects.paint_ring(pen, end, (seconds / 1.4 + 0.5).floor_mod(1.0))
   if game.course.yards == 0 {
