@@ -1,4 +1,5 @@
-// What the player is doing on this trip.
+// The steps of a trip. This holds the one pilot, so the rest of the page asks here what it may
+// show.
 import ./boats
 import ./career
 import ./creep
@@ -6,7 +7,6 @@ import ./plotting
 import ./press
 import ./rules/grid { Cell, Depth }
 import ./rules/pilot { Pilot, hindsight }
-import ./rules/season
 import ./rules/season { tally_of }
 import ./rules/steamer { Load, is_whole_course }
 import ./rules/survey { Survey }
