@@ -3,8 +3,8 @@
 import math { tau }
 import ../rules/grid { Cell, columns, rows }
 
-// A turned map is on a small screen, so its slips of paper have to take more of it. Figures need to
-// be no larger than can be read, so they go by the map's pixels instead, as Lettering says.
+// A turned map is on a small screen, so its slips of paper have to take more of it. Figures crowd
+// each other out, so they have their own scale in Lettering, which is just enough to read them.
 pub table Orientation | angle: F64 | slip_scale: F64 {
   level               | 0.0        | 1.0
   turned              | tau / 4.0  | 1.55
